@@ -1,0 +1,20 @@
+# Notes
+
+## Open questions about the spec
+- **How brief must the handshake be?** This toolchain gives a package no atomics, so the handshake is
+  a lock that only one writer and the collector take. The collector holds it to swap two pointers,
+  and reads the figures after letting go. A writer can wait for that swap, so recording isn't
+  wait-free: if the system suspends the collector inside a swap, that writer waits until it resumes.
+- **Which samples did a stall hide?** The spec only says when there are none. We follow HdrHistogram:
+  a delay `d` at spacing `s` adds `d - s`, `d - 2s` and so on, down to the last that's at least `s`.
+  So a delay between `s` and `2s` adds none.
+- **How is a rolling window measured?** We count intervals, and read no clock. Someone who collects
+  once a second gets a minute from a window of 60.
+
+## Rules that must always hold
+1. Every measurement appears in exactly one interval, even if its thread has since exited.
+2. The bucket that's reported for a percentile contains the true percentile of what was measured.
+3. Estimated samples never enter the raw counts.
+4. Only a delay that's longer than the expected spacing adds estimated samples.
+5. Recording never allocates, and never waits while someone reads the figures.
+6. A rolling window holds its latest intervals, all of them and nothing else.
