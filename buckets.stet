@@ -1,0 +1,46 @@
+// Divides the delays into buckets that widen with the value. Each delay below 256 has a bucket to
+// itself, and from there on each doubling is divided into 128 equal buckets.
+
+const per_doubling = 128
+
+// This is enough for every delay that an Int can hold.
+pub const bucket_count = 57 * per_doubling
+
+// A delay in whichever unit the program uses, such as nanoseconds.
+pub type Delay = Int where 0 <= it
+
+pub type BucketIndex = Int where 0 <= it < bucket_count
+
+// The delays from `low` to `high`, including both.
+pub data Bucket { low: Delay, high: Delay }
+
+pub fn bucket_of(delay: Delay) -> BucketIndex {
+  claim low_of(result) <= delay <= high_of(result)
+
+  // The shift keeps the delay's top eight bits. The 255 saves a branch for smaller delays.
+  shift = (u64(delay) | 255).bit_width() - 8
+  shift * per_doubling + (delay >> shift)
+}
+
+pub fn bucket_at(index: BucketIndex) -> Bucket {
+  // A bucket's ends differ by less than 1 part in 128.
+  claim result.low == result.high or 0 < (result.high - result.low) * 128 < result.low
+
+  Bucket { low: low_of(index), high: high_of(index) }
+}
+
+pub fn low_of(index: BucketIndex) -> Delay {
+  shift = shift_of(index)
+  (index - shift * per_doubling) << shift
+}
+
+pub fn high_of(index: BucketIndex) -> Delay { low_of(index) + ((1 << shift_of(index)) - 1) }
+
+// A bucket holds 2 to this power delays.
+fn shift_of(index: BucketIndex) -> Int { max(index / per_doubling - 1, 0) }
+
+// No two buckets overlap, so the bucket that contains a delay is the one that it's counted in.
+pub proof fn buckets_ascend(earlier: BucketIndex, later: BucketIndex) {
+  claim low_of(earlier) <= high_of(earlier)
+  claim if earlier < later { high_of(earlier) < low_of(later) }
+}
