@@ -3,8 +3,12 @@
 pub module
 
 import ./buckets
+import ./histogram
 
 must only panic explicitly
 
 pub type Delay = buckets.Delay
 pub type Bucket = buckets.Bucket
+pub type Count = histogram.Count
+pub type Percent = histogram.Percent
+pub type Histogram = histogram.Histogram
