@@ -4,6 +4,8 @@ pub module
 
 import ./buckets
 import ./histogram
+import ./interval
+import ./tally
 
 must only panic explicitly
 
@@ -12,3 +14,4 @@ pub type Bucket = buckets.Bucket
 pub type Count = histogram.Count
 pub type Percent = histogram.Percent
 pub type Histogram = histogram.Histogram
+pub type Interval = interval.Interval
