@@ -2,10 +2,13 @@
 
 pub module
 
+import tasks
 import ./buckets
 import ./histogram
 import ./interval
-import ./tally
+import ./lanes { Lanes, Place, RecorderKey }
+import ./roster { Members, Roster }
+import ./tally { Tally }
 
 must only panic explicitly
 
@@ -15,3 +18,71 @@ pub type Count = histogram.Count
 pub type Percent = histogram.Percent
 pub type Histogram = histogram.Histogram
 pub type Interval = interval.Interval
+
+// The memory that threads share. Provide it once, around the call that starts them, as in
+// `with latency.Recording = latency.Memory {} { … }`. It serves any number of recorders.
+pub port Recording {}
+
+pub data Memory {}
+
+pub Memory is Recording {
+  with Roster = Members.new()
+  with Lanes = lanes.all_lanes()
+}
+
+const wrong_memory =
+  "a recorder is only used under the `with latency.Recording` that it was made in"
+
+// One kind of delay, such as the time to acknowledge an order. Any thread can use it or a copy.
+pub type Recorder { key: RecorderKey }
+
+pub fn Recorder.new() -> Recorder uses tasks, Roster {
+  key = tasks.Notify.new()
+  Roster.add_recorder(key)
+  Recorder { key }
+}
+
+// Returns a writer with a histogram of its own. This may allocate, so that recording needn't.
+pub fn Recorder.join(self) -> Writer uses Roster, Lanes {
+  if not Roster.has_recorder(@key) { panic(wrong_memory) }
+  Writer { place: Roster.take_vacant(@key) else @add_place() }
+}
+
+fn Recorder.add_place(self) -> Place {
+  // The tally has to be in its lane before a collector can learn of the place.
+  place = Lanes.add_seat(Roster.next_lane(), @key, Tally.new())
+  Roster.enroll(place)
+  place
+}
+
+pub fn Recorder.collector(self) -> Collector { Collector { key: @key, spare: Tally.new() } }
+
+// One thread's way to record. Dropping it leaves the recorder, and what it recorded is still
+// collected.
+pub unique type Writer { place: Place } cleanup Roster.vacate(place)
+
+pub fn Writer.record(self, delay: Delay) uses Lanes {
+  claim never allocates
+  claim never frees
+
+  if not Lanes.record(@place.lane, @place, delay) { panic(wrong_memory) }
+}
+
+pub type Collector { key: RecorderKey, spare: Tally }
+  claim @spare.is_empty()
+
+// Returns what has been recorded and not yet collected. A delay that's recorded during this call is
+// either in this interval or in the next.
+pub fn Collector.collect(edit self) -> Interval uses Roster, Lanes {
+  if not Roster.has_recorder(@key) { panic(wrong_memory) }
+
+  var collected = Interval {}
+  for place in Roster.places(@key) {
+    if not Lanes.swap_tally(place.lane, place, edit @spare) { panic("a listed place has a tally") }
+
+    // The lock is free again, and the writer carries on with what was the spare.
+    @spare.drain_into(edit collected)
+  }
+
+  collected
+}

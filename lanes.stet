@@ -1,0 +1,59 @@
+// The handshake between a writer and a collector.
+//
+// Each lane has its own lock. A writer holds it while it counts a delay, and a collector holds it
+// while it swaps the writer's tally for an empty one. So a delay is counted wholly before a swap or
+// wholly after it, and nobody writes to a tally once the collector has it.
+//
+// A panic in these methods would end the process, so they return false for a place that isn't here.
+
+import tasks
+import ./buckets { Delay }
+import ./tally { Tally }
+
+// The runtime gives at most 128 providers in a list a lock each. Further writers share the lanes,
+// though each still has its own tally.
+pub const lane_count = 128
+
+// Identifies a recorder. Unlike a counter, it isn't repeated under another `with`.
+pub type RecorderKey = tasks.Notify
+
+// Where a writer's tally is kept.
+pub data Place { recorder: RecorderKey, lane: Int, seat: Size }
+
+// Each operation's first argument picks the lane.
+pub locked port Lanes = Lane { add_seat, record, swap_tally }
+
+pub type Lane { seats: List<Seat> = [] }
+
+type Seat { recorder: RecorderKey, tally: Tally }
+
+pub fn all_lanes() -> List<Lane> {
+  claim result.size == lane_count
+
+  List.filled(lane_count, Lane {})
+}
+
+// The caller makes the tally, so that the lock isn't held while that's allocated.
+pub fn Lane.add_seat(edit self, lane: Int, recorder: RecorderKey, take tally: Tally) -> Place {
+  @seats.push(Seat { recorder, tally })
+  Place { recorder, lane, seat: @seats.size - 1 }
+}
+
+pub fn Lane.record(edit self, _lane: Int, place: Place, delay: Delay) -> Bool {
+  edit tally = @tally_at(place) else return false
+  tally.record(delay)
+  true
+}
+
+pub fn Lane.swap_tally(edit self, _lane: Int, place: Place, edit spare: Tally) -> Bool {
+  claim never allocates
+
+  edit tally = @tally_at(place) else return false
+  swap(edit tally, edit spare)
+  true
+}
+
+fn Lane.tally_at(self, place: Place) -> edit Tally? {
+  edit seat = try @seats.get(place.seat)
+  if seat.recorder == place.recorder { seat.tally } else { none }
+}

@@ -1,0 +1,83 @@
+import sim
+import tasks
+
+with Recording = Memory {}
+
+// Lists delays that are small enough to have a bucket each.
+fn delays_in(histogram: Histogram) -> List<Int> {
+  histogram.buckets().flat_map(((bucket, count)) => List<Int>.filled(Int(count), bucket.low))
+}
+
+test "an interval has what every writer recorded since the last one" {
+  recorder = Recorder.new()
+  var collector = recorder.collector()
+  expect collector.collect().raw.total == 0
+
+  first = recorder.join()
+  second = recorder.join()
+  first.record(7)
+  second.record(7)
+  second.record(3)
+  expect delays_in(collector.collect().raw) == [3, 7, 7]
+
+  first.record(9)
+  expect delays_in(collector.collect().raw) == [9]
+  expect collector.collect().raw.total == 0
+}
+
+test "a writer that has left is still collected, even if another took its place" {
+  recorder = Recorder.new()
+  for delay in 0..3 { recorder.join().record(delay) }
+  expect Roster.places(recorder.key).size == 1
+
+  var collector = recorder.collector()
+  expect delays_in(collector.collect().raw) == [0, 1, 2]
+  expect collector.collect().raw.total == 0
+}
+
+test "a writer that panics is still collected, and frees its place" {
+  sim.allow_panics(1)
+  recorder = Recorder.new()
+  tasks.isolated(() => {
+    writer = recorder.join()
+    writer.record(5)
+    panic("the thread's own bug")
+  }) catch tasks.StopReport(_) {}
+
+  var collector = recorder.collector()
+  expect delays_in(collector.collect().raw) == [5]
+  expect Roster.take_vacant(recorder.key) is not none
+}
+
+test "recorders don't see each other's delays" {
+  acks = Recorder.new()
+  fills = Recorder.new()
+  acks.join().record(1)
+  fills.join().record(2)
+
+  var ack_collector = acks.collector(), fill_collector = fills.collector()
+  expect delays_in(ack_collector.collect().raw) == [1]
+  expect delays_in(fill_collector.collect().raw) == [2]
+}
+
+test "there can be more writers than lanes, each with its own tally" {
+  recorder = Recorder.new()
+  writers = List.filled_by(200, _ => recorder.join())
+  for delay, writer in writers { writer.record(delay) }
+
+  places = writers.map(writer => writer.place)
+  expect Set.of(places.map(place => (place.lane, place.seat))).size == 200
+  expect Set.of(places[..128].map(place => place.lane)).size == 128
+
+  var collector = recorder.collector()
+  expect delays_in(collector.collect().raw) == List.filled_by(200, delay => delay)
+}
+
+test "a writer is refused by another memory, and can't reach a tally there" {
+  writer = Recorder.new().join()
+  with Recording = Memory {} {
+    stranger = Recorder.new().join()
+    expect stranger.place.lane == writer.place.lane and stranger.place.seat == writer.place.seat
+    expect not Lanes.record(writer.place.lane, writer.place, 1)
+  }
+}
