@@ -1,3 +1,4 @@
+import cores
 import sim
 import tasks
 
@@ -80,4 +81,44 @@ test "a writer is refused by another memory, and can't reach a tally there" {
     expect stranger.place.lane == writer.place.lane and stranger.place.seat == writer.place.seat
     expect not Lanes.record(writer.place.lane, writer.place, 1)
   }
+}
+
+// Each of the threads joins twice, and records three delays that no other stay has.
+fn trade(recorder: Recorder, thread: Int) {
+  for stay in 0..2 {
+    writer = recorder.join()
+    for order in 0..3 { writer.record(thread * 6 + stay * 3 + order) }
+  }
+}
+
+fn collect_thrice(recorder: Recorder) -> List<Int> {
+  var collector = recorder.collector(), seen = List<Int>()
+  for _ in 0..3 { seen.append(delays_in(collector.collect().raw)) }
+  seen
+}
+
+test "however threads and collectors interleave, each delay is in exactly one interval" {
+  recorder = Recorder.new()
+  seen_by_thread = simulate(only: [], () => cores.map([0, 1, 2, 3, 4], thread => {
+    if thread >= 3 { return collect_thrice(recorder) }
+    trade(recorder, thread)
+    []
+  }))
+
+  var collector = recorder.collector()
+  seen = seen_by_thread.flatten() + delays_in(collector.collect().raw)
+  expect seen.sorted() == List.filled_by(18, delay => delay)
+}
+
+test "a delay is in the very next interval, while other threads come and go" {
+  recorder = Recorder.new()
+  _ = simulate(only: [], () => cores.map([0, 1, 2], thread => {
+    if thread < 2 { return trade(recorder, thread) }
+
+    var collector = recorder.collector()
+    for delay in 100..103 {
+      recorder.join().record(delay)
+      expect delays_in(collector.collect().raw).filter(seen => seen >= 100) == [delay]
+    }
+  }))
 }
