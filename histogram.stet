@@ -41,6 +41,24 @@ pub fn Histogram.buckets(self) -> List<(Bucket, Count)> {
   used
 }
 
+// Adds all of another histogram's samples to this one.
+pub fn Histogram.add(edit self, other: Histogram) {
+  claim @total == old @total + other.total
+  claim every index: BucketIndex {
+    @count_in(index) == (old self).count_in(index) + other.count_in(index)
+  }
+
+  for index, count in other.counts {
+    invariant @total == old @total + other.counts[..index].sum()
+    invariant every each: BucketIndex {
+      @count_in(each)
+        == (old self).count_in(each) + if each < index { other.count_in(each) } else { 0 }
+    }
+
+    @add_in(index, count)
+  }
+}
+
 internal fn Histogram.count_in(self, index: BucketIndex) -> Count {
   if index < @counts.size { @counts[index] } else { 0 }
 }

@@ -1,8 +1,24 @@
 // What was collected for one stretch of time.
 
+import ./buckets { BucketIndex }
 import ./histogram { Histogram }
 
 pub data Interval {
   // One sample for each delay that was recorded.
   raw: Histogram = Histogram.new(),
+
+  // Only the samples that stalls are estimated to have hidden.
+  estimated: Histogram = Histogram.new(),
+}
+
+// Returns the raw and estimated samples together, which is what a steady client would have seen.
+pub fn Interval.corrected(self) -> Histogram {
+  claim result.total == @raw.total + @estimated.total
+  claim every index: BucketIndex {
+    result.count_in(index) == @raw.count_in(index) + @estimated.count_in(index)
+  }
+
+  var both = copy @raw
+  both.add(@estimated)
+  both
 }

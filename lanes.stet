@@ -8,6 +8,7 @@
 
 import tasks
 import ./buckets { Delay }
+import ./stalls { Spacing }
 import ./tally { Tally }
 
 // The runtime gives at most 128 providers in a list a lock each. Further writers share the lanes,
@@ -39,9 +40,9 @@ pub fn Lane.add_seat(edit self, lane: Int, recorder: RecorderKey, take tally: Ta
   Place { recorder, lane, seat: @seats.size - 1 }
 }
 
-pub fn Lane.record(edit self, _lane: Int, place: Place, delay: Delay) -> Bool {
+pub fn Lane.record(edit self, _lane: Int, place: Place, delay: Delay, spacing: Spacing?) -> Bool {
   edit tally = @tally_at(place) else return false
-  tally.record(delay)
+  tally.record(delay, spacing)
   true
 }
 

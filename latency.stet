@@ -8,11 +8,13 @@ import ./histogram
 import ./interval
 import ./lanes { Lanes, Place, RecorderKey }
 import ./roster { Members, Roster }
+import ./stalls
 import ./tally { Tally }
 
 must only panic explicitly
 
 pub type Delay = buckets.Delay
+pub type Spacing = stalls.Spacing
 pub type Bucket = buckets.Bucket
 pub type Count = histogram.Count
 pub type Percent = histogram.Percent
@@ -43,9 +45,12 @@ pub fn Recorder.new() -> Recorder uses tasks, Roster {
 }
 
 // Returns a writer with a histogram of its own. This may allocate, so that recording needn't.
-pub fn Recorder.join(self) -> Writer uses Roster, Lanes {
+//
+// A thread that sends requests at a steady pace, and waits for each, passes that pace as `spacing`.
+// Its stalls then add estimates to the corrected view.
+pub fn Recorder.join(self, spacing: Spacing? = none) -> Writer uses Roster, Lanes {
   if not Roster.has_recorder(@key) { panic(wrong_memory) }
-  Writer { place: Roster.take_vacant(@key) else @add_place() }
+  Writer { place: Roster.take_vacant(@key) else @add_place(), spacing }
 }
 
 fn Recorder.add_place(self) -> Place {
@@ -59,13 +64,13 @@ pub fn Recorder.collector(self) -> Collector { Collector { key: @key, spare: Tal
 
 // One thread's way to record. Dropping it leaves the recorder, and what it recorded is still
 // collected.
-pub unique type Writer { place: Place } cleanup Roster.vacate(place)
+pub unique type Writer { place: Place, spacing: Spacing? } cleanup Roster.vacate(place)
 
 pub fn Writer.record(self, delay: Delay) uses Lanes {
   claim never allocates
   claim never frees
 
-  if not Lanes.record(@place.lane, @place, delay) { panic(wrong_memory) }
+  if not Lanes.record(@place.lane, @place, delay, @spacing) { panic(wrong_memory) }
 }
 
 pub type Collector { key: RecorderKey, spare: Tally }

@@ -50,6 +50,18 @@ test "a writer that panics is still collected, and frees its place" {
   expect Roster.take_vacant(recorder.key) is not none
 }
 
+test "each writer is corrected by its own spacing, even in a place that another has used" {
+  recorder = Recorder.new()
+  recorder.join(spacing: 10).record(30)
+  recorder.join(spacing: 40).record(90)
+  recorder.join().record(200)
+
+  var collector = recorder.collector()
+  interval = collector.collect()
+  expect delays_in(interval.raw) == [30, 90, 200]
+  expect delays_in(interval.estimated) == [10, 20, 50]
+}
+
 test "recorders don't see each other's delays" {
   acks = Recorder.new()
   fills = Recorder.new()
@@ -79,7 +91,7 @@ test "a writer is refused by another memory, and can't reach a tally there" {
   with Recording = Memory {} {
     stranger = Recorder.new().join()
     expect stranger.place.lane == writer.place.lane and stranger.place.seat == writer.place.seat
-    expect not Lanes.record(writer.place.lane, writer.place, 1)
+    expect not Lanes.record(writer.place.lane, writer.place, 1, none)
   }
 }
 

@@ -1,56 +1,72 @@
 // The live histogram that one thread records into.
 
 import ./buckets { BucketIndex, Delay, bucket_count, bucket_of }
-import ./histogram { Histogram }
+import ./histogram { Count }
 import ./interval { Interval }
+import ./stalls { Estimates, Spacing, add_hidden }
 
 // Every bucket is allocated from the start, and behind a Box, so a swap only moves pointers.
-pub type Tally { raw: Box<[u64; bucket_count]> }
+pub type Tally { raw: Box<[u64; bucket_count]>, estimated: Box<Estimates> }
 
 pub fn Tally.new() -> Tally {
   claim result.is_empty()
 
-  Tally { raw: Box.of([u64(0); bucket_count]) }
+  Tally { raw: Box.of([u64(0); bucket_count]), estimated: Box.of([Count(0); bucket_count]) }
 }
 
-pub fn Tally.record(edit self, delay: Delay) {
+pub fn Tally.record(edit self, delay: Delay, spacing: Spacing?) {
   claim never allocates
+
+  // The raw counts gain this delay and nothing else, whatever the spacing.
   claim every index: BucketIndex {
     @raw_in(index) == (old self).raw_in(index) + if index == bucket_of(delay) { 1 } else { 0 }
   }
 
+  // Only a delay that's longer than the spacing adds estimates.
+  claim (spacing is some(expected) and delay > expected)
+    or every index: BucketIndex { @estimated_in(index) == (old self).estimated_in(index) }
+
   @raw[bucket_of(delay)] += 1
+  if spacing is some(expected) { add_hidden(edit @estimated.value, delay, expected) }
 }
 
 // Moves every count into `interval`, which leaves this tally ready to be the next spare.
 pub fn Tally.drain_into(edit self, edit interval: Interval) {
   claim @is_empty()
-  claim every index: BucketIndex {
-    interval.raw.count_in(index) == (old interval).raw.count_in(index) + (old self).raw_in(index)
-  }
-
-  drain(edit @raw.value, edit interval.raw)
-}
-
-fn drain(edit counts: [u64; bucket_count], edit into: Histogram) {
-  claim every index: BucketIndex {
-    counts[index] == 0 and into.count_in(index) == (old into).count_in(index) + (old counts)[index]
-  }
+  claim holds_the_same(self, interval, old self, old interval)
 
   for index in 0..bucket_count {
-    invariant every other: BucketIndex {
-      into.count_in(other) + counts[other] == (old into).count_in(other) + (old counts)[other]
-    }
-
-    invariant every done in 0..index { counts[done] == 0 }
+    invariant holds_the_same(self, interval, old self, old interval)
+    invariant every done in 0..index { @raw_in(done) == 0 and @estimated_in(done) == 0 }
 
     // Most buckets are empty, and skipping them leaves their cache lines clean.
-    if counts[index] > 0 { into.add_in(index, replace(edit counts[index], 0)) }
+    if @raw[index] > 0 { interval.raw.add_in(index, replace(edit @raw[index], 0)) }
+    if @estimated[index] > 0 {
+      interval.estimated.add_in(index, replace(edit @estimated[index], 0))
+    }
   }
 }
 
 pub spec fn Tally.raw_in(self, index: BucketIndex) -> Int { @raw[index] }
 
+pub spec fn Tally.estimated_in(self, index: BucketIndex) -> Int { @estimated[index] }
+
 pub spec fn Tally.is_empty(self) -> Bool {
-  every index: BucketIndex { @raw_in(index) == 0 }
+  every index: BucketIndex { @raw_in(index) == 0 and @estimated_in(index) == 0 }
+}
+
+// Whether one tally and interval have as many samples between them as another pair, for each bucket
+// and each kind of sample.
+spec fn holds_the_same(
+  tally: Tally,
+  interval: Interval,
+  other_tally: Tally,
+  other_interval: Interval,
+) -> Bool {
+  every index: BucketIndex {
+    tally.raw_in(index) + interval.raw.count_in(index)
+        == other_tally.raw_in(index) + other_interval.raw.count_in(index)
+      and tally.estimated_in(index) + interval.estimated.count_in(index)
+        == other_tally.estimated_in(index) + other_interval.estimated.count_in(index)
+  }
 }
