@@ -10,7 +10,8 @@ pub type Percent = Decimal(6) where 0 <= it <= 100
 
 const units_in_100_percent = 100_000_000
 
-// `counts` stops at the highest bucket in use, which keeps the intervals in a window small.
+// `counts` stops at the highest bucket that has been used, which keeps the intervals in a window
+// small.
 pub type Histogram { counts: List<Count> = [], pub readonly total: Count = 0 }
   where counts.size <= bucket_count
   claim @total == @counts.sum()
@@ -57,6 +58,33 @@ pub fn Histogram.add(edit self, other: Histogram) {
 
     @add_in(index, count)
   }
+}
+
+// Takes out samples that were added earlier.
+internal fn Histogram.subtract(edit self, other: Histogram) {
+  proved require every index: BucketIndex { other.count_in(index) <= @count_in(index) }
+  claim every index: BucketIndex {
+    @count_in(index) == (old self).count_in(index) - other.count_in(index)
+  }
+
+  for index, count in other.counts {
+    invariant every each: BucketIndex {
+      @count_in(each)
+        == (old self).count_in(each) - if each < index { other.count_in(each) } else { 0 }
+    }
+
+    if count > 0 { @subtract_in(index, count) }
+  }
+}
+
+fn Histogram.subtract_in(edit self, index: BucketIndex, count: Count) {
+  proved require 0 < count <= @count_in(index)
+  claim every other: BucketIndex {
+    @count_in(other) == (old self).count_in(other) - if other == index { count } else { 0 }
+  }
+
+  @counts[index] -= count
+  @total -= count
 }
 
 internal fn Histogram.count_in(self, index: BucketIndex) -> Count {

@@ -10,6 +10,7 @@ import ./lanes { Lanes, Place, RecorderKey }
 import ./roster { Members, Roster }
 import ./stalls
 import ./tally { Tally }
+import ./window
 
 must only panic explicitly
 
@@ -20,6 +21,7 @@ pub type Count = histogram.Count
 pub type Percent = histogram.Percent
 pub type Histogram = histogram.Histogram
 pub type Interval = interval.Interval
+pub type Window = window.Window
 
 // The memory that threads share. Provide it once, around the call that starts them, as in
 // `with latency.Recording = latency.Memory {} { … }`. It serves any number of recorders.
