@@ -27,9 +27,16 @@ pub fn Histogram.new() -> Histogram {
 // So 0 gives the minimum and 100 the maximum. An empty histogram has no percentiles.
 pub fn Histogram.percentile(self, percent: Percent) -> Bucket? {
   claim (result is none) == (@total == 0)
+  claim if result is some(bucket) {
+    any index: BucketIndex {
+      bucket == bucket_at(index) and @has_percentile_in(index, percent)
+    }
+  }
 
   if @total == 0 { return none }
-  bucket_at(@index_of_rank(rank_of(percent, @total)))
+  index = @index_of_rank(rank_of(percent, @total))
+  prove @has_percentile_in(index, percent)
+  bucket_at(index)
 }
 
 // Returns each bucket that has samples, with its count, from the shortest delays to the longest.
@@ -123,7 +130,7 @@ fn Histogram.index_of_rank(self, rank: Count) -> BucketIndex {
 fn rank_of(percent: Percent, total: Count) -> Count {
   require total >= 1
   claim 1 <= result <= total
-  claim is_rank(result, percent, total)
+  claim result == exact_rank(percent, total)
 
   // Dividing first keeps the products from overflowing.
   whole = total / units_in_100_percent * percent.units
@@ -137,9 +144,16 @@ fn plus(a: Count, b: Count) -> Count {
   a.checked_add(b) else panic("there are fewer than 2^127 samples")
 }
 
-// Whether `rank` is the first position that has `percent` of `total` samples at or before it.
-pub spec fn is_rank(rank: Int, percent: Percent, total: Int) -> Bool {
-  rank >= 1
-    and rank * 100_000_000 >= total * percent.units
-    and (rank == 1 or (rank - 1) * 100_000_000 < total * percent.units)
+// The number of samples in the buckets before this one.
+internal spec fn Histogram.count_before(self, index: Int) -> Int {
+  @counts[..max(0, min(index, @counts.size))].sum()
+}
+
+internal spec fn Histogram.has_percentile_in(self, index: Int, percent: Percent) -> Bool {
+  @count_before(index) < exact_rank(percent, @total) <= @count_before(index + 1)
+}
+
+// The first position, counting from 1, that has `percent` of `total` samples at or before it.
+spec fn exact_rank(percent: Percent, total: Int) -> Int {
+  max((total * percent.units).ceil_div(100_000_000), 1)
 }

@@ -1,0 +1,91 @@
+// Laws about several calls. This file is only here for its proofs, and users can't import it.
+
+import ./buckets {
+  Bucket, BucketIndex, Delay, bucket_count, bucket_of, buckets_ascend, high_of, low_of,
+}
+import ./histogram { Histogram, Percent }
+import ./interval { Interval }
+import ./stalls { Spacing }
+import ./tally { Tally }
+
+// Whether `value` is the smallest of the delays that `percent` of them don't exceed.
+spec fn is_true_percentile(value: Int, delays: [Delay], percent: Percent) -> Bool {
+  shorter = delays.count(delay => delay < value)
+  no_longer = delays.count(delay => delay <= value)
+  needed = delays.size * percent.units
+  shorter < no_longer
+    and no_longer * 100_000_000 >= needed
+    and (shorter == 0 or shorter * 100_000_000 < needed)
+}
+
+// Whether each bucket's count is the number of these delays that belong in it.
+spec fn counts_exactly(histogram: Histogram, delays: [Delay]) -> Bool {
+  every index: BucketIndex {
+    histogram.count_in(index) == delays.count(delay => bucket_of(delay) == index)
+  }
+}
+
+// A percentile's bucket contains the true percentile of the delays that a histogram has counted.
+pub fn percentile_of(histogram: Histogram, delays: [Delay], percent: Percent) -> Bucket? {
+  proved require counts_exactly(histogram, delays)
+  claim (result is none) == delays.is_empty()
+  claim every value: Delay {
+    if is_true_percentile(value, delays, percent) {
+      result is some(bucket) and bucket.low <= value <= bucket.high
+    }
+  }
+
+  prove every end in 0..=bucket_count {
+    histogram.count_before(end) == delays.count(delay => bucket_of(delay) < end)
+  } by {
+    counts_before(histogram, delays, end)
+  }
+
+  reported = histogram.percentile(percent)
+  prove every value: Delay {
+    if is_true_percentile(value, delays, percent) {
+      reported is some(bucket) and bucket.low <= value <= bucket.high
+    }
+  } by {
+    ranks_in_bucket(delays, value)
+  }
+
+  reported
+}
+
+proof fn counts_before(histogram: Histogram, delays: [Delay], end: Int) {
+  require counts_exactly(histogram, delays), 0 <= end <= bucket_count
+  claim histogram.count_before(end) == delays.count(delay => bucket_of(delay) < end)
+  decreases end
+
+  if end > 0 {
+    counts_before(histogram, delays, end - 1)
+    prove histogram.count_before(end)
+      == histogram.count_before(end - 1) + histogram.count_in(end - 1)
+    prove delays.count(delay => bucket_of(delay) < end)
+      == delays.count(delay => bucket_of(delay) < end - 1)
+        + delays.count(delay => bucket_of(delay) == end - 1)
+  }
+}
+
+// A value's bucket has all the delays that equal it, and earlier buckets have only shorter ones.
+proof fn ranks_in_bucket(delays: [Delay], value: Delay) {
+  claim every end in 0..=bucket_of(value) {
+    delays.count(delay => bucket_of(delay) < end) <= delays.count(delay => delay < value)
+  }
+
+  claim every end in bucket_of(value) + 1..=bucket_count {
+    delays.count(delay => bucket_of(delay) < end) >= delays.count(delay => delay <= value)
+  }
+
+  prove every delay in delays {
+    if delay <= value {
+      bucket_of(delay) <= bucket_of(value)
+    } else {
+      bucket_of(delay) >= bucket_of(value)
+    }
+  } by {
+    buckets_ascend(bucket_of(value), bucket_of(delay))
+    buckets_ascend(bucket_of(delay), bucket_of(value))
+  }
+}
