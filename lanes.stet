@@ -36,11 +36,22 @@ pub fn all_lanes() -> List<Lane> {
 
 // The caller makes the tally, so that the lock isn't held while that's allocated.
 pub fn Lane.add_seat(edit self, lane: Int, recorder: RecorderKey, take tally: Tally) -> Place {
+  claim @tally_at(result) is some(added) and identical(added, old tally)
+  claim result.seat == old @seats.size and @keeps_other_seats(old self, result)
+
   @seats.push(Seat { recorder, tally })
   Place { recorder, lane, seat: @seats.size - 1 }
 }
 
 pub fn Lane.record(edit self, _lane: Int, place: Place, delay: Delay, spacing: Spacing?) -> Bool {
+  claim never allocates
+  claim result == ((old self).tally_at(place) is not none)
+  claim if (old self).tally_at(place) is some(before) {
+    @tally_at(place) is some(after) and after.has_recorded(before, delay, spacing)
+  }
+
+  claim @keeps_other_seats(old self, place)
+
   edit tally = @tally_at(place) else return false
   tally.record(delay, spacing)
   true
@@ -48,13 +59,24 @@ pub fn Lane.record(edit self, _lane: Int, place: Place, delay: Delay, spacing: S
 
 pub fn Lane.swap_tally(edit self, _lane: Int, place: Place, edit spare: Tally) -> Bool {
   claim never allocates
+  claim result == ((old self).tally_at(place) is not none)
+  claim if (old self).tally_at(place) is some(before) {
+    identical(spare, before) and @tally_at(place) is some(after) and identical(after, old spare)
+  }
+
+  claim @keeps_other_seats(old self, place)
 
   edit tally = @tally_at(place) else return false
   swap(edit tally, edit spare)
   true
 }
 
-fn Lane.tally_at(self, place: Place) -> edit Tally? {
+pub fn Lane.tally_at(self, place: Place) -> edit Tally? {
   edit seat = try @seats.get(place.seat)
   if seat.recorder == place.recorder { seat.tally } else { none }
+}
+
+spec fn Lane.keeps_other_seats(self, before: Lane, changed: Place) -> Bool {
+  @seats.size >= before.seats.size
+    and every at, seat in before.seats { at == changed.seat or identical(@seats[at], seat) }
 }

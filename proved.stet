@@ -5,8 +5,9 @@ import ./buckets {
 }
 import ./histogram { Histogram, Percent }
 import ./interval { Interval }
+import ./lanes { Lane, Place }
 import ./stalls { Spacing }
-import ./tally { Tally }
+import ./tally { Tally, exceeds }
 
 // Whether `value` is the smallest of the delays that `percent` of them don't exceed.
 spec fn is_true_percentile(value: Int, delays: [Delay], percent: Percent) -> Bool {
@@ -23,6 +24,38 @@ spec fn counts_exactly(histogram: Histogram, delays: [Delay]) -> Bool {
   every index: BucketIndex {
     histogram.count_in(index) == delays.count(delay => bucket_of(delay) == index)
   }
+}
+
+// A lane's lock puts its calls in some order, so one place sees a run of delays and then a swap,
+// over and over. This is one such round. The interval has exactly that round's delays, whatever the
+// spacing, and the round ends as it began, so nothing is left over to be counted in the next.
+pub fn one_round(
+  edit lane: Lane,
+  place: Place,
+  edit spare: Tally,
+  delays: [Delay],
+  spacing: Spacing?,
+) -> Interval {
+  proved require spare.is_empty() and lane.tally_at(place) is some(tally) and tally.is_empty()
+  claim spare.is_empty() and lane.tally_at(place) is some(tally) and tally.is_empty()
+  claim counts_exactly(result.raw, delays)
+  claim every index: BucketIndex {
+    result.estimated.count_in(index) == 0 or any delay in delays { exceeds(delay, spacing) }
+  }
+
+  for done, delay in delays {
+    invariant lane.tally_at(place) is some(tally) and every index: BucketIndex {
+      tally.raw_in(index) == delays[..done].count(each => bucket_of(each) == index)
+        and (tally.estimated_in(index) == 0 or any each in delays { exceeds(each, spacing) })
+    }
+
+    _ = lane.record(place.lane, place, delay, spacing)
+  }
+
+  var interval = Interval {}
+  _ = lane.swap_tally(place.lane, place, edit spare)
+  spare.drain_into(edit interval)
+  interval
 }
 
 // A percentile's bucket contains the true percentile of the delays that a histogram has counted.

@@ -16,15 +16,7 @@ pub fn Tally.new() -> Tally {
 
 pub fn Tally.record(edit self, delay: Delay, spacing: Spacing?) {
   claim never allocates
-
-  // The raw counts gain this delay and nothing else, whatever the spacing.
-  claim every index: BucketIndex {
-    @raw_in(index) == (old self).raw_in(index) + if index == bucket_of(delay) { 1 } else { 0 }
-  }
-
-  // Only a delay that's longer than the spacing adds estimates.
-  claim (spacing is some(expected) and delay > expected)
-    or every index: BucketIndex { @estimated_in(index) == (old self).estimated_in(index) }
+  claim @has_recorded(old self, delay, spacing)
 
   @raw[bucket_of(delay)] += 1
   if spacing is some(expected) { add_hidden(edit @estimated.value, delay, expected) }
@@ -53,6 +45,19 @@ pub spec fn Tally.estimated_in(self, index: BucketIndex) -> Int { @estimated[ind
 
 pub spec fn Tally.is_empty(self) -> Bool {
   every index: BucketIndex { @raw_in(index) == 0 and @estimated_in(index) == 0 }
+}
+
+// The raw counts have gained this delay and nothing else, whatever the spacing, and only a delay
+// that's longer than the spacing has added estimates.
+pub spec fn Tally.has_recorded(self, before: Tally, delay: Delay, spacing: Spacing?) -> Bool {
+  every index: BucketIndex {
+    @raw_in(index) == before.raw_in(index) + Int(index == bucket_of(delay))
+      and (exceeds(delay, spacing) or @estimated_in(index) == before.estimated_in(index))
+  }
+}
+
+pub spec fn exceeds(delay: Delay, spacing: Spacing?) -> Bool {
+  spacing is some(expected) and delay > expected
 }
 
 // Whether one tally and interval have as many samples between them as another pair, for each bucket
