@@ -22,7 +22,7 @@ pub type RecorderKey = tasks.Notify
 pub data Place { recorder: RecorderKey, lane: Int, seat: Size }
 
 // Each operation's first argument picks the lane.
-pub locked port Lanes = Lane { add_seat, record, swap_tally }
+pub locked port Lanes = Lane { add_seat, record, record_all, swap_tally }
 
 pub type Lane { seats: List<Seat> = [] }
 
@@ -54,6 +54,21 @@ pub fn Lane.record(edit self, _lane: Int, place: Place, delay: Delay, spacing: S
 
   edit tally = @tally_at(place) else return false
   tally.record(delay, spacing)
+  true
+}
+
+pub fn Lane.record_all(
+  edit self,
+  _lane: Int,
+  place: Place,
+  delays: [Delay],
+  spacing: Spacing?,
+) -> Bool {
+  claim never allocates
+  claim @keeps_other_seats(old self, place)
+
+  edit tally = @tally_at(place) else return false
+  for delay in delays { tally.record(delay, spacing) }
   true
 }
 

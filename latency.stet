@@ -75,6 +75,15 @@ pub fn Writer.record(self, delay: Delay) uses Lanes {
   if not Lanes.record(@place.lane, @place, delay, @spacing) { panic(wrong_memory) }
 }
 
+// Records several delays in one handshake, which is most of what `record` costs. They all go in the
+// same interval.
+pub fn Writer.record_all(self, delays: [Delay]) uses Lanes {
+  claim never allocates
+  claim never frees
+
+  if not Lanes.record_all(@place.lane, @place, delays, @spacing) { panic(wrong_memory) }
+}
+
 pub type Collector { key: RecorderKey, spare: Tally }
   claim @spare.is_empty()
 

@@ -62,6 +62,19 @@ test "each writer is corrected by its own spacing, even in a place that another 
   expect delays_in(interval.estimated) == [10, 20, 50]
 }
 
+test "a batch counts as its delays would one at a time" (delays: List<Delay>, spacing: Spacing?) {
+  recorder = Recorder.new()
+  writer = recorder.join(spacing)
+  var collector = recorder.collector()
+  for delay in delays { writer.record(delay) }
+  singly = collector.collect()
+
+  writer.record_all(delays)
+  batched = collector.collect()
+  expect batched.raw.buckets() == singly.raw.buckets()
+  expect batched.estimated.buckets() == singly.estimated.buckets()
+}
+
 test "recorders don't see each other's delays" {
   acks = Recorder.new()
   fills = Recorder.new()
@@ -92,6 +105,7 @@ test "a writer is refused by another memory, and can't reach a tally there" {
     stranger = Recorder.new().join()
     expect stranger.place.lane == writer.place.lane and stranger.place.seat == writer.place.seat
     expect not Lanes.record(writer.place.lane, writer.place, 1, none)
+    expect not Lanes.record_all(writer.place.lane, writer.place, [1], none)
   }
 }
 
@@ -99,7 +113,9 @@ test "a writer is refused by another memory, and can't reach a tally there" {
 fn trade(recorder: Recorder, thread: Int) {
   for stay in 0..2 {
     writer = recorder.join()
-    for order in 0..3 { writer.record(thread * 6 + stay * 3 + order) }
+    first = thread * 6 + stay * 3
+    writer.record(first)
+    writer.record_all([first + 1, first + 2])
   }
 }
 
