@@ -10,6 +10,13 @@ pub type Percent = Decimal(6) where 0 <= it <= 100
 
 const units_in_100_percent = 100_000_000
 
+const reported_percentiles: List<(Text, Percent)> = [
+  ("p50", 50),
+  ("p99", 99),
+  ("p99.9", 99.9),
+  ("max", 100),
+]
+
 // `counts` stops at the highest bucket that has been used, which keeps the intervals in a window
 // small.
 pub type Histogram { counts: List<Count> = [], pub readonly total: Count = 0 }
@@ -47,6 +54,18 @@ pub fn Histogram.buckets(self) -> List<(Bucket, Count)> {
   }
 
   used
+}
+
+// A one-line report. Each figure is the top of its bucket, so it never understates a delay.
+pub Histogram is Shown {
+  fn text(self) -> Text {
+    var line = "count={@total}"
+    for (label, percent) in reported_percentiles {
+      if @percentile(percent) is some(bucket) { line.add(" {label}={bucket.high}") }
+    }
+
+    line
+  }
 }
 
 // Adds all of another histogram's samples to this one.

@@ -44,3 +44,9 @@ test "only the buckets that have samples are listed, in order" {
 test "a percentile's bucket contains the true percentile" (delays: List<Delay>, percent: Percent) {
   expect model.has_percentile(histogram_of(delays), delays, percent)
 }
+
+test "a report gives the top of each percentile's bucket" {
+  expect "{Histogram.new()}" == "count=0"
+  expect "{histogram_of(List.filled_by(1000, n => Delay(n + 1)))}"
+    == "count=1000 p50=501 p99=991 p99.9=999 max=1003"
+}
