@@ -21,9 +21,7 @@ pub type RecorderKey = tasks.Notify
 // Where a writer's tally is kept.
 pub data Place { recorder: RecorderKey, lane: Int, seat: Size }
 
-// Each operation's first argument picks the lane.
-pub locked port Lanes = Lane { add_seat, record, record_all, swap_tally }
-
+// The first argument of each method picks the lane, when it's called through the port.
 pub type Lane { seats: List<Seat> = [] }
 
 type Seat { recorder: RecorderKey, tally: Tally }

@@ -6,8 +6,8 @@ import tasks
 import ./buckets
 import ./histogram
 import ./interval
-import ./lanes { Lanes, Place, RecorderKey }
-import ./roster { Members, Roster }
+import ./lanes { Lane, Place, RecorderKey }
+import ./roster { Members }
 import ./stalls
 import ./tally { Tally }
 import ./window
@@ -32,6 +32,19 @@ pub data Memory {}
 pub Memory is Recording {
   with Roster = Members.new()
   with Lanes = lanes.all_lanes()
+}
+
+// Callers can't use these directly. They're declared here so that a `uses` list can name them.
+locked port Lanes = Lane { add_seat, record, record_all, swap_tally }
+
+locked port Roster = Members {
+  add_recorder,
+  has_recorder,
+  next_lane,
+  enroll,
+  take_vacant,
+  vacate,
+  places,
 }
 
 const wrong_memory =

@@ -6,16 +6,6 @@
 
 import ./lanes { Place, RecorderKey, lane_count }
 
-pub locked port Roster = Members {
-  add_recorder,
-  has_recorder,
-  next_lane,
-  enroll,
-  take_vacant,
-  vacate,
-  places,
-}
-
 pub type Members {
   recorders: Set<RecorderKey> = Set(),
   entries: List<Entry> = [],

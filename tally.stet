@@ -16,6 +16,7 @@ pub fn Tally.new() -> Tally {
 
 pub fn Tally.record(edit self, delay: Delay, spacing: Spacing?) {
   claim never allocates
+  claim terminates
   claim @has_recorded(old self, delay, spacing)
 
   @raw[bucket_of(delay)] += 1
