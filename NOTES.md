@@ -18,3 +18,8 @@
 4. Only a delay that's longer than the expected spacing adds estimated samples.
 5. Recording never allocates, and never waits while someone reads the figures.
 6. A rolling window holds its latest intervals, all of them and nothing else.
+
+## Other rules
+- If a recorder has several collectors, each measurement goes to just one of them.
+- A stall's estimates go in the same interval as the delay itself, however long it lasted.
+- An empty interval takes up a place in a window, as any other does.
