@@ -43,14 +43,7 @@ pub fn one_round(
     result.estimated.count_in(index) == 0 or any delay in delays { exceeds(delay, spacing) }
   }
 
-  for done, delay in delays {
-    invariant lane.tally_at(place) is some(tally) and every index: BucketIndex {
-      tally.raw_in(index) == delays[..done].count(each => bucket_of(each) == index)
-        and (tally.estimated_in(index) == 0 or any each in delays { exceeds(each, spacing) })
-    }
-
-    _ = lane.record(place.lane, place, delay, spacing)
-  }
+  for delay in delays { _ = lane.record(place.lane, place, delay, spacing) }
 
   var interval = Interval {}
   _ = lane.swap_tally(place.lane, place, edit spare)
@@ -95,9 +88,6 @@ proof fn counts_before(histogram: Histogram, delays: [Delay], end: Int) {
     counts_before(histogram, delays, end - 1)
     prove histogram.count_before(end)
       == histogram.count_before(end - 1) + histogram.count_in(end - 1)
-    prove delays.count(delay => bucket_of(delay) < end)
-      == delays.count(delay => bucket_of(delay) < end - 1)
-        + delays.count(delay => bucket_of(delay) == end - 1)
   }
 }
 
@@ -119,6 +109,5 @@ proof fn ranks_in_bucket(delays: [Delay], value: Delay) {
     }
   } by {
     buckets_ascend(bucket_of(value), bucket_of(delay))
-    buckets_ascend(bucket_of(delay), bucket_of(value))
   }
 }

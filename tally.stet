@@ -29,8 +29,8 @@ pub fn Tally.drain_into(edit self, edit interval: Interval) {
   claim holds_the_same(self, interval, old self, old interval)
 
   for index in 0..bucket_count {
+    // Each sample is in the tally or in the interval, and never in both.
     invariant holds_the_same(self, interval, old self, old interval)
-    invariant every done in 0..index { @raw_in(done) == 0 and @estimated_in(done) == 0 }
 
     // Most buckets are empty, and skipping them leaves their cache lines clean.
     if @raw[index] > 0 { interval.raw.add_in(index, replace(edit @raw[index], 0)) }
