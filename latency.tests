@@ -1,6 +1,8 @@
 import cores
+import random
 import sim
 import tasks
+import ./plain
 
 with Recording = Memory {}
 
@@ -149,4 +151,81 @@ test "a delay is in the very next interval, while other threads come and go" {
       expect delays_in(collector.collect().raw).filter(seen => seen >= 100) == [delay]
     }
   }))
+}
+
+// Does everything both to the package and to the plain version, and compares each report.
+type Twins {
+  recorder: Recorder,
+  collector: Collector,
+  window: Window,
+  pending: plain.Views = plain.Views {},
+  past: List<plain.Views> = [],
+}
+
+const twins_window = 2
+
+fn Twins.new() -> Twins {
+  recorder = Recorder.new()
+  Twins { recorder, collector: recorder.collector(), window: Window.new(twins_window) }
+}
+
+fn Twins.record(edit self, writer: Writer, delay: Delay) {
+  writer.record(delay)
+  @pending.record(delay, writer.spacing)
+}
+
+fn Twins.record_all(edit self, writer: Writer, delays: [Delay]) {
+  writer.record_all(delays)
+  for delay in delays { @pending.record(delay, writer.spacing) }
+}
+
+fn Twins.compare(edit self) {
+  interval = @collector.collect()
+  expect @pending.agrees_with(interval)
+
+  @window.push(interval)
+  @past.push(replace(edit @pending, plain.Views {}))
+  expect plain.sum_of(@past.last_items(twins_window)).agrees_with(@window.sum)
+}
+
+// The trading day's delays, but with long stalls far more often.
+fn trading_delay(edit rng: random.Rng) -> Delay {
+  sort = rng.below(2000)
+  rng.between(2000, if sort >= 20 { 8000 } else if sort > 0 { 200_000 } else { 50_000_000 })
+}
+
+test "a trading day has the plain version's reports" {
+  var twins = Twins.new(), rng = random.new(1)
+  quiet = List.filled_by(5, _ => twins.recorder.join(spacing: 10_000))
+  for _ in 0..5 {
+    busy = twins.recorder.join(spacing: 10_000)
+    for _ in 0..5000 { twins.record(busy, trading_delay(edit rng)) }
+    for writer in quiet {
+      twins.record_all(writer, List.filled_by(100, _ => trading_delay(edit rng)))
+    }
+
+    twins.compare()
+  }
+}
+
+// A delay of any magnitude, so that every doubling is as likely as any other.
+fn any_delay(edit rng: random.Rng) -> Delay { Int(rng.next() >> 1) >> rng.below(64) }
+
+type Step = record(Bool) | batch(Bool, u8) | rejoin(Bool) | collect
+
+test "any steps have the plain version's reports" (steps: [Step; 12], seed: u32) {
+  var twins = Twins.new(), rng = random.new(seed)
+  var writers = List.filled_by(2, _ => twins.recorder.join(max(any_delay(edit rng), 1)))
+  for step in steps {
+    match step {
+      :record(which) => twins.record(writers[Int(which)], any_delay(edit rng))
+      :batch(which, size) => {
+        twins.record_all(writers[Int(which)], List.filled_by(size % 8, _ => any_delay(edit rng)))
+      }
+      :rejoin(which) => writers[Int(which)] = twins.recorder.join(Spacing.of(any_delay(edit rng)))
+      :collect => twins.compare()
+    }
+  }
+
+  twins.compare()
 }
