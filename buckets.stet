@@ -1,15 +1,20 @@
 // Divides the delays into buckets that widen with the value. Each delay below 256 has a bucket to
 // itself, and from there on each doubling is divided into 128 equal buckets.
 
-const per_doubling = 128
+// The buckets of one doubling make up a row.
+pub const row_size = 128
 
 // This is enough for every delay that an Int can hold.
-pub const bucket_count = 57 * per_doubling
+pub const row_count = 57
+
+pub const bucket_count = row_count * row_size
 
 // A delay in whichever unit the program uses, such as nanoseconds.
 pub type Delay = Int where 0 <= it
 
 pub type BucketIndex = Int where 0 <= it < bucket_count
+pub type RowIndex = Int where 0 <= it < row_count
+pub type Column = Int where 0 <= it < row_size
 
 // The delays from `low` to `high`, including both.
 pub data Bucket { low: Delay, high: Delay }
@@ -19,7 +24,7 @@ pub fn bucket_of(delay: Delay) -> BucketIndex {
 
   // The shift keeps the delay's top eight bits. The 255 saves a branch for smaller delays.
   shift = (u64(delay) | 255).bit_width() - 8
-  shift * per_doubling + (delay >> shift)
+  shift * row_size + (delay >> shift)
 }
 
 pub fn bucket_at(index: BucketIndex) -> Bucket {
@@ -31,13 +36,13 @@ pub fn bucket_at(index: BucketIndex) -> Bucket {
 
 pub fn low_of(index: BucketIndex) -> Delay {
   shift = shift_of(index)
-  (index - shift * per_doubling) << shift
+  (index - shift * row_size) << shift
 }
 
 pub fn high_of(index: BucketIndex) -> Delay { low_of(index) + ((1 << shift_of(index)) - 1) }
 
 // A bucket holds 2 to this power delays.
-fn shift_of(index: BucketIndex) -> Int { max(index / per_doubling - 1, 0) }
+fn shift_of(index: BucketIndex) -> Int { max(index / row_size - 1, 0) }
 
 // No two buckets overlap, so the bucket that contains a delay is the one that it's counted in.
 pub proof fn buckets_ascend(earlier: BucketIndex, later: BucketIndex) {

@@ -50,3 +50,16 @@ test "a report gives the top of each percentile's bucket" {
   expect "{histogram_of(List.filled_by(1000, n => Delay(n + 1)))}"
     == "count=1000 p50=501 p99=991 p99.9=999 max=1003"
 }
+
+test "a row whose total outgrows an Int is still added and subtracted exactly" {
+  most = Count(Int.max_value())
+  var part = histogram_of([3, 200])
+  part.add_in(5, each(most - 2, most - 1, most + 1))
+
+  var sum = histogram_of([4])
+  for _ in 0..2 { sum.add(part) }
+  expect sum.count_in(5) == 2 * part.count_in(5) and sum.total == 2 * part.total + 1
+
+  for _ in 0..2 { sum.subtract(part) }
+  expect sum.buckets() == [(exactly(4), 1)] and sum.percentile(100) == exactly(4)
+}

@@ -8,6 +8,7 @@ import ./histogram
 import ./interval
 import ./lanes { Lane, Place, RecorderKey }
 import ./roster { Members }
+import ./row
 import ./stalls
 import ./tally { Tally }
 import ./window
@@ -17,7 +18,7 @@ must only panic explicitly
 pub type Delay = buckets.Delay
 pub type Spacing = stalls.Spacing
 pub type Bucket = buckets.Bucket
-pub type Count = histogram.Count
+pub type Count = row.Count
 pub type Percent = histogram.Percent
 pub type Histogram = histogram.Histogram
 pub type Interval = interval.Interval

@@ -2,8 +2,9 @@
 // Unlike model.tests, it can follow stalls that hide more samples than a list could hold.
 
 import ./buckets { Bucket, Delay, bucket_at, bucket_of, low_of }
-import ./histogram { Count, Histogram, Percent }
+import ./histogram { Histogram, Percent }
 import ./interval { Interval }
+import ./row { Count }
 import ./stalls { Spacing }
 
 pub type Counts { counts: List<Count> = [] }

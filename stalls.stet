@@ -5,7 +5,7 @@
 // on. As in HdrHistogram, the last one counted is the last that would have waited a whole spacing.
 
 import ./buckets { Delay, bucket_count, bucket_of, low_of }
-import ./histogram { Count }
+import ./row { Count }
 
 // The time that's expected between a thread's requests, in the same unit as its delays.
 pub type Spacing = Int where 1 <= it

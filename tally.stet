@@ -1,7 +1,7 @@
 // The live histogram that one thread records into.
 
 import ./buckets { BucketIndex, Delay, bucket_count, bucket_of }
-import ./histogram { Count }
+import ./row { Count }
 import ./interval { Interval }
 import ./stalls { Estimates, Spacing, add_hidden }
 

@@ -1,0 +1,96 @@
+// The counts of one doubling's buckets, with their total. The total lets a search or a sum skip the
+// whole row.
+
+import ./buckets { Column, row_size }
+
+// One stall can hide nearly 2^63 samples, so an Int couldn't hold the count for two.
+pub type Count = i128 where 0 <= it
+
+pub type NarrowCount = Int where 0 <= it
+
+// A row stays narrow until its total outgrows an Int. Narrow counts can be added as vectors.
+type Counts = narrow([NarrowCount; row_size]) | wide(Box<[Count; row_size]>)
+
+pub type Row { counts: Counts, pub readonly total: Count }
+  claim @total == @count_before(row_size)
+  claim @counts is :wide(_) or @total <= Int.max_value()
+
+pub inline fn Row.new() -> Row { Row { counts: :narrow([0; row_size]), total: 0 } }
+
+pub fn Row.count_in(self, column: Column) -> Count {
+  match @counts {
+    :narrow(counts) => counts[column]
+    :wide(counts) => counts[column]
+  }
+}
+
+pub fn Row.add_in(edit self, column: Column, count: Count) {
+  total = plus(@total, count)
+  if total > Int.max_value() and @counts is :narrow(counts) { @counts = :wide(widened(counts)) }
+  match edit @counts {
+    :narrow(counts) => counts[column] += Int(count)
+    :wide(counts) => counts[column] += count
+  }
+
+  @total = total
+}
+
+fn widened(counts: [NarrowCount; row_size]) -> Box<[Count; row_size]> {
+  var wide = Box.of([Count(0); row_size])
+  for column in 0..row_size { wide[column] = counts[column] }
+  wide
+}
+
+pub simd fn Row.add(edit self, other: Row) {
+  total = plus(@total, other.total)
+  if total <= Int.max_value() and edit @counts is :narrow(mine) and other.counts is :narrow(more) {
+    for column in 0..row_size { mine[column] += more[column] }
+    @total = total
+    return
+  }
+
+  for column in 0..row_size { @add_in(column, other.count_in(column)) }
+}
+
+// Takes out samples that were added earlier.
+pub simd fn Row.subtract(edit self, other: Row) {
+  match edit @counts {
+    :narrow(mine) => if other.counts is :narrow(fewer) {
+      for column in 0..row_size { mine[column] -= fewer[column] }
+    } else {
+      for column in 0..row_size { mine[column] -= Int(other.count_in(column)) }
+    }
+    :wide(mine) => for column in 0..row_size { mine[column] -= other.count_in(column) }
+  }
+
+  @total -= other.total
+}
+
+// Returns the column of the sample at this position in sorted order, counting from 1.
+pub fn Row.column_of_rank(self, rank: Count) -> Column {
+  require 1 <= rank <= @total
+
+  var left = rank
+  for column in 0..row_size {
+    count = @count_in(column)
+    if left <= count { return column }
+    left -= count
+  }
+
+  panic("the counts add up to the total")
+}
+
+pub inline fn plus(a: Count, b: Count) -> Count {
+  claim result == a + b
+
+  a.checked_add(b) else panic("there are fewer than 2^127 samples")
+}
+
+// The number of samples in the columns before this one.
+pub spec fn Row.count_before(self, column: Int) -> Int {
+  end = max(0, min(column, row_size))
+  match @counts {
+    :narrow(counts) => counts[..end].sum()
+    :wide(counts) => counts[..end].sum()
+  }
+}
