@@ -16,7 +16,7 @@ const reported_percentiles: List<(Text, Percent)> = [
 ]
 
 // `rows` stops at the highest that has been used.
-pub type Histogram { rows: List<Row> = [], pub readonly total: Count = 0 }
+pub type Histogram { internal readonly rows: List<Row> = [], pub readonly total: Count = 0 }
   where rows.size <= row_count
   tested claim @total == @rows.sum(row => row.total)
 
@@ -25,6 +25,13 @@ pub fn Histogram.new() -> Histogram {
   tested claim every index: BucketIndex { result.count_in(index) == 0 }
 
   Histogram {}
+}
+
+// Returns an empty histogram that won't have to grow for its first `rows` rows.
+internal fn Histogram.with_room(rows: Int) -> Histogram {
+  var histogram = Histogram {}
+  histogram.rows.reserve_exact(rows)
+  histogram
 }
 
 // Returns the bucket that contains the smallest sample which `percent` of the samples don't exceed.

@@ -7,15 +7,26 @@ import ./buckets { Column, row_size }
 pub type Count = i128 where 0 <= it
 
 pub type NarrowCount = Int where 0 <= it
+pub type NarrowCounts = [NarrowCount; row_size]
 
 // A row stays narrow until its total outgrows an Int. Narrow counts can be added as vectors.
-type Counts = narrow([NarrowCount; row_size]) | wide(Box<[Count; row_size]>)
+type Counts = narrow(NarrowCounts) | wide(Box<[Count; row_size]>)
 
 pub type Row { counts: Counts, pub readonly total: Count }
   claim @total == @count_before(row_size)
   claim @counts is :wide(_) or @total <= Int.max_value()
 
 pub inline fn Row.new() -> Row { Row { counts: :narrow([0; row_size]), total: 0 } }
+
+pub simd fn Row.of(counts: NarrowCounts) -> Row {
+  var total = 0
+  for count in counts { total += count }
+  Row { counts: :narrow(counts), total }
+}
+
+pub fn Row.narrow_counts(self) -> read NarrowCounts? {
+  if @counts is :narrow(counts) { counts } else { none }
+}
 
 pub fn Row.count_in(self, column: Column) -> Count {
   match @counts {
@@ -35,7 +46,7 @@ pub fn Row.add_in(edit self, column: Column, count: Count) {
   @total = total
 }
 
-fn widened(counts: [NarrowCount; row_size]) -> Box<[Count; row_size]> {
+fn widened(counts: NarrowCounts) -> Box<[Count; row_size]> {
   var wide = Box.of([Count(0); row_size])
   for column in 0..row_size { wide[column] = counts[column] }
   wide

@@ -2,20 +2,15 @@
 
 import ./buckets { BucketIndex }
 import ./interval { Interval }
+import ./packed { Packed, pack }
 
 // `sum` is kept up to date, so a report costs the same however long the window is.
 pub type Window {
   length: Int,
-  intervals: List<Interval> = [],  // The oldest is first.
+  intervals: Deque<Packed> = Deque(),  // The oldest is first.
   pub readonly sum: Interval = Interval {},
 } where 1 <= length and intervals.size <= length
-  claim every index: BucketIndex {
-    @sum.raw.count_in(index) == @intervals.sum(each => each.raw.count_in(index))
-  }
-
-  claim every index: BucketIndex {
-    @sum.estimated.count_in(index) == @intervals.sum(each => each.estimated.count_in(index))
-  }
+  tested claim is_sum_of(@sum, @intervals.map(packed => packed.unpack()))
 
 // Returns an empty window that holds the latest `length` intervals.
 pub fn Window.new(length: Int) -> Window {
@@ -27,17 +22,25 @@ pub fn Window.new(length: Int) -> Window {
 
 // Adds an interval, even an empty one, and drops the oldest if the window was full.
 pub fn Window.push(edit self, take interval: Interval) {
-  spec all = old @intervals + [old interval]
+  spec all = (old @intervals).map(packed => packed.unpack()) + [old interval]
 
-  claim identical(@intervals, all[max(all.size - @length, 0)..]) and @length == old @length
+  tested claim is_sum_of(@sum, all[max(all.size - @length, 0)..])
+  claim @intervals.size == min(old @intervals.size + 1, @length) and @length == old @length
 
-  if @intervals.size == @length {
-    oldest = @intervals.remove(0)
+  if @intervals.size == @length and @intervals.pop_front() is some(packed) {
+    oldest = packed.unpack()
     @sum.raw.subtract(oldest.raw)
     @sum.estimated.subtract(oldest.estimated)
   }
 
   @sum.raw.add(interval.raw)
   @sum.estimated.add(interval.estimated)
-  @intervals.push(interval)
+  @intervals.push_back(pack(interval))
+}
+
+spec fn is_sum_of(sum: Interval, intervals: [Interval]) -> Bool {
+  every index: BucketIndex {
+    sum.raw.count_in(index) == intervals.sum(each => each.raw.count_in(index))
+      and sum.estimated.count_in(index) == intervals.sum(each => each.estimated.count_in(index))
+  }
 }
