@@ -4,25 +4,26 @@
 // that were due meanwhile. They would have waited `delay - spacing`, `delay - 2 * spacing` and so
 // on. As in HdrHistogram, the last one counted is the last that would have waited a whole spacing.
 
-import ./buckets { Delay, bucket_count, bucket_of, low_of }
-import ./row { Count }
+import ./buckets { BucketIndex, Delay, bucket_of, low_of, row_size }
 
 // The time that's expected between a thread's requests, in the same unit as its delays.
 pub type Spacing = Int where 1 <= it
 
-pub type Estimates = [Count; bucket_count]
-
-// Takes one step for each bucket that gains samples, so even the longest stall takes few.
-pub fn add_hidden(edit estimates: Estimates, delay: Delay, spacing: Spacing) {
-  claim if delay <= spacing { identical(estimates, old estimates) }
-
+// Calls `add` once for each bucket that gains samples, so even the longest stall takes few steps.
+pub inline fn each_hidden(delay: Delay, spacing: Spacing, add: fn(BucketIndex, u64)) {
   var longest = delay - spacing
   while longest >= spacing {
     decreases longest
 
+    // Most stalls only reach buckets that are no wider than the spacing, and need no division.
     index = bucket_of(longest)
-    count = u64((longest - max(low_of(index), spacing)) / spacing + 1)
-    estimates[index] += count
-    longest -= Int(count) * spacing
+    count = if longest / row_size < spacing {
+      1
+    } else {
+      (longest - max(low_of(index), spacing)) / spacing + 1
+    }
+
+    add(index, u64(count))
+    longest -= count * spacing
   }
 }

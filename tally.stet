@@ -3,10 +3,10 @@
 import ./buckets { BucketIndex, Delay, bucket_count, bucket_of }
 import ./row { Count }
 import ./interval { Interval }
-import ./stalls { Estimates, Spacing, add_hidden }
+import ./stalls { Spacing, each_hidden }
 
 // Every bucket is allocated from the start, and behind a Box, so a swap only moves pointers.
-pub type Tally { raw: Box<[u64; bucket_count]>, estimated: Box<Estimates> }
+pub type Tally { raw: Box<[u64; bucket_count]>, estimated: Box<[Count; bucket_count]> }
 
 pub fn Tally.new() -> Tally {
   claim result.is_empty()
@@ -20,7 +20,8 @@ pub fn Tally.record(edit self, delay: Delay, spacing: Spacing?) {
   claim @has_recorded(old self, delay, spacing)
 
   @raw[bucket_of(delay)] += 1
-  if spacing is some(expected) { add_hidden(edit @estimated.value, delay, expected) }
+  expected = spacing else return
+  each_hidden(delay, expected, (index, count) => { @estimated[index] += count })
 }
 
 // Moves every count into `interval`, which leaves this tally ready to be the next spare.

@@ -59,6 +59,15 @@ test "estimates match the plain list where buckets are wider than the spacing" {
   )
 }
 
+test "estimates match the plain list where buckets become wider than the spacing" {
+  spacing = each(1, 2, 3, 4, 5)
+  delay = 128 * spacing + each(-1..12)
+  expect model.counts_exactly(
+    after_one(delay, spacing).estimated,
+    model.hidden_samples(delay, spacing),
+  )
+}
+
 test "the longest stalls at the shortest spacing are counted exactly" {
   var tally = Tally.new()
   for _ in 0..3 { tally.record(Int.max_value(), 1) }
