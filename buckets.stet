@@ -27,6 +27,11 @@ pub fn bucket_of(delay: Delay) -> BucketIndex {
   shift * row_size + (delay >> shift)
 }
 
+// A tally marks the rows that it has used in a mask, so that draining it can skip the rest.
+pub inline fn row_bit(index: BucketIndex) -> u64 { u64(1) << (index / row_size) }
+
+pub inline fn has_row(mask: u64, at: RowIndex) -> Bool { (mask >> at) & 1 == 1 }
+
 pub fn bucket_at(index: BucketIndex) -> Bucket {
   // A bucket's ends differ by less than 1 part in 128.
   claim result.low == result.high or 0 < (result.high - result.low) * 128 < result.low

@@ -9,7 +9,7 @@
 import cursor { Cursor }
 import leb128
 import masks
-import ./buckets { row_count, row_size }
+import ./buckets { has_row, row_count, row_size }
 import ./histogram { Histogram }
 import ./interval { Interval }
 import ./row { NarrowCount, NarrowCounts, Row }
@@ -59,7 +59,7 @@ fn read_histogram(edit input: Cursor) -> Histogram {
   used = input.le64()
   var histogram = Histogram.with_room(used.bit_width())
   for at in 0..row_count {
-    if (used >> at) & 1 == 1 { histogram.add_row(at, Row.of(read_row(edit input))) }
+    if has_row(used, at) { histogram.add_row(at, Row.of(read_row(edit input))) }
   }
 
   histogram

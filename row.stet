@@ -1,6 +1,7 @@
 // The counts of one doubling's buckets, with their total. The total lets a search or a sum skip the
 // whole row.
 
+import arrays
 import ./buckets { Column, row_size }
 
 // One stall can hide nearly 2^63 samples, so an Int couldn't hold the count for two.
@@ -24,6 +25,13 @@ pub simd fn Row.of(counts: NarrowCounts) -> Row {
   Row { counts: :narrow(counts), total }
 }
 
+pub fn Row.of_wide(counts: [Count; row_size]) -> Row {
+  var total = Count(0)
+  for count in counts { total = plus(total, count) }
+  if total > Int.max_value() { return Row { counts: :wide(Box.of(counts)), total } }
+  Row { counts: :narrow(arrays.map(counts, count => NarrowCount(count))), total }
+}
+
 pub fn Row.narrow_counts(self) -> read NarrowCounts? {
   if @counts is :narrow(counts) { counts } else { none }
 }
@@ -37,19 +45,16 @@ pub fn Row.count_in(self, column: Column) -> Count {
 
 pub fn Row.add_in(edit self, column: Column, count: Count) {
   total = plus(@total, count)
-  if total > Int.max_value() and @counts is :narrow(counts) { @counts = :wide(widened(counts)) }
+  if total > Int.max_value() and @counts is :narrow(counts) {
+    @counts = :wide(Box.of(arrays.map(counts, narrow => Count(narrow))))
+  }
+
   match edit @counts {
     :narrow(counts) => counts[column] += Int(count)
     :wide(counts) => counts[column] += count
   }
 
   @total = total
-}
-
-fn widened(counts: NarrowCounts) -> Box<[Count; row_size]> {
-  var wide = Box.of([Count(0); row_size])
-  for column in 0..row_size { wide[column] = counts[column] }
-  wide
 }
 
 pub simd fn Row.add(edit self, other: Row) {

@@ -1,17 +1,29 @@
 // The live histogram that one thread records into.
 
-import ./buckets { BucketIndex, Delay, bucket_count, bucket_of }
-import ./row { Count }
+import arrays
+import ./buckets { BucketIndex, Delay, bucket_of, has_row, row_bit, row_count, row_size }
+import ./row { Count, Row }
 import ./interval { Interval }
 import ./stalls { Spacing, each_hidden }
 
-// Every bucket is allocated from the start, and behind a Box, so a swap only moves pointers.
-pub type Tally { raw: Box<[u64; bucket_count]>, estimated: Box<[Count; bucket_count]> }
+// Every bucket is allocated from the start, and behind a Box, so a swap only moves a pointer.
+pub type Tally { counts: Box<Counts> }
+  claim every index: BucketIndex {
+    (has_row(@counts.raw_rows, index / row_size) or @raw_in(index) == 0)
+      and (has_row(@counts.estimated_rows, index / row_size) or @estimated_in(index) == 0)
+  }
+
+type Counts {
+  raw_rows: u64 = 0,
+  estimated_rows: u64 = 0,
+  raw: [[u64; row_size]; row_count] = [[0; row_size]; row_count],
+  estimated: [[Count; row_size]; row_count] = [[0; row_size]; row_count],
+}
 
 pub fn Tally.new() -> Tally {
   claim result.is_empty()
 
-  Tally { raw: Box.of([u64(0); bucket_count]), estimated: Box.of([Count(0); bucket_count]) }
+  Tally { counts: Box.of(Counts {}) }
 }
 
 pub fn Tally.record(edit self, delay: Delay, spacing: Spacing?) {
@@ -19,9 +31,16 @@ pub fn Tally.record(edit self, delay: Delay, spacing: Spacing?) {
   claim terminates
   claim @has_recorded(old self, delay, spacing)
 
-  @raw[bucket_of(delay)] += 1
+  edit counts = @counts.value
+  bucket = bucket_of(delay)
+  counts.raw[bucket / row_size][bucket % row_size] += 1
+  counts.raw_rows |= row_bit(bucket)
+
   expected = spacing else return
-  each_hidden(delay, expected, (index, count) => { @estimated[index] += count })
+  each_hidden(delay, expected, (index, count) => {
+    counts.estimated[index / row_size][index % row_size] += count
+    counts.estimated_rows |= row_bit(index)
+  })
 }
 
 // Moves every count into `interval`, which leaves this tally ready to be the next spare.
@@ -29,21 +48,30 @@ pub fn Tally.drain_into(edit self, edit interval: Interval) {
   claim @is_empty()
   claim holds_the_same(self, interval, old self, old interval)
 
-  for index in 0..bucket_count {
-    // Each sample is in the tally or in the interval, and never in both.
-    invariant holds_the_same(self, interval, old self, old interval)
+  edit counts = @counts.value
+  for at in 0..row_count {
+    if has_row(counts.raw_rows, at) {
+      interval.raw.add_row(at, Row.of_wide(arrays.map(counts.raw[at], count => Count(count))))
+      counts.raw[at] = [0; row_size]
+    }
 
-    // Most buckets are empty, and skipping them leaves their cache lines clean.
-    if @raw[index] > 0 { interval.raw.add_in(index, replace(edit @raw[index], 0)) }
-    if @estimated[index] > 0 {
-      interval.estimated.add_in(index, replace(edit @estimated[index], 0))
+    if has_row(counts.estimated_rows, at) {
+      interval.estimated.add_row(at, Row.of_wide(counts.estimated[at]))
+      counts.estimated[at] = [0; row_size]
     }
   }
+
+  counts.raw_rows = 0
+  counts.estimated_rows = 0
 }
 
-pub spec fn Tally.raw_in(self, index: BucketIndex) -> Int { @raw[index] }
+pub spec fn Tally.raw_in(self, index: BucketIndex) -> Int {
+  @counts.raw[index / row_size][index % row_size]
+}
 
-pub spec fn Tally.estimated_in(self, index: BucketIndex) -> Int { @estimated[index] }
+pub spec fn Tally.estimated_in(self, index: BucketIndex) -> Int {
+  @counts.estimated[index / row_size][index % row_size]
+}
 
 pub spec fn Tally.is_empty(self) -> Bool {
   every index: BucketIndex { @raw_in(index) == 0 and @estimated_in(index) == 0 }
