@@ -4,10 +4,15 @@
 // while it swaps the writer's tally for an empty one. So a delay is counted wholly before a swap or
 // wholly after it, and nobody writes to a tally once the collector has it.
 //
-// A panic in these methods would end the process, so they return false for a place that isn't here.
+// A writer starts with a compact tally. It can't allocate when that runs out of room, so it moves
+// its counts to the recorder's overflow, which is a full tally that the writers share. The next
+// collection then gives it a full tally of its own.
+//
+// A panic in these methods would end the process, so they do nothing for a place that isn't here.
 
 import tasks
-import ./buckets { Delay }
+import ./buckets { BucketIndex, Delay }
+import ./compact { Compact }
 import ./stalls { Spacing }
 import ./tally { Tally }
 
@@ -15,16 +20,22 @@ import ./tally { Tally }
 // though each still has its own tally.
 pub const lane_count = 128
 
+// No writer is given this lane, so one that has room never waits for one that hasn't.
+pub const overflow_lane = lane_count - 1
+
 // Identifies a recorder. Unlike a counter, it isn't repeated under another `with`.
 pub type RecorderKey = tasks.Notify
 
-// Where a writer's tally is kept.
+// Where a tally is kept.
 pub data Place { recorder: RecorderKey, lane: Int, seat: Size }
 
 // The first argument of each method picks the lane, when it's called through the port.
 pub type Lane { seats: List<Seat> = [] }
 
-type Seat { recorder: RecorderKey, tally: Tally }
+type Seat { recorder: RecorderKey, tally: Tally, needs_full: Bool }
+
+// Only `swapped` changes anything. `idle` saves the collector from making a full spare for nothing.
+pub type Swap = swapped | idle | needs_full | missing
 
 pub fn all_lanes() -> List<Lane> {
   claim result.size == lane_count
@@ -37,22 +48,25 @@ pub fn Lane.add_seat(edit self, lane: Int, recorder: RecorderKey, take tally: Ta
   claim @tally_at(result) is some(added) and identical(added, old tally)
   claim result.seat == old @seats.size and @keeps_other_seats(old self, result)
 
-  @seats.push(Seat { recorder, tally })
+  @seats.push(Seat { recorder, needs_full: tally is :full(_), tally })
   Place { recorder, lane, seat: @seats.size - 1 }
 }
 
-pub fn Lane.record(edit self, _lane: Int, place: Place, delay: Delay, spacing: Spacing?) -> Bool {
-  claim never allocates
-  claim result == ((old self).tally_at(place) is not none)
-  claim if (old self).tally_at(place) is some(before) {
-    @tally_at(place) is some(after) and after.has_recorded(before, delay, spacing)
-  }
+pub fn Lane.find_overflow(self, lane: Int, recorder: RecorderKey) -> Place? {
+  Place { recorder, lane, seat: try @seats.find_where(seat => seat.recorder == recorder) }
+}
 
+// A recorder's first writers may all bring an overflow at once, and only one is kept.
+pub fn Lane.add_overflow(edit self, lane: Int, recorder: RecorderKey, take tally: Tally) -> Place {
+  @find_overflow(lane, recorder) else @add_seat(lane, recorder, tally)
+}
+
+pub inline fn Lane.count(edit self, _lane: Int, place: Place, bucket: BucketIndex) -> Bool {
+  claim never allocates
   claim @keeps_other_seats(old self, place)
 
-  edit tally = @tally_at(place) else return false
-  tally.record(delay, spacing)
-  true
+  edit seat = @seat_at(place) else return false
+  seat.tally.count(bucket)
 }
 
 pub fn Lane.record_all(
@@ -65,31 +79,57 @@ pub fn Lane.record_all(
   claim never allocates
   claim @keeps_other_seats(old self, place)
 
-  edit tally = @tally_at(place) else return false
-  for delay in delays { tally.record(delay, spacing) }
-  true
+  edit seat = @seat_at(place) else return false
+  seat.tally.record_all(delays, spacing)
 }
 
-pub fn Lane.swap_tally(edit self, _lane: Int, place: Place, edit spare: Tally) -> Bool {
+// Takes the counts out of a compact tally that has run out of room, if it has any.
+pub fn Lane.give_up_counts(edit self, _lane: Int, place: Place) -> Compact? {
   claim never allocates
-  claim result == ((old self).tally_at(place) is not none)
-  claim if (old self).tally_at(place) is some(before) {
-    identical(spare, before) and @tally_at(place) is some(after) and identical(after, old spare)
-  }
-
   claim @keeps_other_seats(old self, place)
 
-  edit tally = @tally_at(place) else return false
-  swap(edit tally, edit spare)
+  edit seat = try @seat_at(place)
+  seat.needs_full = true
+  if edit seat.tally is :compact(compact) and compact.has_samples() {
+    return replace(edit compact.value, Compact.new())
+  }
+
+  none
+}
+
+pub fn Lane.accept_counts(edit self, _lane: Int, overflow: Place, counts: Compact) -> Bool {
+  claim never allocates
+  claim @keeps_other_seats(old self, overflow)
+
+  edit seat = @seat_at(overflow) else return false
+  :full(full) = edit seat.tally else return false
+  full.add_compact(counts)
   true
 }
 
-pub fn Lane.tally_at(self, place: Place) -> edit Tally? {
-  edit seat = try @seats.get(place.seat)
-  if seat.recorder == place.recorder { seat.tally } else { none }
+pub fn Lane.swap_tally(edit self, _lane: Int, place: Place, edit spare: Tally) -> Swap {
+  claim never allocates
+  claim @keeps_other_seats(old self, place)
+
+  edit seat = @seat_at(place) else return :missing
+  if seat.tally is :full(full) and not full.has_samples() { return :idle }
+  if seat.needs_full and spare is :compact(_) { return :needs_full }
+  swap(edit seat.tally, edit spare)
+  :swapped
 }
+
+fn Lane.seat_at(self, place: Place) -> edit Seat? {
+  edit seat = try @seats.get(place.seat)
+  if seat.recorder == place.recorder { seat } else { none }
+}
+
+pub fn Lane.tally_at(self, place: Place) -> read Tally? { @seat_at(place)?.tally }
 
 spec fn Lane.keeps_other_seats(self, before: Lane, changed: Place) -> Bool {
   @seats.size >= before.seats.size
     and every at, seat in before.seats { at == changed.seat or identical(@seats[at], seat) }
+}
+
+pub spec fn Lane.needs_full(self, place: Place) -> Bool {
+  @seat_at(place) is some(seat) and seat.needs_full
 }

@@ -2,11 +2,13 @@
 
 pub module
 
+import hint
 import tasks
-import ./buckets
+import ./buckets { bucket_of }
+import ./compact { Compact }
 import ./histogram
 import ./interval
-import ./lanes { Lane, Place, RecorderKey }
+import ./lanes { Lane, Place, RecorderKey, overflow_lane }
 import ./roster { Members }
 import ./row
 import ./stalls
@@ -36,7 +38,16 @@ pub Memory is Recording {
 }
 
 // Callers can't use these directly. They're declared here so that a `uses` list can name them.
-locked port Lanes = Lane { add_seat, record, record_all, swap_tally }
+locked port Lanes = Lane {
+  add_seat,
+  find_overflow,
+  add_overflow,
+  count,
+  record_all,
+  give_up_counts,
+  accept_counts,
+  swap_tally,
+}
 
 locked port Roster = Members {
   add_recorder,
@@ -66,27 +77,44 @@ pub fn Recorder.new() -> Recorder uses tasks, Roster {
 // Its stalls then add estimates to the corrected view.
 pub fn Recorder.join(self, spacing: Spacing? = none) -> Writer uses Roster, Lanes {
   if not Roster.has_recorder(@key) { panic(wrong_memory) }
-  Writer { place: Roster.take_vacant(@key) else @add_place(), spacing }
+  overflow = Lanes.find_overflow(overflow_lane, @key)
+    else Lanes.add_overflow(overflow_lane, @key, Tally.new_full())
+
+  Writer {
+    place: Roster.take_vacant(@key) else @add_place(),
+    overflow,
+    spacing,
+    longest_plain: stalls.longest_without_estimates(spacing),
+  }
 }
 
 fn Recorder.add_place(self) -> Place {
   // The tally has to be in its lane before a collector can learn of the place.
-  place = Lanes.add_seat(Roster.next_lane(), @key, Tally.new())
+  place = Lanes.add_seat(Roster.next_lane(), @key, Tally.new_compact())
   Roster.enroll(place)
   place
 }
 
-pub fn Recorder.collector(self) -> Collector { Collector { key: @key, spare: Tally.new() } }
+pub fn Recorder.collector(self) -> Collector { Collector { key: @key } }
 
 // One thread's way to record. Dropping it leaves the recorder, and what it recorded is still
 // collected.
-pub unique type Writer { place: Place, spacing: Spacing? } cleanup Roster.vacate(place)
+pub unique type Writer {
+  place: Place,
+  overflow: Place,
+  spacing: Spacing?,
+  longest_plain: Delay,  // A delay up to this one adds no estimates.
+} cleanup Roster.vacate(place)
 
-pub fn Writer.record(self, delay: Delay) uses Lanes {
+pub inline fn Writer.record(self, delay: Delay) uses Lanes {
   claim never allocates
   claim never frees
 
-  if not Lanes.record(@place.lane, @place, delay, @spacing) { panic(wrong_memory) }
+  if delay > @longest_plain {
+    @record_all([delay])
+  } else if not Lanes.count(@place.lane, @place, bucket_of(delay)) {
+    @record_in_overflow([delay])
+  }
 }
 
 // Records several delays in one handshake, which is most of what `record` costs. They all go in the
@@ -95,11 +123,31 @@ pub fn Writer.record_all(self, delays: [Delay]) uses Lanes {
   claim never allocates
   claim never frees
 
-  if not Lanes.record_all(@place.lane, @place, delays, @spacing) { panic(wrong_memory) }
+  if not Lanes.record_all(@place.lane, @place, delays, @spacing) { @record_in_overflow(delays) }
 }
 
-pub type Collector { key: RecorderKey, spare: Tally }
-  claim @spare.is_empty()
+// Also empties the writer's own tally, so that later delays have room there.
+fn Writer.record_in_overflow(self, delays: [Delay]) {
+  hint.no_inline()
+
+  // Both locks are held, or a collector could miss the counts while they're in neither tally.
+  is_recorded = atomic Lanes[@place.lane, overflow_lane] {
+    if Lanes.give_up_counts(@place.lane, @place) is some(counts) {
+      _ = Lanes.accept_counts(overflow_lane, @overflow, counts)
+    }
+
+    Lanes.record_all(overflow_lane, @overflow, delays, @spacing)
+  }
+
+  if not is_recorded { panic(wrong_memory) }
+}
+
+pub type Collector {
+  key: RecorderKey,
+  spare: Tally = Tally.new_compact(),
+  full_spare: Tally? = none,                       // Most collectors never need one.
+  gathered: Box<Compact> = Box.of(Compact.new()),  // Compact tallies are added up here first.
+}
 
 // Returns what has been recorded and not yet collected. A delay that's recorded during this call is
 // either in this interval or in the next.
@@ -107,12 +155,32 @@ pub fn Collector.collect(edit self) -> Interval uses Roster, Lanes {
   if not Roster.has_recorder(@key) { panic(wrong_memory) }
 
   var collected = Interval {}
-  for place in Roster.places(@key) {
-    if not Lanes.swap_tally(place.lane, place, edit @spare) { panic("a listed place has a tally") }
+  for place in Roster.places(@key) { @collect_from(place, edit collected) }
 
-    // The lock is free again, and the writer carries on with what was the spare.
-    @spare.drain_into(edit collected)
+  // This comes last, since a writer may move its counts here just before its own tally is swapped.
+  if Lanes.find_overflow(overflow_lane, @key) is some(overflow) {
+    @collect_from(overflow, edit collected)
   }
 
+  @gathered.drain_into(edit collected)
   collected
+}
+
+// After a swap the lock is free again, and the writer carries on with what was the spare.
+fn Collector.collect_from(edit self, place: Place, edit collected: Interval) {
+  match Lanes.swap_tally(place.lane, place, edit @spare) {
+    :swapped => {
+      :compact(compact) = edit @spare else panic("a compact spare is swapped for a compact tally")
+      if not @gathered.has_room_for(compact.value) { @gathered.drain_into(edit collected) }
+      compact.merge_into(edit @gathered.value)
+    }
+    :needs_full => {
+      var tally = @full_spare.take() else Tally.new_full()
+      _ = Lanes.swap_tally(place.lane, place, edit tally)
+      tally.drain_into(edit collected)
+      if tally is :full(_) { @full_spare = tally }
+    }
+    :idle => {}
+    :missing => panic("a listed place has a tally")
+  }
 }

@@ -95,7 +95,8 @@ test "there can be more writers than lanes, each with its own tally" {
 
   places = writers.map(writer => writer.place)
   expect Set.of(places.map(place => (place.lane, place.seat))).size == 200
-  expect Set.of(places[..128].map(place => place.lane)).size == 128
+  expect Set.of(places[..127].map(place => place.lane)).size == 127
+  expect places.all(place => place.lane != overflow_lane)
 
   var collector = recorder.collector()
   expect delays_in(collector.collect().raw) == List.filled_by(200, delay => delay)
@@ -106,8 +107,9 @@ test "a writer is refused by another memory, and can't reach a tally there" {
   with Recording = Memory {} {
     stranger = Recorder.new().join()
     expect stranger.place.lane == writer.place.lane and stranger.place.seat == writer.place.seat
-    expect not Lanes.record(writer.place.lane, writer.place, 1, none)
+    expect not Lanes.count(writer.place.lane, writer.place, 1)
     expect not Lanes.record_all(writer.place.lane, writer.place, [1], none)
+    expect not Lanes.record_all(overflow_lane, writer.overflow, [1], none)
   }
 }
 
@@ -228,4 +230,79 @@ test "any steps have the plain version's reports" (steps: [Step; 12], seed: u32)
   }
 
   twins.compare()
+}
+
+test "a bucket that fills a compact tally carries on counting, over several intervals" {
+  var twins = Twins.new()
+  writer = twins.recorder.join(spacing: 10)
+  nearly_full = List<Delay>.filled(65_534, 7)
+  for _ in 0..3 {
+    twins.record_all(writer, nearly_full)
+    for delay in [7, each(7, 35), 7, 7] { twins.record(writer, delay) }
+    twins.compare()
+  }
+}
+
+test "tallies that are too full to add up in 16 bits are still added exactly" {
+  var twins = Twins.new()
+  writers = List.filled_by(3, _ => twins.recorder.join())
+  for at, size in [30_000, each(35_535, 35_536), 1] {
+    twins.record_all(writers[at], List<Delay>.filled(size, 7))
+  }
+
+  twins.compare()
+}
+
+test "delays at the edges of what a compact tally holds are counted exactly" {
+  var twins = Twins.new()
+  writer = twins.recorder.join(each(none, 1, 256, 257, 513, 1 << 31))
+  for _ in 0..2 { twins.record(writer, (1 << 32) - 1) }
+  twins.record(writer, 1 << 32)
+  twins.compare()
+}
+
+test "a writer that outgrows its tally only shares the overflow until the next collection" {
+  recorder = Recorder.new()
+  var collector = recorder.collector()
+  writer = recorder.join()
+  writer.record(1 << 40)
+  expect collector.collect().raw.total == 1
+
+  for _ in 0..2 {
+    expect Lanes.record_all(writer.place.lane, writer.place, [1 << 40], none)
+    expect collector.collect().raw.total == 1
+  }
+}
+
+test "counts that move to the overflow during a collection are neither late nor split up" {
+  recorder = Recorder.new()
+  writers = List.filled_by(2, _ => recorder.join(spacing: 1 << 32))
+  for writer in writers { writer.record(1) }
+
+  var collector = recorder.collector()
+  during = simulate(only: [], () => cores.map([0, 1, 2], thread => {
+    if thread < 2 {
+      // This stall hides two requests, and is too long for a compact tally.
+      writers[thread].record_all([2, 3 << 32])
+      return Interval {}
+    }
+
+    var racing = recorder.collector()
+    racing.collect()
+  }))[2]
+
+  after = collector.collect()
+  expect during.raw.count_in(1) == 2 and after.raw.count_in(1) == 0
+  expect during.raw.count_in(2) + after.raw.count_in(2) == 2
+  for interval in [during, after] {
+    batches = interval.raw.count_in(2)
+    expect interval.raw.count_in(bucket_of(3 << 32)) == batches
+    expect interval.estimated.total == 2 * batches
+  }
+}
+
+test "writers that join at once share one overflow" {
+  recorder = Recorder.new()
+  overflows = simulate(only: [], () => cores.map([0, 1, 2], _ => recorder.join().overflow))
+  expect Set.of(overflows).size == 1
 }

@@ -3,11 +3,12 @@
 import ./buckets {
   Bucket, BucketIndex, Delay, bucket_count, bucket_of, buckets_ascend, high_of, low_of,
 }
+import ./full { exceeds }
 import ./histogram { Histogram, Percent }
 import ./interval { Interval }
 import ./lanes { Lane, Place }
-import ./stalls { Spacing }
-import ./tally { Tally, exceeds }
+import ./stalls { Spacing, longest_without_estimates }
+import ./tally { Tally }
 
 // Whether `value` is the smallest of the delays that `percent` of them don't exceed.
 spec fn is_true_percentile(value: Int, delays: [Delay], percent: Percent) -> Bool {
@@ -27,28 +28,39 @@ spec fn counts_exactly(histogram: Histogram, delays: [Delay]) -> Bool {
 }
 
 // A lane's lock puts its calls in some order, so one place sees a run of delays and then a swap,
-// over and over. This is one such round. The interval has exactly that round's delays, whatever the
-// spacing, and the round ends as it began, so nothing is left over to be counted in the next.
+// over and over. This is one such round. The interval has exactly the delays that the tally
+// accepted, which are returned with it, whatever the spacing. The round ends as it began, so
+// nothing is left over to be counted in the next.
 pub fn one_round(
   edit lane: Lane,
   place: Place,
   edit spare: Tally,
   delays: [Delay],
   spacing: Spacing?,
-) -> Interval {
+) -> (Interval, List<Delay>) {
   proved require spare.is_empty() and lane.tally_at(place) is some(tally) and tally.is_empty()
+  proved require spare is :full(_) or not lane.needs_full(place)
   claim spare.is_empty() and lane.tally_at(place) is some(tally) and tally.is_empty()
-  claim counts_exactly(result.raw, delays)
+  claim counts_exactly(result.0.raw, result.1)
   claim every index: BucketIndex {
-    result.estimated.count_in(index) == 0 or any delay in delays { exceeds(delay, spacing) }
+    result.0.estimated.count_in(index) == 0 or any delay in delays { exceeds(delay, spacing) }
   }
 
-  for delay in delays { _ = lane.record(place.lane, place, delay, spacing) }
+  var accepted = List<Delay>()
+  for delay in delays {
+    is_accepted = if delay > longest_without_estimates(spacing) {
+      lane.record_all(place.lane, place, [delay], spacing)
+    } else {
+      lane.count(place.lane, place, bucket_of(delay))
+    }
+
+    if is_accepted { accepted.push(delay) }
+  }
 
   var interval = Interval {}
   _ = lane.swap_tally(place.lane, place, edit spare)
   spare.drain_into(edit interval)
-  interval
+  (interval, accepted)
 }
 
 // A percentile's bucket contains the true percentile of the delays that a histogram has counted.

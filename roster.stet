@@ -4,13 +4,13 @@
 // A place is never removed. When its writer leaves, the counts stay there for the next collection,
 // and a later writer may add to them. So leaving needs no handshake, and can't lose anything.
 
-import ./lanes { Place, RecorderKey, lane_count }
+import ./lanes { Place, RecorderKey, overflow_lane }
 
 pub type Members {
   recorders: Set<RecorderKey> = Set(),
   entries: List<Entry> = [],
   lane_to_use: Int = 0,
-} where 0 <= lane_to_use < lane_count
+} where 0 <= lane_to_use < overflow_lane
 
 type Entry { place: Place, is_vacant: Bool }
 
@@ -20,10 +20,10 @@ pub fn Members.add_recorder(edit self, recorder: RecorderKey) { @recorders.add(r
 
 pub fn Members.has_recorder(self, recorder: RecorderKey) -> Bool { @recorders.has(recorder) }
 
-// Returns each lane in turn, so that none is shared until all are in use.
+// Returns each of the writers' lanes in turn, so that none is shared until all are in use.
 pub fn Members.next_lane(edit self) -> Int {
   lane = @lane_to_use
-  @lane_to_use = (lane + 1) % lane_count
+  @lane_to_use = (lane + 1) % overflow_lane
   lane
 }
 

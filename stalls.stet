@@ -27,3 +27,14 @@ pub inline fn each_hidden(delay: Delay, spacing: Spacing, add: fn(BucketIndex, u
     longest -= count * spacing
   }
 }
+
+// A bound on the samples of either kind that one delay up to `longest` can add to one bucket.
+pub inline fn most_in_a_bucket(longest: Delay, spacing: Spacing?) -> Int {
+  if spacing is some(expected) { longest / row_size / expected + 1 } else { 1 }
+}
+
+// Any delay up to this one hides no requests.
+pub fn longest_without_estimates(spacing: Spacing?) -> Delay {
+  expected = spacing else return Int.max_value()
+  expected.checked_add(expected - 1) else Int.max_value()
+}

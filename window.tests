@@ -1,12 +1,12 @@
 import ./buckets { Delay }
 import ./histogram { Percent }
 import ./model
-import ./tally { Tally }
+import ./full { Full }
 
 const spacing = 5000
 
 fn interval_of(delays: [Delay]) -> Interval {
-  var tally = Tally.new(), interval = Interval {}
+  var tally = Full.new(), interval = Interval {}
   for delay in delays { tally.record(delay, spacing) }
   tally.drain_into(edit interval)
   interval

@@ -1,14 +1,14 @@
 import ./histogram { Percent }
 import ./model
 
-fn drained(edit tally: Tally) -> Interval {
+fn drained(edit tally: Full) -> Interval {
   var interval = Interval {}
   tally.drain_into(edit interval)
   interval
 }
 
 test "a tally gives up what it recorded, once" (delays: List<Delay>, percent: Percent) {
-  var tally = Tally.new()
+  var tally = Full.new()
   for delay in delays { tally.record(delay, none) }
   interval = drained(edit tally)
   expect interval.raw.total == delays.size
@@ -17,14 +17,14 @@ test "a tally gives up what it recorded, once" (delays: List<Delay>, percent: Pe
 }
 
 test "the shortest and longest delays are counted" {
-  var tally = Tally.new()
+  var tally = Full.new()
   for delay in [0, Int.max_value()] { tally.record(delay, none) }
   raw = drained(edit tally).raw
   expect raw.percentile(0)?.low == 0 and raw.percentile(100)?.high == Int.max_value()
 }
 
 fn after_one(delay: Delay, spacing: Spacing) -> Interval {
-  var tally = Tally.new()
+  var tally = Full.new()
   tally.record(delay, spacing)
   drained(edit tally)
 }
@@ -69,7 +69,7 @@ test "estimates match the plain list where buckets become wider than the spacing
 }
 
 test "the longest stalls at the shortest spacing are counted exactly" {
-  var tally = Tally.new()
+  var tally = Full.new()
   for _ in 0..3 { tally.record(Int.max_value(), 1) }
   interval = drained(edit tally)
   expect interval.raw.total == 3

@@ -1,0 +1,120 @@
+// A tally that has room for any delay, and for as many as a thread could ever record.
+
+import arrays
+import ./buckets { BucketIndex, Delay, bucket_of, has_row, row_bit, row_count, row_size }
+import ./row { Count, Row }
+import ./compact { Compact }
+import ./interval { Interval }
+import ./stalls { Spacing, each_hidden }
+
+pub type Full { counts: Box<Counts> }
+  claim every index: BucketIndex {
+    (has_row(@counts.raw_rows, index / row_size) or @raw_in(index) == 0)
+      and (has_row(@counts.estimated_rows, index / row_size) or @estimated_in(index) == 0)
+  }
+
+type Counts {
+  raw_rows: u64 = 0,
+  estimated_rows: u64 = 0,
+  raw: [[u64; row_size]; row_count] = [[0; row_size]; row_count],
+  estimated: [[Count; row_size]; row_count] = [[0; row_size]; row_count],
+}
+
+pub fn Full.new() -> Full {
+  claim result.is_empty()
+
+  Full { counts: Box.of(Counts {}) }
+}
+
+pub fn Full.record(edit self, delay: Delay, spacing: Spacing?) {
+  claim never allocates
+  claim terminates
+  claim @has_recorded(old self, delay, spacing)
+
+  @add_raw(bucket_of(delay), 1)
+  expected = spacing else return
+  each_hidden(delay, expected, (index, count) => @add_estimated(index, count))
+}
+
+pub fn Full.add_compact(edit self, compact: Compact) {
+  compact.each_bucket((index, raw, estimated) => {
+    @add_raw(index, raw)
+    @add_estimated(index, estimated)
+  })
+}
+
+pub inline fn Full.add_raw(edit self, index: BucketIndex, count: u16) {
+  edit raw = @counts.raw[index / row_size][index % row_size]
+  raw = raw.checked_add(count) else panic("a bucket has fewer than 2^64 delays")
+  @counts.raw_rows |= row_bit(index)
+}
+
+inline fn Full.add_estimated(edit self, index: BucketIndex, count: u64) {
+  @counts.estimated[index / row_size][index % row_size] += count
+  @counts.estimated_rows |= row_bit(index)
+}
+
+pub fn Full.has_samples(self) -> Bool { @counts.raw_rows != 0 or @counts.estimated_rows != 0 }
+
+// Moves every count into `interval`, which leaves this tally ready to be the next spare.
+pub fn Full.drain_into(edit self, edit interval: Interval) {
+  claim @is_empty()
+  claim holds_the_same(self, interval, old self, old interval)
+
+  edit counts = @counts.value
+  for at in 0..row_count {
+    if has_row(counts.raw_rows, at) {
+      interval.raw.add_row(at, Row.of_wide(arrays.map(counts.raw[at], count => Count(count))))
+      counts.raw[at] = [0; row_size]
+    }
+
+    if has_row(counts.estimated_rows, at) {
+      interval.estimated.add_row(at, Row.of_wide(counts.estimated[at]))
+      counts.estimated[at] = [0; row_size]
+    }
+  }
+
+  counts.raw_rows = 0
+  counts.estimated_rows = 0
+}
+
+pub spec fn Full.raw_in(self, index: BucketIndex) -> Int {
+  @counts.raw[index / row_size][index % row_size]
+}
+
+pub spec fn Full.estimated_in(self, index: BucketIndex) -> Int {
+  @counts.estimated[index / row_size][index % row_size]
+}
+
+pub spec fn Full.is_empty(self) -> Bool {
+  every index: BucketIndex { @raw_in(index) == 0 and @estimated_in(index) == 0 }
+}
+
+// The raw counts have gained this delay and nothing else, whatever the spacing, and only a delay
+// that's longer than the spacing has added estimates.
+pub spec fn Full.has_recorded(self, before: Full, delay: Delay, spacing: Spacing?) -> Bool {
+  every index: BucketIndex {
+    @raw_in(index) == before.raw_in(index) + Int(index == bucket_of(delay))
+      and (exceeds(delay, spacing) or @estimated_in(index) == before.estimated_in(index))
+  }
+}
+
+pub spec fn exceeds(delay: Delay, spacing: Spacing?) -> Bool {
+  spacing is some(expected) and delay > expected
+}
+
+// Whether one tally and interval have as many samples between them as another pair, for each bucket
+// and each kind of sample.
+spec fn holds_the_same(
+  tally: Full,
+  interval: Interval,
+  other_tally: Full,
+  other_interval: Interval,
+) -> Bool {
+  every index: BucketIndex {
+    tally.raw_in(index) + interval.raw.count_in(index)
+        == other_tally.raw_in(index) + other_interval.raw.count_in(index)
+      and tally.estimated_in(index) + interval.estimated.count_in(index)
+        == other_tally.estimated_in(index) + other_interval.estimated.count_in(index)
+  }
+}
