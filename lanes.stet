@@ -11,14 +11,14 @@
 // A panic in these methods would end the process, so they do nothing for a place that isn't here.
 
 import tasks
-import ./buckets { BucketIndex, Delay }
+import ./buckets { Delay, bucket_of }
 import ./compact { Compact }
 import ./stalls { Spacing }
 import ./tally { Tally }
 
-// The runtime gives at most 128 providers in a list a lock each. Further writers share the lanes,
-// though each still has its own tally.
-pub const lane_count = 128
+// The runtime only promises a lock each to 128 providers in a list, but we measured it to have 256.
+// Further writers share the lanes, though each still has its own tally.
+pub const lane_count = 256
 
 // No writer is given this lane, so one that has room never waits for one that hasn't.
 pub const overflow_lane = lane_count - 1
@@ -61,12 +61,14 @@ pub fn Lane.add_overflow(edit self, lane: Int, recorder: RecorderKey, take tally
   @find_overflow(lane, recorder) else @add_seat(lane, recorder, tally)
 }
 
-pub inline fn Lane.count(edit self, _lane: Int, place: Place, bucket: BucketIndex) -> Bool {
+// Counts a delay that hides no requests. Finding its bucket here is quicker than in the caller,
+// since that work then overlaps with taking the lock.
+pub fn Lane.count(edit self, _lane: Int, place: Place, delay: Delay) -> Bool {
   claim never allocates
   claim @keeps_other_seats(old self, place)
 
   edit seat = @seat_at(place) else return false
-  seat.tally.count(bucket)
+  seat.tally.count(bucket_of(delay))
 }
 
 pub fn Lane.record_all(

@@ -4,7 +4,7 @@ pub module
 
 import hint
 import tasks
-import ./buckets { bucket_of }
+import ./buckets
 import ./compact { Compact }
 import ./histogram
 import ./interval
@@ -112,7 +112,7 @@ pub inline fn Writer.record(self, delay: Delay) uses Lanes {
 
   if delay > @longest_plain {
     @record_all([delay])
-  } else if not Lanes.count(@place.lane, @place, bucket_of(delay)) {
+  } else if not Lanes.count(@place.lane, @place, delay) {
     @record_in_overflow([delay])
   }
 }

@@ -2,6 +2,7 @@ import cores
 import random
 import sim
 import tasks
+import ./buckets { bucket_of }
 import ./plain
 
 with Recording = Memory {}
@@ -90,16 +91,16 @@ test "recorders don't see each other's delays" {
 
 test "there can be more writers than lanes, each with its own tally" {
   recorder = Recorder.new()
-  writers = List.filled_by(200, _ => recorder.join())
-  for delay, writer in writers { writer.record(delay) }
+  writers = List.filled_by(300, _ => recorder.join())
+  for at, writer in writers { writer.record(at / 2) }
 
   places = writers.map(writer => writer.place)
-  expect Set.of(places.map(place => (place.lane, place.seat))).size == 200
-  expect Set.of(places[..127].map(place => place.lane)).size == 127
+  expect Set.of(places.map(place => (place.lane, place.seat))).size == 300
+  expect Set.of(places[..255].map(place => place.lane)).size == 255
   expect places.all(place => place.lane != overflow_lane)
 
   var collector = recorder.collector()
-  expect delays_in(collector.collect().raw) == List.filled_by(200, delay => delay)
+  expect delays_in(collector.collect().raw) == List.filled_by(300, at => at / 2)
 }
 
 test "a writer is refused by another memory, and can't reach a tally there" {

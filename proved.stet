@@ -51,7 +51,7 @@ pub fn one_round(
     is_accepted = if delay > longest_without_estimates(spacing) {
       lane.record_all(place.lane, place, [delay], spacing)
     } else {
-      lane.count(place.lane, place, bucket_of(delay))
+      lane.count(place.lane, place, delay)
     }
 
     if is_accepted { accepted.push(delay) }
