@@ -30,6 +30,22 @@ pub fn bucket_of(delay: Delay) -> BucketIndex {
 // A tally marks the rows that it has used in a mask, so that draining it can skip the rest.
 pub inline fn row_bit(index: BucketIndex) -> u64 { u64(1) << (index / row_size) }
 
+pub inline fn rows_between(shortest: Delay, longest: Delay) -> u64 {
+  require shortest <= longest
+
+  (row_bit(bucket_of(longest)) << 1) - row_bit(bucket_of(shortest))
+}
+
+// The shortest and longest of some delays, in one pass that's vectorized in a `simd` caller.
+pub inline fn extremes(delays: [Delay]) -> (Delay, Delay)? {
+  var shortest = try delays.first(), longest = shortest
+  for delay in delays {
+    (shortest, longest) = (min(shortest, delay), max(longest, delay))
+  }
+
+  (shortest, longest)
+}
+
 pub inline fn has_row(mask: u64, at: RowIndex) -> Bool { (mask >> at) & 1 == 1 }
 
 pub fn bucket_at(index: BucketIndex) -> Bucket {

@@ -1,7 +1,9 @@
 // A tally with 16-bit counts, for delays below 2^32. It's 13 times smaller than a full one, and so
 // has to refuse what it can't hold. A call that's refused changes nothing.
 
-import ./buckets { BucketIndex, Delay, bucket_of, has_row, row_bit, row_size }
+import ./buckets {
+  BucketIndex, Delay, bucket_of, extremes, has_row, rows_between, row_bit, row_size,
+}
 import ./histogram { Histogram }
 import ./interval { Interval }
 import ./row { NarrowCount, Row }
@@ -23,18 +25,21 @@ pub inline fn Compact.new() -> Compact { Compact {} }
 pub inline fn Compact.count(edit self, bucket: BucketIndex) -> Bool {
   if bucket >= compact_buckets or @peak == max_count { return false }
   @peak = max(@peak, @raw.add_in(bucket, 1))
+  @raw.used_rows |= row_bit(bucket)
   true
 }
 
 pub simd fn Compact.record_all(edit self, delays: [Delay], spacing: Spacing?) -> Bool {
-  var longest = 0
-  for delay in delays { longest = max(longest, delay) }
+  (shortest, longest) = extremes(delays) else return true
   if bucket_of(longest) >= compact_buckets { return false }
   if delays.size * most_in_a_bucket(longest, spacing) > max_count - @peak { return false }
 
-  var peak = @peak
+  var peak = @peak  // In a local, no step waits for the last one's store.
+  @raw.used_rows |= rows_between(shortest, longest)
   for delay in delays { peak = max(peak, @raw.add_in(bucket_of(delay), 1)) }
+
   if spacing is some(expected) and longest - expected >= expected {
+    @estimated.used_rows |= rows_between(expected, longest)
     for delay in delays {
       each_hidden(delay, expected, (index, count) => {
         peak = max(peak, @estimated.add_in(index, u16(count)))
@@ -46,9 +51,8 @@ pub simd fn Compact.record_all(edit self, delays: [Delay], spacing: Spacing?) ->
   true
 }
 
-// Returns the bucket's new count.
+// Returns the bucket's new count. The caller marks its row.
 inline fn Sheet.add_in(edit self, index: BucketIndex, count: u16) -> u16 {
-  @used_rows |= row_bit(index)
   @counts[index] += count
   @counts[index]
 }

@@ -1,7 +1,9 @@
 // A tally that has room for any delay, and for as many as a thread could ever record.
 
-import arrays
-import ./buckets { BucketIndex, Delay, bucket_of, has_row, row_bit, row_count, row_size }
+import ./buckets {
+  BucketIndex, Delay, bucket_count, bucket_of, extremes, has_row, rows_between, row_bit, row_count,
+  row_size,
+}
 import ./row { Count, Row }
 import ./compact { Compact }
 import ./interval { Interval }
@@ -16,9 +18,10 @@ pub type Full { counts: Box<Counts> }
 type Counts {
   raw_rows: u64 = 0,
   estimated_rows: u64 = 0,
-  raw: [[u64; row_size]; row_count] = [[0; row_size]; row_count],
-  estimated: [[Count; row_size]; row_count] = [[0; row_size]; row_count],
-}
+  raw: [u64; bucket_count] = [0; bucket_count],
+  // An array would be copied from a constant.
+  estimated: List<Count> = List.filled(bucket_count, 0),
+} where estimated.size == bucket_count
 
 pub fn Full.new() -> Full {
   claim result.is_empty()
@@ -26,32 +29,37 @@ pub fn Full.new() -> Full {
   Full { counts: Box.of(Counts {}) }
 }
 
-pub fn Full.record(edit self, delay: Delay, spacing: Spacing?) {
+// Counts a delay that hides no requests.
+pub inline fn Full.count(edit self, bucket: BucketIndex) {
+  @counts.raw[bucket] += 1
+  @counts.raw_rows |= row_bit(bucket)
+}
+
+pub simd fn Full.record_all(edit self, delays: [Delay], spacing: Spacing?) {
   claim never allocates
   claim terminates
-  claim @has_recorded(old self, delay, spacing)
 
-  @add_raw(bucket_of(delay), 1)
-  expected = spacing else return
-  each_hidden(delay, expected, (index, count) => @add_estimated(index, count))
+  (shortest, longest) = extremes(delays) else return
+  edit counts = @counts.value
+  counts.raw_rows |= rows_between(shortest, longest)
+  for delay in delays { counts.raw[bucket_of(delay)] += 1 }
+
+  if spacing is some(expected) and longest - expected >= expected {
+    counts.estimated_rows |= rows_between(expected, longest)
+    for delay in delays {
+      each_hidden(delay, expected, (index, count) => { counts.estimated[index] += count })
+    }
+  }
 }
 
 pub fn Full.add_compact(edit self, compact: Compact) {
+  edit counts = @counts.value
   compact.each_bucket((index, raw, estimated) => {
-    @add_raw(index, raw)
-    @add_estimated(index, estimated)
+    counts.raw[index] = counts.raw[index].checked_add(raw) else panic("fewer than 2^64 delays")
+    counts.estimated[index] += estimated
+    counts.raw_rows |= row_bit(index)
+    counts.estimated_rows |= row_bit(index)
   })
-}
-
-pub inline fn Full.add_raw(edit self, index: BucketIndex, count: u16) {
-  edit raw = @counts.raw[index / row_size][index % row_size]
-  raw = raw.checked_add(count) else panic("a bucket has fewer than 2^64 delays")
-  @counts.raw_rows |= row_bit(index)
-}
-
-inline fn Full.add_estimated(edit self, index: BucketIndex, count: u64) {
-  @counts.estimated[index / row_size][index % row_size] += count
-  @counts.estimated_rows |= row_bit(index)
 }
 
 pub fn Full.has_samples(self) -> Bool { @counts.raw_rows != 0 or @counts.estimated_rows != 0 }
@@ -63,14 +71,21 @@ pub fn Full.drain_into(edit self, edit interval: Interval) {
 
   edit counts = @counts.value
   for at in 0..row_count {
+    start = at * row_size
     if has_row(counts.raw_rows, at) {
-      interval.raw.add_row(at, Row.of_wide(arrays.map(counts.raw[at], count => Count(count))))
-      counts.raw[at] = [0; row_size]
+      var raw = [Count(0); row_size]
+      for column in 0..row_size { raw[column] = replace(edit counts.raw[start + column], 0) }
+
+      interval.raw.add_row(at, Row.of_wide(raw))
     }
 
     if has_row(counts.estimated_rows, at) {
-      interval.estimated.add_row(at, Row.of_wide(counts.estimated[at]))
-      counts.estimated[at] = [0; row_size]
+      var estimated = [Count(0); row_size]
+      for column in 0..row_size {
+        estimated[column] = replace(edit counts.estimated[start + column], 0)
+      }
+
+      interval.estimated.add_row(at, Row.of_wide(estimated))
     }
   }
 
@@ -78,13 +93,9 @@ pub fn Full.drain_into(edit self, edit interval: Interval) {
   counts.estimated_rows = 0
 }
 
-pub spec fn Full.raw_in(self, index: BucketIndex) -> Int {
-  @counts.raw[index / row_size][index % row_size]
-}
+pub spec fn Full.raw_in(self, index: BucketIndex) -> Int { @counts.raw[index] }
 
-pub spec fn Full.estimated_in(self, index: BucketIndex) -> Int {
-  @counts.estimated[index / row_size][index % row_size]
-}
+pub spec fn Full.estimated_in(self, index: BucketIndex) -> Int { @counts.estimated[index] }
 
 pub spec fn Full.is_empty(self) -> Bool {
   every index: BucketIndex { @raw_in(index) == 0 and @estimated_in(index) == 0 }

@@ -9,7 +9,7 @@ fn drained(edit tally: Full) -> Interval {
 
 test "a tally gives up what it recorded, once" (delays: List<Delay>, percent: Percent) {
   var tally = Full.new()
-  for delay in delays { tally.record(delay, none) }
+  tally.record_all(delays, none)
   interval = drained(edit tally)
   expect interval.raw.total == delays.size
   expect model.has_percentile(interval.raw, delays, percent)
@@ -18,14 +18,14 @@ test "a tally gives up what it recorded, once" (delays: List<Delay>, percent: Pe
 
 test "the shortest and longest delays are counted" {
   var tally = Full.new()
-  for delay in [0, Int.max_value()] { tally.record(delay, none) }
+  for delay in [0, Int.max_value()] { tally.record_all([delay], none) }
   raw = drained(edit tally).raw
   expect raw.percentile(0)?.low == 0 and raw.percentile(100)?.high == Int.max_value()
 }
 
 fn after_one(delay: Delay, spacing: Spacing) -> Interval {
   var tally = Full.new()
-  tally.record(delay, spacing)
+  tally.record_all([delay], spacing)
   drained(edit tally)
 }
 
@@ -70,7 +70,7 @@ test "estimates match the plain list where buckets become wider than the spacing
 
 test "the longest stalls at the shortest spacing are counted exactly" {
   var tally = Full.new()
-  for _ in 0..3 { tally.record(Int.max_value(), 1) }
+  for _ in 0..3 { tally.record_all([Int.max_value()], 1) }
   interval = drained(edit tally)
   expect interval.raw.total == 3
   expect interval.corrected().total == 3 * i128(Int.max_value())

@@ -18,7 +18,7 @@ pub inline fn Tally.count(edit self, bucket: BucketIndex) -> Bool {
   match edit self {
     :compact(compact) => compact.count(bucket)
     :full(full) => {
-      full.add_raw(bucket, 1)
+      full.count(bucket)
       true
     }
   }
@@ -29,7 +29,7 @@ pub fn Tally.record_all(edit self, delays: [Delay], spacing: Spacing?) -> Bool {
   match edit self {
     :compact(compact) => compact.record_all(delays, spacing)
     :full(full) => {
-      for delay in delays { full.record(delay, spacing) }
+      full.record_all(delays, spacing)
       true
     }
   }

@@ -7,7 +7,7 @@ const spacing = 5000
 
 fn interval_of(delays: [Delay]) -> Interval {
   var tally = Full.new(), interval = Interval {}
-  for delay in delays { tally.record(delay, spacing) }
+  tally.record_all(delays, spacing)
   tally.drain_into(edit interval)
   interval
 }
