@@ -57,7 +57,7 @@ inline fn Sheet.add_in(edit self, index: BucketIndex, count: u16) -> u16 {
   @counts[index]
 }
 
-pub fn Compact.has_samples(self) -> Bool { @peak > 0 }
+pub fn Compact.is_crowded(self) -> Bool { @peak > max_count / 2 }
 
 pub fn Compact.has_room_for(self, other: Compact) -> Bool { other.peak <= max_count - @peak }
 
@@ -112,3 +112,5 @@ pub inline fn Compact.each_bucket(self, visit: fn(BucketIndex, u16, u16)) {
     }
   }
 }
+
+pub spec fn Compact.is_empty(self) -> Bool { @peak == 0 }

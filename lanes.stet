@@ -85,14 +85,15 @@ pub fn Lane.record_all(
   seat.tally.record_all(delays, spacing)
 }
 
-// Takes the counts out of a compact tally that has run out of room, if it has any.
+// Is called when a compact tally has refused something. Takes its counts out if they're in the way,
+// which they aren't if the delay was just too long.
 pub fn Lane.give_up_counts(edit self, _lane: Int, place: Place) -> Compact? {
   claim never allocates
   claim @keeps_other_seats(old self, place)
 
   edit seat = try @seat_at(place)
   seat.needs_full = true
-  if edit seat.tally is :compact(compact) and compact.has_samples() {
+  if edit seat.tally is :compact(compact) and compact.is_crowded() {
     return replace(edit compact.value, Compact.new())
   }
 

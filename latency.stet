@@ -126,7 +126,7 @@ pub fn Writer.record_all(self, delays: [Delay]) uses Lanes {
   if not Lanes.record_all(@place.lane, @place, delays, @spacing) { @record_in_overflow(delays) }
 }
 
-// Also empties the writer's own tally, so that later delays have room there.
+// Also empties the writer's own tally if it's crowded, so that later delays have room there.
 fn Writer.record_in_overflow(self, delays: [Delay]) {
   hint.no_inline()
 

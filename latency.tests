@@ -278,7 +278,7 @@ test "a writer that outgrows its tally only shares the overflow until the next c
 test "counts that move to the overflow during a collection are neither late nor split up" {
   recorder = Recorder.new()
   writers = List.filled_by(2, _ => recorder.join(spacing: 1 << 32))
-  for writer in writers { writer.record(1) }
+  for writer in writers { writer.record_all(List<Delay>.filled(40_000, 1)) }
 
   var collector = recorder.collector()
   during = simulate(only: [], () => cores.map([0, 1, 2], thread => {
@@ -293,7 +293,7 @@ test "counts that move to the overflow during a collection are neither late nor 
   }))[2]
 
   after = collector.collect()
-  expect during.raw.count_in(1) == 2 and after.raw.count_in(1) == 0
+  expect during.raw.count_in(1) == 80_000 and after.raw.count_in(1) == 0
   expect during.raw.count_in(2) + after.raw.count_in(2) == 2
   for interval in [during, after] {
     batches = interval.raw.count_in(2)

@@ -45,7 +45,7 @@ pub fn Tally.drain_into(edit self, edit interval: Interval) {
 
 pub spec fn Tally.is_empty(self) -> Bool {
   match self {
-    :compact(compact) => not compact.has_samples()
+    :compact(compact) => compact.is_empty()
     :full(full) => full.is_empty()
   }
 }
