@@ -5,7 +5,6 @@ import ./buckets {
   row_size,
 }
 import ./row { Count, Row }
-import ./compact { Compact }
 import ./interval { Interval }
 import ./stalls { Spacing, each_hidden }
 
@@ -50,16 +49,6 @@ pub simd fn Full.record_all(edit self, delays: [Delay], spacing: Spacing?) {
       each_hidden(delay, expected, (index, count) => { counts.estimated[index] += count })
     }
   }
-}
-
-pub fn Full.add_compact(edit self, compact: Compact) {
-  edit counts = @counts.value
-  compact.each_bucket((index, raw, estimated) => {
-    counts.raw[index] = counts.raw[index].checked_add(raw) else panic("fewer than 2^64 delays")
-    counts.estimated[index] += estimated
-    counts.raw_rows |= row_bit(index)
-    counts.estimated_rows |= row_bit(index)
-  })
 }
 
 pub fn Full.has_samples(self) -> Bool { @counts.raw_rows != 0 or @counts.estimated_rows != 0 }

@@ -18,11 +18,11 @@ const reported_percentiles: List<(Text, Percent)> = [
 // `rows` stops at the highest that has been used.
 pub type Histogram { internal readonly rows: List<Row> = [], pub readonly total: Count = 0 }
   where rows.size <= row_count
-  tested claim @total == @rows.sum(row => row.total)
+  claim @total == @rows.sum(row => row.total)
 
 pub fn Histogram.new() -> Histogram {
-  tested claim result.total == 0
-  tested claim every index: BucketIndex { result.count_in(index) == 0 }
+  claim result.total == 0
+  claim every index: BucketIndex { result.count_in(index) == 0 }
 
   Histogram {}
 }
@@ -37,8 +37,8 @@ internal fn Histogram.with_room(rows: Int) -> Histogram {
 // Returns the bucket that contains the smallest sample which `percent` of the samples don't exceed.
 // So 0 gives the minimum and 100 the maximum. An empty histogram has no percentiles.
 pub fn Histogram.percentile(self, percent: Percent) -> Bucket? {
-  tested claim (result is none) == (@total == 0)
-  tested claim if result is some(bucket) {
+  claim (result is none) == (@total == 0)
+  claim if result is some(bucket) {
     any index: BucketIndex {
       bucket == bucket_at(index) and @has_percentile_in(index, percent)
     }
@@ -77,8 +77,8 @@ pub Histogram is Shown {
 
 // Adds all of another histogram's samples to this one.
 pub fn Histogram.add(edit self, other: Histogram) {
-  tested claim @total == old @total + other.total
-  tested claim every index: BucketIndex {
+  claim @total == old @total + other.total
+  claim every index: BucketIndex {
     @count_in(index) == (old self).count_in(index) + other.count_in(index)
   }
 
@@ -90,7 +90,7 @@ pub fn Histogram.add(edit self, other: Histogram) {
 // Takes out samples that were added earlier.
 internal fn Histogram.subtract(edit self, other: Histogram) {
   proved require every index: BucketIndex { other.count_in(index) <= @count_in(index) }
-  tested claim every index: BucketIndex {
+  claim every index: BucketIndex {
     @count_in(index) == (old self).count_in(index) - other.count_in(index)
   }
 
@@ -107,8 +107,8 @@ internal fn Histogram.count_in(self, index: BucketIndex) -> Count {
 }
 
 internal fn Histogram.add_in(edit self, index: BucketIndex, count: Count) {
-  tested claim @total == old @total + count
-  tested claim every other: BucketIndex {
+  claim @total == old @total + count
+  claim every other: BucketIndex {
     @count_in(other) == (old self).count_in(other) + if other == index { count } else { 0 }
   }
 
@@ -130,7 +130,7 @@ inline fn Histogram.reach(edit self, at: RowIndex) {
 // Returns the bucket of the sample at this position in sorted order, counting from 1.
 fn Histogram.index_of_rank(self, rank: Count) -> BucketIndex {
   require 1 <= rank <= @total
-  tested claim @count_before(result) < rank <= @count_before(result + 1)
+  claim @count_before(result) < rank <= @count_before(result + 1)
 
   var left = rank
   for at, row in @rows {
@@ -144,8 +144,8 @@ fn Histogram.index_of_rank(self, rank: Count) -> BucketIndex {
 // Returns `percent` of `total`, rounded up, and at least 1.
 fn rank_of(percent: Percent, total: Count) -> Count {
   require total >= 1
-  tested claim 1 <= result <= total
-  tested claim result == exact_rank(percent, total)
+  claim 1 <= result <= total
+  claim result == exact_rank(percent, total)
 
   // Dividing first keeps the products from overflowing.
   whole = total / units_in_100_percent * percent.units

@@ -4,15 +4,14 @@
 // while it swaps the writer's tally for an empty one. So a delay is counted wholly before a swap or
 // wholly after it, and nobody writes to a tally once the collector has it.
 //
-// A writer starts with a compact tally. It can't allocate when that runs out of room, so it moves
-// its counts to the recorder's overflow, which is a full tally that the writers share. The next
-// collection then gives it a full tally of its own.
+// A writer starts with a compact tally, and can't allocate a larger one. So what that refuses goes
+// to the recorder's overflow, which is a full tally that its writers share. The next collection
+// then gives the writer a full tally of its own.
 //
 // A panic in these methods would end the process, so they do nothing for a place that isn't here.
 
 import tasks
 import ./buckets { Delay, bucket_of }
-import ./compact { Compact }
 import ./stalls { Spacing }
 import ./tally { Tally }
 
@@ -68,7 +67,9 @@ pub fn Lane.count(edit self, _lane: Int, place: Place, delay: Delay) -> Bool {
   claim @keeps_other_seats(old self, place)
 
   edit seat = @seat_at(place) else return false
-  seat.tally.count(bucket_of(delay))
+  if seat.tally.count(bucket_of(delay)) { return true }
+  seat.needs_full = true
+  false
 }
 
 pub fn Lane.record_all(
@@ -82,32 +83,9 @@ pub fn Lane.record_all(
   claim @keeps_other_seats(old self, place)
 
   edit seat = @seat_at(place) else return false
-  seat.tally.record_all(delays, spacing)
-}
-
-// Is called when a compact tally has refused something. Takes its counts out if they're in the way,
-// which they aren't if the delay was just too long.
-pub fn Lane.give_up_counts(edit self, _lane: Int, place: Place) -> Compact? {
-  claim never allocates
-  claim @keeps_other_seats(old self, place)
-
-  edit seat = try @seat_at(place)
+  if seat.tally.record_all(delays, spacing) { return true }
   seat.needs_full = true
-  if edit seat.tally is :compact(compact) and compact.is_crowded() {
-    return replace(edit compact.value, Compact.new())
-  }
-
-  none
-}
-
-pub fn Lane.accept_counts(edit self, _lane: Int, overflow: Place, counts: Compact) -> Bool {
-  claim never allocates
-  claim @keeps_other_seats(old self, overflow)
-
-  edit seat = @seat_at(overflow) else return false
-  :full(full) = edit seat.tally else return false
-  full.add_compact(counts)
-  true
+  false
 }
 
 pub fn Lane.swap_tally(edit self, _lane: Int, place: Place, edit spare: Tally) -> Swap {

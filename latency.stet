@@ -38,16 +38,7 @@ pub Memory is Recording {
 }
 
 // Callers can't use these directly. They're declared here so that a `uses` list can name them.
-locked port Lanes = Lane {
-  add_seat,
-  find_overflow,
-  add_overflow,
-  count,
-  record_all,
-  give_up_counts,
-  accept_counts,
-  swap_tally,
-}
+locked port Lanes = Lane { add_seat, find_overflow, add_overflow, count, record_all, swap_tally }
 
 locked port Roster = Members {
   add_recorder,
@@ -126,20 +117,10 @@ pub fn Writer.record_all(self, delays: [Delay]) uses Lanes {
   if not Lanes.record_all(@place.lane, @place, delays, @spacing) { @record_in_overflow(delays) }
 }
 
-// Also empties the writer's own tally if it's crowded, so that later delays have room there.
 fn Writer.record_in_overflow(self, delays: [Delay]) {
   hint.no_inline()
 
-  // Both locks are held, or a collector could miss the counts while they're in neither tally.
-  is_recorded = atomic Lanes[@place.lane, overflow_lane] {
-    if Lanes.give_up_counts(@place.lane, @place) is some(counts) {
-      _ = Lanes.accept_counts(overflow_lane, @overflow, counts)
-    }
-
-    Lanes.record_all(overflow_lane, @overflow, delays, @spacing)
-  }
-
-  if not is_recorded { panic(wrong_memory) }
+  if not Lanes.record_all(overflow_lane, @overflow, delays, @spacing) { panic(wrong_memory) }
 }
 
 pub type Collector {
@@ -156,8 +137,6 @@ pub fn Collector.collect(edit self) -> Interval uses Roster, Lanes {
 
   var collected = Interval {}
   for place in Roster.places(@key) { @collect_from(place, edit collected) }
-
-  // This comes last, since a writer may move its counts here just before its own tally is swapped.
   if Lanes.find_overflow(overflow_lane, @key) is some(overflow) {
     @collect_from(overflow, edit collected)
   }

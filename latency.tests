@@ -233,22 +233,22 @@ test "any steps have the plain version's reports" (steps: [Step; 12], seed: u32)
   twins.compare()
 }
 
-test "a bucket that fills a compact tally carries on counting, over several intervals" {
+test "estimates that fill a compact tally's bucket carry on counting, over several intervals" {
   var twins = Twins.new()
   writer = twins.recorder.join(spacing: 10)
-  nearly_full = List<Delay>.filled(65_534, 7)
+  nearly_full = List<Delay>.filled(65_534, 20)
   for _ in 0..3 {
     twins.record_all(writer, nearly_full)
-    for delay in [7, each(7, 35), 7, 7] { twins.record(writer, delay) }
+    for delay in [20, each(7, 20, 35), 20, 20] { twins.record(writer, delay) }
     twins.compare()
   }
 }
 
 test "tallies that are too full to add up in 16 bits are still added exactly" {
   var twins = Twins.new()
-  writers = List.filled_by(3, _ => twins.recorder.join())
+  writers = List.filled_by(3, _ => twins.recorder.join(spacing: 10))
   for at, size in [30_000, each(35_535, 35_536), 1] {
-    twins.record_all(writers[at], List<Delay>.filled(size, 7))
+    twins.record_all(writers[at], List<Delay>.filled(size, 20))
   }
 
   twins.compare()
@@ -275,10 +275,10 @@ test "a writer that outgrows its tally only shares the overflow until the next c
   }
 }
 
-test "counts that move to the overflow during a collection are neither late nor split up" {
+test "a batch that goes to the overflow during a collection is neither lost nor split up" {
   recorder = Recorder.new()
   writers = List.filled_by(2, _ => recorder.join(spacing: 1 << 32))
-  for writer in writers { writer.record_all(List<Delay>.filled(40_000, 1)) }
+  for writer in writers { writer.record(1) }
 
   var collector = recorder.collector()
   during = simulate(only: [], () => cores.map([0, 1, 2], thread => {
@@ -293,7 +293,7 @@ test "counts that move to the overflow during a collection are neither late nor 
   }))[2]
 
   after = collector.collect()
-  expect during.raw.count_in(1) == 80_000 and after.raw.count_in(1) == 0
+  expect during.raw.count_in(1) == 2 and after.raw.count_in(1) == 0
   expect during.raw.count_in(2) + after.raw.count_in(2) == 2
   for interval in [during, after] {
     batches = interval.raw.count_in(2)

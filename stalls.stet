@@ -28,9 +28,9 @@ pub inline fn each_hidden(delay: Delay, spacing: Spacing, add: fn(BucketIndex, u
   }
 }
 
-// A bound on the samples of either kind that one delay up to `longest` can add to one bucket.
-pub inline fn most_in_a_bucket(longest: Delay, spacing: Spacing?) -> Int {
-  if spacing is some(expected) { longest / row_size / expected + 1 } else { 1 }
+// A bound on the estimates that one delay up to `longest` can add to one bucket.
+pub inline fn most_in_a_bucket(longest: Delay, spacing: Spacing) -> Int {
+  longest / row_size / spacing + 1
 }
 
 // Any delay up to this one hides no requests.

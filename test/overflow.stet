@@ -1,4 +1,4 @@
-// Has real threads outgrow their compact tallies, both by count and by length, while a collector
+// Has real threads record stalls that are too long for their compact tallies, while a collector
 // starts at a different moment each time, and checks every bucket.
 
 import cores
@@ -11,7 +11,7 @@ const orders = 200_000
 const usual_delay = 7
 const spacing = 1 << 32
 const stall = 3 * spacing  // This hides two requests.
-const stall_every = 50_000
+const stall_every = 100
 
 type Progress { sum: Interval = Interval {} }
 
