@@ -28,16 +28,31 @@ pub fn bucket_of(delay: Delay) -> BucketIndex {
 }
 
 // A tally marks the rows that it has used in a mask, so that draining it can skip the rest.
-pub inline fn row_bit(index: BucketIndex) -> u64 { u64(1) << (index / row_size) }
+pub inline fn has_row(mask: u64, at: RowIndex) -> Bool { (mask >> at) & 1 == 1 }
 
-pub inline fn rows_between(shortest: Delay, longest: Delay) -> u64 {
-  require shortest <= longest
+pub inline fn with_row(mask: u64, marked: RowIndex) -> u64 {
+  claim every at in 0..57 { has_row(result, at) == (has_row(mask, at) or at == marked) } by bits
 
-  (row_bit(bucket_of(longest)) << 1) - row_bit(bucket_of(shortest))
+  mask | (u64(1) << marked)
 }
+
+pub inline fn with_rows(mask: u64, first: RowIndex, last: RowIndex) -> u64 {
+  claim every at in 0..57 {
+    has_row(result, at) == (has_row(mask, at) or first <= at <= last)
+  } by bits
+
+  mask | ((u64.max_value() <<% first) & (u64.max_value() >> (63 - last)))
+}
+
+pub inline fn row_of(delay: Delay) -> RowIndex { bucket_of(delay) / row_size }
 
 // The shortest and longest of some delays, in one pass that's vectorized in a `simd` caller.
 pub inline fn extremes(delays: [Delay]) -> (Delay, Delay)? {
+  claim (result is none) == delays.is_empty()
+  claim if result is some((shortest, longest)) {
+    delays.has(longest) and every delay in delays { shortest <= delay <= longest }
+  }
+
   var shortest = try delays.first(), longest = shortest
   for delay in delays {
     (shortest, longest) = (min(shortest, delay), max(longest, delay))
@@ -45,8 +60,6 @@ pub inline fn extremes(delays: [Delay]) -> (Delay, Delay)? {
 
   (shortest, longest)
 }
-
-pub inline fn has_row(mask: u64, at: RowIndex) -> Bool { (mask >> at) & 1 == 1 }
 
 pub fn bucket_at(index: BucketIndex) -> Bucket {
   // A bucket's ends differ by less than 1 part in 128.
@@ -69,4 +82,21 @@ fn shift_of(index: BucketIndex) -> Int { max(index / row_size - 1, 0) }
 pub proof fn buckets_ascend(earlier: BucketIndex, later: BucketIndex) {
   claim low_of(earlier) <= high_of(earlier)
   claim if earlier < later { high_of(earlier) < low_of(later) }
+}
+
+pub proof fn buckets_keep_order(delay: Delay) {
+  claim every other: Delay {
+    if other <= delay {
+      bucket_of(other) <= bucket_of(delay)
+    } else {
+      bucket_of(other) >= bucket_of(delay)
+    }
+  } by {
+    buckets_ascend(bucket_of(delay), bucket_of(other))
+    buckets_ascend(bucket_of(other), bucket_of(delay))
+  }
+}
+
+pub spec fn delays_in_bucket(delays: [Delay], index: Int) -> Int {
+  delays.count(delay => bucket_of(delay) == index)
 }

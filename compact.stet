@@ -2,16 +2,18 @@
 // to refuse what it can't hold. A call that's refused changes nothing.
 
 import ./buckets {
-  BucketIndex, Delay, bucket_of, extremes, has_row, row_bit, row_size, rows_between,
+  BucketIndex, Column, Delay, bucket_of, delays_in_bucket, extremes, has_row, row_of, with_row,
+  buckets_keep_order, row_size, with_rows,
 }
 import ./interval { Interval }
 import ./row { NarrowCount, Row }
-import ./stalls { Spacing, each_hidden, most_in_a_bucket }
+import ./stalls { Spacing, any_exceeds, each_hidden, most_in_a_bucket }
 
 const compact_rows = 26
 const compact_buckets = compact_rows * row_size
 const max_raw = (1 << 32) - 1
 const max_estimated = (1 << 16) - 1
+const was_tested = "`record_all` has tested that the estimates fit"
 
 // No raw count is higher than `recorded`, and no estimated one is higher than `peak`. So a test of
 // those two shows that a whole call will fit.
@@ -23,40 +25,94 @@ pub type Compact {
   raw: [u32; compact_buckets] = [0; compact_buckets],
   estimated: [u16; compact_buckets] = [0; compact_buckets],
 }
+  claim every index in 0..compact_buckets {
+    @raw[index] <= @recorded and @estimated[index] <= @peak
+  }
+  claim every index in 0..compact_buckets {
+    (has_row(@raw_rows, index / row_size) or @raw[index] == 0)
+      and (has_row(@estimated_rows, index / row_size) or @estimated[index] == 0)
+  }
 
-pub inline fn Compact.new() -> Compact { Compact {} }
+pub inline fn Compact.new() -> Compact {
+  claim result.is_empty()
+
+  Compact {}
+}
 
 // Counts a delay that hides no requests.
 pub inline fn Compact.count(edit self, bucket: BucketIndex) -> Bool {
+  claim every index: BucketIndex {
+    @raw_in(index) == (old self).raw_in(index) + Int(result and index == bucket)
+      and @estimated_in(index) == (old self).estimated_in(index)
+  }
+
   if bucket >= compact_buckets or @recorded == max_raw { return false }
   @recorded += 1
   @raw[bucket] += 1
-  @raw_rows |= row_bit(bucket)
+  @raw_rows = with_row(@raw_rows, bucket / row_size)
   true
 }
 
 pub simd fn Compact.record_all(edit self, delays: [Delay], spacing: Spacing?) -> Bool {
+  claim result or identical(self, old self)
+  claim if result {
+    every index: BucketIndex {
+      @raw_in(index) == (old self).raw_in(index) + delays_in_bucket(delays, index)
+        and (any_exceeds(delays, spacing) or @estimated_in(index) == (old self).estimated_in(index))
+    }
+  }
+
   (shortest, longest) = extremes(delays) else return true
   if bucket_of(longest) >= compact_buckets or delays.size > max_raw - @recorded { return false }
 
+  proof buckets_keep_order(shortest)
+  proof buckets_keep_order(longest)
   if spacing is some(expected) and longest - expected >= expected {
-    if delays.size * most_in_a_bucket(longest, expected) > max_estimated - @peak { return false }
-    @estimated_rows |= rows_between(expected, longest)
-    var peak = @peak  // In a local, no step waits for the last one's store.
-    for delay in delays {
-      each_hidden(delay, expected, (index, count) => {
-        @estimated[index] += u16(count)
-        peak = max(peak, @estimated[index])
-      })
+    if i128(delays.size) * most_in_a_bucket(longest, expected) > max_estimated - @peak {
+      return false
     }
 
-    @peak = peak
+    @add_estimates(delays, expected, longest)
   }
 
   @recorded += u32(delays.size)
-  @raw_rows |= rows_between(shortest, longest)
-  for delay in delays { @raw[bucket_of(delay)] += 1 }
+  @raw_rows = with_rows(@raw_rows, row_of(shortest), row_of(longest))
+  for done, delay in delays {
+    invariant every index in 0..compact_buckets {
+      @raw[index] == (old self).raw[index] + delays_in_bucket(delays[..done], index)
+    }
+
+    invariant every index in 0..compact_buckets {
+      has_row(@raw_rows, index / row_size) or @raw[index] == 0
+    }
+
+    @raw[bucket_of(delay)] += 1
+  }
+
   true
+}
+
+inline fn Compact.add_estimates(edit self, delays: [Delay], spacing: Spacing, longest: Delay) {
+  proved require every delay in delays { delay <= longest }
+  claim identical(@raw, old @raw) and @raw_rows == old @raw_rows and @recorded == old @recorded
+
+  proof buckets_keep_order(longest)
+  @estimated_rows = with_rows(@estimated_rows, row_of(spacing), row_of(longest))
+  var peak = @peak  // In a local, no step waits for the last one's store.
+  for delay in delays {
+    invariant are_covered(@estimated, @estimated_rows, peak)
+
+    each_hidden(delay, spacing, (index, count) => {
+      invariant are_covered(@estimated, @estimated_rows, peak)
+
+      edit estimate = @estimated.get(index) else panic(was_tested)
+      if count > max_estimated - estimate { panic(was_tested) }
+      estimate += u16(count)
+      peak = max(peak, estimate)
+    })
+  }
+
+  @peak = peak
 }
 
 pub fn Compact.has_room_for(self, other: Compact) -> Bool {
@@ -66,20 +122,50 @@ pub fn Compact.has_room_for(self, other: Compact) -> Bool {
 // Moves every count into `sum`. That's several times quicker than moving them into an interval.
 pub simd fn Compact.merge_into(edit self, edit sum: Compact) {
   require sum.has_room_for(self)
+  claim @is_empty()
+  claim every index: BucketIndex {
+    sum.raw_in(index) == (old sum).raw_in(index) + (old self).raw_in(index)
+      and sum.estimated_in(index) == (old sum).estimated_in(index) + (old self).estimated_in(index)
+  }
 
   for at in 0..compact_rows {
-    start = at * row_size
-    if has_row(@raw_rows, at) {
-      for index in start..start + row_size { sum.raw[index] += replace(edit @raw[index], 0) }
+    invariant every each in 0..compact_buckets {
+      moved = if each < at * row_size { (old self).raw[each] } else { 0 }
+      @raw[each] == (old self).raw[each] - moved and sum.raw[each] == (old sum).raw[each] + moved
     }
 
-    if has_row(@estimated_rows, at) {
-      for index in start..start + row_size {
-        sum.estimated[index] += replace(edit @estimated[index], 0)
+    if not has_row(@raw_rows, at) { continue }
+    for index in at * row_size..(at + 1) * row_size {
+      invariant every each in 0..compact_buckets {
+        moved = if each < index { (old self).raw[each] } else { 0 }
+        @raw[each] == (old self).raw[each] - moved and sum.raw[each] == (old sum).raw[each] + moved
       }
+
+      sum.raw[index] += replace(edit @raw[index], 0)
     }
   }
 
+  for at in 0..compact_rows {
+    invariant every each in 0..compact_buckets {
+      moved = if each < at * row_size { (old self).estimated[each] } else { 0 }
+      @estimated[each] == (old self).estimated[each] - moved
+        and sum.estimated[each] == (old sum).estimated[each] + moved
+    }
+
+    if not has_row(@estimated_rows, at) { continue }
+    for index in at * row_size..(at + 1) * row_size {
+      invariant every each in 0..compact_buckets {
+        moved = if each < index { (old self).estimated[each] } else { 0 }
+        @estimated[each] == (old self).estimated[each] - moved
+          and sum.estimated[each] == (old sum).estimated[each] + moved
+      }
+
+      sum.estimated[index] += replace(edit @estimated[index], 0)
+    }
+  }
+
+  proof marks_merge(@raw_rows, sum.raw_rows)
+  proof marks_merge(@estimated_rows, sum.estimated_rows)
   sum.recorded += replace(edit @recorded, 0)
   sum.peak += replace(edit @peak, 0)
   sum.raw_rows |= replace(edit @raw_rows, 0)
@@ -87,23 +173,81 @@ pub simd fn Compact.merge_into(edit self, edit sum: Compact) {
 }
 
 // Moves every count into `interval`.
-pub simd fn Compact.drain_into(edit self, edit interval: Interval) {
+pub fn Compact.drain_into(edit self, edit interval: Interval) {
+  claim @is_empty() and @recorded == 0 and @peak == 0
+  claim every index: BucketIndex {
+    interval.raw.count_in(index) == (old interval).raw.count_in(index) + (old self).raw_in(index)
+      and interval.estimated.count_in(index)
+        == (old interval).estimated.count_in(index) + (old self).estimated_in(index)
+  }
+
   // From the top, so that each histogram only grows once.
   for at in reverse 0..compact_rows {
-    start = at * row_size
-    var counts = [NarrowCount(0); row_size]
+    invariant every index: BucketIndex {
+      moved = if index / row_size >= at { (old self).raw_in(index) } else { 0 }
+      @raw_in(index) == (old self).raw_in(index) - moved
+        and interval.raw.count_in(index) == (old interval).raw.count_in(index) + moved
+    }
+
+    invariant every index: BucketIndex {
+      moved = if index / row_size >= at { (old self).estimated_in(index) } else { 0 }
+      @estimated_in(index) == (old self).estimated_in(index) - moved
+        and interval.estimated.count_in(index) == (old interval).estimated.count_in(index) + moved
+    }
+
+    (start, end) = (at * row_size, (at + 1) * row_size)
     if has_row(@raw_rows, at) {
-      for column in 0..row_size { counts[column] = replace(edit @raw[start + column], 0) }
-      interval.raw.add_row(at, Row.of(counts))
+      interval.raw.add_row(at, take_raw_row(edit @raw[start..end]))
     }
 
     if has_row(@estimated_rows, at) {
-      for column in 0..row_size { counts[column] = replace(edit @estimated[start + column], 0) }
-      interval.estimated.add_row(at, Row.of(counts))
+      interval.estimated.add_row(at, take_estimated_row(edit @estimated[start..end]))
     }
   }
 
   (@recorded, @peak, @raw_rows, @estimated_rows) = (0, 0, 0, 0)
 }
 
-pub spec fn Compact.is_empty(self) -> Bool { @recorded == 0 and @peak == 0 }
+simd fn take_raw_row(edit counts: [u32]) -> Row {
+  require counts.size == row_size
+  claim every column: Column {
+    result.count_in(column) == (old counts)[column] and counts[column] == 0
+  }
+
+  var taken = [NarrowCount(0); row_size]
+  for column in 0..row_size { taken[column] = counts[column] }
+  counts.fill(0)
+  Row.of(taken)
+}
+
+simd fn take_estimated_row(edit counts: [u16]) -> Row {
+  require counts.size == row_size
+  claim every column: Column {
+    result.count_in(column) == (old counts)[column] and counts[column] == 0
+  }
+
+  var taken = [NarrowCount(0); row_size]
+  for column in 0..row_size { taken[column] = counts[column] }
+  counts.fill(0)
+  Row.of(taken)
+}
+
+pub spec fn Compact.raw_in(self, index: BucketIndex) -> Int { @raw.get(index) else 0 }
+
+pub spec fn Compact.estimated_in(self, index: BucketIndex) -> Int { @estimated.get(index) else 0 }
+
+pub spec fn Compact.is_empty(self) -> Bool {
+  every index: BucketIndex { @raw_in(index) == 0 and @estimated_in(index) == 0 }
+}
+
+spec fn are_covered(counts: [u16; compact_buckets], rows: u64, peak: u16) -> Bool {
+  every index in 0..compact_buckets {
+    counts[index] <= peak and (has_row(rows, index / row_size) or counts[index] == 0)
+  }
+}
+
+proof fn marks_merge(one: u64, other: u64) {
+  claim every at in 0..57 {
+    has_row(other | one, at) == (has_row(one, at) or has_row(other, at))
+  } by bits
+}

@@ -35,3 +35,17 @@ test "two tallies are merged only if their raw counts fit" {
   expect drained(edit sum).raw.count_in(7) == max_raw
   expect drained(edit other).raw.total == 0
 }
+
+// An estimate that didn't fit would be a panic, and `most_in_a_bucket` is all that rules it out.
+test "a stall is refused unless all of its estimates fit" (delay: u32, shift: u8, room: u8) {
+  spacing = max(Int(delay) >> (shift % 32), 1)
+  var compact = Compact.new()
+  compact.peak = max_estimated - u16(room)
+  compact.estimated.fill(compact.peak)
+  compact.estimated_rows = (1 << compact_rows) - 1
+
+  var most = u64(0)
+  each_hidden(delay, spacing, (_, count) => { most = max(most, count) })
+  is_accepted = compact.record_all([Delay(delay)], spacing)
+  expect most <= room or not is_accepted
+}

@@ -1,12 +1,12 @@
 // A tally that has room for any delay, and for as many as a thread could ever record.
 
 import ./buckets {
-  BucketIndex, Delay, bucket_count, bucket_of, extremes, has_row, rows_between, row_bit, row_count,
-  row_size,
+  BucketIndex, Column, Delay, bucket_count, bucket_of, delays_in_bucket, extremes, has_row,
+  with_rows, row_of, with_row, buckets_keep_order, row_count, row_size,
 }
 import ./row { Count, Row }
 import ./interval { Interval }
-import ./stalls { Spacing, each_hidden }
+import ./stalls { Spacing, any_exceeds, each_hidden }
 
 pub type Full { counts: Box<Counts> }
   claim every index: BucketIndex {
@@ -30,56 +30,121 @@ pub fn Full.new() -> Full {
 
 // Counts a delay that hides no requests.
 pub inline fn Full.count(edit self, bucket: BucketIndex) {
+  claim every index: BucketIndex {
+    @raw_in(index) == (old self).raw_in(index) + Int(index == bucket)
+      and @estimated_in(index) == (old self).estimated_in(index)
+  }
+
   @counts.raw[bucket] += 1
-  @counts.raw_rows |= row_bit(bucket)
+  @counts.raw_rows = with_row(@counts.raw_rows, bucket / row_size)
 }
 
 pub simd fn Full.record_all(edit self, delays: [Delay], spacing: Spacing?) {
   claim never allocates
   claim terminates
+  claim every index: BucketIndex {
+    @raw_in(index) == (old self).raw_in(index) + delays_in_bucket(delays, index)
+      and (any_exceeds(delays, spacing) or @estimated_in(index) == (old self).estimated_in(index))
+  }
 
   (shortest, longest) = extremes(delays) else return
+  proof buckets_keep_order(shortest)
+  proof buckets_keep_order(longest)
   edit counts = @counts.value
-  counts.raw_rows |= rows_between(shortest, longest)
-  for delay in delays { counts.raw[bucket_of(delay)] += 1 }
+  counts.raw_rows = with_rows(counts.raw_rows, row_of(shortest), row_of(longest))
+  for done, delay in delays {
+    invariant every index: BucketIndex {
+      counts.raw[index] == (old self).raw_in(index) + delays_in_bucket(delays[..done], index)
+    }
+
+    invariant every index: BucketIndex {
+      has_row(counts.raw_rows, index / row_size) or counts.raw[index] == 0
+    }
+
+    counts.raw[bucket_of(delay)] += 1
+  }
 
   if spacing is some(expected) and longest - expected >= expected {
-    counts.estimated_rows |= rows_between(expected, longest)
+    counts.estimated_rows = with_rows(counts.estimated_rows, row_of(expected), row_of(longest))
     for delay in delays {
-      each_hidden(delay, expected, (index, count) => { counts.estimated[index] += count })
+      invariant every each: BucketIndex {
+        has_row(counts.estimated_rows, each / row_size) or counts.estimated[each] == 0
+      }
+
+      each_hidden(delay, expected, (index, count) => {
+        invariant every each: BucketIndex {
+          has_row(counts.estimated_rows, each / row_size) or counts.estimated[each] == 0
+        }
+
+        counts.estimated[index] += count
+      })
     }
   }
 }
 
-pub fn Full.has_samples(self) -> Bool { @counts.raw_rows != 0 or @counts.estimated_rows != 0 }
+pub fn Full.has_samples(self) -> Bool {
+  claim result or @is_empty()
+
+  @counts.raw_rows != 0 or @counts.estimated_rows != 0
+}
 
 // Moves every count into `interval`, which leaves this tally ready to be the next spare.
 pub fn Full.drain_into(edit self, edit interval: Interval) {
   claim @is_empty()
-  claim holds_the_same(self, interval, old self, old interval)
+  claim every index: BucketIndex {
+    interval.raw.count_in(index) == (old interval).raw.count_in(index) + (old self).raw_in(index)
+      and interval.estimated.count_in(index)
+        == (old interval).estimated.count_in(index) + (old self).estimated_in(index)
+  }
 
-  edit counts = @counts.value
-  for at in 0..row_count {
-    start = at * row_size
-    if has_row(counts.raw_rows, at) {
-      var raw = [Count(0); row_size]
-      for column in 0..row_size { raw[column] = replace(edit counts.raw[start + column], 0) }
-
-      interval.raw.add_row(at, Row.of_wide(raw))
+  for at in reverse 0..row_count {
+    invariant every index: BucketIndex {
+      moved = if index / row_size >= at { (old self).raw_in(index) } else { 0 }
+      @raw_in(index) == (old self).raw_in(index) - moved
+        and interval.raw.count_in(index) == (old interval).raw.count_in(index) + moved
     }
 
-    if has_row(counts.estimated_rows, at) {
-      var estimated = [Count(0); row_size]
-      for column in 0..row_size {
-        estimated[column] = replace(edit counts.estimated[start + column], 0)
-      }
+    invariant every index: BucketIndex {
+      moved = if index / row_size >= at { (old self).estimated_in(index) } else { 0 }
+      @estimated_in(index) == (old self).estimated_in(index) - moved
+        and interval.estimated.count_in(index) == (old interval).estimated.count_in(index) + moved
+    }
 
-      interval.estimated.add_row(at, Row.of_wide(estimated))
+    (start, end) = (at * row_size, (at + 1) * row_size)
+    if has_row(@counts.raw_rows, at) {
+      interval.raw.add_row(at, take_raw_row(edit @counts.raw[start..end]))
+    }
+
+    if has_row(@counts.estimated_rows, at) {
+      interval.estimated.add_row(at, take_estimated_row(edit @counts.estimated[start..end]))
     }
   }
 
-  counts.raw_rows = 0
-  counts.estimated_rows = 0
+  (@counts.raw_rows, @counts.estimated_rows) = (0, 0)
+}
+
+fn take_raw_row(edit counts: [u64]) -> Row {
+  require counts.size == row_size
+  claim every column: Column {
+    result.count_in(column) == (old counts)[column] and counts[column] == 0
+  }
+
+  var taken = [Count(0); row_size]
+  for column in 0..row_size { taken[column] = counts[column] }
+  counts.fill(0)
+  Row.of_wide(taken)
+}
+
+fn take_estimated_row(edit counts: [Count]) -> Row {
+  require counts.size == row_size
+  claim every column: Column {
+    result.count_in(column) == (old counts)[column] and counts[column] == 0
+  }
+
+  var taken = [Count(0); row_size]
+  for column in 0..row_size { taken[column] = counts[column] }
+  counts.fill(0)
+  Row.of_wide(taken)
 }
 
 pub spec fn Full.raw_in(self, index: BucketIndex) -> Int { @counts.raw[index] }
@@ -88,33 +153,4 @@ pub spec fn Full.estimated_in(self, index: BucketIndex) -> Int { @counts.estimat
 
 pub spec fn Full.is_empty(self) -> Bool {
   every index: BucketIndex { @raw_in(index) == 0 and @estimated_in(index) == 0 }
-}
-
-// The raw counts have gained this delay and nothing else, whatever the spacing, and only a delay
-// that's longer than the spacing has added estimates.
-pub spec fn Full.has_recorded(self, before: Full, delay: Delay, spacing: Spacing?) -> Bool {
-  every index: BucketIndex {
-    @raw_in(index) == before.raw_in(index) + Int(index == bucket_of(delay))
-      and (exceeds(delay, spacing) or @estimated_in(index) == before.estimated_in(index))
-  }
-}
-
-pub spec fn exceeds(delay: Delay, spacing: Spacing?) -> Bool {
-  spacing is some(expected) and delay > expected
-}
-
-// Whether one tally and interval have as many samples between them as another pair, for each bucket
-// and each kind of sample.
-spec fn holds_the_same(
-  tally: Full,
-  interval: Interval,
-  other_tally: Full,
-  other_interval: Interval,
-) -> Bool {
-  every index: BucketIndex {
-    tally.raw_in(index) + interval.raw.count_in(index)
-        == other_tally.raw_in(index) + other_interval.raw.count_in(index)
-      and tally.estimated_in(index) + interval.estimated.count_in(index)
-        == other_tally.estimated_in(index) + other_interval.estimated.count_in(index)
-  }
 }

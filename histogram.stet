@@ -1,7 +1,7 @@
 // The counts that reports are read from, and their percentiles.
 
 import ./buckets { Bucket, BucketIndex, RowIndex, bucket_at, row_count, row_size }
-import ./row { Count, Row, plus }
+import ./row { Count, Row, never_added, plus }
 
 // This is exact, where a float would make 99.9% of 1,000 a little more than 999.
 pub type Percent = Decimal(6) where 0 <= it <= 100
@@ -83,22 +83,44 @@ pub fn Histogram.add(edit self, other: Histogram) {
   }
 
   for at, row in other.rows {
+    invariant @total == old @total + other.rows[..at].sum(each => each.total)
+    invariant every index: BucketIndex {
+      @count_in(index)
+        == (old self).count_in(index)
+          + if index / row_size < at { other.count_in(index) } else { 0 }
+    }
+
     if row.total > 0 { @add_row(at, row) }
   }
 }
 
 // Takes out samples that were added earlier.
 internal fn Histogram.subtract(edit self, other: Histogram) {
-  proved require every index: BucketIndex { other.count_in(index) <= @count_in(index) }
   claim every index: BucketIndex {
     @count_in(index) == (old self).count_in(index) - other.count_in(index)
   }
 
   for at, row in other.rows {
-    if row.total == 0 { continue }
-    @rows[at].subtract(row)
-    @total -= row.total
+    invariant every index: BucketIndex {
+      @count_in(index)
+        == (old self).count_in(index)
+          - if index / row_size < at { other.count_in(index) } else { 0 }
+    }
+
+    if row.total > 0 { @subtract_row(at, row) }
   }
+}
+
+fn Histogram.subtract_row(edit self, at: RowIndex, row: Row) {
+  claim every index: BucketIndex {
+    @count_in(index)
+      == (old self).count_in(index)
+        - if index / row_size == at { row.count_in(index % row_size) } else { 0 }
+  }
+
+  if at >= @rows.size { panic(never_added) }
+  @rows[at].subtract(row)
+  @total -= row.total
 }
 
 internal fn Histogram.count_in(self, index: BucketIndex) -> Count {
@@ -118,6 +140,13 @@ internal fn Histogram.add_in(edit self, index: BucketIndex, count: Count) {
 }
 
 internal fn Histogram.add_row(edit self, at: RowIndex, row: Row) {
+  claim @total == old @total + row.total
+  claim every index: BucketIndex {
+    @count_in(index)
+      == (old self).count_in(index)
+        + if index / row_size == at { row.count_in(index % row_size) } else { 0 }
+  }
+
   @reach(at)
   @rows[at].add(row)
   @total = plus(@total, row.total)

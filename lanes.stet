@@ -11,7 +11,7 @@
 // A panic in these methods would end the process, so they do nothing for a place that isn't here.
 
 import tasks
-import ./buckets { Delay, bucket_of }
+import ./buckets { Delay }
 import ./stalls { Spacing }
 import ./tally { Tally }
 
@@ -64,10 +64,16 @@ pub fn Lane.add_overflow(edit self, lane: Int, recorder: RecorderKey, take tally
 // since that work then overlaps with taking the lock.
 pub fn Lane.count(edit self, _lane: Int, place: Place, delay: Delay) -> Bool {
   claim never allocates
+  claim if (old self).tally_at(place) is some(before) {
+    @tally_at(place) is some(after) and after.has_answered(before, result, [delay], none)
+  } else {
+    not result
+  }
+
   claim @keeps_other_seats(old self, place)
 
   edit seat = @seat_at(place) else return false
-  if seat.tally.count(bucket_of(delay)) { return true }
+  if seat.tally.count(delay) { return true }
   seat.needs_full = true
   false
 }
@@ -80,6 +86,12 @@ pub fn Lane.record_all(
   spacing: Spacing?,
 ) -> Bool {
   claim never allocates
+  claim if (old self).tally_at(place) is some(before) {
+    @tally_at(place) is some(after) and after.has_answered(before, result, delays, spacing)
+  } else {
+    not result
+  }
+
   claim @keeps_other_seats(old self, place)
 
   edit seat = @seat_at(place) else return false
@@ -90,6 +102,17 @@ pub fn Lane.record_all(
 
 pub fn Lane.swap_tally(edit self, _lane: Int, place: Place, edit spare: Tally) -> Swap {
   claim never allocates
+  claim (result is :missing) == ((old self).tally_at(place) is none)
+  claim result is :swapped or identical(self, old self) and identical(spare, old spare)
+  claim if (old self).tally_at(place) is some(before) {
+    match result {
+      :swapped =>
+        identical(spare, before) and @tally_at(place) is some(after) and identical(after, old spare)
+      :idle => before.is_empty()
+      :needs_full | :missing => old spare is :compact(_)
+    }
+  }
+
   claim @keeps_other_seats(old self, place)
 
   edit seat = @seat_at(place) else return :missing
@@ -109,8 +132,4 @@ pub fn Lane.tally_at(self, place: Place) -> read Tally? { @seat_at(place)?.tally
 spec fn Lane.keeps_other_seats(self, before: Lane, changed: Place) -> Bool {
   @seats.size >= before.seats.size
     and every at, seat in before.seats { at == changed.seat or identical(@seats[at], seat) }
-}
-
-pub spec fn Lane.needs_full(self, place: Place) -> Bool {
-  @seat_at(place) is some(seat) and seat.needs_full
 }

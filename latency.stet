@@ -129,6 +129,8 @@ pub type Collector {
   full_spare: Tally? = none,                       // Most collectors never need one.
   gathered: Box<Compact> = Box.of(Compact.new()),  // Compact tallies are added up here first.
 }
+  claim @spare.is_empty()
+    and (@full_spare is none or @full_spare is some(spare) and spare.is_empty())
 
 // Returns what has been recorded and not yet collected. A delay that's recorded during this call is
 // either in this interval or in the next.
@@ -147,19 +149,17 @@ pub fn Collector.collect(edit self) -> Interval uses Roster, Lanes {
 
 // After a swap the lock is free again, and the writer carries on with what was the spare.
 fn Collector.collect_from(edit self, place: Place, edit collected: Interval) {
-  match Lanes.swap_tally(place.lane, place, edit @spare) {
-    :swapped => {
-      :compact(compact) = edit @spare else panic("a compact spare is swapped for a compact tally")
-      if not @gathered.has_room_for(compact.value) { @gathered.drain_into(edit collected) }
-      compact.merge_into(edit @gathered.value)
-    }
-    :needs_full => {
-      var tally = @full_spare.take() else Tally.new_full()
-      _ = Lanes.swap_tally(place.lane, place, edit tally)
-      tally.drain_into(edit collected)
-      if tally is :full(_) { @full_spare = tally }
-    }
-    :idle => {}
-    :missing => panic("a listed place has a tally")
+  outcome = Lanes.swap_tally(place.lane, place, edit @spare)
+  if outcome is :missing { panic("a listed place has a tally") }
+
+  :compact(compact) = edit @spare else panic("a compact spare is swapped for a compact tally")
+  if not @gathered.has_room_for(compact.value) { @gathered.drain_into(edit collected) }
+  compact.merge_into(edit @gathered.value)
+
+  if outcome is :needs_full {
+    var tally = @full_spare.take() else Tally.new_full()
+    _ = Lanes.swap_tally(place.lane, place, edit tally)
+    tally.drain_into(edit collected)
+    if tally is :full(_) { @full_spare = tally }
   }
 }

@@ -15,6 +15,7 @@ import ./interval { Interval }
 import ./row { NarrowCount, NarrowCounts, Row }
 
 const block_size = 32
+const damaged = "the bytes are what `pack` wrote"
 
 // The format has no room for a wide row, so an interval that has one is kept whole.
 pub type Packed = bytes(List<u8>) | whole(Box<Interval>)
@@ -35,7 +36,7 @@ pub fn Packed.unpack(self) -> Interval {
     :bytes(bytes) => {
       var input = cursor.new(bytes)
       Interval { raw: read_histogram(edit input), estimated: read_histogram(edit input) } catch _ {
-        panic("the bytes are what `pack` wrote")
+        panic(damaged)
       }
     }
   }
@@ -85,15 +86,20 @@ simd fn put_row(edit bytes: List<u8>, counts: NarrowCounts) {
 simd fn read_row(edit input: Cursor) -> NarrowCounts {
   var counts = [NarrowCount(0); row_size]
   for start in 0..row_size by block_size {
-    least = input.varint()
+    least = NarrowCount.of(input.varint()) else panic(damaged)
     width = input.u8()
+    if width > 63 { panic(damaged) }
+
     var extra = [u64(0); block_size]
     for bit in 0..width {
       word = u64(input.le32())
       for k in 0..block_size { extra[k] |= ((word >> k) & 1) << bit }
     }
 
-    for k in 0..block_size { counts[start + k] = Int(least + extra[k]) }
+    var most = u64(0)
+    for k in 0..block_size { most = max(most, extra[k]) }
+    if most > u64(Int.max_value() - least) { panic(damaged) }
+    for k in 0..block_size { counts[start + k] = least + Int(extra[k]) }
   }
 
   counts

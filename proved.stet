@@ -1,13 +1,14 @@
 // Laws about several calls. This file is only here for its proofs, and users can't import it.
 
 import ./buckets {
-  Bucket, BucketIndex, Delay, bucket_count, bucket_of, buckets_ascend, high_of, low_of,
+  Bucket, BucketIndex, Delay, bucket_count, bucket_of, buckets_ascend, delays_in_bucket, high_of,
+  low_of,
 }
-import ./full { exceeds }
+
 import ./histogram { Histogram, Percent }
 import ./interval { Interval }
 import ./lanes { Lane, Place }
-import ./stalls { Spacing, longest_without_estimates }
+import ./stalls { Spacing, any_exceeds, longest_without_estimates }
 import ./tally { Tally }
 
 // Whether `value` is the smallest of the delays that `percent` of them don't exceed.
@@ -27,40 +28,54 @@ spec fn counts_exactly(histogram: Histogram, delays: [Delay]) -> Bool {
   }
 }
 
-// A lane's lock puts its calls in some order, so one place sees a run of delays and then a swap,
-// over and over. This is one such round. The interval has exactly the delays that the tally
-// accepted, which are returned with it, whatever the spacing. The round ends as it began, so
-// nothing is left over to be counted in the next.
+// A lane's lock puts its calls in some order, so one writer's place sees a run of delays and then a
+// swap, over and over. This is one such round, in which what the writer's tally refuses goes to the
+// overflow. The interval has exactly that round's delays, whatever the spacing, and the round ends
+// as it began, so nothing is left over to be counted in the next.
 pub fn one_round(
   edit lane: Lane,
   place: Place,
+  edit overflow: Tally,
   edit spare: Tally,
   delays: [Delay],
   spacing: Spacing?,
-) -> (Interval, List<Delay>) {
-  proved require spare.is_empty() and lane.tally_at(place) is some(tally) and tally.is_empty()
-  proved require spare is :full(_) or not lane.needs_full(place)
-  claim spare.is_empty() and lane.tally_at(place) is some(tally) and tally.is_empty()
-  claim counts_exactly(result.0.raw, result.1)
+) -> Interval {
+  proved require spare.is_empty() and overflow.is_empty() and overflow is :full(_)
+  proved require lane.tally_at(place) is some(tally) and tally.is_empty()
+  claim spare.is_empty() and overflow.is_empty()
+  claim lane.tally_at(place) is some(tally) and tally.is_empty()
+  claim counts_exactly(result.raw, delays)
   claim every index: BucketIndex {
-    result.0.estimated.count_in(index) == 0 or any delay in delays { exceeds(delay, spacing) }
+    result.estimated.count_in(index) == 0 or any_exceeds(delays, spacing)
   }
 
-  var accepted = List<Delay>()
-  for delay in delays {
+  for done, delay in delays {
+    invariant overflow is :full(_)
+      and lane.tally_at(place) is some(tally)
+      and every index: BucketIndex {
+        tally.raw_in(index) + overflow.raw_in(index) == delays_in_bucket(delays[..done], index)
+          and (any_exceeds(delays, spacing)
+            or tally.estimated_in(index) + overflow.estimated_in(index) == 0)
+      }
+
     is_accepted = if delay > longest_without_estimates(spacing) {
       lane.record_all(place.lane, place, [delay], spacing)
     } else {
       lane.count(place.lane, place, delay)
     }
 
-    if is_accepted { accepted.push(delay) }
+    if not is_accepted { _ = overflow.record_all([delay], spacing) }
   }
 
   var interval = Interval {}
-  _ = lane.swap_tally(place.lane, place, edit spare)
+  if lane.swap_tally(place.lane, place, edit spare) is :needs_full {
+    spare = Tally.new_full()
+    _ = lane.swap_tally(place.lane, place, edit spare)
+  }
+
   spare.drain_into(edit interval)
-  (interval, accepted)
+  overflow.drain_into(edit interval)
+  interval
 }
 
 // A percentile's bucket contains the true percentile of the delays that a histogram has counted.

@@ -10,6 +10,8 @@ pub type Count = i128 where 0 <= it
 pub type NarrowCount = Int where 0 <= it
 pub type NarrowCounts = [NarrowCount; row_size]
 
+pub const never_added = "only samples that were added are subtracted"
+
 // A row stays narrow until its total outgrows an Int. Narrow counts can be added as vectors.
 type Counts = narrow(NarrowCounts) | wide(Box<[Count; row_size]>)
 
@@ -17,15 +19,32 @@ pub type Row { counts: Counts, pub readonly total: Count }
   claim @total == @count_before(row_size)
   claim @counts is :wide(_) or @total <= Int.max_value()
 
-pub inline fn Row.new() -> Row { Row { counts: :narrow([0; row_size]), total: 0 } }
+pub inline fn Row.new() -> Row {
+  claim result.total == 0 and every column: Column { result.count_in(column) == 0 }
+
+  Row { counts: :narrow([0; row_size]), total: 0 }
+}
 
 pub simd fn Row.of(counts: NarrowCounts) -> Row {
+  claim every column: Column { result.count_in(column) == counts[column] }
+
+  if counts.count(count => count > Int.max_value() / row_size) > 0 {
+    return Row.of_wide(arrays.map(counts, count => Count(count)))
+  }
+
   var total = 0
-  for count in counts { total += count }
+  for at, count in counts {
+    invariant total == counts[..at].sum() and 0 <= total <= at * (Int.max_value() / row_size)
+
+    total += count
+  }
+
   Row { counts: :narrow(counts), total }
 }
 
 pub fn Row.of_wide(counts: [Count; row_size]) -> Row {
+  claim every column: Column { result.count_in(column) == counts[column] }
+
   var total = Count(0)
   for count in counts { total = plus(total, count) }
   if total > Int.max_value() { return Row { counts: :wide(Box.of(counts)), total } }
@@ -44,6 +63,11 @@ pub fn Row.count_in(self, column: Column) -> Count {
 }
 
 pub fn Row.add_in(edit self, column: Column, count: Count) {
+  claim @total == old @total + count
+  claim every other: Column {
+    @count_in(other) == (old self).count_in(other) + if other == column { count } else { 0 }
+  }
+
   total = plus(@total, count)
   if total > Int.max_value() and @counts is :narrow(counts) {
     @counts = :wide(Box.of(arrays.map(counts, narrow => Count(narrow))))
@@ -51,13 +75,18 @@ pub fn Row.add_in(edit self, column: Column, count: Count) {
 
   match edit @counts {
     :narrow(counts) => counts[column] += Int(count)
-    :wide(counts) => counts[column] += count
+    :wide(counts) => counts[column] = plus(counts[column], count)
   }
 
   @total = total
 }
 
 pub simd fn Row.add(edit self, other: Row) {
+  claim @total == old @total + other.total
+  claim every column: Column {
+    @count_in(column) == (old self).count_in(column) + other.count_in(column)
+  }
+
   total = plus(@total, other.total)
   if total <= Int.max_value() and edit @counts is :narrow(mine) and other.counts is :narrow(more) {
     for column in 0..row_size { mine[column] += more[column] }
@@ -65,29 +94,69 @@ pub simd fn Row.add(edit self, other: Row) {
     return
   }
 
-  for column in 0..row_size { @add_in(column, other.count_in(column)) }
+  for column in 0..row_size {
+    invariant @total == old @total + other.count_before(column)
+    invariant every each: Column {
+      @count_in(each)
+        == (old self).count_in(each) + if each < column { other.count_in(each) } else { 0 }
+    }
+
+    @add_in(column, other.count_in(column))
+  }
 }
 
 // Takes out samples that were added earlier.
 pub simd fn Row.subtract(edit self, other: Row) {
-  match edit @counts {
-    :narrow(mine) => if other.counts is :narrow(fewer) {
-      for column in 0..row_size { mine[column] -= fewer[column] }
-    } else {
-      for column in 0..row_size { mine[column] -= Int(other.count_in(column)) }
-    }
-    :wide(mine) => for column in 0..row_size { mine[column] -= other.count_in(column) }
+  claim @total == old @total - other.total
+  claim every column: Column {
+    @count_in(column) == (old self).count_in(column) - other.count_in(column)
   }
 
-  @total -= other.total
+  if edit @counts is :narrow(mine) and other.counts is :narrow(fewer) {
+    var least = 0
+    for column in 0..row_size { least = min(least, mine[column] - fewer[column]) }
+    if least < 0 { panic(never_added) }
+
+    for column in 0..row_size { mine[column] -= fewer[column] }
+    @total -= other.total
+    return
+  }
+
+  for column in 0..row_size {
+    invariant @total == old @total - other.count_before(column)
+    invariant every each: Column {
+      @count_in(each)
+        == (old self).count_in(each) - if each < column { other.count_in(each) } else { 0 }
+    }
+
+    @subtract_in(column, other.count_in(column))
+  }
+}
+
+fn Row.subtract_in(edit self, column: Column, count: Count) {
+  claim @total == old @total - count
+  claim every other: Column {
+    @count_in(other) == (old self).count_in(other) - if other == column { count } else { 0 }
+  }
+
+  if count > @count_in(column) { panic(never_added) }
+  match edit @counts {
+    :narrow(counts) => counts[column] -= Int(count)
+    :wide(counts) => counts[column] -= count
+  }
+
+  @total -= count
 }
 
 // Returns the column of the sample at this position in sorted order, counting from 1.
 pub fn Row.column_of_rank(self, rank: Count) -> Column {
   require 1 <= rank <= @total
+  claim @count_before(result) < rank <= @count_before(result + 1)
 
   var left = rank
   for column in 0..row_size {
+    invariant left == rank - @count_before(column)
+
     count = @count_in(column)
     if left <= count { return column }
     left -= count

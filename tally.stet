@@ -1,20 +1,31 @@
 // The live histogram that one thread records into. Each is allocated whole from the start, and
 // behind a Box, so a swap only moves a pointer.
 
-import ./buckets { BucketIndex, Delay }
+import ./buckets { BucketIndex, Delay, bucket_of, delays_in_bucket }
 import ./compact { Compact }
 import ./full { Full }
 import ./interval { Interval }
-import ./stalls { Spacing }
+import ./stalls { Spacing, any_exceeds }
 
 pub type Tally = compact(Box<Compact>) | full(Full)
 
-pub fn Tally.new_compact() -> Tally { :compact(Box.of(Compact.new())) }
+pub fn Tally.new_compact() -> Tally {
+  claim result.is_empty()
 
-pub fn Tally.new_full() -> Tally { :full(Full.new()) }
+  :compact(Box.of(Compact.new()))
+}
+
+pub fn Tally.new_full() -> Tally {
+  claim result.is_empty() and result is :full(_)
+
+  :full(Full.new())
+}
 
 // Counts a delay that hides no requests. Returns false, and changes nothing, if there's no room.
-pub inline fn Tally.count(edit self, bucket: BucketIndex) -> Bool {
+pub inline fn Tally.count(edit self, delay: Delay) -> Bool {
+  claim @has_answered(old self, result, [delay], none)
+
+  bucket = bucket_of(delay)
   match edit self {
     :compact(compact) => compact.count(bucket)
     :full(full) => {
@@ -26,6 +37,8 @@ pub inline fn Tally.count(edit self, bucket: BucketIndex) -> Bool {
 
 // Returns false, and changes nothing, if there may not be room for them all.
 pub fn Tally.record_all(edit self, delays: [Delay], spacing: Spacing?) -> Bool {
+  claim @has_answered(old self, result, delays, spacing)
+
   match edit self {
     :compact(compact) => compact.record_all(delays, spacing)
     :full(full) => {
@@ -37,15 +50,53 @@ pub fn Tally.record_all(edit self, delays: [Delay], spacing: Spacing?) -> Bool {
 
 // Moves every count into `interval`, which leaves this tally ready to be the next spare.
 pub fn Tally.drain_into(edit self, edit interval: Interval) {
+  claim @is_empty()
+  claim every index: BucketIndex {
+    interval.raw.count_in(index) == (old interval).raw.count_in(index) + (old self).raw_in(index)
+      and interval.estimated.count_in(index)
+        == (old interval).estimated.count_in(index) + (old self).estimated_in(index)
+  }
+
   match edit self {
     :compact(compact) => compact.drain_into(edit interval)
     :full(full) => full.drain_into(edit interval)
   }
 }
 
-pub spec fn Tally.is_empty(self) -> Bool {
+pub spec fn Tally.raw_in(self, index: BucketIndex) -> Int {
   match self {
-    :compact(compact) => compact.is_empty()
-    :full(full) => full.is_empty()
+    :compact(compact) => compact.raw_in(index)
+    :full(full) => full.raw_in(index)
   }
+}
+
+pub spec fn Tally.estimated_in(self, index: BucketIndex) -> Int {
+  match self {
+    :compact(compact) => compact.estimated_in(index)
+    :full(full) => full.estimated_in(index)
+  }
+}
+
+pub spec fn Tally.is_empty(self) -> Bool {
+  every index: BucketIndex { @raw_in(index) == 0 and @estimated_in(index) == 0 }
+}
+
+// If the delays were accepted, the raw counts have gained them and nothing else, whatever the
+// spacing, and only one that's longer than the spacing has added estimates. If they were refused,
+// no count has changed. A full tally refuses nothing.
+pub spec fn Tally.has_answered(
+  self,
+  before: Tally,
+  is_accepted: Bool,
+  delays: [Delay],
+  spacing: Spacing?,
+) -> Bool {
+  (self is :full(_)) == (before is :full(_))
+    and (is_accepted or before is :compact(_))
+    and every index: BucketIndex {
+      @raw_in(index)
+          == before.raw_in(index) + (if is_accepted { delays_in_bucket(delays, index) } else { 0 })
+        and ((is_accepted and any_exceeds(delays, spacing))
+          or @estimated_in(index) == before.estimated_in(index))
+    }
 }
