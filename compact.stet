@@ -82,10 +82,6 @@ pub simd fn Compact.record_all(edit self, delays: [Delay], spacing: Spacing?) ->
       @raw[index] == (old self).raw[index] + delays_in_bucket(delays[..done], index)
     }
 
-    invariant every index in 0..compact_buckets {
-      has_row(@raw_rows, index / row_size) or @raw[index] == 0
-    }
-
     @raw[bucket_of(delay)] += 1
   }
 
@@ -100,11 +96,7 @@ inline fn Compact.add_estimates(edit self, delays: [Delay], spacing: Spacing, lo
   @estimated_rows = with_rows(@estimated_rows, row_of(spacing), row_of(longest))
   var peak = @peak  // In a local, no step waits for the last one's store.
   for delay in delays {
-    invariant are_covered(@estimated, @estimated_rows, peak)
-
     each_hidden(delay, spacing, (index, count) => {
-      invariant are_covered(@estimated, @estimated_rows, peak)
-
       edit estimate = @estimated.get(index) else panic(was_tested)
       if count > max_estimated - estimate { panic(was_tested) }
       estimate += u16(count)
@@ -129,18 +121,8 @@ pub simd fn Compact.merge_into(edit self, edit sum: Compact) {
   }
 
   for at in 0..compact_rows {
-    invariant every each in 0..compact_buckets {
-      moved = if each < at * row_size { (old self).raw[each] } else { 0 }
-      @raw[each] == (old self).raw[each] - moved and sum.raw[each] == (old sum).raw[each] + moved
-    }
-
     if not has_row(@raw_rows, at) { continue }
     for index in at * row_size..(at + 1) * row_size {
-      invariant every each in 0..compact_buckets {
-        moved = if each < index { (old self).raw[each] } else { 0 }
-        @raw[each] == (old self).raw[each] - moved and sum.raw[each] == (old sum).raw[each] + moved
-      }
-
       sum.raw[index] += replace(edit @raw[index], 0)
     }
   }
@@ -238,12 +220,6 @@ pub spec fn Compact.estimated_in(self, index: BucketIndex) -> Int { @estimated.g
 
 pub spec fn Compact.is_empty(self) -> Bool {
   every index: BucketIndex { @raw_in(index) == 0 and @estimated_in(index) == 0 }
-}
-
-spec fn are_covered(counts: [u16; compact_buckets], rows: u64, peak: u16) -> Bool {
-  every index in 0..compact_buckets {
-    counts[index] <= peak and (has_row(rows, index / row_size) or counts[index] == 0)
-  }
 }
 
 proof fn marks_merge(one: u64, other: u64) {

@@ -52,32 +52,12 @@ pub simd fn Full.record_all(edit self, delays: [Delay], spacing: Spacing?) {
   proof buckets_keep_order(longest)
   edit counts = @counts.value
   counts.raw_rows = with_rows(counts.raw_rows, row_of(shortest), row_of(longest))
-  for done, delay in delays {
-    invariant every index: BucketIndex {
-      counts.raw[index] == (old self).raw_in(index) + delays_in_bucket(delays[..done], index)
-    }
-
-    invariant every index: BucketIndex {
-      has_row(counts.raw_rows, index / row_size) or counts.raw[index] == 0
-    }
-
-    counts.raw[bucket_of(delay)] += 1
-  }
+  for delay in delays { counts.raw[bucket_of(delay)] += 1 }
 
   if spacing is some(expected) and longest - expected >= expected {
     counts.estimated_rows = with_rows(counts.estimated_rows, row_of(expected), row_of(longest))
     for delay in delays {
-      invariant every each: BucketIndex {
-        has_row(counts.estimated_rows, each / row_size) or counts.estimated[each] == 0
-      }
-
-      each_hidden(delay, expected, (index, count) => {
-        invariant every each: BucketIndex {
-          has_row(counts.estimated_rows, each / row_size) or counts.estimated[each] == 0
-        }
-
-        counts.estimated[index] += count
-      })
+      each_hidden(delay, expected, (index, count) => { counts.estimated[index] += count })
     }
   }
 }

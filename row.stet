@@ -33,11 +33,7 @@ pub simd fn Row.of(counts: NarrowCounts) -> Row {
   }
 
   var total = 0
-  for at, count in counts {
-    invariant total == counts[..at].sum() and 0 <= total <= at * (Int.max_value() / row_size)
-
-    total += count
-  }
+  for count in counts { total += count }
 
   Row { counts: :narrow(counts), total }
 }

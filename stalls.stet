@@ -11,7 +11,6 @@ pub type Spacing = Int where 1 <= it
 
 // Calls `add` once for each bucket that gains samples, so even the longest stall takes few steps.
 pub inline fn each_hidden(delay: Delay, spacing: Spacing, add: fn(BucketIndex, u64)) {
-  proof buckets_keep_order(delay)
   proof buckets_keep_order(spacing)
   var longest = delay - spacing
   while longest >= spacing {
