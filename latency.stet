@@ -2,7 +2,6 @@
 
 pub module
 
-import hint
 import tasks
 import ./buckets
 import ./compact { Compact }
@@ -101,11 +100,7 @@ pub inline fn Writer.record(self, delay: Delay) uses Lanes {
   claim never allocates
   claim never frees
 
-  if delay > @longest_plain {
-    @record_all([delay])
-  } else if not Lanes.count(@place.lane, @place, delay) {
-    @record_in_overflow([delay])
-  }
+  if delay > @longest_plain or not Lanes.count(@place.lane, @place, delay) { @record_all([delay]) }
 }
 
 // Records several delays in one handshake, which is most of what `record` costs. They all go in the
@@ -114,12 +109,7 @@ pub fn Writer.record_all(self, delays: [Delay]) uses Lanes {
   claim never allocates
   claim never frees
 
-  if not Lanes.record_all(@place.lane, @place, delays, @spacing) { @record_in_overflow(delays) }
-}
-
-fn Writer.record_in_overflow(self, delays: [Delay]) {
-  hint.no_inline()
-
+  if Lanes.record_all(@place.lane, @place, delays, @spacing) { return }
   if not Lanes.record_all(overflow_lane, @overflow, delays, @spacing) { panic(wrong_memory) }
 }
 

@@ -1,7 +1,6 @@
 // The counts of one doubling's buckets, with their total. The total lets a search or a sum skip the
 // whole row.
 
-import arrays
 import ./buckets { Column, row_size }
 
 // One stall can hide nearly 2^63 samples, so an Int couldn't hold the count for two.
@@ -29,7 +28,7 @@ pub simd fn Row.of(counts: NarrowCounts) -> Row {
   claim every column: Column { result.count_in(column) == counts[column] }
 
   if counts.count(count => count > Int.max_value() / row_size) > 0 {
-    return Row.of_wide(arrays.map(counts, count => Count(count)))
+    return Row.of_wide(widened(counts))
   }
 
   var total = 0
@@ -44,7 +43,18 @@ pub fn Row.of_wide(counts: [Count; row_size]) -> Row {
   var total = Count(0)
   for count in counts { total = plus(total, count) }
   if total > Int.max_value() { return Row { counts: :wide(Box.of(counts)), total } }
-  Row { counts: :narrow(arrays.map(counts, count => NarrowCount(count))), total }
+
+  var narrow = [NarrowCount(0); row_size]
+  for column in 0..row_size { narrow[column] = Int(counts[column]) }
+  Row { counts: :narrow(narrow), total }
+}
+
+fn widened(counts: NarrowCounts) -> [Count; row_size] {
+  claim every column: Column { result[column] == counts[column] }
+
+  var wide = [Count(0); row_size]
+  for column in 0..row_size { wide[column] = counts[column] }
+  wide
 }
 
 pub fn Row.narrow_counts(self) -> read NarrowCounts? {
@@ -66,7 +76,7 @@ pub fn Row.add_in(edit self, column: Column, count: Count) {
 
   total = plus(@total, count)
   if total > Int.max_value() and @counts is :narrow(counts) {
-    @counts = :wide(Box.of(arrays.map(counts, narrow => Count(narrow))))
+    @counts = :wide(Box.of(widened(counts)))
   }
 
   match edit @counts {

@@ -37,6 +37,7 @@ pub inline fn Tally.count(edit self, delay: Delay) -> Bool {
 
 // Returns false, and changes nothing, if there may not be room for them all.
 pub fn Tally.record_all(edit self, delays: [Delay], spacing: Spacing?) -> Bool {
+  claim terminates
   claim @has_answered(old self, result, delays, spacing)
 
   match edit self {
