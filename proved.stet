@@ -58,11 +58,9 @@ pub fn one_round(
             or tally.estimated_in(index) + overflow.estimated_in(index) == 0)
       }
 
-    is_accepted = if delay > longest_without_estimates(spacing) {
-      lane.record_all(place.lane, place, [delay], spacing)
-    } else {
-      lane.count(place.lane, place, delay)
-    }
+    is_accepted = (delay <= longest_without_estimates(spacing)
+        and lane.count(place.lane, place, delay))
+      or lane.record_all(place.lane, place, [delay], spacing)
 
     if not is_accepted { _ = overflow.record_all([delay], spacing) }
   }
