@@ -52,40 +52,56 @@ demo/main.stet is an exchange whose threads come and go. Build it with
 `stet build demo/main.stet -o tmp/demo`, and run tmp/demo.
 
 ## What it costs
-bench/main.stet, built in the same way, measured these with three writers on a 4-core AMD EPYC.
+bench/day.stet is a trading day, with three busy writers, 201 quiet ones, and four windows of 600
+intervals that are read every 10 ms. bench/main.stet has only three writers. Built in the same way,
+they measured these on a shared 4-core AMD EPYC, where times vary by a tenth or more.
 
-| | Time |
+| | Cost |
 |-|-|
+| In the day, `record` and drawing the delay | 24 ns |
+| In the day, collecting, pushing and reading all four kinds | 0.4 ms |
+| In the day, the whole process's peak memory | 9.5 MB |
 | `record`, with a collection every 100 ms | 21 ns |
-| `record`, with a collector that never rests | 25 ns |
-| `record_all`, for each delay in a batch of 100 | 1.6 ns |
-| `collect` | about 0.1 ms |
+| `record`, with a collector that never rests | 29 ns |
+| `record_all`, for each delay in a batch of 100 | 1.5 ns |
+| `collect`, with three writers | 0.03 ms |
 
-- The handshake is a lock that the collector holds for a swap of two pointers. A writer can wait for
-  that swap, but never for the reading. Past 128 writers, some also share a lock with each other.
+- The handshake is a lock, which is all but about 2 ns of `record`. The collector holds it to swap a
+  pointer. A writer can wait for that swap, but never for the reading. Past 255 writers, some also
+  share a lock with each other.
 - Collect on a thread of your own. In a server's request or another unit of work, Stet copies what's
   swapped, which takes microseconds, and if the unit is stopped its interval is lost with it.
 - Recording a stall takes a step for each bucket that gains estimates, which is at most 7,296.
-- Each writer and collector takes 175 KB. A writer's is reused after it leaves, and is freed when the
-  `with` ends.
+- A writer takes 20 KB, a collector 40 KB, and a recorder 175 KB once it has been joined. A writer's
+  is reused after it leaves, and is freed when the `with` ends. An interval in a window is packed,
+  and takes about 1 KB in the trading day.
+- A writer's 20 KB holds delays below 2^32, and in one interval about 2^32 of them, with about 2^16
+  estimates in a bucket. Anything more is counted just as exactly in the recorder's 175 KB, but
+  writers take turns at that, and three that do nothing else take 370 ns a delay. The next collection
+  ends that, by giving the writer 175 KB of its own. The collector then keeps a spare of that size.
 
 ## What's proved
 - If a histogram has counted some delays, the bucket that it reports for a percentile contains their
   true percentile.
-- When one writer's histogram is swapped and drained, the raw counts are exactly the delays given to
-  `record` since the last swap, whatever the spacing. Nothing is left over, and no other writer's
-  histogram changes. That the lock keeps these steps apart, and that `collect` visits every writer, is
-  only tested.
-- `record` adds estimates only for a delay that's longer than the spacing. Which ones it adds is only
-  tested.
+- When one writer's histogram and the recorder's overflow are drained, the raw counts are exactly the
+  delays given to them since the last swap, whatever the spacing. Nothing is left over, and no other
+  writer's histogram changes. A batch is counted whole or refused whole, and the overflow refuses
+  nothing. That `record` and `collect` take these steps in order, that the lock keeps them apart, and
+  that `collect` visits every writer, is only tested.
+- `record` and `record_all` add estimates only when a delay is longer than the spacing. Which ones they
+  add is only tested.
 - The corrected view is the raw counts plus the estimates.
-- A window's counts are the sums of its latest intervals' counts.
 - `record` and `record_all` never allocate.
 
 ## What's tested or checked
 - Threads join, record and leave while two collectors run, both in simulated orders and on real threads
   with 24 million delays (test/threads.stet). Every delay has to turn up exactly once.
-- Estimates, percentiles and windows are compared with plain lists of samples (model.tests), and
-  `record_all` is compared with `record`.
+  test/overflow.stet does the same for delays that outgrow a writer's histogram.
+- A window's counts are the sums of its latest intervals' counts, and an interval is unpacked as it was
+  packed. Both are only tested. That no count in a window goes below zero is checked on every push.
+- Estimates, percentiles and windows are compared with plain lists of samples (model.tests), and with
+  the package as it was before it was tuned (plain.tests). `record_all` is compared with `record`.
+- That a writer's histogram refuses a stall whose estimates wouldn't fit is tested, and checked on
+  every call.
 - A negative delay, a spacing or window below 1, a percentile outside 0 to 100, or a recorder that's
   used under another `with` is a panic in the caller.
