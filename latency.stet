@@ -66,6 +66,21 @@ pub fn Recorder.new() -> Recorder uses tasks, Roster {
 // A thread that sends requests at a steady pace, and waits for each, passes that pace as `spacing`.
 // Its stalls then add estimates to the corrected view.
 pub fn Recorder.join(self, spacing: Spacing? = none) -> Writer uses Roster, Lanes {
+  claim result.spacing == spacing
+
+  // The place was either vacant or has just been made, and both are places that collectors visit.
+  claim Roster.take_vacant(@key) returned some(result.place)
+    or (Lanes.add_seat(recorder: @key) returned result.place and Roster.enroll(result.place) called)
+  claim Lanes.find_overflow(overflow_lane, @key) returned some(result.overflow)
+    or Lanes.add_overflow(overflow_lane, @key) returned result.overflow
+
+  // A new tally brings no counts with it, and the overflow is one that refuses nothing.
+  claim before Lanes.add_seat(lane, _, tally) {
+    Roster.next_lane returned lane and tally.is_empty()
+  } except [Lanes.add_overflow]
+
+  claim before Lanes.add_overflow(_, _, tally) { tally.is_empty() and tally is :full(_) }
+
   if not Roster.has_recorder(@key) { panic(wrong_memory) }
   overflow = Lanes.find_overflow(overflow_lane, @key)
     else Lanes.add_overflow(overflow_lane, @key, Tally.new_full())

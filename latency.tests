@@ -39,6 +39,52 @@ test "a writer that has left is still collected, even if another took its place"
   expect collector.collect().raw.total == 0
 }
 
+type Move = join(Bool) | leave(u8)
+
+test "writers that are there together never share a place" (moves: List<Move>) {
+  recorders = [Recorder.new(), Recorder.new()]
+  var writers = List<Writer>(), most_at_once = [0, 0]
+  for move in moves {
+    match move {
+      :join(which) => writers.push(recorders[Int(which)].join())
+      :leave(at) => if not writers.is_empty() { _ = writers.remove(at % writers.size) }
+    }
+
+    expect Set.of(writers.map(writer => (writer.place.lane, writer.place.seat))).size
+      == writers.size
+    for at, recorder in recorders {
+      present = writers.count(writer => writer.place.recorder == recorder.key)
+      most_at_once[at] = max(most_at_once[at], present)
+      expect Roster.places(recorder.key).size == most_at_once[at]
+    }
+  }
+}
+
+type Occupants { places: List<Place> = [] }
+
+fn Occupants.enter(edit self, place: Place) -> Bool {
+  @places.push(place)
+  @places.count(each => each == place) == 1
+}
+
+fn Occupants.leave(edit self, place: Place) { @places.retain(each => each != place) }
+
+locked port Occupied = Occupants { enter, leave }
+
+test "nor do writers on threads that join and leave at once" with Occupied = Occupants {} {
+  recorder = Recorder.new()
+  simulate(only: [], () => cores.each(3, _ => {
+    for _ in 0..2 {
+      writer = recorder.join()
+      expect Occupied.enter(writer.place)
+      Occupied.leave(writer.place)
+      writer.record(1)
+    }
+  }))
+
+  expect Roster.places(recorder.key).size <= 3
+}
+
 test "a writer that panics is still collected, and frees its place" {
   sim.allow_panics(1)
   recorder = Recorder.new()
