@@ -110,10 +110,25 @@ pub unique type Writer {
   spacing: Spacing?,
   longest_plain: Delay,  // A delay up to this one adds no estimates.
 } cleanup Roster.vacate(place)
+  claim @longest_plain == stalls.longest_without_estimates(@spacing)
 
 pub inline fn Writer.record(self, delay: Delay) uses Lanes {
   claim never allocates
   claim never frees
+  claim times_accepted() == 1
+  claim before Lanes.count(lane, place, counted) {
+    lane == @place.lane
+      and place == @place
+      and counted == delay
+      and (@spacing is none or @spacing is some(expected) and delay < 2 * expected)
+  }
+
+  claim before Lanes.record_all(lane, place, batch, spacing) {
+    @may_use(lane, place) and batch == [delay] and spacing == @spacing
+  }
+
+  claim never uses Lanes except [Lanes.count, Lanes.record_all]
+  claim never uses Roster
 
   if delay > @longest_plain or not Lanes.count(@place.lane, @place, delay) { @record_all([delay]) }
 }
@@ -123,9 +138,28 @@ pub inline fn Writer.record(self, delay: Delay) uses Lanes {
 pub fn Writer.record_all(self, delays: [Delay]) uses Lanes {
   claim never allocates
   claim never frees
+  claim times_accepted() == 1
+  claim before Lanes.record_all(lane, place, batch, spacing) {
+    @may_use(lane, place) and batch == delays and spacing == @spacing
+  }
+
+  claim never uses Lanes except [Lanes.record_all]
+  claim never uses Roster
 
   if Lanes.record_all(@place.lane, @place, delays, @spacing) { return }
   if not Lanes.record_all(overflow_lane, @overflow, delays, @spacing) { panic(wrong_memory) }
+}
+
+// A tally counts all of a call's delays if it returns true, and none of them otherwise.
+spec fn times_accepted() -> Int {
+  Lanes.count.calls.count(call => call.result == true)
+    + Lanes.record_all.calls.count(call => call.result == true)
+}
+
+// A writer only shares the overflow once its own tally has refused the delays.
+spec fn Writer.may_use(self, lane: Int, place: Place) -> Bool {
+  (lane == @place.lane and place == @place)
+    or (lane == overflow_lane and place == @overflow and Lanes.record_all(_, @place) returned false)
 }
 
 pub type Collector {

@@ -308,6 +308,38 @@ test "delays at the edges of what a compact tally holds are counted exactly" {
   twins.compare()
 }
 
+// Recording 2^32 - 1 delays would take too long, so this doubles their number at each step.
+fn brimming_tally(delay: Delay) -> Tally {
+  var compact = Compact.new()
+  for _ in 0..32 {
+    var twin = copy compact
+    twin.merge_into(edit compact)
+    expect compact.count(bucket_of(delay))
+  }
+
+  :compact(Box.of(compact))
+}
+
+test "writers carry on counting after 2^32 - 1 delays in one interval" {
+  recorder = Recorder.new()
+  writers = List.filled_by(2, _ => recorder.join(each(none, 10)))
+  is_batched = each(false, true)
+  for writer in writers {
+    var tally = brimming_tally(7)
+    expect Lanes.swap_tally(writer.place.lane, writer.place, edit tally) is :swapped
+    if is_batched {
+      writer.record_all([7, 7])
+    } else {
+      for _ in 0..2 { writer.record(7) }
+    }
+  }
+
+  var collector = recorder.collector()
+  expect collector.collect().corrected().buckets()
+    == [(Bucket { low: 7, high: 7 }, 2 * ((1 << 32) + 1))]
+  expect collector.collect().raw.total == 0
+}
+
 test "a writer that outgrows its tally only shares the overflow until the next collection" {
   recorder = Recorder.new()
   var collector = recorder.collector()

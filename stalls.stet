@@ -37,7 +37,9 @@ pub inline fn most_in_a_bucket(longest: Delay, spacing: Spacing) -> Int {
 
 // Any delay up to this one hides no requests.
 pub fn longest_without_estimates(spacing: Spacing?) -> Delay {
-  claim if spacing is some(expected) { result - expected < expected }
+  claim every delay: Delay {
+    (delay > result) == (spacing is some(expected) and delay >= 2 * expected)
+  }
 
   expected = spacing else return Int.max_value()
   expected.checked_add(expected - 1) else Int.max_value()
