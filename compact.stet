@@ -7,7 +7,10 @@ import ./buckets {
 }
 import ./interval { Interval }
 import ./row { NarrowCount, Row }
-import ./stalls { Spacing, any_exceeds, each_hidden, most_in_a_bucket }
+import ./stalls {
+  Spacing, estimates_are_between, estimates_in_bucket, hidden_by, hidden_in_bucket,
+  most_in_a_bucket,
+}
 
 const compact_rows = 26
 const compact_buckets = compact_rows * row_size
@@ -58,7 +61,8 @@ pub simd fn Compact.record_all(edit self, delays: [Delay], spacing: Spacing?) ->
   claim if result {
     every index: BucketIndex {
       @raw_in(index) == (old self).raw_in(index) + delays_in_bucket(delays, index)
-        and (any_exceeds(delays, spacing) or @estimated_in(index) == (old self).estimated_in(index))
+        and @estimated_in(index)
+          == (old self).estimated_in(index) + estimates_in_bucket(delays, spacing, index)
     }
   }
 
@@ -89,22 +93,56 @@ pub simd fn Compact.record_all(edit self, delays: [Delay], spacing: Spacing?) ->
 }
 
 inline fn Compact.add_estimates(edit self, delays: [Delay], spacing: Spacing, longest: Delay) {
-  proved require every delay in delays { delay <= longest }
+  proved require bucket_of(longest) < compact_buckets and every delay in delays { delay <= longest }
   claim identical(@raw, old @raw) and @raw_rows == old @raw_rows and @recorded == old @recorded
+  claim every index: BucketIndex {
+    @estimated_in(index)
+      == (old self).estimated_in(index) + estimates_in_bucket(delays, spacing, index)
+  }
 
-  proof buckets_keep_order(longest)
+  proof estimates_are_between(delays, spacing, longest)
   @estimated_rows = with_rows(@estimated_rows, row_of(spacing), row_of(longest))
   var peak = @peak  // In a local, no step waits for the last one's store.
-  for delay in delays {
-    each_hidden(delay, spacing, (index, count) => {
-      edit estimate = @estimated.get(index) else panic(was_tested)
-      if count > max_estimated - estimate { panic(was_tested) }
-      estimate += u16(count)
-      peak = max(peak, estimate)
-    })
+  for done, delay in delays {
+    invariant every index in 0..compact_buckets {
+      @estimated[index]
+          == (old self).estimated[index] + estimates_in_bucket(delays[..done], spacing, index)
+        and @estimated[index] <= peak
+    }
+
+    add_hidden(edit @estimated, edit peak, delay, spacing)
   }
 
   @peak = peak
+}
+
+inline fn add_hidden(
+  edit estimated: [u16; compact_buckets],
+  edit peak: u16,
+  delay: Delay,
+  spacing: Spacing,
+) {
+  proved require every index in 0..compact_buckets { estimated[index] <= peak }
+  claim every index in 0..compact_buckets {
+    estimated[index] == (old estimated)[index] + hidden_in_bucket(delay, spacing, index)
+      and estimated[index] <= peak
+  }
+
+  var hidden = hidden_by(delay, spacing)
+  while hidden.next() is some((index, count)) {
+    invariant hidden.spacing == spacing and every each in 0..compact_buckets {
+      estimated[each] + hidden.left_in(each)
+          == (old estimated)[each] + hidden_in_bucket(delay, spacing, each)
+        and estimated[each] <= peak
+    }
+
+    decreases hidden.wait
+
+    edit estimate = estimated.get(index) else panic(was_tested)
+    if count > max_estimated - estimate { panic(was_tested) }
+    estimate += u16(count)
+    peak = max(peak, estimate)
+  }
 }
 
 pub fn Compact.has_room_for(self, other: Compact) -> Bool {

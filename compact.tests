@@ -44,8 +44,8 @@ test "a stall is refused unless all of its estimates fit" (delay: u32, shift: u8
   compact.estimated.fill(compact.peak)
   compact.estimated_rows = (1 << compact_rows) - 1
 
-  var most = u64(0)
-  each_hidden(delay, spacing, (_, count) => { most = max(most, count) })
+  var most = u64(0), hidden = hidden_by(delay, spacing)
+  while hidden.next() is some((_, count)) { most = max(most, count) }
   is_accepted = compact.record_all([Delay(delay)], spacing)
   expect most <= room or not is_accepted
 }

@@ -6,7 +6,7 @@ import ./buckets {
 }
 import ./row { Count, Row }
 import ./interval { Interval }
-import ./stalls { Spacing, any_exceeds, each_hidden }
+import ./stalls { Spacing, estimates_are_between, estimates_in_bucket, hidden_by, hidden_in_bucket }
 
 pub type Full { counts: Box<Counts> }
   claim every index: BucketIndex {
@@ -44,7 +44,8 @@ pub simd fn Full.record_all(edit self, delays: [Delay], spacing: Spacing?) {
   claim terminates
   claim every index: BucketIndex {
     @raw_in(index) == (old self).raw_in(index) + delays_in_bucket(delays, index)
-      and (any_exceeds(delays, spacing) or @estimated_in(index) == (old self).estimated_in(index))
+      and @estimated_in(index)
+        == (old self).estimated_in(index) + estimates_in_bucket(delays, spacing, index)
   }
 
   (shortest, longest) = extremes(delays) else return
@@ -55,10 +56,35 @@ pub simd fn Full.record_all(edit self, delays: [Delay], spacing: Spacing?) {
   for delay in delays { counts.raw[bucket_of(delay)] += 1 }
 
   if spacing is some(expected) and longest - expected >= expected {
+    proof estimates_are_between(delays, expected, longest)
     counts.estimated_rows = with_rows(counts.estimated_rows, row_of(expected), row_of(longest))
-    for delay in delays {
-      each_hidden(delay, expected, (index, count) => { counts.estimated[index] += count })
+    for done, delay in delays {
+      invariant every index: BucketIndex {
+        counts.estimated[index]
+          == (old self).estimated_in(index) + estimates_in_bucket(delays[..done], spacing, index)
+      }
+
+      add_hidden(edit counts.estimated, delay, expected)
     }
+  }
+}
+
+inline fn add_hidden(edit estimated: [Count], delay: Delay, spacing: Spacing) {
+  require estimated.size == bucket_count
+  claim every index: BucketIndex {
+    estimated[index] == (old estimated)[index] + hidden_in_bucket(delay, spacing, index)
+  }
+
+  var hidden = hidden_by(delay, spacing)
+  while hidden.next() is some((index, count)) {
+    invariant hidden.spacing == spacing and every each: BucketIndex {
+      estimated[each] + hidden.left_in(each)
+        == (old estimated)[each] + hidden_in_bucket(delay, spacing, each)
+    }
+
+    decreases hidden.wait
+
+    estimated[index] += count
   }
 }
 

@@ -8,7 +8,9 @@ import ./buckets {
 import ./histogram { Histogram, Percent }
 import ./interval { Interval }
 import ./lanes { Lane, Place }
-import ./stalls { Spacing, any_exceeds, longest_without_estimates }
+import ./stalls {
+  Spacing, any_exceeds, estimates_in_bucket, hidden_in_bucket, longest_without_estimates,
+}
 import ./tally { Tally }
 
 // Whether `value` is the smallest of the delays that `percent` of them don't exceed.
@@ -74,6 +76,59 @@ pub fn one_round(
   spare.drain_into(edit interval)
   overflow.drain_into(edit interval)
   interval
+}
+
+// Whatever else is in a batch, its delays that are within the spacing add no estimates.
+pub proof fn only_stalls_add_estimates(delays: [Delay], spacing: Spacing, index: BucketIndex) {
+  claim estimates_in_bucket(delays, spacing, index)
+    == estimates_in_bucket(delays.filter(delay => delay > spacing), spacing, index)
+  claim estimates_in_bucket(delays, none, index) == 0
+}
+
+// The corrected view never shows a longer wait than was measured, or more requests than were due.
+pub proof fn estimates_never_exaggerate(delay: Delay, spacing: Spacing) {
+  claim every index in bucket_of(delay) + 1..bucket_count {
+    hidden_in_bucket(delay, spacing, index) == 0
+  } by {
+    buckets_ascend(bucket_of(delay), index)
+  }
+
+  claim hidden_before(delay, spacing, bucket_count) == max(delay / spacing - 1, 0)
+  decreases delay
+
+  one_request_fewer(delay, spacing, bucket_count)
+  if delay >= 2 * spacing {
+    estimates_never_exaggerate(delay - spacing, spacing)
+    prove (delay - spacing) / spacing == delay / spacing - 1
+  }
+}
+
+// The estimates that a delay adds to all the buckets before `end`.
+spec fn hidden_before(delay: Delay, spacing: Spacing, end: Int) -> Int {
+  require 0 <= end <= bucket_count
+
+  if end == 0 { return 0 }
+  hidden_before(delay, spacing, end - 1) + hidden_in_bucket(delay, spacing, end - 1)
+}
+
+proof fn one_request_fewer(delay: Delay, spacing: Spacing, end: Int) {
+  require 0 <= end <= bucket_count
+  claim hidden_before(delay, spacing, end)
+    == if delay < 2 * spacing {
+      0
+    } else {
+      hidden_before(delay - spacing, spacing, end) + Int(bucket_of(delay - spacing) < end)
+    }
+
+  decreases end
+
+  if end > 0 {
+    one_request_fewer(delay, spacing, end - 1)
+    if delay >= 2 * spacing {
+      buckets_ascend(bucket_of(delay - spacing), end - 1)
+      buckets_ascend(end - 1, bucket_of(delay - spacing))
+    }
+  }
 }
 
 // A percentile's bucket contains the true percentile of the delays that a histogram has counted.

@@ -4,30 +4,51 @@
 // that were due meanwhile. They would have waited `delay - spacing`, `delay - 2 * spacing` and so
 // on. As in HdrHistogram, the last one counted is the last that would have waited a whole spacing.
 
-import ./buckets { BucketIndex, Delay, bucket_of, buckets_keep_order, low_of, row_size }
+import ./buckets {
+  BucketIndex, Delay, bucket_of, buckets_ascend, buckets_keep_order, high_of, low_of, row_size,
+}
 
 // The time that's expected between a thread's requests, in the same unit as its delays.
 pub type Spacing = Int where 1 <= it
 
-// Calls `add` once for each bucket that gains samples, so even the longest stall takes few steps.
-pub inline fn each_hidden(delay: Delay, spacing: Spacing, add: fn(BucketIndex, u64)) {
-  proof buckets_keep_order(spacing)
-  var longest = delay - spacing
-  while longest >= spacing {
-    invariant longest <= delay
-    decreases longest
+// Goes through the buckets that gain estimates, from the highest down. Each step takes a whole
+// bucket, so even the longest stall takes few.
+pub type Hidden {
+  pub readonly wait: Delay,  // The latest request to be counted waited this long.
+  pub readonly spacing: Spacing,
+}
 
-    // Most stalls only reach buckets that are no wider than the spacing, and need no division.
-    index = bucket_of(longest)
-    count = if longest / row_size < spacing {
-      1
-    } else {
-      (longest - max(low_of(index), spacing)) / spacing + 1
-    }
+pub inline fn hidden_by(delay: Delay, spacing: Spacing) -> Hidden {
+  Hidden { wait: delay, spacing }
+}
 
-    add(index, u64(count))
-    longest -= count * spacing
+pub inline fn Hidden.next(edit self) -> (BucketIndex, u64)? {
+  claim @spacing == old @spacing
+  claim if result is some((index, count)) {
+    @wait < old @wait
+      and bucket_of(@spacing) <= index <= bucket_of(old @wait)
+      and every each: BucketIndex {
+        (old self).left_in(each) == @left_in(each) + if each == index { count } else { 0 }
+      }
+  } else {
+    @wait == old @wait and @wait < 2 * @spacing
   }
+
+  longest = @wait - @spacing
+  if longest < @spacing { return none }
+
+  // Most stalls only reach buckets that are no wider than the spacing, and need no division.
+  index = bucket_of(longest)
+  count = if longest / row_size < @spacing {
+    1
+  } else {
+    (longest - max(low_of(index), @spacing)) / @spacing + 1
+  }
+
+  proof buckets_keep_order(longest)
+  proof run_in_bucket(@wait, @spacing, count, index)
+  @wait -= count * @spacing
+  (index, u64(count))
 }
 
 // A bound on the estimates that one delay up to `longest` can add to one bucket.
@@ -43,6 +64,58 @@ pub fn longest_without_estimates(spacing: Spacing?) -> Delay {
 
   expected = spacing else return Int.max_value()
   expected.checked_add(expected - 1) else Int.max_value()
+}
+
+// How many of the requests that a delay hid would have been counted in this bucket.
+pub spec fn hidden_in_bucket(delay: Int, spacing: Spacing, index: BucketIndex) -> Int {
+  claim result >= 0
+  claim if delay < 2 * spacing or delay <= low_of(index) or high_of(index) < spacing { result == 0 }
+  decreases delay
+
+  wait = delay - spacing
+  if wait < spacing { return 0 }
+  Int(low_of(index) <= wait <= high_of(index)) + hidden_in_bucket(wait, spacing, index)
+}
+
+pub spec fn Hidden.left_in(self, index: BucketIndex) -> Int {
+  hidden_in_bucket(@wait, @spacing, index)
+}
+
+pub spec fn estimates_in_bucket(delays: [Delay], spacing: Spacing?, index: BucketIndex) -> Int {
+  claim result >= 0
+  claim result == 0 or any_exceeds(delays, spacing)
+
+  expected = spacing else return 0
+  delays.sum(delay => hidden_in_bucket(delay, expected, index))
+}
+
+pub proof fn estimates_are_between(delays: [Delay], spacing: Spacing, longest: Delay) {
+  require every delay in delays { delay <= longest }
+  claim every index: BucketIndex {
+    bucket_of(spacing) <= index <= bucket_of(longest)
+      or estimates_in_bucket(delays, spacing, index) == 0
+  } by {
+    buckets_ascend(index, bucket_of(spacing))
+    buckets_ascend(bucket_of(longest), index)
+  }
+}
+
+// The next `count` waits are all in one bucket.
+proof fn run_in_bucket(delay: Int, spacing: Spacing, count: Int, index: BucketIndex) {
+  require count >= 1, delay - spacing <= high_of(index)
+  require delay - count * spacing >= max(low_of(index), spacing)
+  claim every each: BucketIndex {
+    hidden_in_bucket(delay, spacing, each)
+      == hidden_in_bucket(delay - count * spacing, spacing, each)
+        + if each == index { count } else { 0 }
+  } by {
+    buckets_ascend(each, index)
+    buckets_ascend(index, each)
+  }
+
+  decreases count
+
+  if count > 1 { run_in_bucket(delay - spacing, spacing, count - 1, index) }
 }
 
 pub spec fn any_exceeds(delays: [Delay], spacing: Spacing?) -> Bool {

@@ -5,7 +5,7 @@ import ./buckets { BucketIndex, Delay, bucket_of, delays_in_bucket }
 import ./compact { Compact }
 import ./full { Full }
 import ./interval { Interval }
-import ./stalls { Spacing, any_exceeds }
+import ./stalls { Spacing, estimates_in_bucket }
 
 pub type Tally = compact(Box<Compact>) | full(Full)
 
@@ -83,8 +83,8 @@ pub spec fn Tally.is_empty(self) -> Bool {
 }
 
 // If the delays were accepted, the raw counts have gained them and nothing else, whatever the
-// spacing, and only one that's longer than the spacing has added estimates. If they were refused,
-// no count has changed. A full tally refuses nothing.
+// spacing, and the estimates have gained just what they hid. If they were refused, no count has
+// changed. A full tally refuses nothing.
 pub spec fn Tally.has_answered(
   self,
   before: Tally,
@@ -97,7 +97,8 @@ pub spec fn Tally.has_answered(
     and every index: BucketIndex {
       @raw_in(index)
           == before.raw_in(index) + (if is_accepted { delays_in_bucket(delays, index) } else { 0 })
-        and ((is_accepted and any_exceeds(delays, spacing))
-          or @estimated_in(index) == before.estimated_in(index))
+        and @estimated_in(index)
+          == before.estimated_in(index)
+            + (if is_accepted { estimates_in_bucket(delays, spacing, index) } else { 0 })
     }
 }
