@@ -2,13 +2,13 @@
 // to refuse what it can't hold. A call that's refused changes nothing.
 
 import ./buckets {
-  BucketIndex, Column, Delay, bucket_of, delays_in_bucket, extremes, has_row, row_of, with_row,
-  buckets_keep_order, row_size, with_rows,
+  BucketIndex, Column, Delay, bucket_of, delays_in_bucket, extremes, has_row, high_of, row_of,
+  with_row, buckets_keep_order, row_size, with_rows,
 }
 import ./interval { Interval }
 import ./row { NarrowCount, Row }
 import ./stalls {
-  Spacing, estimates_are_between, estimates_in_bucket, hidden_by, hidden_in_bucket,
+  Spacing, any_exceeds, estimates_are_between, estimates_in_bucket, hidden_by, hidden_in_bucket,
   most_in_a_bucket,
 }
 
@@ -16,7 +16,6 @@ const compact_rows = 26
 const compact_buckets = compact_rows * row_size
 const max_raw = (1 << 32) - 1
 const max_estimated = (1 << 16) - 1
-const was_tested = "`record_all` has tested that the estimates fit"
 
 // No raw count is higher than `recorded`, and no estimated one is higher than `peak`. So a test of
 // those two shows that a whole call will fit.
@@ -44,6 +43,8 @@ pub inline fn Compact.new() -> Compact {
 
 // Counts a delay that hides no requests.
 pub inline fn Compact.count(edit self, bucket: BucketIndex) -> Bool {
+  claim never panics
+  claim result == (high_of(bucket) < 1 << 32 and old @recorded < max_raw)
   claim every index: BucketIndex {
     @raw_in(index) == (old self).raw_in(index) + Int(result and index == bucket)
       and @estimated_in(index) == (old self).estimated_in(index)
@@ -57,7 +58,14 @@ pub inline fn Compact.count(edit self, bucket: BucketIndex) -> Bool {
 }
 
 pub simd fn Compact.record_all(edit self, delays: [Delay], spacing: Spacing?) -> Bool {
+  claim never panics
   claim result or identical(self, old self)
+
+  // Without a stall, it only refuses what it really has no room for.
+  claim if not any_exceeds(delays, spacing) {
+    result == (delays.size <= max_raw - old @recorded and every delay in delays { delay < 1 << 32 })
+  }
+
   claim if result {
     every index: BucketIndex {
       @raw_in(index) == (old self).raw_in(index) + delays_in_bucket(delays, index)
@@ -94,12 +102,17 @@ pub simd fn Compact.record_all(edit self, delays: [Delay], spacing: Spacing?) ->
 
 inline fn Compact.add_estimates(edit self, delays: [Delay], spacing: Spacing, longest: Delay) {
   proved require bucket_of(longest) < compact_buckets and every delay in delays { delay <= longest }
+  proved require every index: BucketIndex {
+    @peak + estimates_in_bucket(delays, spacing, index) <= max_estimated
+  }
+
   claim identical(@raw, old @raw) and @raw_rows == old @raw_rows and @recorded == old @recorded
   claim every index: BucketIndex {
     @estimated_in(index)
       == (old self).estimated_in(index) + estimates_in_bucket(delays, spacing, index)
   }
 
+  proof buckets_keep_order(longest)
   proof estimates_are_between(delays, spacing, longest)
   @estimated_rows = with_rows(@estimated_rows, row_of(spacing), row_of(longest))
   var peak = @peak  // In a local, no step waits for the last one's store.
@@ -122,12 +135,18 @@ inline fn add_hidden(
   delay: Delay,
   spacing: Spacing,
 ) {
-  proved require every index in 0..compact_buckets { estimated[index] <= peak }
+  proved require bucket_of(delay) < compact_buckets
+  proved require every index in 0..compact_buckets {
+    estimated[index] <= peak
+      and estimated[index] + hidden_in_bucket(delay, spacing, index) <= max_estimated
+  }
+
   claim every index in 0..compact_buckets {
     estimated[index] == (old estimated)[index] + hidden_in_bucket(delay, spacing, index)
       and estimated[index] <= peak
   }
 
+  proof buckets_keep_order(delay)
   var hidden = hidden_by(delay, spacing)
   while hidden.next() is some((index, count)) {
     invariant hidden.spacing == spacing and every each in 0..compact_buckets {
@@ -138,10 +157,8 @@ inline fn add_hidden(
 
     decreases hidden.wait
 
-    edit estimate = estimated.get(index) else panic(was_tested)
-    if count > max_estimated - estimate { panic(was_tested) }
-    estimate += u16(count)
-    peak = max(peak, estimate)
+    estimated[index] += u16(count)
+    peak = max(peak, estimated[index])
   }
 }
 

@@ -9,9 +9,11 @@
 // then gives the writer a full tally of its own.
 //
 // A panic in these methods would end the process, so they do nothing for a place that isn't here.
+// All that their claims allow is for a full tally's count to overflow, which takes 2^64 delays.
 
 import tasks
 import ./buckets { Delay }
+import ./full
 import ./stalls { Spacing }
 import ./tally { Tally }
 
@@ -63,6 +65,7 @@ pub fn Lane.add_overflow(edit self, lane: Int, recorder: RecorderKey, take tally
 // Counts a delay that hides no requests. Finding its bucket here is quicker than in the caller,
 // since that work then overlaps with taking the lock.
 pub fn Lane.count(edit self, _lane: Int, place: Place, delay: Delay) -> Bool {
+  claim never panics except [full.Full.count]
   claim never allocates
   claim if (old self).tally_at(place) is some(before) {
     @tally_at(place) is some(after) and after.has_answered(before, result, [delay], none)
@@ -85,6 +88,7 @@ pub fn Lane.record_all(
   delays: [Delay],
   spacing: Spacing?,
 ) -> Bool {
+  claim never panics except [full.Full.record_all, full.add_hidden]
   claim never allocates
   claim if (old self).tally_at(place) is some(before) {
     @tally_at(place) is some(after) and after.has_answered(before, result, delays, spacing)
@@ -101,6 +105,7 @@ pub fn Lane.record_all(
 }
 
 pub fn Lane.swap_tally(edit self, _lane: Int, place: Place, edit spare: Tally) -> Swap {
+  claim never panics
   claim never allocates
   claim (result is :missing) == ((old self).tally_at(place) is none)
   claim result is :swapped or identical(self, old self) and identical(spare, old spare)

@@ -53,6 +53,13 @@ pub inline fn Hidden.next(edit self) -> (BucketIndex, u64)? {
 
 // A bound on the estimates that one delay up to `longest` can add to one bucket.
 pub inline fn most_in_a_bucket(longest: Delay, spacing: Spacing) -> Int {
+  claim result >= 1
+  claim every delay in 0..=longest {
+    every index: BucketIndex { hidden_in_bucket(delay, spacing, index) <= result }
+  } by {
+    bucket_holds_few(delay, spacing, index, longest)
+  }
+
   longest / row_size / spacing + 1
 }
 
@@ -98,6 +105,24 @@ pub proof fn estimates_are_between(delays: [Delay], spacing: Spacing, longest: D
     buckets_ascend(index, bucket_of(spacing))
     buckets_ascend(bucket_of(longest), index)
   }
+}
+
+// The waits in a bucket are a spacing apart, and a bucket's width is at most 1/128 of its delays.
+proof fn bucket_holds_few(delay: Delay, spacing: Spacing, index: BucketIndex, longest: Delay) {
+  require delay <= longest
+  claim hidden_in_bucket(delay, spacing, index) <= longest / row_size / spacing + 1
+
+  waits_are_spaced(delay, spacing, index)
+  if low_of(index) < delay { prove high_of(index) - low_of(index) <= longest / row_size }
+}
+
+proof fn waits_are_spaced(delay: Int, spacing: Spacing, index: BucketIndex) {
+  count = hidden_in_bucket(delay, spacing, index)
+  claim count == 0 or (count - 1) * spacing <= min(delay - spacing, high_of(index)) - low_of(index)
+
+  decreases delay
+
+  if delay >= 2 * spacing { waits_are_spaced(delay - spacing, spacing, index) }
 }
 
 // The next `count` waits are all in one bucket.
