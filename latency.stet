@@ -3,11 +3,11 @@
 pub module
 
 import tasks
-import ./buckets
+import ./buckets { BucketIndex }
 import ./compact { Compact }
 import ./histogram
 import ./interval
-import ./lanes { Lane, Place, RecorderKey, overflow_lane }
+import ./lanes { Lane, Place, RecorderKey, Swap, overflow_lane }
 import ./roster { Members }
 import ./row
 import ./stalls
@@ -164,22 +164,59 @@ spec fn Writer.may_use(self, lane: Int, place: Place) -> Bool {
 
 pub type Collector {
   key: RecorderKey,
-  spare: Tally = Tally.new_compact(),
-  full_spare: Tally? = none,                       // Most collectors never need one.
+  spares: Spares = Spares {},
   gathered: Box<Compact> = Box.of(Compact.new()),  // Compact tallies are added up here first.
 }
-  claim @spare.is_empty()
-    and (@full_spare is none or @full_spare is some(spare) and spare.is_empty())
+  claim @gathered.is_empty()
+
+// Most collectors never need a full spare.
+type Spares { compact: Tally = Tally.new_compact(), full: Tally? = none }
+  claim @compact.is_empty() and @compact is :compact(_)
+  claim if @full is some(spare) { spare.is_empty() and spare is :full(_) }
 
 // Returns what has been recorded and not yet collected. A delay that's recorded during this call is
 // either in this interval or in the next.
 pub fn Collector.collect(edit self) -> Interval uses Roster, Lanes {
+  claim @key == old @key
+
+  // The interval is exactly what the swaps took out of the lanes, and they put nothing in.
+  claim every index: BucketIndex {
+    result.raw.count_in(index) == raw_taken(index)
+      and result.estimated.count_in(index) == estimates_taken(index)
+  }
+
+  claim before Lanes.swap_tally(lane, place, spare) { lane == place.lane and spare.is_empty() }
+  claim never uses Lanes except [swap_at, Lanes.find_overflow]
+
+  // It leaves out no place that the recorder had as it began.
+  claim any Roster.places(key) returned places {
+    key == @key and every place in places { was_emptied(place) }
+  }
+
+  claim any Lanes.find_overflow(lane, key) returned found {
+    lane == overflow_lane
+      and key == @key
+      and (found is none or found is some(place) and was_emptied(place))
+  }
+
   if not Roster.has_recorder(@key) { panic(wrong_memory) }
 
   var collected = Interval {}
-  for place in Roster.places(@key) { @collect_from(place, edit collected) }
+  places = Roster.places(@key)
+  for done, place in places {
+    invariant every index: BucketIndex {
+      collected.raw.count_in(index) + @gathered.raw_in(index) == raw_taken(index)
+        and collected.estimated.count_in(index) + @gathered.estimated_in(index)
+          == estimates_taken(index)
+    }
+
+    invariant every each in places[..done] { was_emptied(each) }
+
+    @spares.collect_from(place, edit @gathered.value, edit collected)
+  }
+
   if Lanes.find_overflow(overflow_lane, @key) is some(overflow) {
-    @collect_from(overflow, edit collected)
+    @spares.collect_from(overflow, edit @gathered.value, edit collected)
   }
 
   @gathered.drain_into(edit collected)
@@ -187,18 +224,74 @@ pub fn Collector.collect(edit self) -> Interval uses Roster, Lanes {
 }
 
 // After a swap the lock is free again, and the writer carries on with what was the spare.
-fn Collector.collect_from(edit self, place: Place, edit collected: Interval) {
-  outcome = Lanes.swap_tally(place.lane, place, edit @spare)
+fn Spares.collect_from(edit self, place: Place, edit gathered: Compact, edit collected: Interval) {
+  claim was_emptied(place)
+  claim every index: BucketIndex {
+    collected.raw.count_in(index) + gathered.raw_in(index)
+      == (old collected).raw.count_in(index) + (old gathered).raw_in(index) + raw_taken(index)
+  }
+
+  claim every index: BucketIndex {
+    collected.estimated.count_in(index) + gathered.estimated_in(index)
+      == (old collected).estimated.count_in(index)
+        + (old gathered).estimated_in(index)
+        + estimates_taken(index)
+  }
+
+  outcome = swap_at(place, edit @compact).outcome
   if outcome is :missing { panic("a listed place has a tally") }
 
-  :compact(compact) = edit @spare else panic("a compact spare is swapped for a compact tally")
-  if not @gathered.has_room_for(compact.value) { @gathered.drain_into(edit collected) }
-  compact.merge_into(edit @gathered.value)
+  :compact(compact) = edit @compact else panic("a compact spare is swapped for a compact tally")
+  if not gathered.has_room_for(compact.value) { gathered.drain_into(edit collected) }
+  compact.merge_into(edit gathered)
 
   if outcome is :needs_full {
-    var tally = @full_spare.take() else Tally.new_full()
-    _ = Lanes.swap_tally(place.lane, place, edit tally)
+    var tally = @full.take() else Tally.new_full()
+    _ = swap_at(place, edit tally)
     tally.drain_into(edit collected)
-    if tally is :full(_) { @full_spare = tally }
+    if tally is :full(_) { @full = tally }
+  }
+}
+
+// A claim can't add up what a port's calls left in an argument, so this keeps that for the proofs.
+data Handover {
+  outcome: Swap,
+  place: ProofOnly<Place>,
+  had_full: ProofOnly<Bool>,
+  taken: ProofOnly<Tally>,
+}
+
+inline fn swap_at(place: Place, edit spare: Tally) -> Handover {
+  claim Lanes.swap_tally.calls.size == 1
+  claim every Lanes.swap_tally(_, swapped, left) returned outcome {
+    swapped == result.place and outcome == result.outcome and identical(left, result.taken)
+  }
+
+  claim before Lanes.swap_tally(_, _, given) { identical(given, old spare) }
+  claim identical(spare, result.taken)
+    and result.place == place
+    and result.had_full == (old spare is :full(_))
+
+  had_full: ProofOnly<Bool> = proof_only(spare is :full(_))
+  outcome = Lanes.swap_tally(place.lane, place, edit spare)
+  Handover { outcome, place: proof_only(place), had_full, taken: proof_only(spare) }
+}
+
+spec fn raw_taken(index: BucketIndex) -> Int {
+  swap_at.calls.sum(call => if call.result is some(swap) { swap.taken.raw_in(index) } else { 0 })
+}
+
+spec fn estimates_taken(index: BucketIndex) -> Int {
+  swap_at.calls.sum(call => if call.result is some(swap) {
+    swap.taken.estimated_in(index)
+  } else {
+    0
+  })
+}
+
+// A lane never turns down a full spare, unless its own tally is empty.
+spec fn was_emptied(place: Place) -> Bool {
+  any swap_at returned swap {
+    swap.place == place and (swap.had_full or swap.outcome is :swapped | :idle)
   }
 }
