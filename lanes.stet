@@ -32,8 +32,19 @@ pub data Place { recorder: RecorderKey, lane: Int, seat: Size }
 
 // The first argument of each method picks the lane, when it's called through the port.
 pub type Lane { seats: List<Seat> = [] }
+  // So a place stays valid, and writers and collectors always find the same overflow.
+  claim every method except [seat_at] {
+    @seats.size >= old @seats.size and every at, seat in old @seats {
+      @seats[at].recorder == seat.recorder
+        and (seat.tally is :compact(_) or @seats[at].tally is :full(_))
+    }
+  }
 
-type Seat { recorder: RecorderKey, tally: Tally, needs_full: Bool }
+  claim every method except [seat_at, count, record_all, swap_tally] {
+    every at, seat in old @seats { identical(@seats[at], seat) }
+  }
+
+type Seat { recorder: RecorderKey, tally: Tally, needs_full: Bool = false }
 
 // Only `swapped` changes anything. `idle` saves the collector from making a full spare for nothing.
 pub type Swap = swapped | idle | needs_full | missing
@@ -47,18 +58,33 @@ pub fn all_lanes() -> List<Lane> {
 // The caller makes the tally, so that the lock isn't held while that's allocated.
 pub fn Lane.add_seat(edit self, lane: Int, recorder: RecorderKey, take tally: Tally) -> Place {
   claim @tally_at(result) is some(added) and identical(added, old tally)
-  claim result.seat == old @seats.size and @keeps_other_seats(old self, result)
+  claim result == Place { recorder, lane, seat: old @seats.size } and @seats.size == result.seat + 1
 
-  @seats.push(Seat { recorder, needs_full: tally is :full(_), tally })
+  @seats.push(Seat { recorder, tally })
   Place { recorder, lane, seat: @seats.size - 1 }
 }
 
 pub fn Lane.find_overflow(self, lane: Int, recorder: RecorderKey) -> Place? {
+  claim (result is none) == every seat in @seats { seat.recorder != recorder }
+  claim if result is some(place) {
+    place.recorder == recorder
+      and place.lane == lane
+      and @tally_at(place) is not none
+      and every seat in @seats[..place.seat] { seat.recorder != recorder }
+  }
+
   Place { recorder, lane, seat: try @seats.find_where(seat => seat.recorder == recorder) }
 }
 
 // A recorder's first writers may all bring an overflow at once, and only one is kept.
 pub fn Lane.add_overflow(edit self, lane: Int, recorder: RecorderKey, take tally: Tally) -> Place {
+  claim @find_overflow(lane, recorder) == result
+  claim if (old self).find_overflow(lane, recorder) is none {
+    @tally_at(result) is some(added) and identical(added, old tally)
+  } else {
+    identical(self, old self)
+  }
+
   @find_overflow(lane, recorder) else @add_seat(lane, recorder, tally)
 }
 
@@ -70,7 +96,7 @@ pub fn Lane.count(edit self, _lane: Int, place: Place, delay: Delay) -> Bool {
   claim if (old self).tally_at(place) is some(before) {
     @tally_at(place) is some(after) and after.has_answered(before, result, [delay], none)
   } else {
-    not result
+    not result and identical(self, old self)
   }
 
   claim @keeps_other_seats(old self, place)
@@ -93,7 +119,7 @@ pub fn Lane.record_all(
   claim if (old self).tally_at(place) is some(before) {
     @tally_at(place) is some(after) and after.has_answered(before, result, delays, spacing)
   } else {
-    not result
+    not result and identical(self, old self)
   }
 
   claim @keeps_other_seats(old self, place)
@@ -108,6 +134,7 @@ pub fn Lane.swap_tally(edit self, _lane: Int, place: Place, edit spare: Tally) -
   claim never panics
   claim never allocates
   claim (result is :missing) == ((old self).tally_at(place) is none)
+  claim old spare is :full(_) or spare is :compact(_)
   claim result is :swapped or identical(self, old self) and identical(spare, old spare)
   claim if (old self).tally_at(place) is some(before) {
     match result {
@@ -122,7 +149,7 @@ pub fn Lane.swap_tally(edit self, _lane: Int, place: Place, edit spare: Tally) -
 
   edit seat = @seat_at(place) else return :missing
   if seat.tally is :full(full) and not full.has_samples() { return :idle }
-  if seat.needs_full and spare is :compact(_) { return :needs_full }
+  if spare is :compact(_) and (seat.needs_full or seat.tally is :full(_)) { return :needs_full }
   swap(edit seat.tally, edit spare)
   :swapped
 }

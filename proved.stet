@@ -7,10 +7,8 @@ import ./buckets {
 
 import ./histogram { Histogram, Percent }
 import ./interval { Interval }
-import ./lanes { Lane, Place }
-import ./stalls {
-  Spacing, any_exceeds, estimates_in_bucket, hidden_in_bucket, longest_without_estimates,
-}
+import ./lanes { Lane, Place, RecorderKey }
+import ./stalls { Spacing, estimates_in_bucket, hidden_in_bucket }
 import ./tally { Tally }
 
 // Whether `value` is the smallest of the delays that `percent` of them don't exceed.
@@ -30,52 +28,63 @@ spec fn counts_exactly(histogram: Histogram, delays: [Delay]) -> Bool {
   }
 }
 
-// A lane's lock puts its calls in some order, so one writer's place sees a run of delays and then a
-// swap, over and over. This is one such round, in which what the writer's tally refuses goes to the
-// overflow. The interval has exactly that round's delays, whatever the spacing, and the round ends
-// as it began, so nothing is left over to be counted in the next.
-pub fn one_round(
-  edit lane: Lane,
-  place: Place,
-  edit overflow: Tally,
-  edit spare: Tally,
-  delays: [Delay],
-  spacing: Spacing?,
-) -> Interval {
-  proved require spare.is_empty() and overflow.is_empty() and overflow is :full(_)
+pub data Batch { delays: List<Delay>, spacing: Spacing? }
+
+// One thread's call of a lane. A Bool says whether the tally that it brings is a full one.
+pub type Call =
+  | count(Place, Delay)
+  | record_all(Place, Batch)
+  | swap_tally(Place, Bool)
+  | add_seat(RecorderKey, Bool)
+  | add_overflow(RecorderKey)
+
+// A lane's lock puts all threads' calls in some order. Whatever that is, each delay that a place
+// accepted has either been swapped out of it once, or is still there. `record` and `collect` have
+// their own claims about which calls they make, and what they do with the answers.
+pub fn in_any_order(edit lane: Lane, place: Place, calls: [Call]) -> (List<Batch>, Interval) {
   proved require lane.tally_at(place) is some(tally) and tally.is_empty()
-  claim spare.is_empty() and overflow.is_empty()
-  claim lane.tally_at(place) is some(tally) and tally.is_empty()
-  claim counts_exactly(result.raw, delays)
-  claim every index: BucketIndex {
-    result.estimated.count_in(index) == 0 or any_exceeds(delays, spacing)
-  }
+  claim accounts_for(lane, place, result.0, result.1)
 
-  for done, delay in delays {
-    invariant overflow is :full(_)
-      and lane.tally_at(place) is some(tally)
-      and every index: BucketIndex {
-        tally.raw_in(index) + overflow.raw_in(index) == delays_in_bucket(delays[..done], index)
-          and (any_exceeds(delays, spacing)
-            or tally.estimated_in(index) + overflow.estimated_in(index) == 0)
+  var accepted = List<Batch>(), taken = Interval {}
+  for call in calls {
+    invariant accounts_for(lane, place, accepted, taken)
+
+    match call {
+      :count(at, delay) => if lane.count(at.lane, at, delay) and is_same_seat(at, place) {
+        accepted.push(Batch { delays: [delay], spacing: none })
       }
-
-    is_accepted = (delay <= longest_without_estimates(spacing)
-        and lane.count(place.lane, place, delay))
-      or lane.record_all(place.lane, place, [delay], spacing)
-
-    if not is_accepted { _ = overflow.record_all([delay], spacing) }
+      :record_all(at, batch) => {
+        is_accepted = lane.record_all(at.lane, at, batch.delays, batch.spacing)
+        if is_accepted and is_same_seat(at, place) { accepted.push(batch) }
+      }
+      :swap_tally(at, is_full) => {
+        var spare = empty_tally(is_full)
+        _ = lane.swap_tally(at.lane, at, edit spare)
+        if is_same_seat(at, place) { spare.drain_into(edit taken) }
+      }
+      :add_seat(recorder, is_full) => _ = lane.add_seat(place.lane, recorder, empty_tally(is_full))
+      :add_overflow(recorder) => _ = lane.add_overflow(place.lane, recorder, Tally.new_full())
+    }
   }
 
-  var interval = Interval {}
-  if lane.swap_tally(place.lane, place, edit spare) is :needs_full {
-    spare = Tally.new_full()
-    _ = lane.swap_tally(place.lane, place, edit spare)
-  }
+  (accepted, taken)
+}
 
-  spare.drain_into(edit interval)
-  overflow.drain_into(edit interval)
-  interval
+spec fn accounts_for(lane: Lane, place: Place, accepted: [Batch], taken: Interval) -> Bool {
+  lane.tally_at(place) is some(tally) and every index: BucketIndex {
+    taken.raw.count_in(index) + tally.raw_in(index)
+        == accepted.sum(batch => delays_in_bucket(batch.delays, index))
+      and taken.estimated.count_in(index) + tally.estimated_in(index)
+        == accepted.sum(batch => estimates_in_bucket(batch.delays, batch.spacing, index))
+  }
+}
+
+fn is_same_seat(one: Place, other: Place) -> Bool {
+  one.recorder == other.recorder and one.seat == other.seat
+}
+
+fn empty_tally(is_full: Bool) -> Tally {
+  if is_full { Tally.new_full() } else { Tally.new_compact() }
 }
 
 // Whatever else is in a batch, its delays that are within the spacing add no estimates.
