@@ -186,7 +186,10 @@ pub fn Collector.collect(edit self) -> Interval uses Roster, Lanes {
   }
 
   claim before Lanes.swap_tally(lane, place, spare) { lane == place.lane and spare.is_empty() }
-  claim never uses Lanes except [swap_at, Lanes.find_overflow]
+  claim never uses Lanes.swap_tally except [swap_at]
+
+  // These are all that it does while it holds a lane's lock.
+  claim never uses Lanes except [Lanes.swap_tally, Lanes.find_overflow]
 
   // It leaves out no place that the recorder had as it began.
   claim any Roster.places(key) returned places {

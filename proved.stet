@@ -8,6 +8,7 @@ import ./buckets {
 import ./histogram { Histogram, Percent }
 import ./interval { Interval }
 import ./lanes { Lane, Place, RecorderKey }
+import ./latency { Collector, Writer }
 import ./stalls { Spacing, estimates_in_bucket, hidden_in_bucket }
 import ./tally { Tally }
 
@@ -86,6 +87,15 @@ fn is_same_seat(one: Place, other: Place) -> Bool {
 fn empty_tally(is_full: Bool) -> Tally {
   if is_full { Tally.new_full() } else { Tally.new_compact() }
 }
+
+// Nothing that a shared type's method calls may wait or have an `atomic` block. So these only
+// compile while `record` never waits on a task, and `collect` holds no lock between its calls of a
+// lane, which is when it reads the figures.
+pub shared type NeverHoldsUp { collector: Collector }
+
+pub fn NeverHoldsUp.collect(edit self) -> Interval { @collector.collect() }
+
+pub fn NeverHoldsUp.record(self, writer: Writer, delay: Delay) { writer.record(delay) }
 
 // Whatever else is in a batch, its delays that are within the spacing add no estimates.
 pub proof fn only_stalls_add_estimates(delays: [Delay], spacing: Spacing, index: BucketIndex) {
