@@ -29,6 +29,8 @@ pub fn Histogram.new() -> Histogram {
 
 // Returns an empty histogram that won't have to grow for its first `rows` rows.
 internal fn Histogram.with_room(rows: Int) -> Histogram {
+  claim every index: BucketIndex { result.count_in(index) == 0 }
+
   var histogram = Histogram {}
   histogram.rows.reserve_exact(rows)
   histogram

@@ -38,5 +38,5 @@ test "so are counts on either side of the most that a narrow row holds" {
 test "a row of equal counts takes two bytes for each block" {
   var interval = Interval {}
   for index in 256..384 { interval.raw.add_in(index, 100) }
-  expect pack(interval) is :bytes(bytes) and bytes.size == 2 * 8 + 4 * 2
+  expect pack(interval).form is :bytes(bytes) and bytes.size == 2 * 8 + 4 * 2
 }
