@@ -1,7 +1,7 @@
 // The counts that reports are read from, and their percentiles.
 
-import ./buckets { Bucket, BucketIndex, RowIndex, bucket_at, row_count, row_size }
-import ./row { Count, Row, never_added, plus }
+import ./buckets { Bucket, BucketIndex, Column, RowIndex, bucket_at, row_count, row_size }
+import ./row { Count, Row, plus }
 
 // This is exact, where a float would make 99.9% of 1,000 a little more than 999.
 pub type Percent = Decimal(6) where 0 <= it <= 100
@@ -98,6 +98,8 @@ pub fn Histogram.add(edit self, other: Histogram) {
 
 // Takes out samples that were added earlier.
 internal fn Histogram.subtract(edit self, other: Histogram) {
+  proved require every index: BucketIndex { other.count_in(index) <= @count_in(index) }
+  claim never panics
   claim every index: BucketIndex {
     @count_in(index) == (old self).count_in(index) - other.count_in(index)
   }
@@ -114,13 +116,14 @@ internal fn Histogram.subtract(edit self, other: Histogram) {
 }
 
 fn Histogram.subtract_row(edit self, at: RowIndex, row: Row) {
+  proved require row.total > 0
+  proved require every column: Column { row.count_in(column) <= @count_in(at * row_size + column) }
   claim every index: BucketIndex {
     @count_in(index)
       == (old self).count_in(index)
         - if index / row_size == at { row.count_in(index % row_size) } else { 0 }
   }
 
-  if at >= @rows.size { panic(never_added) }
   @rows[at].subtract(row)
   @total -= row.total
 }

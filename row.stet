@@ -9,8 +9,6 @@ pub type Count = i128 where 0 <= it
 pub type NarrowCount = Int where 0 <= it
 pub type NarrowCounts = [NarrowCount; row_size]
 
-pub const never_added = "only samples that were added are subtracted"
-
 // A row stays narrow until its total outgrows an Int. Narrow counts can be added as vectors.
 type Counts = narrow(NarrowCounts) | wide(Box<[Count; row_size]>)
 
@@ -113,16 +111,13 @@ pub simd fn Row.add(edit self, other: Row) {
 
 // Takes out samples that were added earlier.
 pub simd fn Row.subtract(edit self, other: Row) {
+  proved require every column: Column { other.count_in(column) <= @count_in(column) }
   claim @total == old @total - other.total
   claim every column: Column {
     @count_in(column) == (old self).count_in(column) - other.count_in(column)
   }
 
   if edit @counts is :narrow(mine) and other.counts is :narrow(fewer) {
-    var least = 0
-    for column in 0..row_size { least = min(least, mine[column] - fewer[column]) }
-    if least < 0 { panic(never_added) }
-
     for column in 0..row_size { mine[column] -= fewer[column] }
     @total -= other.total
     return
@@ -140,12 +135,12 @@ pub simd fn Row.subtract(edit self, other: Row) {
 }
 
 fn Row.subtract_in(edit self, column: Column, count: Count) {
+  proved require count <= @count_in(column)
   claim @total == old @total - count
   claim every other: Column {
     @count_in(other) == (old self).count_in(other) - if other == column { count } else { 0 }
   }
 
-  if count > @count_in(column) { panic(never_added) }
   match edit @counts {
     :narrow(counts) => counts[column] -= Int(count)
     :wide(counts) => counts[column] -= count

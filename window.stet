@@ -3,6 +3,7 @@
 import ./buckets { BucketIndex }
 import ./interval { Interval }
 import ./packed { Packed, pack }
+import ./row
 
 // `sum` is kept up to date, so a report costs the same however long the window is.
 pub type Window {
@@ -10,7 +11,7 @@ pub type Window {
   intervals: Deque<Packed> = Deque(),  // The oldest is first.
   pub readonly sum: Interval = Interval {},
 } where 1 <= length and intervals.size <= length
-  tested claim is_sum_of(@sum, @intervals.map(packed => packed.unpack()))
+  claim is_sum_of(@sum, @contents())
 
 // Returns an empty window that holds the latest `length` intervals.
 pub fn Window.new(length: Int) -> Window {
@@ -22,10 +23,12 @@ pub fn Window.new(length: Int) -> Window {
 
 // Adds an interval, even an empty one, and drops the oldest if the window was full.
 pub fn Window.push(edit self, take interval: Interval) {
-  spec all = (old @intervals).map(packed => packed.unpack()) + [old interval]
+  spec all = (old self).contents() + [old interval]
+  spec latest = all[max(all.size - old @length, 0)..]
 
-  tested claim is_sum_of(@sum, all[max(all.size - @length, 0)..])
-  claim @intervals.size == min(old @intervals.size + 1, @length) and @length == old @length
+  claim identical(@contents(), latest) and @length == old @length
+  claim is_sum_of(@sum, latest)
+  claim never panics except [row.plus]
 
   if @intervals.size == @length and @intervals.pop_front() is some(packed) {
     oldest = packed.unpack()
@@ -37,6 +40,8 @@ pub fn Window.push(edit self, take interval: Interval) {
   @sum.estimated.add(interval.estimated)
   @intervals.push_back(pack(interval))
 }
+
+spec fn Window.contents(self) -> List<Interval> { @intervals.map(packed => packed.contents) }
 
 spec fn is_sum_of(sum: Interval, intervals: [Interval]) -> Bool {
   every index: BucketIndex {
