@@ -59,6 +59,7 @@ pub inline fn Compact.count(edit self, bucket: BucketIndex) -> Bool {
 
 pub simd fn Compact.record_all(edit self, delays: [Delay], spacing: Spacing?) -> Bool {
   claim never panics
+  claim terminates
   claim result or identical(self, old self)
 
   // Without a stall, it only refuses what it really has no room for.
@@ -141,6 +142,7 @@ inline fn add_hidden(
       and estimated[index] + hidden_in_bucket(delay, spacing, index) <= max_estimated
   }
 
+  claim terminates
   claim every index in 0..compact_buckets {
     estimated[index] == (old estimated)[index] + hidden_in_bucket(delay, spacing, index)
       and estimated[index] <= peak
@@ -148,16 +150,17 @@ inline fn add_hidden(
 
   proof buckets_keep_order(delay)
   var hidden = hidden_by(delay, spacing)
-  while hidden.next() is some((index, count)) {
+  while hidden.has_more() {
     invariant hidden.spacing == spacing and every each in 0..compact_buckets {
       estimated[each] + hidden.left_in(each)
           == (old estimated)[each] + hidden_in_bucket(delay, spacing, each)
         and estimated[each] <= peak
     }
 
-    decreases hidden.wait
+    decreases hidden.longest
 
-    estimated[index] += u16(count)
+    (index, count) = hidden.take_bucket()
+    estimated[index] = u16(estimated[index] + count)
     peak = max(peak, estimated[index])
   }
 }

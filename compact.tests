@@ -45,7 +45,7 @@ test "a stall is refused unless all of its estimates fit" (delay: u32, shift: u8
   compact.estimated_rows = (1 << compact_rows) - 1
 
   var most = u64(0), hidden = hidden_by(delay, spacing)
-  while hidden.next() is some((_, count)) { most = max(most, count) }
+  while hidden.has_more() { most = max(most, hidden.take_bucket().1) }
   is_accepted = compact.record_all([Delay(delay)], spacing)
   expect most <= room or not is_accepted
 }

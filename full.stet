@@ -71,19 +71,21 @@ pub simd fn Full.record_all(edit self, delays: [Delay], spacing: Spacing?) {
 
 inline fn add_hidden(edit estimated: [Count], delay: Delay, spacing: Spacing) {
   require estimated.size == bucket_count
+  claim terminates
   claim every index: BucketIndex {
     estimated[index] == (old estimated)[index] + hidden_in_bucket(delay, spacing, index)
   }
 
   var hidden = hidden_by(delay, spacing)
-  while hidden.next() is some((index, count)) {
+  while hidden.has_more() {
     invariant hidden.spacing == spacing and every each: BucketIndex {
       estimated[each] + hidden.left_in(each)
         == (old estimated)[each] + hidden_in_bucket(delay, spacing, each)
     }
 
-    decreases hidden.wait
+    decreases hidden.longest
 
+    (index, count) = hidden.take_bucket()
     estimated[index] += count
   }
 }

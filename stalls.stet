@@ -14,40 +14,36 @@ pub type Spacing = Int where 1 <= it
 // Goes through the buckets that gain estimates, from the highest down. Each step takes a whole
 // bucket, so even the longest stall takes few.
 pub type Hidden {
-  pub readonly wait: Delay,  // The latest request to be counted waited this long.
+  pub readonly longest: Int,  // The longest wait that hasn't been counted.
   pub readonly spacing: Spacing,
 }
 
 pub inline fn hidden_by(delay: Delay, spacing: Spacing) -> Hidden {
-  Hidden { wait: delay, spacing }
+  Hidden { longest: delay - spacing, spacing }
 }
 
-pub inline fn Hidden.next(edit self) -> (BucketIndex, u64)? {
-  claim @spacing == old @spacing
-  claim if result is some((index, count)) {
-    @wait < old @wait
-      and bucket_of(@spacing) <= index <= bucket_of(old @wait)
-      and every each: BucketIndex {
-        (old self).left_in(each) == @left_in(each) + if each == index { count } else { 0 }
-      }
-  } else {
-    @wait == old @wait and @wait < 2 * @spacing
-  }
+pub inline fn Hidden.has_more(self) -> Bool { @longest >= @spacing }
 
-  longest = @wait - @spacing
-  if longest < @spacing { return none }
+// Returns the next bucket, and how many estimates it gains.
+pub inline fn Hidden.take_bucket(edit self) -> (BucketIndex, u64) {
+  require @has_more()
+  claim @spacing == old @spacing and @longest < old @longest
+  claim bucket_of(@spacing) <= result.0 <= bucket_of(old @longest)
+  claim every index: BucketIndex {
+    (old self).left_in(index) == @left_in(index) + if index == result.0 { result.1 } else { 0 }
+  }
 
   // Most stalls only reach buckets that are no wider than the spacing, and need no division.
-  index = bucket_of(longest)
-  count = if longest / row_size < @spacing {
+  index = bucket_of(@longest)
+  count = if @longest / row_size < @spacing {
     1
   } else {
-    (longest - max(low_of(index), @spacing)) / @spacing + 1
+    (@longest - max(low_of(index), @spacing)) / @spacing + 1
   }
 
-  proof buckets_keep_order(longest)
-  proof run_in_bucket(@wait, @spacing, count, index)
-  @wait -= count * @spacing
+  proof buckets_keep_order(@longest)
+  proof run_in_bucket(@longest + @spacing, @spacing, count, index)
+  @longest -= count * @spacing
   (index, u64(count))
 }
 
@@ -85,7 +81,7 @@ pub spec fn hidden_in_bucket(delay: Int, spacing: Spacing, index: BucketIndex) -
 }
 
 pub spec fn Hidden.left_in(self, index: BucketIndex) -> Int {
-  hidden_in_bucket(@wait, @spacing, index)
+  hidden_in_bucket(@longest + @spacing, @spacing, index)
 }
 
 pub spec fn estimates_in_bucket(delays: [Delay], spacing: Spacing?, index: BucketIndex) -> Int {
