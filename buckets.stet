@@ -62,6 +62,13 @@ pub inline fn extremes(delays: [Delay]) -> (Delay, Delay)? {
 }
 
 pub fn bucket_at(index: BucketIndex) -> Bucket {
+  claim every delay: Delay {
+    (result.low <= delay <= result.high) == (bucket_of(delay) == index)
+  } by {
+    buckets_ascend(bucket_of(delay), index)
+    buckets_ascend(index, bucket_of(delay))
+  }
+
   // A bucket's ends differ by less than 1 part in 128.
   claim result.low == result.high or 0 < (result.high - result.low) * 128 < result.low
 

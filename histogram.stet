@@ -1,6 +1,8 @@
 // The counts that reports are read from, and their percentiles.
 
-import ./buckets { Bucket, BucketIndex, Column, RowIndex, bucket_at, row_count, row_size }
+import ./buckets {
+  Bucket, BucketIndex, Column, RowIndex, bucket_at, bucket_count, row_count, row_size,
+}
 import ./row { Count, Row, plus }
 
 // This is exact, where a float would make 99.9% of 1,000 a little more than 999.
@@ -53,15 +55,26 @@ pub fn Histogram.percentile(self, percent: Percent) -> Bucket? {
 
 // Returns each bucket that has samples, with its count, from the shortest delays to the longest.
 pub fn Histogram.buckets(self) -> List<(Bucket, Count)> {
+  claim result == @buckets_before(bucket_count)
+
   var used = List<(Bucket, Count)>()
   for at, row in @rows {
-    if row.total == 0 { continue }
+    invariant used == @buckets_before(at * row_size)
+
+    if row.total == 0 {
+      proof empty_buckets_are_skipped(self, at * row_size, (at + 1) * row_size)
+      continue
+    }
+
     for column in 0..row_size {
+      invariant used == @buckets_before(at * row_size + column)
+
       count = row.count_in(column)
       if count > 0 { used.push((bucket_at(at * row_size + column), count)) }
     }
   }
 
+  proof empty_buckets_are_skipped(self, @rows.size * row_size, bucket_count)
   used
 }
 
@@ -201,4 +214,21 @@ internal spec fn Histogram.has_percentile_in(self, index: Int, percent: Percent)
 // The first position, counting from 1, that has `percent` of `total` samples at or before it.
 spec fn exact_rank(percent: Percent, total: Int) -> Int {
   max((total * percent.units).ceil_div(100_000_000), 1)
+}
+
+spec fn Histogram.buckets_before(self, end: Int) -> List<(Bucket, Count)> {
+  require 0 <= end <= bucket_count
+
+  if end == 0 { return [] }
+  count = @count_in(end - 1)
+  @buckets_before(end - 1) + if count > 0 { [(bucket_at(end - 1), count)] } else { [] }
+}
+
+proof fn empty_buckets_are_skipped(histogram: Histogram, start: Int, end: Int) {
+  require 0 <= start <= end <= bucket_count
+  require every index in start..end { histogram.count_in(index) == 0 }
+  claim histogram.buckets_before(end) == histogram.buckets_before(start)
+  decreases end
+
+  if start < end { empty_buckets_are_skipped(histogram, start, end - 1) }
 }

@@ -160,6 +160,31 @@ test "a writer is refused by another memory, and can't reach a tally there" {
   }
 }
 
+type Misuse = record | record_all | join | collect
+
+test "a call under another memory panics in its caller, and loses nothing" {
+  sim.allow_panics(1)
+  misuse = each(Misuse.all)
+  recorder = Recorder.new()
+  writer = recorder.join()
+  writer.record(1)
+
+  with Recording = Memory {} {
+    expect tasks.isolated(() => match misuse {
+      :record => writer.record(2)
+      :record_all => writer.record_all([2])
+      :join => _ = recorder.join()
+      :collect => {
+        var collector = recorder.collector()
+        _ = collector.collect()
+      }
+    }) fails tasks.StopReport(_)
+  }
+
+  var collector = recorder.collector()
+  expect delays_in(collector.collect().raw) == [1]
+}
+
 // Each of the threads joins twice, and records three delays that no other stay has.
 fn trade(recorder: Recorder, thread: Int) {
   for stay in 0..2 {
