@@ -66,7 +66,6 @@ pub fn bucket_at(index: BucketIndex) -> Bucket {
     (result.low <= delay <= result.high) == (bucket_of(delay) == index)
   } by {
     buckets_ascend(bucket_of(delay), index)
-    buckets_ascend(index, bucket_of(delay))
   }
 
   // A bucket's ends differ by less than 1 part in 128.

@@ -204,6 +204,7 @@ pub simd fn Compact.merge_into(edit self, edit sum: Compact) {
     }
   }
 
+  // The sum's masks still mark every row that has a count, in both views.
   proof marks_merge(@raw_rows, sum.raw_rows)
   proof marks_merge(@estimated_rows, sum.estimated_rows)
   sum.recorded += replace(edit @recorded, 0)

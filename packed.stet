@@ -94,10 +94,6 @@ inline fn used_rows(histogram: Histogram) -> u64 {
 
   var used = u64(0)
   for at, row in histogram.rows {
-    invariant every each in 0..row_count {
-      has_row(used, each) == (each < at and histogram.rows[each].total > 0)
-    }
-
     if row.total > 0 { used = with_row(used, at) }
   }
 
@@ -136,11 +132,7 @@ fn read_histogram(edit input: Cursor, written: ProofOnly<Histogram>) -> Histogra
 simd fn put_row(edit bytes: List<u8>, counts: NarrowCounts) {
   claim bytes == old bytes + blocks_bytes(counts, block_count)
 
-  for block in 0..block_count {
-    invariant bytes == old bytes + blocks_bytes(counts, block)
-
-    put_block(edit bytes, counts, block)
-  }
+  for block in 0..block_count { put_block(edit bytes, counts, block) }
 }
 
 simd fn read_row(edit input: Cursor, written: ProofOnly<NarrowCounts>) -> NarrowCounts {

@@ -48,6 +48,7 @@ pub fn in_any_order(edit lane: Lane, place: Place, calls: [Call]) -> (List<Batch
 
   var accepted = List<Batch>(), taken = Interval {}
   for call in calls {
+    // The claim holds after every call, and not just the last.
     invariant accounts_for(lane, place, accepted, taken)
 
     match call {
@@ -116,10 +117,7 @@ pub proof fn estimates_never_exaggerate(delay: Delay, spacing: Spacing) {
   decreases delay
 
   one_request_fewer(delay, spacing, bucket_count)
-  if delay >= 2 * spacing {
-    estimates_never_exaggerate(delay - spacing, spacing)
-    prove (delay - spacing) / spacing == delay / spacing - 1
-  }
+  if delay >= 2 * spacing { estimates_never_exaggerate(delay - spacing, spacing) }
 }
 
 // The estimates that a delay adds to all the buckets before `end`.

@@ -109,7 +109,6 @@ proof fn bucket_holds_few(delay: Delay, spacing: Spacing, index: BucketIndex, lo
   claim hidden_in_bucket(delay, spacing, index) <= longest / row_size / spacing + 1
 
   waits_are_spaced(delay, spacing, index)
-  if low_of(index) < delay { prove high_of(index) - low_of(index) <= longest / row_size }
 }
 
 proof fn waits_are_spaced(delay: Int, spacing: Spacing, index: BucketIndex) {
