@@ -81,27 +81,55 @@ they measured these on a shared 4-core AMD EPYC, where times vary by a tenth or 
   ends that, by giving the writer 175 KB of its own. The collector then keeps a spare of that size.
 
 ## What's proved
-- If a histogram has counted some delays, the bucket that it reports for a percentile contains their
-  true percentile.
-- When one writer's histogram and the recorder's overflow are drained, the raw counts are exactly the
-  delays given to them since the last swap, whatever the spacing. Nothing is left over, and no other
-  writer's histogram changes. A batch is counted whole or refused whole, and the overflow refuses
-  nothing. That `record` and `collect` take these steps in order, that the lock keeps them apart, and
-  that `collect` visits every writer, is only tested.
-- `record` and `record_all` add estimates only when a delay is longer than the spacing. Which ones they
-  add is only tested.
-- The corrected view is the raw counts plus the estimates.
-- `record` and `record_all` never allocate.
+**Each delay is in exactly one interval.** This is proved in four parts, each on the code that runs.
+- `record` and `record_all` have their delays accepted by exactly one histogram: the writer's own, or
+  the recorder's overflow if that refused them.
+- In whatever order threads take a lock, what a histogram has accepted has been swapped out of it once
+  or is still there. A batch is accepted whole or refused whole, and the overflow refuses nothing.
+- `collect` visits every place that the recorder lists, and its overflow. It returns exactly what it
+  swapped out, swaps in only empty spares, and keeps no counts back.
+- `join` returns a place (a slot for a histogram) that's listed, and places stay listed. A vacant
+  place stops being vacant when it's given to a writer, and keeps its counts.
+
+No proof joins those parts into one about a whole program, and they take the runtime's locks on trust.
+That dropping a writer frees its place, and that a collector reads its own recorder, are only tested.
+
+**Percentiles.** If a histogram has counted some delays, the bucket that it reports for a percentile
+contains their true percentile. `buckets()` lists each bucket that has samples, in order, with its count.
+
+**Estimates.**
+- The raw counts gain the recorded delays and nothing else, whatever the spacing.
+- A delay `d` at spacing `s` adds exactly the estimates `d - s`, `d - 2s` and so on, down to the last
+  that's at least `s`. One that's within the spacing adds none, even in a batch that has a stall.
+- No estimate is in a higher bucket than its stall, and the corrected view is the raw counts plus the
+  estimates.
+
+**Windows.** A push keeps exactly the latest intervals, in their order, and the window's counts are the
+sums of theirs. An interval is unpacked with the counts that it was packed with, and only samples that
+were added are subtracted.
+
+**Recording isn't held up.**
+- `record` and `record_all` never allocate or free. The compiler checks this in each program that
+  calls them.
+- A collector only takes a writer's lock to swap, in a fixed few steps that don't go through the counts.
+  It also takes the overflow's to find it, in a step or two for each recorder. The compiler checks that
+  it holds no lock in between, when it reads the figures. How long the system takes over a lock isn't
+  proved, and nor is how long writers that share one wait for each other.
+- Counting and swapping never panic under the lock, except that a full-size count could overflow. That
+  takes 2^64 delays in one interval. The estimates of a stall that a writer's small histogram accepts
+  always fit it.
 
 ## What's tested or checked
 - Threads join, record and leave while two collectors run, both in simulated orders and on real threads
   with 24 million delays (test/threads.stet). Every delay has to turn up exactly once.
-  test/overflow.stet does the same for delays that outgrow a writer's histogram.
-- A window's counts are the sums of its latest intervals' counts, and an interval is unpacked as it was
-  packed. Both are only tested. That no count in a window goes below zero is checked on every push.
+  test/overflow.stet does the same for delays that outgrow a writer's histogram, and another test takes
+  writers past 2^32 - 1 delays in one interval.
+- Writers that are there together never share a place, and the first 255 places have a lock each.
 - Estimates, percentiles and windows are compared with plain lists of samples (model.tests), and with
   the package as it was before it was tuned (plain.tests). `record_all` is compared with `record`.
-- That a writer's histogram refuses a stall whose estimates wouldn't fit is tested, and checked on
-  every call.
+- What a histogram prints, and that a writer that outgrows its histogram gets a full one at the next
+  collection, are only tested.
+- `collect` checks on every call that each listed place has a histogram, and that a small spare is
+  swapped for a small one. Adding up counts checks that there are fewer than 2^127 samples.
 - A negative delay, a spacing or window below 1, a percentile outside 0 to 100, or a recorder that's
   used under another `with` is a panic in the caller.

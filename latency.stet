@@ -81,6 +81,9 @@ pub fn Recorder.join(self, spacing: Spacing? = none) -> Writer uses Roster, Lane
 
   claim before Lanes.add_overflow(_, _, tally) { tally.is_empty() and tally is :full(_) }
 
+  // A vacant place may still hold the counts of the writer that left.
+  claim never uses Lanes except [Lanes.add_seat, Lanes.find_overflow, Lanes.add_overflow]
+
   if not Roster.has_recorder(@key) { panic(wrong_memory) }
   overflow = Lanes.find_overflow(overflow_lane, @key)
     else Lanes.add_overflow(overflow_lane, @key, Tally.new_full())
@@ -190,6 +193,7 @@ pub fn Collector.collect(edit self) -> Interval uses Roster, Lanes {
 
   // These are all that it does while it holds a lane's lock.
   claim never uses Lanes except [Lanes.swap_tally, Lanes.find_overflow]
+  claim before Lanes.find_overflow(lane, _) { lane == overflow_lane }
 
   // It leaves out no place that the recorder had as it began.
   claim any Roster.places(key) returned places {
