@@ -111,10 +111,10 @@ were added are subtracted.
 **Recording isn't held up.**
 - `record` and `record_all` never allocate or free. The compiler checks this in each program that
   calls them.
-- A collector only takes a writer's lock to swap, in a fixed few steps that don't go through the counts.
-  It also takes the overflow's to find it, in a step or two for each recorder. The compiler checks that
-  it holds no lock in between, when it reads the figures. How long the system takes over a lock isn't
-  proved, and nor is how long writers that share one wait for each other.
+- A collector only takes a writer's lock to swap, and the overflow's to find it or swap it. The compiler
+  checks that a swap doesn't allocate, free, or call what moves a histogram's counts, and that the
+  collector holds no lock in between, when it reads the figures. No claim limits how long a swap takes,
+  or how long writers that share a lock wait for each other. The benchmarks only measure that.
 - Counting and swapping never panic under the lock, except that a full-size count could overflow. That
   takes 2^64 delays in one interval. The estimates of a stall that a writer's small histogram accepts
   always fit it.

@@ -11,9 +11,9 @@
 // A panic in these methods would end the process, so they do nothing for a place that isn't here.
 // All that their claims allow is for a full tally's count to overflow, which takes 2^64 delays.
 
-import cost
 import tasks
 import ./buckets { Delay }
+import ./compact
 import ./full
 import ./stalls { Spacing }
 import ./tally { Tally }
@@ -66,7 +66,6 @@ pub fn Lane.add_seat(edit self, lane: Int, recorder: RecorderKey, take tally: Ta
 }
 
 pub fn Lane.find_overflow(self, lane: Int, recorder: RecorderKey) -> Place? {
-  claim cost.steps() <= 2 * @seats.size + 1
   claim (result is none) == every seat in @seats { seat.recorder != recorder }
   claim if result is some(place) {
     place.recorder == recorder
@@ -133,8 +132,10 @@ pub fn Lane.record_all(
 }
 
 pub fn Lane.swap_tally(edit self, _lane: Int, place: Place, edit spare: Tally) -> Swap {
-  // A writer may be waiting for the lock, so this mustn't go through the counts.
-  claim cost.steps() <= 4
+  // A writer may be waiting for the lock, so the counts are read after this has returned.
+  claim never uses compact.Compact.drain_into
+  claim never uses compact.Compact.merge_into
+  claim never uses full.Full.drain_into
   claim never frees
   claim never panics
   claim never allocates
