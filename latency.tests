@@ -378,6 +378,20 @@ test "a writer that outgrows its tally only shares the overflow until the next c
   }
 }
 
+// This takes the overflow's counts away.
+fn used_overflow(writer: Writer) -> Bool {
+  var spare = Tally.new_full()
+  Lanes.swap_tally(overflow_lane, writer.overflow, edit spare) is :swapped
+}
+
+test "a batch with one stall in it stays in its writer's own tally" {
+  // No bucket gains more than 66 estimates from the first, or 1 from the second.
+  (size, stall) = each((1000, 10_000_000), (70_000, 2000))
+  writer = Recorder.new().join(spacing: 1000)
+  writer.record_all(List<Delay>.filled(size, 500) + [Delay(stall)])
+  expect not used_overflow(writer)
+}
+
 test "a batch that goes to the overflow during a collection is neither lost nor split up" {
   recorder = Recorder.new()
   writers = List.filled_by(2, _ => recorder.join(spacing: 1 << 32))
