@@ -45,6 +45,7 @@ pub inline fn Compact.new() -> Compact {
 pub inline fn Compact.count(edit self, bucket: BucketIndex) -> Bool {
   claim never panics
   claim result == (high_of(bucket) < 1 << 32 and old @recorded < max_raw)
+  claim @recorded == old @recorded + Int(result)
   claim every index: BucketIndex {
     @raw_in(index) == (old self).raw_in(index) + Int(result and index == bucket)
       and @estimated_in(index) == (old self).estimated_in(index)
@@ -60,13 +61,8 @@ pub inline fn Compact.count(edit self, bucket: BucketIndex) -> Bool {
 pub simd fn Compact.record_all(edit self, delays: [Delay], spacing: Spacing?) -> Bool {
   claim never panics
   claim terminates
-  claim result or identical(self, old self)
-
-  // Without a stall, it only refuses what it really has no room for.
-  claim if not any_exceeds(delays, spacing) {
-    result == (delays.size <= max_raw - old @recorded and every delay in delays { delay < 1 << 32 })
-  }
-
+  claim result == (old self).can_hold(delays, spacing)
+  claim if result { @recorded == old @recorded + delays.size } else { identical(self, old self) }
   claim if result {
     every index: BucketIndex {
       @raw_in(index) == (old self).raw_in(index) + delays_in_bucket(delays, index)
@@ -215,7 +211,7 @@ pub simd fn Compact.merge_into(edit self, edit sum: Compact) {
 
 // Moves every count into `interval`.
 pub fn Compact.drain_into(edit self, edit interval: Interval) {
-  claim @is_empty() and @recorded == 0 and @peak == 0
+  claim @is_empty()
   claim every index: BucketIndex {
     interval.raw.count_in(index) == (old interval).raw.count_in(index) + (old self).raw_in(index)
       and interval.estimated.count_in(index)
@@ -277,8 +273,20 @@ pub spec fn Compact.raw_in(self, index: BucketIndex) -> Int { @raw.get(index) el
 
 pub spec fn Compact.estimated_in(self, index: BucketIndex) -> Int { @estimated.get(index) else 0 }
 
+// An empty tally has all of its room back.
 pub spec fn Compact.is_empty(self) -> Bool {
-  every index: BucketIndex { @raw_in(index) == 0 and @estimated_in(index) == 0 }
+  @recorded == 0
+    and @peak == 0
+    and every index: BucketIndex { @raw_in(index) == 0 and @estimated_in(index) == 0 }
+}
+
+// These are the limits that users are told of. Within them, a writer keeps to its own tally.
+pub spec fn Compact.can_hold(self, delays: [Delay], spacing: Spacing?) -> Bool {
+  @recorded + delays.size < 1 << 32
+    and (every delay in delays { delay < 1 << 32 })
+    and every index: BucketIndex {
+      @estimated_in(index) + estimates_in_bucket(delays, spacing, index) < 1 << 16
+    }
 }
 
 proof fn marks_merge(one: u64, other: u64) {

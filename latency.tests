@@ -392,6 +392,46 @@ test "a batch with one stall in it stays in its writer's own tally" {
   expect not used_overflow(writer)
 }
 
+fn has_compact_tally(writer: Writer) -> Bool {
+  var spare = Tally.new_compact()
+  Lanes.swap_tally(writer.place.lane, writer.place, edit spare) is :swapped
+}
+
+// The stalls last up to 2^24 spacings, and it takes about 2^23 to fill a bucket.
+test "a writer only shares the overflow, or grows, once its delays don't fit" (
+  sizes: [u8; 3],
+  seed: u32,
+) {
+  var rng = random.new(seed)
+  spacing = rng.between(1, 100)
+  recorder = Recorder.new()
+  writer = recorder.join(spacing)
+  var collector = recorder.collector(), has_outgrown = false
+  for size in sizes {
+    delays = List<Delay>.filled_by(size % 64, _ => if rng.below(2) == 0 {
+      rng.below(spacing)
+    } else {
+      rng.below(spacing << rng.below(25))
+    })
+
+    var views = plain.Views {}
+    for delay in delays { views.record(delay, spacing) }
+    fits = views.estimated.most() < 1 << 16
+
+    if size < 128 {
+      writer.record_all(delays)
+    } else {
+      for delay in delays { writer.record(delay) }
+    }
+
+    expect used_overflow(writer) == not (fits or has_outgrown)
+    has_outgrown = has_outgrown or not fits
+    _ = collector.collect()
+  }
+
+  expect has_compact_tally(writer) == not has_outgrown
+}
+
 test "a batch that goes to the overflow during a collection is neither lost nor split up" {
   recorder = Recorder.new()
   writers = List.filled_by(2, _ => recorder.join(spacing: 1 << 32))

@@ -20,6 +20,8 @@ pub fn Counts.add(edit self, other: Counts) {
   for index, count in other.counts { @add_in(index, count) }
 }
 
+pub fn Counts.most(self) -> Count { @counts.max() else 0 }
+
 fn Counts.buckets(self) -> List<(Bucket, Count)> {
   var used = List<(Bucket, Count)>()
   for index, count in @counts {

@@ -35,7 +35,7 @@ pub inline fn Tally.count(edit self, delay: Delay) -> Bool {
   }
 }
 
-// Returns false, and changes nothing, if there may not be room for them all.
+// Returns false, and changes nothing, if there isn't room for them all.
 pub fn Tally.record_all(edit self, delays: [Delay], spacing: Spacing?) -> Bool {
   claim terminates
   claim @has_answered(old self, result, delays, spacing)
@@ -82,9 +82,16 @@ pub spec fn Tally.is_empty(self) -> Bool {
   every index: BucketIndex { @raw_in(index) == 0 and @estimated_in(index) == 0 }
 }
 
+spec fn Tally.can_hold(self, delays: [Delay], spacing: Spacing?) -> Bool {
+  match self {
+    :compact(compact) => compact.can_hold(delays, spacing)
+    :full(_) => true
+  }
+}
+
 // If the delays were accepted, the raw counts have gained them and nothing else, whatever the
 // spacing, and the estimates have gained just what they hid. If they were refused, no count has
-// changed. A full tally refuses nothing.
+// changed. Nothing is refused that there was room for.
 pub spec fn Tally.has_answered(
   self,
   before: Tally,
@@ -93,7 +100,7 @@ pub spec fn Tally.has_answered(
   spacing: Spacing?,
 ) -> Bool {
   (self is :full(_)) == (before is :full(_))
-    and (is_accepted or before is :compact(_))
+    and is_accepted == before.can_hold(delays, spacing)
     and every index: BucketIndex {
       @raw_in(index)
           == before.raw_in(index) + (if is_accepted { delays_in_bucket(delays, index) } else { 0 })
