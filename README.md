@@ -71,11 +71,12 @@ they measured these on a shared 4-core AMD EPYC, where times vary by a tenth or 
   share a lock with each other.
 - Collect on a thread of your own. In a server's request or another unit of work, Stet copies what's
   swapped, which takes microseconds, and if the unit is stopped its interval is lost with it.
-- Recording a stall takes a step for each bucket that gains estimates, which is at most 7,296.
+- Recording a stall takes a step for each bucket that gains estimates, which is at most 7,296. It
+  takes twice as many if the estimates might not fit, as in a large batch, since they're tried first.
 - A writer takes 20 KB, a collector 40 KB, and a recorder 175 KB once it has been joined. A writer's
   is reused after it leaves, and is freed when the `with` ends. An interval in a window is packed,
   and takes about 1 KB in the trading day.
-- A writer's 20 KB holds delays below 2^32, and in one interval about 2^32 of them, with about 2^16
+- A writer's 20 KB holds delays below 2^32, and in one interval 2^32 - 1 of them, with 65,535
   estimates in a bucket. Anything more is counted just as exactly in the recorder's 175 KB, but
   writers take turns at that, and three that do nothing else take 370 ns a delay. The next collection
   ends that, by giving the writer 175 KB of its own. The collector then keeps a spare of that size.
@@ -83,7 +84,7 @@ they measured these on a shared 4-core AMD EPYC, where times vary by a tenth or 
 ## What's proved
 **Each delay is in exactly one interval.** This is proved in four parts, each on the code that runs.
 - `record` and `record_all` have their delays accepted by exactly one histogram: the writer's own, or
-  the recorder's overflow if that refused them.
+  the recorder's overflow if that has no room for them.
 - In whatever order threads take a lock, what a histogram has accepted has been swapped out of it once
   or is still there. A batch is accepted whole or refused whole, and the overflow refuses nothing.
 - `collect` visits every place that the recorder lists, and its overflow. It returns exactly what it

@@ -8,7 +8,7 @@ import ./buckets {
 import ./interval { Interval }
 import ./row { NarrowCount, Row }
 import ./stalls {
-  Spacing, any_exceeds, estimates_are_between, estimates_in_bucket, hidden_by, hidden_in_bucket,
+  Spacing, estimates_are_between, estimates_in_bucket, hidden_by, hidden_in_bucket,
   most_in_a_bucket,
 }
 
@@ -18,7 +18,7 @@ const max_raw = (1 << 32) - 1
 const max_estimated = (1 << 16) - 1
 
 // No raw count is higher than `recorded`, and no estimated one is higher than `peak`. So a test of
-// those two shows that a whole call will fit.
+// those two usually shows that a whole call will fit.
 pub type Compact {
   recorded: u32 = 0,
   peak: u16 = 0,
@@ -77,9 +77,9 @@ pub simd fn Compact.record_all(edit self, delays: [Delay], spacing: Spacing?) ->
   proof buckets_keep_order(shortest)
   proof buckets_keep_order(longest)
   if spacing is some(expected) and longest - expected >= expected {
-    if i128(delays.size) * most_in_a_bucket(longest, expected) > max_estimated - @peak {
-      return false
-    }
+    // The bound nearly always settles it, but it takes every delay to be the longest.
+    surely_fit = i128(delays.size) * most_in_a_bucket(longest, expected) <= max_estimated - @peak
+    if not (surely_fit or @estimates_fit(delays, expected)) { return false }
 
     @add_estimates(delays, expected, longest)
   }
@@ -97,10 +97,42 @@ pub simd fn Compact.record_all(edit self, delays: [Delay], spacing: Spacing?) ->
   true
 }
 
+// Tries the estimates on a copy of the counts, which is on the stack.
+fn Compact.estimates_fit(self, delays: [Delay], spacing: Spacing) -> Bool {
+  proved require every delay in delays { bucket_of(delay) < compact_buckets }
+  claim terminates
+  claim result == every index: BucketIndex {
+    @estimated_in(index) + estimates_in_bucket(delays, spacing, index) <= max_estimated
+  }
+
+  var trial = @estimated
+  for done, delay in delays {
+    invariant every index in 0..compact_buckets {
+      trial[index] == @estimated[index] + estimates_in_bucket(delays[..done], spacing, index)
+    }
+
+    proof buckets_keep_order(delay)
+    var hidden = hidden_by(delay, spacing)
+    while hidden.has_more() {
+      invariant hidden.spacing == spacing and every each in 0..compact_buckets {
+        trial[each] + hidden.left_in(each)
+          == @estimated[each] + estimates_in_bucket(delays[..done + 1], spacing, each)
+      }
+
+      decreases hidden.longest
+
+      (index, count) = hidden.take_bucket()
+      trial[index] = u16.of(i128(trial[index]) + count) else return false
+    }
+  }
+
+  true
+}
+
 inline fn Compact.add_estimates(edit self, delays: [Delay], spacing: Spacing, longest: Delay) {
   proved require bucket_of(longest) < compact_buckets and every delay in delays { delay <= longest }
   proved require every index: BucketIndex {
-    @peak + estimates_in_bucket(delays, spacing, index) <= max_estimated
+    @estimated_in(index) + estimates_in_bucket(delays, spacing, index) <= max_estimated
   }
 
   claim identical(@raw, old @raw) and @raw_rows == old @raw_rows and @recorded == old @recorded

@@ -36,8 +36,7 @@ test "two tallies are merged only if their raw counts fit" {
   expect drained(edit other).raw.total == 0
 }
 
-// An estimate that didn't fit would be a panic, and `most_in_a_bucket` is all that rules it out.
-test "a stall is refused unless all of its estimates fit" (delay: u32, shift: u8, room: u8) {
+test "a stall is accepted just when all of its estimates fit" (delay: u32, shift: u8, room: u8) {
   spacing = max(Int(delay) >> (shift % 32), 1)
   var compact = Compact.new()
   compact.peak = max_estimated - u16(room)
@@ -47,5 +46,5 @@ test "a stall is refused unless all of its estimates fit" (delay: u32, shift: u8
   var most = u64(0), hidden = hidden_by(delay, spacing)
   while hidden.has_more() { most = max(most, hidden.take_bucket().1) }
   is_accepted = compact.record_all([Delay(delay)], spacing)
-  expect most <= room or not is_accepted
+  expect is_accepted == (most <= room)
 }
