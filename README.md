@@ -93,7 +93,7 @@ they measured these on a shared 4-core AMD EPYC, where times vary by a tenth or 
   place stops being vacant when it's given to a writer, and keeps its counts.
 
 No proof joins those parts into one about a whole program, and they take the runtime's locks on trust.
-That dropping a writer frees its place, and that a collector reads its own recorder, are only tested.
+That dropping a writer frees its place, and that two recorders never have the same key, are only tested.
 
 **Percentiles.** If a histogram has counted some delays, the bucket that it reports for a percentile
 contains their true percentile. `buckets()` lists each bucket that has samples, in order, with its count.

@@ -103,7 +103,11 @@ fn Recorder.add_place(self) -> Place {
   place
 }
 
-pub fn Recorder.collector(self) -> Collector { Collector { key: @key } }
+pub fn Recorder.collector(self) -> Collector {
+  claim result.key == @key
+
+  Collector { key: @key }
+}
 
 // One thread's way to record. Dropping it leaves the recorder, and what it recorded is still
 // collected.

@@ -145,6 +145,9 @@ test "there can be more writers than lanes, each with its own tally" {
   expect Set.of(places[..255].map(place => place.lane)).size == 255
   expect places.all(place => place.lane != overflow_lane)
 
+  // Lanes' numbers wrap around the list that Memory provides, so this checks that they're distinct.
+  expect places[..255].all(place => place.seat == 0)
+
   var collector = recorder.collector()
   expect delays_in(collector.collect().raw) == List.filled_by(300, at => at / 2)
 }
