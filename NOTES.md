@@ -5,7 +5,18 @@
   so the handshake is a lock that one writer and the collector take. The collector holds it to swap a
   pointer, and reads the figures after letting go. A writer can wait for that swap, so recording isn't
   wait-free: if the system suspends the collector inside a swap, that writer waits until it resumes.
-  The lock is also nine tenths of what `record` costs.
+  We've seen 4 ms, when the collector shared its core. The lock is also nine tenths of what `record`
+  costs. The alternative is atomics, and asking users for that trust.
+- **Must a collection survive being stopped?** `collect` takes the counts out before it returns them.
+  If it runs in a unit of work that's stopped, such as a request that passes its limit, they're in no
+  interval, which breaks rule 1. README.md says how a caller avoids that. The alternative is to keep
+  each interval in the recorder until its collector confirms it, which adds a call and a copy.
+- **How many recorders are there, and do they come and go?** We assume a few, kept for good. One can't
+  be closed, and all of them share one list of places. So collecting 1,000 recorders of 8 writers takes
+  11 ms, and 8,000 take 560 ms. Beside 2,000, a join has waited 3 ms for their collectors. Places take
+  the 255 locks in turn, so with a new recorder of 8 writers for each session, the 32nd shares a lock
+  with a writer that was there from the start. The alternative is a list for each recorder, a way to
+  close one, and picking the least busy lock.
 - **Must a thread's own histogram hold everything?** To save memory, it starts with room for delays
   below 2^32. What doesn't fit goes to a histogram that the recorder's writers share, until the next
   collection gives that writer a full one. The counts are exact either way.

@@ -67,10 +67,16 @@ they measured these on a shared 4-core AMD EPYC, where times vary by a tenth or 
 | `collect`, with three writers | 0.03 ms |
 
 - The handshake is a lock, which is all but about 2 ns of `record`. The collector holds it to swap a
-  pointer. A writer can wait for that swap, but never for the reading. Past 255 writers, some also
-  share a lock with each other.
+  pointer. A writer can wait for that swap, but never for the reading. Give the collector a core of
+  its own, since a writer waits for milliseconds if the system suspends the collector inside a swap.
+- There are 255 locks for writers. A recorder keeps a place for as many writers as it has ever had at
+  once, and past 255 places in all the recorders, some share a lock, even if most are vacant. A writer
+  that shares one can wait for several of the other's calls in a row.
+- Make a few recorders, and keep them. None is freed until the `with` ends, and each slows the others'
+  `join`, leaving and `collect`. Beside 2,000 recorders of 8 writers, a join and leave take 13 us.
 - Collect on a thread of your own. In a server's request or another unit of work, Stet copies what's
-  swapped, which takes microseconds, and if the unit is stopped its interval is lost with it.
+  swapped, so a writer waits microseconds longer, and if the unit is stopped its interval is lost with
+  it. So have that thread push to a window behind a `locked port`, and have requests only read it.
 - Recording a stall takes a step for each bucket that gains estimates, which is at most 7,296. It
   takes twice as many if the estimates might not fit, as in a large batch, since they're tried first.
 - A writer takes 20 KB, a collector 40 KB, and a recorder 175 KB once it has been joined. A writer's
@@ -84,7 +90,7 @@ they measured these on a shared 4-core AMD EPYC, where times vary by a tenth or 
 ## What's proved
 **Each delay is in exactly one interval.** This is proved in four parts, each on the code that runs.
 - `record` and `record_all` have their delays accepted by exactly one histogram: the writer's own, or
-  the recorder's overflow if that has no room for them.
+  the recorder's overflow if the writer's has no room for them.
 - In whatever order threads take a lock, what a histogram has accepted has been swapped out of it once
   or is still there. A batch is accepted whole or refused whole, and the overflow refuses nothing.
 - `collect` visits every place that the recorder lists, and its overflow. It returns exactly what it
@@ -92,8 +98,9 @@ they measured these on a shared 4-core AMD EPYC, where times vary by a tenth or 
 - `join` returns a place (a slot for a histogram) that's listed, and places stay listed. A vacant
   place stops being vacant when it's given to a writer, and keeps its counts.
 
-No proof joins those parts into one about a whole program, and they take the runtime's locks on trust.
-That dropping a writer frees its place, and that two recorders never have the same key, are only tested.
+No proof joins those parts into one about a whole program. They take the runtime's locks on trust, and
+are about calls that return, so they don't cover a `collect` that's stopped partway. That dropping a
+writer frees its place, and that two recorders are never taken for the same one, are only tested.
 
 **Percentiles.** If a histogram has counted some delays, the bucket that it reports for a percentile
 contains their true percentile. `buckets()` lists each bucket that has samples, in order, with its count.
@@ -110,12 +117,13 @@ sums of theirs. An interval is unpacked with the counts that it was packed with,
 were added are subtracted.
 
 **Recording isn't held up.**
-- `record` and `record_all` never allocate or free. The compiler checks this in each program that
-  calls them.
+- `record` and `record_all` never allocate or free. The compiler checks this in the package's own demo
+  and benchmarks. To have it checked in your program, put `claim never allocates` on a caller.
 - A collector only takes a writer's lock to swap, and the overflow's to find it or swap it. The compiler
   checks that a swap doesn't allocate, free, or call what moves a histogram's counts, and that the
-  collector holds no lock in between, when it reads the figures. No claim limits how long a swap takes,
-  or how long writers that share a lock wait for each other. The benchmarks only measure that.
+  collector holds no lock in between, when it reads the figures. That leaves out the copy that Stet
+  makes in a unit of work. No claim or test limits how long a swap takes, or how long writers that
+  share a lock wait for each other.
 - Counting and swapping never panic under the lock, except that a full-size count could overflow. That
   takes 2^64 delays in one interval. The estimates of a stall that a writer's small histogram accepts
   always fit it.
@@ -125,11 +133,12 @@ were added are subtracted.
   with 24 million delays (test/threads.stet). Every delay has to turn up exactly once.
   test/overflow.stet does the same for delays that outgrow a writer's histogram, and another test takes
   writers past 2^32 - 1 delays in one interval.
-- Writers that are there together never share a place, and the first 255 places have a lock each.
+- Writers that are there together never share a place, and the first 255 places ask for a lock
+  each. That they get one is only measured, since Stet promises it for at most 128.
 - Estimates, percentiles and windows are compared with plain lists of samples (model.tests), and with
   the package as it was before it was tuned (plain.tests). `record_all` is compared with `record`.
-- What a histogram prints, and that a writer that outgrows its histogram gets a full one at the next
-  collection, are only tested.
+- What a histogram prints is only tested. So is that a writer gets a full histogram at the next
+  collection if it has outgrown its own, and never otherwise.
 - `collect` checks on every call that each listed place has a histogram, and that a small spare is
   swapped for a small one. Adding up counts checks that there are fewer than 2^127 samples.
 - A negative delay, a spacing or window below 1, a percentile outside 0 to 100, or a recorder that's
