@@ -119,11 +119,11 @@ were added are subtracted.
 **Recording isn't held up.**
 - `record` and `record_all` never allocate or free. The compiler checks this in the package's own demo
   and benchmarks. To have it checked in your program, put `claim never allocates` on a caller.
-- A collector only takes a writer's lock to swap, and the overflow's to find it or swap it. The compiler
-  checks that a swap doesn't allocate, free, or call what moves a histogram's counts, and that the
-  collector holds no lock in between, when it reads the figures. That leaves out the copy that Stet
-  makes in a unit of work. No claim or test limits how long a swap takes, or how long writers that
-  share a lock wait for each other.
+- A collector only takes a writer's lock to swap, and the overflow's to find it or swap it. That code
+  doesn't know a histogram's type, so the compiler refuses any edit that has it read, compare or copy
+  one. It also checks that a swap doesn't allocate or free, and that the collector holds no lock in
+  between, when it reads the figures. That leaves out the copy that Stet makes in a unit of work. No
+  claim or test limits how long a swap takes, or how long writers that share a lock wait for each other.
 - Counting and swapping never panic under the lock, except that a full-size count could overflow. That
   takes 2^64 delays in one interval. The estimates of a stall that a writer's small histogram accepts
   always fit it.

@@ -90,12 +90,6 @@ inline fn add_hidden(edit estimated: [Count], delay: Delay, spacing: Spacing) {
   }
 }
 
-pub fn Full.has_samples(self) -> Bool {
-  claim result or @is_empty()
-
-  @counts.raw_rows != 0 or @counts.estimated_rows != 0
-}
-
 // Moves every count into `interval`, which leaves this tally ready to be the next spare.
 pub fn Full.drain_into(edit self, edit interval: Interval) {
   claim @is_empty()

@@ -8,15 +8,17 @@
 // to the recorder's overflow, which is a full tally that its writers share. The next collection
 // then gives the writer a full tally of its own.
 //
+// A writer may be waiting for the lock, so a collector mustn't go through any counts while it has
+// it. That's why a lane doesn't know its tallies' type. The methods that a collector calls ask
+// nothing of T, so they can move a tally, but can't read, compare or copy one.
+//
 // A panic in these methods would end the process, so they do nothing for a place that isn't here.
 // All that their claims allow is for a full tally's count to overflow, which takes 2^64 delays.
 
 import tasks
 import ./buckets { Delay }
-import ./compact
 import ./full
 import ./stalls { Spacing }
-import ./tally { Tally }
 
 // The runtime only promises a lock each to 128 providers in a list, but we measured it to have 256.
 // Further writers share the lanes, though each still has its own tally.
@@ -31,13 +33,29 @@ pub type RecorderKey = tasks.Notify
 // Where a tally is kept.
 pub data Place { recorder: RecorderKey, lane: Int, seat: Size }
 
+// What a writer's methods ask of a tally. Each returns false if it has no room for the delays.
+pub trait Counter {
+  count(edit self, delay: Delay) -> Bool
+    claim @has_answered(old self, result, [delay], none)
+
+  record_all(edit self, delays: [Delay], spacing: Spacing?) -> Bool
+    claim @has_answered(old self, result, delays, spacing)
+
+  spec has_answered(
+    self,
+    before: Self,
+    is_accepted: Bool,
+    delays: [Delay],
+    spacing: Spacing?,
+  ) -> Bool
+}
+
 // The first argument of each method picks the lane, when it's called through the port.
-pub type Lane { seats: List<Seat> = [] }
+pub type Lane<T: Owned> { seats: List<Seat<T>> = [] }
   // So a place stays valid, and writers and collectors always find the same overflow.
   claim every method except [seat_at] {
     @seats.size >= old @seats.size and every at, seat in old @seats {
-      @seats[at].recorder == seat.recorder
-        and (seat.tally is :compact(_) or @seats[at].tally is :full(_))
+      @seats[at].recorder == seat.recorder and (@seats[at].needs_full or not seat.needs_full)
     }
   }
 
@@ -45,23 +63,29 @@ pub type Lane { seats: List<Seat> = [] }
     every at, seat in old @seats { identical(@seats[at], seat) }
   }
 
-type Seat { recorder: RecorderKey, tally: Tally, needs_full: Bool = false }
+// The flags are all that a swap knows of the tally.
+pub data Seat<T: Owned> {
+  recorder: RecorderKey,
+  tally: T,
+  needs_full: Bool,       // From now on, it's only given full tallies.
+  is_used: Bool = false,  // A writer has called since the last swap.
+}
 
-// Only `swapped` changes anything. `idle` saves the collector from making a full spare for nothing.
+// Only `swapped` changes anything.
 pub type Swap = swapped | idle | needs_full | missing
 
-pub fn all_lanes() -> List<Lane> {
+pub fn all_lanes<T: Owned>() -> List<Lane<T>> {
   claim result.size == lane_count
 
-  List.filled(lane_count, Lane {})
+  List.filled_by(lane_count, _ => Lane<T> {})
 }
 
 // The caller makes the tally, so that the lock isn't held while that's allocated.
-pub fn Lane.add_seat(edit self, lane: Int, recorder: RecorderKey, take tally: Tally) -> Place {
-  claim @tally_at(result) is some(added) and identical(added, old tally)
+pub fn Lane.add_seat(edit self, lane: Int, recorder: RecorderKey, take tally: T) -> Place {
+  claim @look_at(result) is some(added) and added.is_new(lane, old tally)
   claim result == Place { recorder, lane, seat: old @seats.size } and @seats.size == result.seat + 1
 
-  @seats.push(Seat { recorder, tally })
+  @seats.push(Seat { recorder, tally, needs_full: lane == overflow_lane })
   Place { recorder, lane, seat: @seats.size - 1 }
 }
 
@@ -70,7 +94,7 @@ pub fn Lane.find_overflow(self, lane: Int, recorder: RecorderKey) -> Place? {
   claim if result is some(place) {
     place.recorder == recorder
       and place.lane == lane
-      and @tally_at(place) is not none
+      and @look_at(place) is not none
       and every seat in @seats[..place.seat] { seat.recorder != recorder }
   }
 
@@ -78,10 +102,10 @@ pub fn Lane.find_overflow(self, lane: Int, recorder: RecorderKey) -> Place? {
 }
 
 // A recorder's first writers may all bring an overflow at once, and only one is kept.
-pub fn Lane.add_overflow(edit self, lane: Int, recorder: RecorderKey, take tally: Tally) -> Place {
+pub fn Lane.add_overflow(edit self, lane: Int, recorder: RecorderKey, take tally: T) -> Place {
   claim @find_overflow(lane, recorder) == result
   claim if (old self).find_overflow(lane, recorder) is none {
-    @tally_at(result) is some(added) and identical(added, old tally)
+    @look_at(result) is some(added) and added.is_new(lane, old tally)
   } else {
     identical(self, old self)
   }
@@ -91,11 +115,11 @@ pub fn Lane.add_overflow(edit self, lane: Int, recorder: RecorderKey, take tally
 
 // Counts a delay that hides no requests. Finding its bucket here is quicker than in the caller,
 // since that work then overlaps with taking the lock.
-pub fn Lane.count(edit self, _lane: Int, place: Place, delay: Delay) -> Bool {
+pub fn Lane.count<T: Owned + Counter>(edit self, _lane: Int, place: Place, delay: Delay) -> Bool {
   claim never panics except [full.Full.count]
   claim never allocates
-  claim if (old self).tally_at(place) is some(before) {
-    @tally_at(place) is some(after) and after.has_answered(before, result, [delay], none)
+  claim if (old self).look_at(place) is some(before) {
+    @look_at(place) is some(after) and after.has_answered(before, result, [delay], none)
   } else {
     not result and identical(self, old self)
   }
@@ -103,12 +127,13 @@ pub fn Lane.count(edit self, _lane: Int, place: Place, delay: Delay) -> Bool {
   claim @keeps_other_seats(old self, place)
 
   edit seat = @seat_at(place) else return false
+  seat.mark_used()
   if seat.tally.count(delay) { return true }
   seat.needs_full = true
   false
 }
 
-pub fn Lane.record_all(
+pub fn Lane.record_all<T: Owned + Counter>(
   edit self,
   _lane: Int,
   place: Place,
@@ -117,8 +142,8 @@ pub fn Lane.record_all(
 ) -> Bool {
   claim never panics except [full.Full.record_all, full.add_hidden]
   claim never allocates
-  claim if (old self).tally_at(place) is some(before) {
-    @tally_at(place) is some(after) and after.has_answered(before, result, delays, spacing)
+  claim if (old self).look_at(place) is some(before) {
+    @look_at(place) is some(after) and after.has_answered(before, result, delays, spacing)
   } else {
     not result and identical(self, old self)
   }
@@ -126,48 +151,74 @@ pub fn Lane.record_all(
   claim @keeps_other_seats(old self, place)
 
   edit seat = @seat_at(place) else return false
+  seat.mark_used()
   if seat.tally.record_all(delays, spacing) { return true }
   seat.needs_full = true
   false
 }
 
-pub fn Lane.swap_tally(edit self, _lane: Int, place: Place, edit spare: Tally) -> Swap {
-  // A writer may be waiting for the lock, so the counts are read after this has returned.
-  claim never uses compact.Compact.drain_into
-  claim never uses compact.Compact.merge_into
-  claim never uses full.Full.drain_into
+// Most calls only read the flag, since another lane's seat may share its cache line.
+inline fn Seat.mark_used(edit self) {
+  if not @is_used { @is_used = true }
+}
+
+spec fn Seat.has_answered<T: Owned + Counter>(
+  self,
+  before: Seat<T>,
+  is_accepted: Bool,
+  delays: [Delay],
+  spacing: Spacing?,
+) -> Bool {
+  @tally.has_answered(before.tally, is_accepted, delays, spacing)
+    and @is_used
+    and @needs_full == (before.needs_full or not is_accepted)
+}
+
+// `is_full` says which kind of tally the spare is.
+pub fn Lane.swap_tally(edit self, _lane: Int, place: Place, edit spare: T, is_full: Bool) -> Swap {
   claim never frees
   claim never panics
   claim never allocates
-  claim (result is :missing) == ((old self).tally_at(place) is none)
-  claim old spare is :full(_) or spare is :compact(_)
+  claim (result is :missing) == ((old self).look_at(place) is none)
   claim result is :swapped or identical(self, old self) and identical(spare, old spare)
-  claim if (old self).tally_at(place) is some(before) {
+  claim if (old self).look_at(place) is some(before) {
     match result {
-      :swapped =>
-        identical(spare, before) and @tally_at(place) is some(after) and identical(after, old spare)
-      :idle => before.is_empty()
-      :needs_full | :missing => old spare is :compact(_)
+      :swapped => (is_full or not before.needs_full)
+        and identical(spare, before.tally)
+        and @look_at(place) is some(after)
+        and identical(after, Seat {
+          ..before,
+          tally: old spare,
+          needs_full: is_full,
+          is_used: false,
+        })
+      :idle => not before.is_used
+      :needs_full | :missing => before.needs_full and not is_full
     }
   }
 
   claim @keeps_other_seats(old self, place)
 
   edit seat = @seat_at(place) else return :missing
-  if seat.tally is :full(full) and not full.has_samples() { return :idle }
-  if spare is :compact(_) and (seat.needs_full or seat.tally is :full(_)) { return :needs_full }
+  if not seat.is_used { return :idle }
+  if seat.needs_full and not is_full { return :needs_full }
   swap(edit seat.tally, edit spare)
+  (seat.needs_full, seat.is_used) = (is_full, false)
   :swapped
 }
 
-fn Lane.seat_at(self, place: Place) -> edit Seat? {
+fn Lane.seat_at(self, place: Place) -> edit Seat<T>? {
   edit seat = try @seats.get(place.seat)
   if seat.recorder == place.recorder { seat } else { none }
 }
 
-pub fn Lane.tally_at(self, place: Place) -> read Tally? { @seat_at(place)?.tally }
+pub fn Lane.look_at(self, place: Place) -> read Seat<T>? { @seat_at(place) }
 
-spec fn Lane.keeps_other_seats(self, before: Lane, changed: Place) -> Bool {
+spec fn Seat.is_new(self, lane: Int, tally: T) -> Bool {
+  identical(@tally, tally) and @needs_full == (lane == overflow_lane) and not @is_used
+}
+
+spec fn Lane.keeps_other_seats(self, before: Lane<T>, changed: Place) -> Bool {
   @seats.size >= before.seats.size
     and every at, seat in before.seats { at == changed.seat or identical(@seats[at], seat) }
 }

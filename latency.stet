@@ -33,11 +33,18 @@ pub data Memory {}
 
 pub Memory is Recording {
   with Roster = Members.new()
-  with Lanes = lanes.all_lanes()
+  with Lanes = lanes.all_lanes<Tally>()
 }
 
 // Callers can't use these directly. They're declared here so that a `uses` list can name them.
-locked port Lanes = Lane { add_seat, find_overflow, add_overflow, count, record_all, swap_tally }
+locked port Lanes = Lane<Tally> {
+  add_seat,
+  find_overflow,
+  add_overflow,
+  count,
+  record_all,
+  swap_tally,
+}
 
 locked port Roster = Members {
   add_recorder,
@@ -48,6 +55,15 @@ locked port Roster = Members {
   vacate,
   places,
 }
+
+// Only a writer's calls can read a tally under its lane's lock. Anything else may just move one.
+claim never uses Lanes except [
+  Recorder.join,
+  Writer.record,
+  Writer.record_all,
+  Lanes.find_overflow,
+  Lanes.swap_tally,
+]
 
 const wrong_memory =
   "a recorder is only used under the `with latency.Recording` that it was made in"
@@ -192,7 +208,10 @@ pub fn Collector.collect(edit self) -> Interval uses Roster, Lanes {
       and result.estimated.count_in(index) == estimates_taken(index)
   }
 
-  claim before Lanes.swap_tally(lane, place, spare) { lane == place.lane and spare.is_empty() }
+  claim before Lanes.swap_tally(lane, place, spare, is_full) {
+    lane == place.lane and spare.is_empty() and is_full == (spare is :full(_))
+  }
+
   claim never uses Lanes.swap_tally except [swap_at]
 
   // These are all that it does while it holds a lane's lock.
@@ -274,18 +293,23 @@ data Handover {
 
 inline fn swap_at(place: Place, edit spare: Tally) -> Handover {
   claim Lanes.swap_tally.calls.size == 1
-  claim every Lanes.swap_tally(_, swapped, left) returned outcome {
+  claim every Lanes.swap_tally(_, swapped, left, _) returned outcome {
     swapped == result.place and outcome == result.outcome and identical(left, result.taken)
   }
 
-  claim before Lanes.swap_tally(_, _, given) { identical(given, old spare) }
+  claim before Lanes.swap_tally(_, _, given, _) { identical(given, old spare) }
   claim identical(spare, result.taken)
     and result.place == place
     and result.had_full == (old spare is :full(_))
 
-  had_full: ProofOnly<Bool> = proof_only(spare is :full(_))
-  outcome = Lanes.swap_tally(place.lane, place, edit spare)
-  Handover { outcome, place: proof_only(place), had_full, taken: proof_only(spare) }
+  is_full = spare is :full(_)
+  outcome = Lanes.swap_tally(place.lane, place, edit spare, is_full)
+  Handover {
+    outcome,
+    place: proof_only(place),
+    had_full: proof_only(is_full),
+    taken: proof_only(spare),
+  }
 }
 
 spec fn raw_taken(index: BucketIndex) -> Int {

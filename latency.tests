@@ -353,8 +353,9 @@ test "writers carry on counting after 2^32 - 1 delays in one interval" {
   writers = List.filled_by(2, _ => recorder.join(each(none, 10)))
   is_batched = each(false, true)
   for writer in writers {
+    writer.record(0)  // A lane doesn't swap a tally that's idle.
     var tally = brimming_tally(7)
-    expect Lanes.swap_tally(writer.place.lane, writer.place, edit tally) is :swapped
+    expect Lanes.swap_tally(writer.place.lane, writer.place, edit tally, false) is :swapped
     if is_batched {
       writer.record_all([7, 7])
     } else {
@@ -384,7 +385,7 @@ test "a writer that outgrows its tally only shares the overflow until the next c
 // This takes the overflow's counts away.
 fn used_overflow(writer: Writer) -> Bool {
   var spare = Tally.new_full()
-  Lanes.swap_tally(overflow_lane, writer.overflow, edit spare) is :swapped
+  Lanes.swap_tally(overflow_lane, writer.overflow, edit spare, true) is :swapped
 }
 
 test "a batch with one stall in it stays in its writer's own tally" {
@@ -396,8 +397,9 @@ test "a batch with one stall in it stays in its writer's own tally" {
 }
 
 fn has_compact_tally(writer: Writer) -> Bool {
+  writer.record(0)
   var spare = Tally.new_compact()
-  Lanes.swap_tally(writer.place.lane, writer.place, edit spare) is :swapped
+  Lanes.swap_tally(writer.place.lane, writer.place, edit spare, false) is :swapped
 }
 
 // The stalls last up to 2^24 spacings, and it takes about 2^23 to fill a bucket.

@@ -7,7 +7,7 @@ import ./buckets {
 
 import ./histogram { Histogram, Percent }
 import ./interval { Interval }
-import ./lanes { Lane, Place, RecorderKey }
+import ./lanes { Lane, Place, RecorderKey, Seat }
 import ./latency { Collector, Writer }
 import ./stalls { Spacing, estimates_in_bucket, hidden_in_bucket }
 import ./tally { Tally }
@@ -42,14 +42,22 @@ pub type Call =
 // A lane's lock puts all threads' calls in some order. Whatever that is, each delay that a place
 // accepted has either been swapped out of it once, or is still there. `record` and `collect` have
 // their own claims about which calls they make, and what they do with the answers.
-pub fn in_any_order(edit lane: Lane, place: Place, calls: [Call]) -> (List<Batch>, Interval) {
-  proved require lane.tally_at(place) is some(tally) and tally.is_empty()
+pub fn in_any_order(
+  edit lane: Lane<Tally>,
+  place: Place,
+  calls: [Call],
+) -> (List<Batch>, Interval) {
+  proved require lane.look_at(place) is some(seat)
+    and seat.tally.is_empty()
+    and has_true_flags(seat)
   claim accounts_for(lane, place, result.0, result.1)
+  claim if is_full_at(old lane, place) { is_full_at(lane, place) }
 
   var accepted = List<Batch>(), taken = Interval {}
   for call in calls {
     // The claim holds after every call, and not just the last.
     invariant accounts_for(lane, place, accepted, taken)
+    invariant if is_full_at(old lane, place) { is_full_at(lane, place) }
 
     match call {
       :count(at, delay) => if lane.count(at.lane, at, delay) and is_same_seat(at, place) {
@@ -61,7 +69,7 @@ pub fn in_any_order(edit lane: Lane, place: Place, calls: [Call]) -> (List<Batch
       }
       :swap_tally(at, is_full) => {
         var spare = empty_tally(is_full)
-        _ = lane.swap_tally(at.lane, at, edit spare)
+        _ = lane.swap_tally(at.lane, at, edit spare, is_full)
         if is_same_seat(at, place) { spare.drain_into(edit taken) }
       }
       :add_seat(recorder, is_full) => _ = lane.add_seat(place.lane, recorder, empty_tally(is_full))
@@ -72,13 +80,22 @@ pub fn in_any_order(edit lane: Lane, place: Place, calls: [Call]) -> (List<Batch
   (accepted, taken)
 }
 
-spec fn accounts_for(lane: Lane, place: Place, accepted: [Batch], taken: Interval) -> Bool {
-  lane.tally_at(place) is some(tally) and every index: BucketIndex {
-    taken.raw.count_in(index) + tally.raw_in(index)
+spec fn accounts_for(lane: Lane<Tally>, place: Place, accepted: [Batch], taken: Interval) -> Bool {
+  lane.look_at(place) is some(seat) and has_true_flags(seat) and every index: BucketIndex {
+    taken.raw.count_in(index) + seat.tally.raw_in(index)
         == accepted.sum(batch => delays_in_bucket(batch.delays, index))
-      and taken.estimated.count_in(index) + tally.estimated_in(index)
+      and taken.estimated.count_in(index) + seat.tally.estimated_in(index)
         == accepted.sum(batch => estimates_in_bucket(batch.delays, batch.spacing, index))
   }
+}
+
+// A swap goes by the flags. So it only skips a tally that's empty, and never shrinks a full one.
+spec fn has_true_flags(seat: Seat<Tally>) -> Bool {
+  (seat.is_used or seat.tally.is_empty()) and (seat.needs_full or seat.tally is :compact(_))
+}
+
+spec fn is_full_at(lane: Lane<Tally>, place: Place) -> Bool {
+  lane.look_at(place) is some(seat) and seat.tally is :full(_)
 }
 
 fn is_same_seat(one: Place, other: Place) -> Bool {
@@ -87,6 +104,13 @@ fn is_same_seat(one: Place, other: Place) -> Bool {
 
 fn empty_tally(is_full: Bool) -> Tally {
   if is_full { Tally.new_full() } else { Tally.new_compact() }
+}
+
+// A collector only calls these methods of a lane. This compiles only while they work for any T, and
+// so can't go through a tally's counts.
+pub fn never_reads_counts<T: Owned>(edit lane: Lane<T>, place: Place, edit spare: T) {
+  _ = lane.find_overflow(place.lane, place.recorder)
+  _ = lane.swap_tally(place.lane, place, edit spare, true)
 }
 
 // Nothing that a shared type's method calls may wait or have an `atomic` block. So these only

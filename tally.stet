@@ -5,6 +5,7 @@ import ./buckets { BucketIndex, Delay, bucket_of, delays_in_bucket }
 import ./compact { Compact }
 import ./full { Full }
 import ./interval { Interval }
+import ./lanes { Counter }
 import ./stalls { Spacing, estimates_in_bucket }
 
 pub type Tally = compact(Box<Compact>) | full(Full)
@@ -21,31 +22,52 @@ pub fn Tally.new_full() -> Tally {
   :full(Full.new())
 }
 
-// Counts a delay that hides no requests. Returns false, and changes nothing, if there's no room.
-pub inline fn Tally.count(edit self, delay: Delay) -> Bool {
-  claim @has_answered(old self, result, [delay], none)
-
-  bucket = bucket_of(delay)
-  match edit self {
-    :compact(compact) => compact.count(bucket)
-    :full(full) => {
-      full.count(bucket)
-      true
+pub Tally is Counter {
+  // Counts a delay that hides no requests. Returns false, and changes nothing, if there's no room.
+  inline fn count(edit self, delay: Delay) -> Bool {
+    bucket = bucket_of(delay)
+    match edit self {
+      :compact(compact) => compact.count(bucket)
+      :full(full) => {
+        full.count(bucket)
+        true
+      }
     }
   }
-}
 
-// Returns false, and changes nothing, if there isn't room for them all.
-pub fn Tally.record_all(edit self, delays: [Delay], spacing: Spacing?) -> Bool {
-  claim terminates
-  claim @has_answered(old self, result, delays, spacing)
+  // Returns false, and changes nothing, if there isn't room for them all.
+  fn record_all(edit self, delays: [Delay], spacing: Spacing?) -> Bool {
+    claim terminates
 
-  match edit self {
-    :compact(compact) => compact.record_all(delays, spacing)
-    :full(full) => {
-      full.record_all(delays, spacing)
-      true
+    match edit self {
+      :compact(compact) => compact.record_all(delays, spacing)
+      :full(full) => {
+        full.record_all(delays, spacing)
+        true
+      }
     }
+  }
+
+  // If the delays were accepted, the raw counts have gained them and nothing else, whatever the
+  // spacing, and the estimates have gained just what they hid. If they were refused, no count has
+  // changed. Nothing is refused that there was room for.
+  spec fn has_answered(
+    self,
+    before: Tally,
+    is_accepted: Bool,
+    delays: [Delay],
+    spacing: Spacing?,
+  ) -> Bool {
+    (self is :full(_)) == (before is :full(_))
+      and is_accepted == before.can_hold(delays, spacing)
+      and every index: BucketIndex {
+        @raw_in(index)
+            == before.raw_in(index)
+              + (if is_accepted { delays_in_bucket(delays, index) } else { 0 })
+          and @estimated_in(index)
+            == before.estimated_in(index)
+              + (if is_accepted { estimates_in_bucket(delays, spacing, index) } else { 0 })
+      }
   }
 }
 
@@ -87,25 +109,4 @@ spec fn Tally.can_hold(self, delays: [Delay], spacing: Spacing?) -> Bool {
     :compact(compact) => compact.can_hold(delays, spacing)
     :full(_) => true
   }
-}
-
-// If the delays were accepted, the raw counts have gained them and nothing else, whatever the
-// spacing, and the estimates have gained just what they hid. If they were refused, no count has
-// changed. Nothing is refused that there was room for.
-pub spec fn Tally.has_answered(
-  self,
-  before: Tally,
-  is_accepted: Bool,
-  delays: [Delay],
-  spacing: Spacing?,
-) -> Bool {
-  (self is :full(_)) == (before is :full(_))
-    and is_accepted == before.can_hold(delays, spacing)
-    and every index: BucketIndex {
-      @raw_in(index)
-          == before.raw_in(index) + (if is_accepted { delays_in_bucket(delays, index) } else { 0 })
-        and @estimated_in(index)
-          == before.estimated_in(index)
-            + (if is_accepted { estimates_in_bucket(delays, spacing, index) } else { 0 })
-    }
 }

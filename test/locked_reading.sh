@@ -32,8 +32,25 @@ expect_refused() {
 fresh_copy
 stet check proved.stet > said 2>&1 || fail "refused with no edit: $(cat said)"
 
+# proved.stet rules these out in the calls that it lists. This covers any that's added later.
+if grep -n '^[^/]*atomic' ./*.stet; then fail "an atomic block can hold a lock between calls"; fi
+
 echo 'pub fn Compact.has_counts(self) -> Bool { @raw.any(count => count != 0) }' >> compact.stet
-edit lanes.stet 's/needs_full: Bool = false/&, was_busy: Bool = false/'
-edit lanes.stet '/^  swap(edit seat.tally, edit spare)/i\
+edit lanes.stet 's/^  is_used: Bool = false,/  was_busy: Bool = false,\
+&/'
+edit lanes.stet '/^  if not seat.is_used/i\
   if seat.tally is :compact(counts) { seat.was_busy = counts.has_counts() }'
 expect_refused "a swap that looks for counts" '^lanes.stet:.*error'
+
+edit lanes.stet 's/seat => seat.recorder == recorder/& and seat.tally == seat.tally/'
+expect_refused "a search that compares tallies" '^lanes.stet:.*error'
+
+edit lanes.stet 's/fn Lane.swap_tally/&<T: Owned + Counter>/'
+expect_refused "a swap that asks to see into its tally" '^proved.stet:.*error'
+
+cat >> lanes.stet <<'END'
+pub fn Lane.peek<T: Owned + Counter>(self, _lane: Int) -> Bool { @seats.is_empty() }
+END
+edit latency.stet 's/^  add_overflow,/& peek,/'
+echo 'pub fn Collector.peek(self) -> Bool uses Lanes { Lanes.peek(0) }' >> latency.stet
+expect_refused "a collector that calls a new method of a lane" '^latency.stet:.*other-route'
