@@ -469,3 +469,37 @@ test "writers that join at once share one overflow" {
   overflows = simulate(only: [], () => cores.map([0, 1, 2], _ => recorder.join().overflow))
   expect Set.of(overflows).size == 1
 }
+
+// Returns the interval's raw total, or none if the call was stopped.
+fn collect_within(recorder: Recorder, memory: Int) -> Count? {
+  tasks.isolated(limits: tasks.Limits { memory }, () => {
+    var collector = recorder.collector()
+    collector.collect().raw.total
+  }) catch tasks.StopReport(_) {
+    none
+  }
+}
+
+test "a collection that's stopped by a memory limit takes nothing" {
+  sim.allow_panics(400)
+  var stops = 0
+  for kilobytes in 1..=400 {
+    recorder = Recorder.new()
+    for writer in List.filled_by(4, _ => recorder.join(spacing: 1000)) {
+      for order in 1..=100 { writer.record(order * 1000) }
+    }
+
+    total = collect_within(recorder, kilobytes << 10)
+    var collector = recorder.collector()
+    later = collector.collect()
+    if total is none {
+      stops += 1
+      expect "{later.raw}" == "count=400 p50=50175 p99=99327 p99.9=100351 max=100351"
+      expect later.estimated.total == 19_800
+    } else {
+      expect total == 400 and later.corrected().total == 0
+    }
+  }
+
+  expect 0 < stops < 400
+}
