@@ -503,3 +503,28 @@ test "a collection that's stopped by a memory limit takes nothing" {
 
   expect 0 < stops < 400
 }
+
+// This either takes all that is pending, or is stopped and leaves it all for the next collection.
+fn Twins.collect_within(edit self, memory: Int) {
+  total = collect_within(@recorder, memory) else return
+  expect total == @pending.raw.total()
+  @pending = plain.Views {}
+}
+
+test "however often collections are stopped, the next one has all that they left" (
+  kilobytes: [u8; 4],
+  seed: u32,
+) {
+  sim.allow_panics(kilobytes.size)
+  var twins = Twins.new(), rng = random.new(seed)
+  writers = List.filled_by(3, _ => twins.recorder.join(max(any_delay(edit rng), 1)))
+  for limit in kilobytes {
+    for writer in writers {
+      twins.record_all(writer, List.filled_by(rng.below(3), _ => any_delay(edit rng)))
+    }
+
+    twins.collect_within((Int(limit) + 1) << 11)
+  }
+
+  twins.compare()
+}

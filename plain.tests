@@ -22,6 +22,8 @@ pub fn Counts.add(edit self, other: Counts) {
 
 pub fn Counts.most(self) -> Count { @counts.max() else 0 }
 
+pub fn Counts.total(self) -> Count { @counts.sum() }
+
 fn Counts.buckets(self) -> List<(Bucket, Count)> {
   var used = List<(Bucket, Count)>()
   for index, count in @counts {
