@@ -197,48 +197,83 @@ pub fn Compact.has_room_for(self, other: Compact) -> Bool {
   other.recorded <= max_raw - @recorded and other.peak <= max_estimated - @peak
 }
 
-// Moves every count into `sum`. That's several times quicker than moving them into an interval.
-pub simd fn Compact.merge_into(edit self, edit sum: Compact) {
+// Adds every count to `sum`. That's several times quicker than adding them to an interval.
+pub simd fn Compact.merge_into(self, edit sum: Compact) {
   require sum.has_room_for(self)
-  claim @is_empty()
   claim every index: BucketIndex {
-    sum.raw_in(index) == (old sum).raw_in(index) + (old self).raw_in(index)
-      and sum.estimated_in(index) == (old sum).estimated_in(index) + (old self).estimated_in(index)
+    sum.raw_in(index) == (old sum).raw_in(index) + @raw_in(index)
+      and sum.estimated_in(index) == (old sum).estimated_in(index) + @estimated_in(index)
   }
 
   for at in 0..compact_rows {
     if not has_row(@raw_rows, at) { continue }
-    for index in at * row_size..(at + 1) * row_size {
-      sum.raw[index] += replace(edit @raw[index], 0)
-    }
+    for index in at * row_size..(at + 1) * row_size { sum.raw[index] += @raw[index] }
   }
 
   for at in 0..compact_rows {
     invariant every each in 0..compact_buckets {
-      moved = if each < at * row_size { (old self).estimated[each] } else { 0 }
-      @estimated[each] == (old self).estimated[each] - moved
-        and sum.estimated[each] == (old sum).estimated[each] + moved
+      added = if each < at * row_size { @estimated[each] } else { 0 }
+      sum.estimated[each] == (old sum).estimated[each] + added
     }
 
     if not has_row(@estimated_rows, at) { continue }
     for index in at * row_size..(at + 1) * row_size {
       invariant every each in 0..compact_buckets {
-        moved = if each < index { (old self).estimated[each] } else { 0 }
-        @estimated[each] == (old self).estimated[each] - moved
-          and sum.estimated[each] == (old sum).estimated[each] + moved
+        added = if each < index { @estimated[each] } else { 0 }
+        sum.estimated[each] == (old sum).estimated[each] + added
       }
 
-      sum.estimated[index] += replace(edit @estimated[index], 0)
+      sum.estimated[index] += @estimated[index]
     }
   }
 
   // The sum's masks still mark every row that has a count, in both views.
   proof marks_merge(@raw_rows, sum.raw_rows)
   proof marks_merge(@estimated_rows, sum.estimated_rows)
-  sum.recorded += replace(edit @recorded, 0)
-  sum.peak += replace(edit @peak, 0)
-  sum.raw_rows |= replace(edit @raw_rows, 0)
-  sum.estimated_rows |= replace(edit @estimated_rows, 0)
+  sum.recorded += @recorded
+  sum.peak += @peak
+  sum.raw_rows |= @raw_rows
+  sum.estimated_rows |= @estimated_rows
+}
+
+pub fn Compact.add_to(self, edit interval: Interval) {
+  claim every index: BucketIndex {
+    interval.raw.count_in(index) == (old interval).raw.count_in(index) + @raw_in(index)
+      and interval.estimated.count_in(index)
+        == (old interval).estimated.count_in(index) + @estimated_in(index)
+  }
+
+  // From the top, so that each histogram only grows once.
+  for at in reverse 0..compact_rows {
+    invariant every index: BucketIndex {
+      added = if index / row_size >= at { @raw_in(index) } else { 0 }
+      interval.raw.count_in(index) == (old interval).raw.count_in(index) + added
+    }
+
+    invariant every index: BucketIndex {
+      added = if index / row_size >= at { @estimated_in(index) } else { 0 }
+      interval.estimated.count_in(index) == (old interval).estimated.count_in(index) + added
+    }
+
+    (start, end) = (at * row_size, (at + 1) * row_size)
+    if has_row(@raw_rows, at) { interval.raw.add_row(at, raw_row(@raw[start..end])) }
+    if has_row(@estimated_rows, at) {
+      interval.estimated.add_row(at, estimated_row(@estimated[start..end]))
+    }
+  }
+}
+
+// This only touches the rows that were used, so it's quicker than making a new tally.
+pub fn Compact.clear(edit self) {
+  claim @is_empty()
+
+  for at in 0..compact_rows {
+    (start, end) = (at * row_size, (at + 1) * row_size)
+    if has_row(@raw_rows, at) { @raw[start..end].fill(0) }
+    if has_row(@estimated_rows, at) { @estimated[start..end].fill(0) }
+  }
+
+  (@recorded, @peak, @raw_rows, @estimated_rows) = (0, 0, 0, 0)
 }
 
 // Moves every count into `interval`.
@@ -250,55 +285,26 @@ pub fn Compact.drain_into(edit self, edit interval: Interval) {
         == (old interval).estimated.count_in(index) + (old self).estimated_in(index)
   }
 
-  // From the top, so that each histogram only grows once.
-  for at in reverse 0..compact_rows {
-    invariant every index: BucketIndex {
-      moved = if index / row_size >= at { (old self).raw_in(index) } else { 0 }
-      @raw_in(index) == (old self).raw_in(index) - moved
-        and interval.raw.count_in(index) == (old interval).raw.count_in(index) + moved
-    }
-
-    invariant every index: BucketIndex {
-      moved = if index / row_size >= at { (old self).estimated_in(index) } else { 0 }
-      @estimated_in(index) == (old self).estimated_in(index) - moved
-        and interval.estimated.count_in(index) == (old interval).estimated.count_in(index) + moved
-    }
-
-    (start, end) = (at * row_size, (at + 1) * row_size)
-    if has_row(@raw_rows, at) {
-      interval.raw.add_row(at, take_raw_row(edit @raw[start..end]))
-    }
-
-    if has_row(@estimated_rows, at) {
-      interval.estimated.add_row(at, take_estimated_row(edit @estimated[start..end]))
-    }
-  }
-
-  (@recorded, @peak, @raw_rows, @estimated_rows) = (0, 0, 0, 0)
+  @add_to(edit interval)
+  @clear()
 }
 
-simd fn take_raw_row(edit counts: [u32]) -> Row {
+simd fn raw_row(counts: [u32]) -> Row {
   require counts.size == row_size
-  claim every column: Column {
-    result.count_in(column) == (old counts)[column] and counts[column] == 0
-  }
+  claim every column: Column { result.count_in(column) == counts[column] }
 
-  var taken = [NarrowCount(0); row_size]
-  for column in 0..row_size { taken[column] = counts[column] }
-  counts.fill(0)
-  Row.of(taken)
+  var widened = [NarrowCount(0); row_size]
+  for column in 0..row_size { widened[column] = counts[column] }
+  Row.of(widened)
 }
 
-simd fn take_estimated_row(edit counts: [u16]) -> Row {
+simd fn estimated_row(counts: [u16]) -> Row {
   require counts.size == row_size
-  claim every column: Column {
-    result.count_in(column) == (old counts)[column] and counts[column] == 0
-  }
+  claim every column: Column { result.count_in(column) == counts[column] }
 
-  var taken = [NarrowCount(0); row_size]
-  for column in 0..row_size { taken[column] = counts[column] }
-  counts.fill(0)
-  Row.of(taken)
+  var widened = [NarrowCount(0); row_size]
+  for column in 0..row_size { widened[column] = counts[column] }
+  Row.of(widened)
 }
 
 pub spec fn Compact.raw_in(self, index: BucketIndex) -> Int { @raw.get(index) else 0 }

@@ -33,7 +33,7 @@ test "two tallies are merged only if their raw counts fit" {
 
   other.merge_into(edit sum)
   expect drained(edit sum).raw.count_in(7) == max_raw
-  expect drained(edit other).raw.total == 0
+  expect drained(edit other).raw.total == 2
 }
 
 test "a stall is accepted just when all of its estimates fit" (delay: u32, shift: u8, room: u8) {

@@ -90,63 +90,60 @@ inline fn add_hidden(edit estimated: [Count], delay: Delay, spacing: Spacing) {
   }
 }
 
-// Moves every count into `interval`, which leaves this tally ready to be the next spare.
-pub fn Full.drain_into(edit self, edit interval: Interval) {
-  claim @is_empty()
+pub fn Full.add_to(self, edit interval: Interval) {
   claim every index: BucketIndex {
-    interval.raw.count_in(index) == (old interval).raw.count_in(index) + (old self).raw_in(index)
+    interval.raw.count_in(index) == (old interval).raw.count_in(index) + @raw_in(index)
       and interval.estimated.count_in(index)
-        == (old interval).estimated.count_in(index) + (old self).estimated_in(index)
+        == (old interval).estimated.count_in(index) + @estimated_in(index)
   }
 
   for at in reverse 0..row_count {
     invariant every index: BucketIndex {
-      moved = if index / row_size >= at { (old self).raw_in(index) } else { 0 }
-      @raw_in(index) == (old self).raw_in(index) - moved
-        and interval.raw.count_in(index) == (old interval).raw.count_in(index) + moved
+      added = if index / row_size >= at { @raw_in(index) } else { 0 }
+      interval.raw.count_in(index) == (old interval).raw.count_in(index) + added
     }
 
     invariant every index: BucketIndex {
-      moved = if index / row_size >= at { (old self).estimated_in(index) } else { 0 }
-      @estimated_in(index) == (old self).estimated_in(index) - moved
-        and interval.estimated.count_in(index) == (old interval).estimated.count_in(index) + moved
+      added = if index / row_size >= at { @estimated_in(index) } else { 0 }
+      interval.estimated.count_in(index) == (old interval).estimated.count_in(index) + added
     }
 
     (start, end) = (at * row_size, (at + 1) * row_size)
-    if has_row(@counts.raw_rows, at) {
-      interval.raw.add_row(at, take_raw_row(edit @counts.raw[start..end]))
-    }
-
+    if has_row(@counts.raw_rows, at) { interval.raw.add_row(at, raw_row(@counts.raw[start..end])) }
     if has_row(@counts.estimated_rows, at) {
-      interval.estimated.add_row(at, take_estimated_row(edit @counts.estimated[start..end]))
+      interval.estimated.add_row(at, estimated_row(@counts.estimated[start..end]))
     }
+  }
+}
+
+pub fn Full.clear(edit self) {
+  claim @is_empty()
+
+  for at in 0..row_count {
+    (start, end) = (at * row_size, (at + 1) * row_size)
+    if has_row(@counts.raw_rows, at) { @counts.raw[start..end].fill(0) }
+    if has_row(@counts.estimated_rows, at) { @counts.estimated[start..end].fill(0) }
   }
 
   (@counts.raw_rows, @counts.estimated_rows) = (0, 0)
 }
 
-fn take_raw_row(edit counts: [u64]) -> Row {
+fn raw_row(counts: [u64]) -> Row {
   require counts.size == row_size
-  claim every column: Column {
-    result.count_in(column) == (old counts)[column] and counts[column] == 0
-  }
+  claim every column: Column { result.count_in(column) == counts[column] }
 
-  var taken = [Count(0); row_size]
-  for column in 0..row_size { taken[column] = counts[column] }
-  counts.fill(0)
-  Row.of_wide(taken)
+  var wide = [Count(0); row_size]
+  for column in 0..row_size { wide[column] = counts[column] }
+  Row.of_wide(wide)
 }
 
-fn take_estimated_row(edit counts: [Count]) -> Row {
+fn estimated_row(counts: [Count]) -> Row {
   require counts.size == row_size
-  claim every column: Column {
-    result.count_in(column) == (old counts)[column] and counts[column] == 0
-  }
+  claim every column: Column { result.count_in(column) == counts[column] }
 
-  var taken = [Count(0); row_size]
-  for column in 0..row_size { taken[column] = counts[column] }
-  counts.fill(0)
-  Row.of_wide(taken)
+  var wide = [Count(0); row_size]
+  for column in 0..row_size { wide[column] = counts[column] }
+  Row.of_wide(wide)
 }
 
 pub spec fn Full.raw_in(self, index: BucketIndex) -> Int { @counts.raw[index] }

@@ -3,7 +3,8 @@ import ./model
 
 fn drained(edit tally: Full) -> Interval {
   var interval = Interval {}
-  tally.drain_into(edit interval)
+  tally.add_to(edit interval)
+  tally.clear()
   interval
 }
 

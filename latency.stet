@@ -274,11 +274,13 @@ fn Spares.collect_from(edit self, place: Place, edit gathered: Compact, edit col
   :compact(compact) = edit @compact else panic("a compact spare is swapped for a compact tally")
   if not gathered.has_room_for(compact.value) { gathered.drain_into(edit collected) }
   compact.merge_into(edit gathered)
+  compact.clear()
 
   if outcome is :needs_full {
     var tally = @full.take() else Tally.new_full()
     _ = swap_at(place, edit tally)
-    tally.drain_into(edit collected)
+    tally.add_to(edit collected)
+    tally.clear()
     if tally is :full(_) { @full = tally }
   }
 }

@@ -340,7 +340,7 @@ test "delays at the edges of what a compact tally holds are counted exactly" {
 fn brimming_tally(delay: Delay) -> Tally {
   var compact = Compact.new()
   for _ in 0..32 {
-    var twin = copy compact
+    twin = copy compact
     twin.merge_into(edit compact)
     expect compact.count(bucket_of(delay))
   }

@@ -70,7 +70,7 @@ pub fn in_any_order(
       :swap_tally(at, is_full) => {
         var spare = empty_tally(is_full)
         _ = lane.swap_tally(at.lane, at, edit spare, is_full)
-        if is_same_seat(at, place) { spare.drain_into(edit taken) }
+        if is_same_seat(at, place) { spare.add_to(edit taken) }
       }
       :add_seat(recorder, is_full) => _ = lane.add_seat(place.lane, recorder, empty_tally(is_full))
       :add_overflow(recorder) => _ = lane.add_overflow(place.lane, recorder, Tally.new_full())

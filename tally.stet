@@ -71,18 +71,26 @@ pub Tally is Counter {
   }
 }
 
-// Moves every count into `interval`, which leaves this tally ready to be the next spare.
-pub fn Tally.drain_into(edit self, edit interval: Interval) {
-  claim @is_empty()
+pub fn Tally.add_to(self, edit interval: Interval) {
   claim every index: BucketIndex {
-    interval.raw.count_in(index) == (old interval).raw.count_in(index) + (old self).raw_in(index)
+    interval.raw.count_in(index) == (old interval).raw.count_in(index) + @raw_in(index)
       and interval.estimated.count_in(index)
-        == (old interval).estimated.count_in(index) + (old self).estimated_in(index)
+        == (old interval).estimated.count_in(index) + @estimated_in(index)
   }
 
+  match self {
+    :compact(compact) => compact.add_to(edit interval)
+    :full(full) => full.add_to(edit interval)
+  }
+}
+
+// Leaves this tally ready to be the next spare.
+pub fn Tally.clear(edit self) {
+  claim @is_empty() and (self is :full(_)) == (old self is :full(_))
+
   match edit self {
-    :compact(compact) => compact.drain_into(edit interval)
-    :full(full) => full.drain_into(edit interval)
+    :compact(compact) => compact.clear()
+    :full(full) => full.clear()
   }
 }
 

@@ -8,7 +8,7 @@ const spacing = 5000
 fn interval_of(delays: [Delay]) -> Interval {
   var tally = Full.new(), interval = Interval {}
   tally.record_all(delays, spacing)
-  tally.drain_into(edit interval)
+  tally.add_to(edit interval)
   interval
 }
 
