@@ -71,6 +71,9 @@ pub data Seat<T: Owned> {
   is_used: Bool = false,  // A writer has called since the last swap.
 }
 
+// A tally that has been swapped out. Each place numbers its own from 1.
+pub data Parked<T: Owned> { number: Int, tally: Frozen<T> }
+
 // Only `swapped` changes anything.
 pub type Swap = swapped | idle | needs_full | missing
 
