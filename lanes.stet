@@ -2,7 +2,10 @@
 //
 // Each lane has its own lock. A writer holds it while it counts a delay, and a collector holds it
 // while it swaps the writer's tally for an empty one. So a delay is counted wholly before a swap or
-// wholly after it, and nobody writes to a tally once the collector has it.
+// wholly after it, and nobody writes to a tally once it has been swapped out.
+//
+// The collector may be stopped at any moment, so the lane doesn't give that tally away. It's parked
+// in the seat, and shared with whoever collects, until its counts are in the ledger.
 //
 // A writer starts with a compact tally, and can't allocate a larger one. So what that refuses goes
 // to the recorder's overflow, which is a full tally that its writers share. The next collection
@@ -59,7 +62,7 @@ pub type Lane<T: Owned> { seats: List<Seat<T>> = [] }
     }
   }
 
-  claim every method except [seat_at, count, record_all, swap_tally] {
+  claim every method except [seat_at, count, record_all, swap_tally, release] {
     every at, seat in old @seats { identical(@seats[at], seat) }
   }
 
@@ -69,13 +72,16 @@ pub data Seat<T: Owned> {
   tally: T,
   needs_full: Bool,       // From now on, it's only given full tallies.
   is_used: Bool = false,  // A writer has called since the last swap.
+  swaps: Int = 0,
+  parked: Frozen<T>? = none,  // What the last swap took out, until it's released.
 }
 
 // A tally that has been swapped out. Each place numbers its own from 1.
 pub data Parked<T: Owned> { number: Int, tally: Frozen<T> }
 
-// Only `swapped` changes anything.
-pub type Swap = swapped | idle | needs_full | missing
+// Only `swapped` changes anything. `left` is a tally that another collector swapped out, and hasn't
+// released. It may still be at work, or have been stopped.
+pub type Swap<T: Owned> = swapped(Parked<T>) | left(Parked<T>) | idle | needs_full | missing
 
 pub fn all_lanes<T: Owned>() -> List<Lane<T>> {
   claim result.size == lane_count
@@ -177,37 +183,40 @@ spec fn Seat.has_answered<T: Owned + Counter>(
     and @needs_full == (before.needs_full or not is_accepted)
 }
 
-// `is_full` says which kind of tally the spare is.
-pub fn Lane.swap_tally(edit self, _lane: Int, place: Place, edit spare: T, is_full: Bool) -> Swap {
+// `is_full` says which kind of tally the spare is. It's returned if it isn't needed.
+pub fn Lane.swap_tally(
+  edit self,
+  _lane: Int,
+  place: Place,
+  take spare: T,
+  is_full: Bool,
+) -> (Swap<T>, T?) {
+  claim never frees
+  claim never panics
+  claim @keeps_other_seats(old self, place)
+
+  edit seat = @seat_at(place) else return (:missing, spare)
+  if seat.parked is some(tally) { return (:left(Parked { number: seat.swaps, tally }), spare) }
+  if not seat.is_used { return (:idle, spare) }
+  if seat.needs_full and not is_full { return (:needs_full, spare) }
+
+  tally = Frozen.of(replace(edit seat.tally, spare))
+  seat.parked = tally
+  seat.swaps += 1
+  (seat.needs_full, seat.is_used) = (is_full, false)
+  (:swapped(Parked { number: seat.swaps, tally }), none)
+}
+
+// Gives up a parked tally once it has been filed. It's returned so as not to be freed under the
+// lock.
+pub fn Lane.release(edit self, _lane: Int, place: Place, number: Int) -> Frozen<T>? {
   claim never frees
   claim never panics
   claim never allocates
-  claim (result is :missing) == ((old self).look_at(place) is none)
-  claim result is :swapped or identical(self, old self) and identical(spare, old spare)
-  claim if (old self).look_at(place) is some(before) {
-    match result {
-      :swapped => (is_full or not before.needs_full)
-        and identical(spare, before.tally)
-        and @look_at(place) is some(after)
-        and identical(after, Seat {
-          ..before,
-          tally: old spare,
-          needs_full: is_full,
-          is_used: false,
-        })
-      :idle => not before.is_used
-      :needs_full | :missing => before.needs_full and not is_full
-    }
-  }
-
   claim @keeps_other_seats(old self, place)
 
-  edit seat = @seat_at(place) else return :missing
-  if not seat.is_used { return :idle }
-  if seat.needs_full and not is_full { return :needs_full }
-  swap(edit seat.tally, edit spare)
-  (seat.needs_full, seat.is_used) = (is_full, false)
-  :swapped
+  edit seat = try @seat_at(place)
+  if seat.swaps == number { seat.parked.take() } else { none }
 }
 
 fn Lane.seat_at(self, place: Place) -> edit Seat<T>? {

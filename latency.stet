@@ -4,10 +4,10 @@ pub module
 
 import tasks
 import ./buckets { BucketIndex }
-import ./compact { Compact }
 import ./histogram
 import ./interval
-import ./lanes { Lane, Place, RecorderKey, Swap, overflow_lane }
+import ./lanes { Lane, Parked, Place, RecorderKey, Swap, overflow_lane }
+import ./ledger { HoldId, Ledger }
 import ./roster { Members }
 import ./row
 import ./stalls
@@ -32,11 +32,14 @@ pub port Recording {}
 pub data Memory {}
 
 pub Memory is Recording {
-  with Roster = Members.new()
+  with Membership = Members.new()
+  with Books = Ledger.new()
+  with Roster = Office {}
   with Lanes = lanes.all_lanes<Tally>()
 }
 
-// Callers can't use these directly. They're declared here so that a `uses` list can name them.
+// Callers can't use Lanes or Roster directly. They're declared here so that a `uses` list can name
+// them.
 locked port Lanes = Lane<Tally> {
   add_seat,
   find_overflow,
@@ -44,9 +47,46 @@ locked port Lanes = Lane<Tally> {
   count,
   record_all,
   swap_tally,
+  release,
 }
 
-locked port Roster = Members {
+port Roster {
+  add_recorder(recorder: RecorderKey)
+  has_recorder(recorder: RecorderKey) -> Bool
+  next_lane() -> Int
+  enroll(place: Place)
+  take_vacant(recorder: RecorderKey) -> Place?
+  vacate(place: Place)
+  places(recorder: RecorderKey) -> List<Place>
+
+  file(place: Place, parked: Parked<Tally>)
+  new_id(recorder: RecorderKey) -> HoldId
+  hold(id: HoldId) -> Frozen<Interval>
+  confirm(id: HoldId)
+  give_back(id: HoldId)
+}
+
+// The ledger has a lock of its own, so that joining and leaving don't wait while it adds up counts.
+// It's behind Roster because callers would have to add a new port to their `uses` lists.
+type Office {}
+
+Office is Roster {
+  fn add_recorder(self, recorder: RecorderKey) { Membership.add_recorder(recorder) }
+  fn has_recorder(self, recorder: RecorderKey) -> Bool { Membership.has_recorder(recorder) }
+  fn next_lane(self) -> Int { Membership.next_lane() }
+  fn enroll(self, place: Place) { Membership.enroll(place) }
+  fn take_vacant(self, recorder: RecorderKey) -> Place? { Membership.take_vacant(recorder) }
+  fn vacate(self, place: Place) { Membership.vacate(place) }
+  fn places(self, recorder: RecorderKey) -> List<Place> { Membership.places(recorder) }
+
+  fn file(self, place: Place, parked: Parked<Tally>) { Books.file(place, parked) }
+  fn new_id(self, recorder: RecorderKey) -> HoldId { Books.new_id(recorder) }
+  fn hold(self, id: HoldId) -> Frozen<Interval> { Books.hold(id) }
+  fn confirm(self, id: HoldId) { Books.confirm(id) }
+  fn give_back(self, id: HoldId) { Books.give_back(id) }
+}
+
+locked port Membership = Members {
   add_recorder,
   has_recorder,
   next_lane,
@@ -56,6 +96,8 @@ locked port Roster = Members {
   places,
 }
 
+locked port Books = Ledger { file, new_id, hold, confirm, give_back }
+
 // Only a writer's calls can read a tally under its lane's lock. Anything else may just move one.
 claim never uses Lanes except [
   Recorder.join,
@@ -63,6 +105,7 @@ claim never uses Lanes except [
   Writer.record_all,
   Lanes.find_overflow,
   Lanes.swap_tally,
+  Lanes.release,
 ]
 
 const wrong_memory =
@@ -185,150 +228,82 @@ spec fn Writer.may_use(self, lane: Int, place: Place) -> Bool {
     or (lane == overflow_lane and place == @overflow and Lanes.record_all(_, @place) returned false)
 }
 
-pub type Collector {
-  key: RecorderKey,
-  spares: Spares = Spares {},
-  gathered: Box<Compact> = Box.of(Compact.new()),  // Compact tallies are added up here first.
-}
-  claim @gathered.is_empty()
-
-// Most collectors never need a full spare.
-type Spares { compact: Tally = Tally.new_compact(), full: Tally? = none }
-  claim @compact.is_empty() and @compact is :compact(_)
-  claim if @full is some(spare) { spare.is_empty() and spare is :full(_) }
+pub type Collector { key: RecorderKey, spares: Spares = Spares {} }
 
 // Returns what has been recorded and not yet collected. A delay that's recorded during this call is
-// either in this interval or in the next.
+// either in this interval or in the next. If the call is stopped, it takes nothing.
 pub fn Collector.collect(edit self) -> Interval uses Roster, Lanes {
-  claim @key == old @key
+  held = @hold()
+  interval = copy held.contents.value  // A limit can stop this, so it has to come first.
+  held.confirm()
+  interval
+}
 
-  // The interval is exactly what the swaps took out of the lanes, and they put nothing in.
-  claim every index: BucketIndex {
-    result.raw.count_in(index) == raw_taken(index)
-      and result.estimated.count_in(index) == estimates_taken(index)
-  }
-
-  claim before Lanes.swap_tally(lane, place, spare, is_full) {
-    lane == place.lane and spare.is_empty() and is_full == (spare is :full(_))
-  }
-
-  claim never uses Lanes.swap_tally except [swap_at]
-
-  // These are all that it does while it holds a lane's lock.
-  claim never uses Lanes except [Lanes.swap_tally, Lanes.find_overflow]
-  claim before Lanes.find_overflow(lane, _) { lane == overflow_lane }
-
-  // It leaves out no place that the recorder had as it began.
-  claim any Roster.places(key) returned places {
-    key == @key and every place in places { was_emptied(place) }
-  }
-
-  claim any Lanes.find_overflow(lane, key) returned found {
-    lane == overflow_lane
-      and key == @key
-      and (found is none or found is some(place) and was_emptied(place))
-  }
-
+fn Collector.hold(edit self) -> HeldInterval {
   if not Roster.has_recorder(@key) { panic(wrong_memory) }
 
-  var collected = Interval {}
-  places = Roster.places(@key)
-  for done, place in places {
-    invariant every index: BucketIndex {
-      collected.raw.count_in(index) + @gathered.raw_in(index) == raw_taken(index)
-        and collected.estimated.count_in(index) + @gathered.estimated_in(index)
-          == estimates_taken(index)
+  for place in Roster.places(@key) { @spares.collect_from(place) }
+  if Lanes.find_overflow(overflow_lane, @key) is some(overflow) { @spares.collect_from(overflow) }
+
+  // The ticket comes first, so that there's no moment when a stop wouldn't give the interval back.
+  ticket = Ticket { id: Roster.new_id(@key) }
+  contents = Roster.hold(ticket.id)
+  HeldInterval { ticket, contents }
+}
+
+unique type HeldInterval { ticket: Ticket, contents: Frozen<Interval> }
+
+unique type Ticket { id: HoldId } cleanup Roster.give_back(id)
+
+fn HeldInterval.confirm(take self) {
+  HeldInterval { ticket, .. } = take self
+  Roster.confirm(ticket.id)
+
+  // Giving it back would do nothing now, but a limit could stop `collect` at that call.
+  ticket.cancel_cleanup()
+}
+
+// Empty tallies to swap in. Most collectors never need a full one.
+type Spares { compact: Tally? = none, full: Tally? = none }
+
+// A tally that was left may be older than this collection, so it takes a second swap to be sure of
+// all that was recorded before. If that finds one left too, it was swapped out since the first.
+fn Spares.collect_from(edit self, place: Place) {
+  for _ in 0..2 {
+    var outcome = @swap_at(place, is_full: false)
+    if outcome is :needs_full { outcome = @swap_at(place, is_full: true) }
+
+    match take outcome {
+      :swapped(parked) => {
+        file_and_release(place, parked)
+        return @reuse(parked.tally.into_owned())
+      }
+      :left(parked) => file_and_release(place, parked)
+      :idle => return
+      :needs_full | :missing => panic("a listed place has a tally, and takes a full spare")
     }
-
-    invariant every each in places[..done] { was_emptied(each) }
-
-    @spares.collect_from(place, edit @gathered.value, edit collected)
   }
-
-  if Lanes.find_overflow(overflow_lane, @key) is some(overflow) {
-    @spares.collect_from(overflow, edit @gathered.value, edit collected)
-  }
-
-  @gathered.drain_into(edit collected)
-  collected
 }
 
 // After a swap the lock is free again, and the writer carries on with what was the spare.
-fn Spares.collect_from(edit self, place: Place, edit gathered: Compact, edit collected: Interval) {
-  claim was_emptied(place)
-  claim every index: BucketIndex {
-    collected.raw.count_in(index) + gathered.raw_in(index)
-      == (old collected).raw.count_in(index) + (old gathered).raw_in(index) + raw_taken(index)
-  }
-
-  claim every index: BucketIndex {
-    collected.estimated.count_in(index) + gathered.estimated_in(index)
-      == (old collected).estimated.count_in(index)
-        + (old gathered).estimated_in(index)
-        + estimates_taken(index)
-  }
-
-  outcome = swap_at(place, edit @compact).outcome
-  if outcome is :missing { panic("a listed place has a tally") }
-
-  :compact(compact) = edit @compact else panic("a compact spare is swapped for a compact tally")
-  if not gathered.has_room_for(compact.value) { gathered.drain_into(edit collected) }
-  compact.merge_into(edit gathered)
-  compact.clear()
-
-  if outcome is :needs_full {
-    var tally = @full.take() else Tally.new_full()
-    _ = swap_at(place, edit tally)
-    tally.add_to(edit collected)
-    tally.clear()
-    if tally is :full(_) { @full = tally }
-  }
-}
-
-// A claim can't add up what a port's calls left in an argument, so this keeps that for the proofs.
-data Handover {
-  outcome: Swap,
-  place: ProofOnly<Place>,
-  had_full: ProofOnly<Bool>,
-  taken: ProofOnly<Tally>,
-}
-
-inline fn swap_at(place: Place, edit spare: Tally) -> Handover {
-  claim Lanes.swap_tally.calls.size == 1
-  claim every Lanes.swap_tally(_, swapped, left, _) returned outcome {
-    swapped == result.place and outcome == result.outcome and identical(left, result.taken)
-  }
-
-  claim before Lanes.swap_tally(_, _, given, _) { identical(given, old spare) }
-  claim identical(spare, result.taken)
-    and result.place == place
-    and result.had_full == (old spare is :full(_))
-
-  is_full = spare is :full(_)
-  outcome = Lanes.swap_tally(place.lane, place, edit spare, is_full)
-  Handover {
-    outcome,
-    place: proof_only(place),
-    had_full: proof_only(is_full),
-    taken: proof_only(spare),
-  }
-}
-
-spec fn raw_taken(index: BucketIndex) -> Int {
-  swap_at.calls.sum(call => if call.result is some(swap) { swap.taken.raw_in(index) } else { 0 })
-}
-
-spec fn estimates_taken(index: BucketIndex) -> Int {
-  swap_at.calls.sum(call => if call.result is some(swap) {
-    swap.taken.estimated_in(index)
+fn Spares.swap_at(edit self, place: Place, is_full: Bool) -> Swap<Tally> {
+  spare = if is_full {
+    @full.take() else Tally.new_full()
   } else {
-    0
-  })
+    @compact.take() else Tally.new_compact()
+  }
+
+  (outcome, unused) = Lanes.swap_tally(place.lane, place, spare, is_full)
+  if take unused is some(tally) { @reuse(tally) }
+  outcome
 }
 
-// A lane never turns down a full spare, unless its own tally is empty.
-spec fn was_emptied(place: Place) -> Bool {
-  any swap_at returned swap {
-    swap.place == place and (swap.had_full or swap.outcome is :swapped | :idle)
-  }
+fn Spares.reuse(edit self, take tally: Tally) {
+  tally.clear()
+  if tally is :full(_) { @full = tally } else { @compact = tally }
+}
+
+fn file_and_release(place: Place, parked: Parked<Tally>) {
+  Roster.file(place, parked)
+  _ = Lanes.release(place.lane, place, parked.number)
 }

@@ -3,6 +3,7 @@ import random
 import sim
 import tasks
 import ./buckets { bucket_of }
+import ./compact { Compact }
 import ./plain
 
 with Recording = Memory {}
@@ -336,6 +337,13 @@ test "delays at the edges of what a compact tally holds are counted exactly" {
   twins.compare()
 }
 
+// Returns whether the lane took this tally. The counts of the one that it had are thrown away.
+fn swap_in(place: Place, take tally: Tally) -> Bool {
+  is_full = tally is :full(_)
+  :swapped(parked) = Lanes.swap_tally(place.lane, place, tally, is_full).0 else return false
+  Lanes.release(place.lane, place, parked.number) is not none
+}
+
 // Recording 2^32 - 1 delays would take too long, so this doubles their number at each step.
 fn brimming_tally(delay: Delay) -> Tally {
   var compact = Compact.new()
@@ -354,8 +362,7 @@ test "writers carry on counting after 2^32 - 1 delays in one interval" {
   is_batched = each(false, true)
   for writer in writers {
     writer.record(0)  // A lane doesn't swap a tally that's idle.
-    var tally = brimming_tally(7)
-    expect Lanes.swap_tally(writer.place.lane, writer.place, edit tally, false) is :swapped
+    expect swap_in(writer.place, brimming_tally(7))
     if is_batched {
       writer.record_all([7, 7])
     } else {
@@ -383,10 +390,7 @@ test "a writer that outgrows its tally only shares the overflow until the next c
 }
 
 // This takes the overflow's counts away.
-fn used_overflow(writer: Writer) -> Bool {
-  var spare = Tally.new_full()
-  Lanes.swap_tally(overflow_lane, writer.overflow, edit spare, true) is :swapped
-}
+fn used_overflow(writer: Writer) -> Bool { swap_in(writer.overflow, Tally.new_full()) }
 
 test "a batch with one stall in it stays in its writer's own tally" {
   // No bucket gains more than 66 estimates from the first, or 1 from the second.
@@ -398,8 +402,7 @@ test "a batch with one stall in it stays in its writer's own tally" {
 
 fn has_compact_tally(writer: Writer) -> Bool {
   writer.record(0)
-  var spare = Tally.new_compact()
-  Lanes.swap_tally(writer.place.lane, writer.place, edit spare, false) is :swapped
+  swap_in(writer.place, Tally.new_compact())
 }
 
 // The stalls last up to 2^24 spacings, and it takes about 2^23 to fill a bucket.

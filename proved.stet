@@ -68,9 +68,11 @@ pub fn in_any_order(
         if is_accepted and is_same_seat(at, place) { accepted.push(batch) }
       }
       :swap_tally(at, is_full) => {
-        var spare = empty_tally(is_full)
-        _ = lane.swap_tally(at.lane, at, edit spare, is_full)
-        if is_same_seat(at, place) { spare.add_to(edit taken) }
+        (outcome, _) = lane.swap_tally(at.lane, at, empty_tally(is_full), is_full)
+        if outcome is :swapped(parked) {
+          if is_same_seat(at, place) { parked.tally.add_to(edit taken) }
+          _ = lane.release(at.lane, at, parked.number)
+        }
       }
       :add_seat(recorder, is_full) => _ = lane.add_seat(place.lane, recorder, empty_tally(is_full))
       :add_overflow(recorder) => _ = lane.add_overflow(place.lane, recorder, Tally.new_full())
@@ -108,9 +110,10 @@ fn empty_tally(is_full: Bool) -> Tally {
 
 // A collector only calls these methods of a lane. This compiles only while they work for any T, and
 // so can't go through a tally's counts.
-pub fn never_reads_counts<T: Owned>(edit lane: Lane<T>, place: Place, edit spare: T) {
+pub fn never_reads_counts<T: Owned>(edit lane: Lane<T>, place: Place, take spare: T) {
   _ = lane.find_overflow(place.lane, place.recorder)
-  _ = lane.swap_tally(place.lane, place, edit spare, true)
+  _ = lane.swap_tally(place.lane, place, spare, true)
+  _ = lane.release(place.lane, place, 1)
 }
 
 // Nothing that a shared type's method calls may wait or have an `atomic` block. So these only
