@@ -234,12 +234,14 @@ pub type Collector { key: RecorderKey, spares: Spares = Spares {} }
 // either in this interval or in the next. If the call is stopped, it takes nothing.
 pub fn Collector.collect(edit self) -> Interval uses Roster, Lanes {
   held = @hold()
-  interval = copy held.contents.value  // A limit can stop this, so it has to come first.
+  interval = copy held.interval()  // A limit can stop this, so it has to come first.
   held.confirm()
   interval
 }
 
-fn Collector.hold(edit self) -> HeldInterval {
+// Collects as `collect` does, but the interval isn't final until it's confirmed. Use it where the
+// caller may be stopped before it has finished with the figures, as a request may.
+pub fn Collector.hold(edit self) -> HeldInterval uses Roster, Lanes {
   if not Roster.has_recorder(@key) { panic(wrong_memory) }
 
   for place in Roster.places(@key) { @spares.collect_from(place) }
@@ -251,12 +253,23 @@ fn Collector.hold(edit self) -> HeldInterval {
   HeldInterval { ticket, contents }
 }
 
-unique type HeldInterval { ticket: Ticket, contents: Frozen<Interval> }
+// An interval that no other collection has, and that nobody waits for. If it's dropped unconfirmed,
+// or its holder is stopped, the next collection has all of it.
+pub unique type HeldInterval { ticket: Ticket, contents: Frozen<Interval> }
 
-unique type Ticket { id: HoldId } cleanup Roster.give_back(id)
+unique type Ticket { id: HoldId } cleanup give_back(id)
 
-fn HeldInterval.confirm(take self) {
+fn give_back(id: HoldId) {
+  if not Roster.has_recorder(id.recorder) { panic(wrong_memory) }
+  Roster.give_back(id)
+}
+
+pub fn HeldInterval.interval(self) -> read Interval { @contents.value }
+
+// Makes the interval final.
+pub fn HeldInterval.confirm(take self) uses Roster {
   HeldInterval { ticket, .. } = take self
+  if not Roster.has_recorder(ticket.id.recorder) { panic(wrong_memory) }
   Roster.confirm(ticket.id)
 
   // Giving it back would do nothing now, but a limit could stop `collect` at that call.

@@ -164,7 +164,7 @@ test "a writer is refused by another memory, and can't reach a tally there" {
   }
 }
 
-type Misuse = record | record_all | join | collect
+type Misuse = record | record_all | join | collect | hold
 
 test "a call under another memory panics in its caller, and loses nothing" {
   sim.allow_panics(1)
@@ -181,6 +181,10 @@ test "a call under another memory panics in its caller, and loses nothing" {
       :collect => {
         var collector = recorder.collector()
         _ = collector.collect()
+      }
+      :hold => {
+        var collector = recorder.collector()
+        _ = collector.hold()
       }
     }) fails tasks.StopReport(_)
   }
@@ -530,4 +534,87 @@ test "however often collections are stopped, the next one has all that they left
   }
 
   twins.compare()
+}
+
+fn next_interval(recorder: Recorder) -> Interval {
+  var collector = recorder.collector()
+  collector.collect()
+}
+
+test "a held interval is read like any other, and is final once it's confirmed" {
+  recorder = Recorder.new()
+  writer = recorder.join()
+  for delay in [10, 20, 30] { writer.record(delay) }
+
+  var collector = recorder.collector(), window = Window.new(1)
+  held = collector.hold()
+  expect "{held.interval().raw}" == "count=3 p50=20 p99=30 p99.9=30 max=30"
+  window.push(held.interval())
+  held.confirm()
+  expect delays_in(window.sum.raw) == [10, 20, 30]
+  expect collector.collect().corrected().total == 0
+}
+
+test "an interval that's dropped is in the next collection, with what was recorded since" {
+  recorder = Recorder.new()
+  writer = recorder.join()
+  for delay in [10, 20, 30] { writer.record(delay) }
+
+  var collector = recorder.collector()
+  held = collector.hold()
+  writer.record(40)
+  _ = take writer
+  _ = take held
+  expect "{next_interval(recorder).raw}" == "count=4 p50=20 p99=40 p99.9=40 max=40"
+  expect next_interval(recorder).corrected().total == 0
+}
+
+test "an interval is given back, with its estimates, if its holder panics" {
+  sim.allow_panics(1)
+  recorder = Recorder.new()
+  recorder.join(spacing: 10).record(50)
+  tasks.isolated(() => {
+    var collector = recorder.collector()
+    held = collector.hold()
+    expect held.interval().corrected().total == 5
+    panic("the report's own bug")
+  }) catch tasks.StopReport(_) {}
+
+  interval = next_interval(recorder)
+  expect delays_in(interval.raw) == [50]
+  expect delays_in(interval.estimated) == [10, 20, 30, 40]
+}
+
+test "several intervals can be held at once, and be settled in any order" {
+  recorder = Recorder.new()
+  writer = recorder.join()
+  var collector = recorder.collector()
+  writer.record(1)
+  first = collector.hold()
+  writer.record(2)
+  second = collector.hold()
+  expect delays_in(first.interval().raw) == [1] and delays_in(second.interval().raw) == [2]
+  expect collector.collect().raw.total == 0
+
+  if each(true, false) {
+    _ = take first
+    second.confirm()
+  } else {
+    second.confirm()
+    _ = take first
+  }
+
+  expect delays_in(collector.collect().raw) == [1]
+}
+
+test "settling an interval under another memory is a panic" {
+  sim.allow_panics(1)
+  is_confirmed = each(false, true)
+  expect tasks.isolated(() => with Recording = Memory {} {
+    var collector = Recorder.new().collector()
+    held = collector.hold()
+    with Recording = Memory {} {
+      if is_confirmed { held.confirm() } else { _ = take held }
+    }
+  }) fails tasks.StopReport(_)
 }

@@ -117,11 +117,18 @@ pub fn never_reads_counts<T: Owned>(edit lane: Lane<T>, place: Place, take spare
 }
 
 // Nothing that a shared type's method calls may wait or have an `atomic` block. So these only
-// compile while `record` never waits on a task, and `collect` holds no lock between its calls of a
-// lane, which is when it reads the figures.
+// compile while `record` never waits on a task, and a collector holds no lock between its calls of
+// a lane, which is when the figures are read.
 pub shared type NeverHoldsUp { collector: Collector }
 
 pub fn NeverHoldsUp.collect(edit self) -> Interval { @collector.collect() }
+
+pub fn NeverHoldsUp.hold(edit self, is_confirmed: Bool) -> Interval {
+  held = @collector.hold()
+  interval = copy held.interval()
+  if is_confirmed { held.confirm() }
+  interval
+}
 
 pub fn NeverHoldsUp.record(self, writer: Writer, delay: Delay) { writer.record(delay) }
 
