@@ -1,0 +1,133 @@
+// Stops real collections by real limits, and checks that no delay is lost or repeated, and that
+// memory doesn't grow.
+
+import io
+import latency { Count, Interval, Recorder }
+import tasks { Limits, StopReport }
+
+fn check(is_true: Bool, what: Str) {
+  if not is_true { panic("expected {what}") }
+}
+
+// This has the list that callers of `collect` had before it could survive a stop.
+fn next_interval(recorder: Recorder) -> Interval uses latency.Roster, latency.Lanes {
+  var collector = recorder.collector()
+  collector.collect()
+}
+
+fn collect_within(recorder: Recorder, memory: Int) -> Count? {
+  tasks.isolated(
+    limits: Limits { memory },
+    () => next_interval(recorder).raw.total,
+  ) catch StopReport(_) {
+    none
+  }
+}
+
+fn stop_at_each_memory_limit() {
+  var stops = 0
+  for kilobytes in 1..=400 {
+    with latency.Recording = latency.Memory {} {
+      recorder = Recorder.new()
+      for writer in List.filled_by(4, _ => recorder.join(spacing: 1000)) {
+        for order in 1..=100 { writer.record(order * 1000) }
+      }
+
+      total = collect_within(recorder, kilobytes << 10)
+      later = next_interval(recorder)
+      if total is none {
+        stops += 1
+        check("{later.raw}" == "count=400 p50=50175 p99=99327 p99.9=100351 max=100351", "all 400")
+        check(later.estimated.total == 19_800, "all the estimates")
+      } else {
+        check(total == 400 and later.corrected().total == 0, "400 delays, once")
+      }
+    }
+  }
+
+  check(0 < stops < 400, "some collections to be stopped, and some not")
+}
+
+type Side = recorded | collected
+
+// A cleanup that's interrupted runs again, so each note gives a total so far.
+type Totals { recorded: Count = 0, collected: Count = 0 }
+
+fn Totals.note(edit self, side: Side, total: Count) {
+  if side is :recorded { @recorded = total } else { @collected = total }
+}
+
+fn Totals.uncollected(self) -> i128 { @recorded - @collected }
+
+locked port Run = Totals { note, uncollected }
+
+// A limit would stop a plain call of Run. This gets there if the call before it has returned.
+unique type Note { side: Side, total: Count } cleanup Run.note(side, total)
+
+fn stop_by_cpu_limit() {
+  with latency.Recording = latency.Memory {}, Run = Totals {} {
+    recorder = Recorder.new()
+    writer = recorder.join()
+    tasks.isolated(limits: Limits { cpu: :total(10ms) }, () => {
+      var collector = recorder.collector(), recorded = Count(0), collected = Count(0)
+      loop {
+        writer.record(5)
+        recorded += 1
+        _recorded = Note { side: :recorded, total: recorded }
+        collected += collector.collect().raw.total
+        _collected = Note { side: :collected, total: collected }
+      }
+    }) catch StopReport(_) {}
+
+    check(next_interval(recorder).raw.total == Run.uncollected(), "each delay once")
+  }
+}
+
+fn resident_bytes() -> Int {
+  pages = io.read("/proc/self/statm").utf8_lossy().words().get(1)?.to_int()
+  (pages else panic("the second figure is the resident pages")) * 4096
+}
+
+// Takes a step that should leave all the delays for the next collection.
+fn repeat_without_growing(step: fn(Recorder, Int)) {
+  recorder = Recorder.new()
+  writer = recorder.join()
+  for delay in [5, 1 << 32, 1 << 40] { writer.record(delay) }
+
+  for round in 0..100 { step(recorder, round) }
+  early = resident_bytes()
+  for round in 100..10_000 { step(recorder, round) }
+  check(resident_bytes() - early <= 1 << 20, "memory not to grow")
+  check(
+    "{next_interval(recorder).raw}"
+      == "count=3 p50=4328521727 p99=1108101562367 p99.9=1108101562367 max=1108101562367",
+    "the three delays",
+  )
+}
+
+fn give_back(recorder: Recorder, _round: Int) {
+  var collector = recorder.collector()
+  check(collector.hold().interval().raw.total == 3, "to hold all three")
+}
+
+// The limit stops either the collection or the report.
+fn stop_a_holder(recorder: Recorder, round: Int) {
+  tasks.isolated(limits: Limits { memory: (100 - round % 100) * 5000 }, () => {
+    var collector = recorder.collector()
+    held = collector.hold()
+    report = "{held.interval().raw}".repeat(100_000)
+    Console.print(report)
+    held.confirm()
+  }) catch StopReport(_) {}
+}
+
+fn main() {
+  with latency.Recording = latency.Memory {} {
+    repeat_without_growing(give_back)
+    repeat_without_growing(stop_a_holder)
+  }
+
+  stop_at_each_memory_limit()
+  for _ in 0..100 { stop_by_cpu_limit() }
+  Console.print("nothing was lost")
+}
