@@ -11,6 +11,13 @@ pub data Interval {
   estimated: Histogram = Histogram.new(),
 }
 
+// This lets a claim say one thing of both histograms.
+pub type View = raw | estimated
+
+internal spec fn Interval.count_in(self, view: View, index: BucketIndex) -> Int {
+  if view is :raw { @raw.count_in(index) } else { @estimated.count_in(index) }
+}
+
 // Returns the raw and estimated samples together, which is what a steady client would have seen.
 pub fn Interval.corrected(self) -> Histogram {
   claim result.total == @raw.total + @estimated.total

@@ -181,6 +181,8 @@ spec fn Seat.has_answered<T: Owned + Counter>(
   @tally.has_answered(before.tally, is_accepted, delays, spacing)
     and @is_used
     and @needs_full == (before.needs_full or not is_accepted)
+    and @swaps == before.swaps
+    and identical(@parked, before.parked)
 }
 
 // `is_full` says which kind of tally the spare is. It's returned if it isn't needed.
@@ -191,8 +193,28 @@ pub fn Lane.swap_tally(
   take spare: T,
   is_full: Bool,
 ) -> (Swap<T>, T?) {
-  claim never frees
-  claim never panics
+  claim never panics except [next_number]
+  claim (result.0 is :missing) == ((old self).look_at(place) is none)
+  claim result.0 is :swapped(_)
+    or identical(self, old self) and result.1 is some(unused) and identical(unused, spare)
+
+  claim if (old self).look_at(place) is some(before) {
+    match result.0 {
+      :swapped(parked) => before.parked is none
+        and (is_full or not before.needs_full)
+        and identical(parked.tally.value, before.tally)
+        and parked.number == before.swaps + 1
+        and @look_at(place) is some(after)
+        and after.has_parked(parked)
+        and identical(after.tally, spare)
+        and after.needs_full == is_full
+        and not after.is_used
+      :left(parked) => before.has_parked(parked)
+      :idle => before.parked is none and not before.is_used
+      :needs_full | :missing => before.needs_full and not is_full
+    }
+  }
+
   claim @keeps_other_seats(old self, place)
 
   edit seat = @seat_at(place) else return (:missing, spare)
@@ -202,10 +224,12 @@ pub fn Lane.swap_tally(
 
   tally = Frozen.of(replace(edit seat.tally, spare))
   seat.parked = tally
-  seat.swaps += 1
+  seat.swaps = next_number(seat.swaps)
   (seat.needs_full, seat.is_used) = (is_full, false)
   (:swapped(Parked { number: seat.swaps, tally }), none)
 }
+
+fn next_number(swaps: Int) -> Int { swaps.checked_add(1) else panic("fewer than 2^63 swaps") }
 
 // Gives up a parked tally once it has been filed. It's returned so as not to be freed under the
 // lock.
@@ -213,6 +237,12 @@ pub fn Lane.release(edit self, _lane: Int, place: Place, number: Int) -> Frozen<
   claim never frees
   claim never panics
   claim never allocates
+  claim if (old self).look_at(place) is some(before) and before.swaps == number {
+    @look_at(place) is some(after) and identical(after, Seat { ..before, parked: none })
+  } else {
+    identical(self, old self)
+  }
+
   claim @keeps_other_seats(old self, place)
 
   edit seat = try @seat_at(place)
@@ -227,7 +257,15 @@ fn Lane.seat_at(self, place: Place) -> edit Seat<T>? {
 pub fn Lane.look_at(self, place: Place) -> read Seat<T>? { @seat_at(place) }
 
 spec fn Seat.is_new(self, lane: Int, tally: T) -> Bool {
-  identical(@tally, tally) and @needs_full == (lane == overflow_lane) and not @is_used
+  identical(@tally, tally)
+    and @needs_full == (lane == overflow_lane)
+    and not @is_used
+    and @swaps == 0
+    and @parked is none
+}
+
+pub spec fn Seat.has_parked(self, parked: Parked<T>) -> Bool {
+  parked.number == @swaps and @parked is some(tally) and identical(tally, parked.tally)
 }
 
 spec fn Lane.keeps_other_seats(self, before: Lane<T>, changed: Place) -> Bool {

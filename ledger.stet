@@ -4,8 +4,9 @@
 // count. Each method here is one step that can't be stopped, and that does nothing if it's
 // repeated. Recording never takes this lock, and nor do joining and leaving.
 
+import ./buckets { BucketIndex }
 import ./compact { Compact }
-import ./interval { Interval }
+import ./interval { Interval, View }
 import ./lanes { Parked, Place, RecorderKey }
 import ./tally { Tally }
 
@@ -17,6 +18,8 @@ pub type Ledger {
   pub readonly held: Map<HoldId, Frozen<Interval>> = Map(),
   ids_given: Int = 0,
 }
+  claim every method except [file, pending_of] { identical(@latest_filed, old @latest_filed) }
+  claim every method except [pending_of] { @ids_given >= old @ids_given }
 
 // What the next interval of a recorder will have. Compact tallies are added up in `gathered` first.
 type Pending { gathered: Box<Compact> = Box.of(Compact.new()), rest: Interval = Interval {} }
@@ -25,28 +28,72 @@ pub fn Ledger.new() -> Ledger { Ledger {} }
 
 // Adds a tally's counts to the next interval, unless some collector already has.
 pub fn Ledger.file(edit self, place: Place, parked: Parked<Tally>) {
+  spec is_new = parked.number > (old self).latest_from(place)
+
+  claim identical(@held, old @held)
+  claim every each: Place {
+    @latest_from(each)
+      == if is_new and each == place { parked.number } else { (old self).latest_from(each) }
+  }
+
+  claim every recorder: RecorderKey, view: View, index: BucketIndex {
+    @pending_in(recorder, view, index)
+      == (old self).pending_in(recorder, view, index)
+        + if is_new and recorder == place.recorder { parked.tally.count_in(view, index) } else { 0 }
+  }
+
   if parked.number <= @latest_from(place) { return }
   @latest_filed[place] = parked.number
   @pending_of(place.recorder).add(parked.tally.value)
 }
 
 pub fn Ledger.new_id(edit self, recorder: RecorderKey) -> HoldId {
+  claim result == HoldId { recorder, number: old @ids_given + 1 } and @ids_given == result.number
+  claim identical(@held, old @held) and identical(@pending, old @pending)
+
   @ids_given += 1
   HoldId { recorder, number: @ids_given }
 }
 
 // Sets aside all that's pending. The holder shares it, and reads it with no lock held.
 pub fn Ledger.hold(edit self, id: HoldId) -> Frozen<Interval> {
+  claim @held.get(id) is some(kept) and identical(kept, result)
+  claim @keeps_other_holds(old self, id)
+  claim if (old @held).has(id) {
+    identical(self, old self)
+  } else {
+    every view: View, index: BucketIndex {
+      result.count_in(view, index) == (old self).pending_in(id.recorder, view, index)
+    }
+  }
+
+  claim (old @held).has(id) or every recorder: RecorderKey, view: View, index: BucketIndex {
+    @pending_in(recorder, view, index)
+      == if recorder == id.recorder { 0 } else { (old self).pending_in(recorder, view, index) }
+  }
+
   if @held.get(id) is some(interval) { return interval }
   interval = Frozen.of(@pending_of(id.recorder).take_all())
   @held[id] = interval
   interval
 }
 
-pub fn Ledger.confirm(edit self, id: HoldId) { _ = @held.swap_remove(id) }
+pub fn Ledger.confirm(edit self, id: HoldId) {
+  claim not @held.has(id) and @keeps_other_holds(old self, id)
+  claim identical(@pending, old @pending)
+
+  _ = @held.swap_remove(id)
+}
 
 // This adds to what's pending at once, so intervals that are given back don't pile up.
 pub fn Ledger.give_back(edit self, id: HoldId) {
+  claim not @held.has(id) and @keeps_other_holds(old self, id)
+  claim every recorder: RecorderKey, view: View, index: BucketIndex {
+    @pending_in(recorder, view, index)
+      == (old self).pending_in(recorder, view, index)
+        + if recorder == id.recorder { (old self).held_in(id, view, index) } else { 0 }
+  }
+
   interval = @held.swap_remove(id) else return
   edit rest = @pending_of(id.recorder).rest
   rest.raw.add(interval.raw)
@@ -60,12 +107,39 @@ inline fn Ledger.pending_of(edit self, recorder: RecorderKey) -> edit Pending {
 }
 
 fn Pending.add(edit self, tally: Tally) {
+  claim every view: View, index: BucketIndex {
+    @count_in(view, index) == (old self).count_in(view, index) + tally.count_in(view, index)
+  }
+
   :compact(compact) = tally else return tally.add_to(edit @rest)
   if not @gathered.has_room_for(compact.value) { @gathered.drain_into(edit @rest) }
   compact.merge_into(edit @gathered.value)
 }
 
 fn Pending.take_all(edit self) -> Interval {
+  claim every view: View, index: BucketIndex {
+    result.count_in(view, index) == (old self).count_in(view, index) and @count_in(view, index) == 0
+  }
+
   @gathered.drain_into(edit @rest)
   replace(edit @rest, Interval {})
+}
+
+spec fn Pending.count_in(self, view: View, index: BucketIndex) -> Int {
+  @rest.count_in(view, index)
+    + if view is :raw { @gathered.raw_in(index) } else { @gathered.estimated_in(index) }
+}
+
+pub spec fn Ledger.pending_in(self, recorder: RecorderKey, view: View, index: BucketIndex) -> Int {
+  if @pending.get(recorder) is some(pending) { pending.count_in(view, index) } else { 0 }
+}
+
+pub spec fn Ledger.held_in(self, id: HoldId, view: View, index: BucketIndex) -> Int {
+  if @held.get(id) is some(interval) { interval.count_in(view, index) } else { 0 }
+}
+
+spec fn Ledger.keeps_other_holds(self, before: Ledger, changed: HoldId) -> Bool {
+  every id: HoldId {
+    id == changed or identical(@held.get(id), before.held.get(id))
+  }
 }

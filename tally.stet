@@ -4,7 +4,7 @@
 import ./buckets { BucketIndex, Delay, bucket_of, delays_in_bucket }
 import ./compact { Compact }
 import ./full { Full }
-import ./interval { Interval }
+import ./interval { Interval, View }
 import ./lanes { Counter }
 import ./stalls { Spacing, estimates_in_bucket }
 
@@ -106,6 +106,10 @@ pub spec fn Tally.estimated_in(self, index: BucketIndex) -> Int {
     :compact(compact) => compact.estimated_in(index)
     :full(full) => full.estimated_in(index)
   }
+}
+
+pub spec fn Tally.count_in(self, view: View, index: BucketIndex) -> Int {
+  if view is :raw { @raw_in(index) } else { @estimated_in(index) }
 }
 
 pub spec fn Tally.is_empty(self) -> Bool {
