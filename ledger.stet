@@ -21,6 +21,13 @@ pub type Ledger {
   claim every method except [file, pending_of] { identical(@latest_filed, old @latest_filed) }
   claim every method except [pending_of] { @ids_given >= old @ids_given }
 
+  // Only filing adds to what a recorder is owed, and only confirming takes from it.
+  claim every method except [file, confirm, pending_of] {
+    every recorder: RecorderKey, view: View, index: BucketIndex {
+      @owed_in(recorder, view, index) == (old self).owed_in(recorder, view, index)
+    }
+  }
+
 // What the next interval of a recorder will have. Compact tallies are added up in `gathered` first.
 type Pending { gathered: Box<Compact> = Box.of(Compact.new()), rest: Interval = Interval {} }
 
@@ -81,6 +88,11 @@ pub fn Ledger.hold(edit self, id: HoldId) -> Frozen<Interval> {
 pub fn Ledger.confirm(edit self, id: HoldId) {
   claim not @held.has(id) and @keeps_other_holds(old self, id)
   claim identical(@pending, old @pending)
+  claim every recorder: RecorderKey, view: View, index: BucketIndex {
+    @owed_in(recorder, view, index)
+      == (old self).owed_in(recorder, view, index)
+        - if recorder == id.recorder { (old self).held_in(id, view, index) } else { 0 }
+  }
 
   _ = @held.swap_remove(id)
 }
@@ -136,6 +148,16 @@ pub spec fn Ledger.pending_in(self, recorder: RecorderKey, view: View, index: Bu
 
 pub spec fn Ledger.held_in(self, id: HoldId, view: View, index: BucketIndex) -> Int {
   if @held.get(id) is some(interval) { interval.count_in(view, index) } else { 0 }
+}
+
+// The counts that have been filed, and aren't in a final interval yet.
+pub spec fn Ledger.owed_in(self, recorder: RecorderKey, view: View, index: BucketIndex) -> Int {
+  @pending_in(recorder, view, index)
+    + @held.entry_list().sum(entry => if entry.key.recorder == recorder {
+      entry.value.count_in(view, index)
+    } else {
+      0
+    })
 }
 
 spec fn Ledger.keeps_other_holds(self, before: Ledger, changed: HoldId) -> Bool {

@@ -6,8 +6,9 @@ import ./buckets {
 }
 
 import ./histogram { Histogram, Percent }
-import ./interval { Interval }
-import ./lanes { Lane, Place, RecorderKey, Seat }
+import ./interval { Interval, View }
+import ./lanes { Lane, Parked, Place, RecorderKey, Seat }
+import ./ledger { HoldId, Ledger }
 import ./latency { Collector, Writer }
 import ./stalls { Spacing, estimates_in_bucket, hidden_in_bucket }
 import ./tally { Tally }
@@ -31,63 +32,137 @@ spec fn counts_exactly(histogram: Histogram, delays: [Delay]) -> Bool {
 
 pub data Batch { delays: List<Delay>, spacing: Spacing? }
 
-// One thread's call of a lane. A Bool says whether the tally that it brings is a full one.
+// One thread's call of a lane or of the ledger. A Bool says whether the tally that it brings is a
+// full one, and a Size picks one of the tallies that the place's swaps have returned so far.
 pub type Call =
   | count(Place, Delay)
   | record_all(Place, Batch)
   | swap_tally(Place, Bool)
   | add_seat(RecorderKey, Bool)
   | add_overflow(RecorderKey)
+  | file(Size)
+  | release(Size)
+  | file_other(Place, Parked<Tally>)
+  | release_other(Place, Int)
+  | new_id(RecorderKey)
+  | hold(HoldId)
+  | confirm(HoldId)
+  | give_back(HoldId)
 
-// A lane's lock puts all threads' calls in some order. Whatever that is, each delay that a place
-// accepted has either been swapped out of it once, or is still there. `record` and `collect` have
-// their own claims about which calls they make, and what they do with the answers.
+pub data History {
+  accepted: List<Batch> = [],
+  from_others: List<Frozen<Tally>> = [],  // What the recorder's other places filed.
+  confirmed: List<Frozen<Interval>> = [],
+}
+
+// The locks put all threads' calls in some order, and a collector that's stopped just makes no
+// more. Whatever the order is, each delay that a place accepted is either in one confirmed
+// interval, or still in its seat or the ledger, once. `record` and `hold` have their own claims
+// about which calls they make, and what they do with the answers.
 pub fn in_any_order(
   edit lane: Lane<Tally>,
+  edit ledger: Ledger,
   place: Place,
   calls: [Call],
-) -> (List<Batch>, Interval) {
+) -> History {
   proved require lane.look_at(place) is some(seat)
     and seat.tally.is_empty()
     and has_true_flags(seat)
-  claim accounts_for(lane, place, result.0, result.1)
+    and seat.swaps == 0
+    and seat.parked is none
+  proved require ledger.latest_from(place) == 0
+  proved require every view: View, index: BucketIndex {
+    ledger.owed_in(place.recorder, view, index) == 0
+  }
+
+  claim accounts_for(lane, ledger, place, result)
   claim if is_full_at(old lane, place) { is_full_at(lane, place) }
 
-  var accepted = List<Batch>(), taken = Interval {}
+  var history = History {}, returned = List<Parked<Tally>>()
   for call in calls {
-    // The claim holds after every call, and not just the last.
-    invariant accounts_for(lane, place, accepted, taken)
+    // The claims hold after every call, and not just the last.
+    invariant accounts_for(lane, ledger, place, history)
     invariant if is_full_at(old lane, place) { is_full_at(lane, place) }
+
+    // Only the tally that's parked can still be waiting to be filed.
+    invariant lane.look_at(place) is some(seat) and every parked in returned {
+      parked.number <= ledger.latest_from(place) or seat.has_parked(parked)
+    }
 
     match call {
       :count(at, delay) => if lane.count(at.lane, at, delay) and is_same_seat(at, place) {
-        accepted.push(Batch { delays: [delay], spacing: none })
+        history.accepted.push(Batch { delays: [delay], spacing: none })
       }
       :record_all(at, batch) => {
         is_accepted = lane.record_all(at.lane, at, batch.delays, batch.spacing)
-        if is_accepted and is_same_seat(at, place) { accepted.push(batch) }
+        if is_accepted and is_same_seat(at, place) { history.accepted.push(batch) }
       }
       :swap_tally(at, is_full) => {
         (outcome, _) = lane.swap_tally(at.lane, at, empty_tally(is_full), is_full)
-        if outcome is :swapped(parked) {
-          if is_same_seat(at, place) { parked.tally.add_to(edit taken) }
-          _ = lane.release(at.lane, at, parked.number)
+        if outcome is :swapped(parked) | :left(parked) and is_same_seat(at, place) {
+          returned.push(parked)
         }
       }
       :add_seat(recorder, is_full) => _ = lane.add_seat(place.lane, recorder, empty_tally(is_full))
       :add_overflow(recorder) => _ = lane.add_overflow(place.lane, recorder, Tally.new_full())
+      :file(which) => if returned.get(which) is some(parked) { ledger.file(place, parked) }
+
+      // A collector only releases a tally that it has filed.
+      :release(which) => if returned.get(which) is some(parked)
+          and parked.number <= ledger.latest_from(place) {
+        _ = lane.release(place.lane, place, parked.number)
+      }
+      :file_other(at, parked) => if at != place {
+        if at.recorder == place.recorder and parked.number > ledger.latest_from(at) {
+          history.from_others.push(parked.tally)
+        }
+
+        ledger.file(at, parked)
+      }
+      :release_other(at, number) => if not is_same_seat(at, place) {
+        _ = lane.release(at.lane, at, number)
+      }
+      :new_id(recorder) => _ = ledger.new_id(recorder)
+      :hold(id) => _ = ledger.hold(id)
+      :confirm(id) => {
+        if id.recorder == place.recorder and ledger.held.get(id) is some(interval) {
+          history.confirmed.push(interval)
+        }
+
+        ledger.confirm(id)
+      }
+      :give_back(id) => ledger.give_back(id)
     }
   }
 
-  (accepted, taken)
+  history
 }
 
-spec fn accounts_for(lane: Lane<Tally>, place: Place, accepted: [Batch], taken: Interval) -> Bool {
-  lane.look_at(place) is some(seat) and has_true_flags(seat) and every index: BucketIndex {
-    taken.raw.count_in(index) + seat.tally.raw_in(index)
-        == accepted.sum(batch => delays_in_bucket(batch.delays, index))
-      and taken.estimated.count_in(index) + seat.tally.estimated_in(index)
-        == accepted.sum(batch => estimates_in_bucket(batch.delays, batch.spacing, index))
+spec fn accounts_for(lane: Lane<Tally>, ledger: Ledger, place: Place, history: History) -> Bool {
+  filed = ledger.latest_from(place)
+  lane.look_at(place) is some(seat)
+    and has_true_flags(seat)
+    and (filed == seat.swaps or filed == seat.swaps - 1 and seat.parked is not none)
+    and every view: View, index: BucketIndex {
+      unfiled = if seat.parked is some(tally) and filed < seat.swaps {
+        tally.count_in(view, index)
+      } else {
+        0
+      }
+
+      history.confirmed.sum(interval => interval.count_in(view, index))
+          + ledger.owed_in(place.recorder, view, index)
+          + unfiled
+          + seat.tally.count_in(view, index)
+        == history.accepted.sum(batch => batch.count_in(view, index))
+          + history.from_others.sum(tally => tally.count_in(view, index))
+    }
+}
+
+spec fn Batch.count_in(self, view: View, index: BucketIndex) -> Int {
+  match view {
+    :raw => delays_in_bucket(@delays, index)
+    :estimated => estimates_in_bucket(@delays, @spacing, index)
   }
 }
 
