@@ -3,7 +3,7 @@
 pub module
 
 import tasks
-import ./buckets { BucketIndex }
+import ./buckets
 import ./histogram
 import ./interval
 import ./lanes { Lane, Parked, Place, RecorderKey, Swap, overflow_lane }
@@ -233,6 +233,20 @@ pub type Collector { key: RecorderKey, spares: Spares = Spares {} }
 // Returns what has been recorded and not yet collected. A delay that's recorded during this call is
 // either in this interval or in the next. If the call is stopped, it takes nothing.
 pub fn Collector.collect(edit self) -> Interval uses Roster, Lanes {
+  claim @key == old @key
+
+  // It returns the one interval that it held, which is then final.
+  claim Roster.hold.calls.size == 1
+  claim if succeeds { Roster.give_back never returned _ }
+  claim any Roster.hold(id) returned contents {
+    Roster.new_id(@key) returned id
+      and identical(contents.value, result)
+      and Roster.confirm(id) called
+  }
+
+  claim before Roster.confirm(id) { Roster.hold(id) returned _ }
+  claim never uses Roster.hold except [Collector.hold]
+
   held = @hold()
   interval = copy held.interval()  // A limit can stop this, so it has to come first.
   held.confirm()
@@ -242,9 +256,56 @@ pub fn Collector.collect(edit self) -> Interval uses Roster, Lanes {
 // Collects as `collect` does, but the interval isn't final until it's confirmed. Use it where the
 // caller may be stopped before it has finished with the figures, as a request may.
 pub fn Collector.hold(edit self) -> HeldInterval uses Roster, Lanes {
+  claim @key == old @key
+
+  // The interval is what the ledger set aside under a new id, and it isn't settled yet.
+  claim Roster.hold.calls.size == 1
+  claim if succeeds { Roster.give_back never returned _ }
+  claim Roster.new_id(@key) returned result.ticket.id
+  claim any Roster.hold(id) returned contents {
+    id == result.ticket.id and identical(contents, result.contents)
+  }
+
+  claim never uses Roster.confirm
+
+  // The swaps put no counts in. What they return is filed as it is, and only then released.
+  claim before Lanes.swap_tally(lane, place, spare, is_full) {
+    lane == place.lane and spare.is_empty() and is_full == (spare is :full(_))
+  }
+
+  claim before Roster.file(place, parked) { was_swapped_out(place, parked) }
+  claim before Lanes.release(lane, place, number) {
+    lane == place.lane
+      and any Roster.file(at, parked) returned _ { at == place and parked.number == number }
+  }
+
+  // These are all that it does while it holds a lane's lock.
+  claim never uses Lanes except [Lanes.swap_tally, Lanes.release, Lanes.find_overflow]
+  claim before Lanes.find_overflow(lane, _) { lane == overflow_lane }
+
+  // The interval leaves out no place that the recorder had as this began.
+  claim before Roster.hold(_) {
+    any Roster.places(key) returned places {
+      key == old @key and every place in places { Spares.collect_from(_, place) returned _ }
+    }
+  }
+
+  claim before Roster.hold(_) {
+    any Lanes.find_overflow(_, key) returned found {
+      key == old @key
+        and (found is none or found is some(place) and Spares.collect_from(_, place) returned _)
+    }
+  }
+
   if not Roster.has_recorder(@key) { panic(wrong_memory) }
 
-  for place in Roster.places(@key) { @spares.collect_from(place) }
+  places = Roster.places(@key)
+  for done, place in places {
+    invariant every each in places[..done] { Spares.collect_from(_, each) returned _ }
+
+    @spares.collect_from(place)
+  }
+
   if Lanes.find_overflow(overflow_lane, @key) is some(overflow) { @spares.collect_from(overflow) }
 
   // The ticket comes first, so that there's no moment when a stop wouldn't give the interval back.
@@ -260,6 +321,9 @@ pub unique type HeldInterval { ticket: Ticket, contents: Frozen<Interval> }
 unique type Ticket { id: HoldId } cleanup give_back(id)
 
 fn give_back(id: HoldId) {
+  claim Roster.give_back(id) called
+  claim never uses Roster except [Roster.has_recorder, Roster.give_back]
+
   if not Roster.has_recorder(id.recorder) { panic(wrong_memory) }
   Roster.give_back(id)
 }
@@ -268,6 +332,10 @@ pub fn HeldInterval.interval(self) -> read Interval { @contents.value }
 
 // Makes the interval final.
 pub fn HeldInterval.confirm(take self) uses Roster {
+  claim Roster.confirm(@ticket.id) called
+  claim if succeeds { Roster.give_back never returned _ }
+  claim before Roster.confirm(id) { id == @ticket.id }
+
   HeldInterval { ticket, .. } = take self
   if not Roster.has_recorder(ticket.id.recorder) { panic(wrong_memory) }
   Roster.confirm(ticket.id)
@@ -278,10 +346,20 @@ pub fn HeldInterval.confirm(take self) uses Roster {
 
 // Empty tallies to swap in. Most collectors never need a full one.
 type Spares { compact: Tally? = none, full: Tally? = none }
+  claim if @compact is some(spare) { spare.is_empty() and spare is :compact(_) }
+  claim if @full is some(spare) { spare.is_empty() and spare is :full(_) }
 
 // A tally that was left may be older than this collection, so it takes a second swap to be sure of
 // all that was recorded before. If that finds one left too, it was swapped out since the first.
 fn Spares.collect_from(edit self, place: Place) {
+  claim before Lanes.swap_tally(_, at) { at == place }
+  claim after Lanes.swap_tally returned (:swapped(parked) | :left(parked), _) {
+    Lanes.release(_, place, parked.number) called
+  }
+
+  claim (any Lanes.swap_tally returned answer { answer.0 is :swapped(_) | :idle })
+    or Lanes.swap_tally.calls.count(call => call.result is some((:left(_), _))) == 2
+
   for _ in 0..2 {
     var outcome = @swap_at(place, is_full: false)
     if outcome is :needs_full { outcome = @swap_at(place, is_full: true) }
@@ -319,4 +397,10 @@ fn Spares.reuse(edit self, take tally: Tally) {
 fn file_and_release(place: Place, parked: Parked<Tally>) {
   Roster.file(place, parked)
   _ = Lanes.release(place.lane, place, parked.number)
+}
+
+spec fn was_swapped_out(place: Place, parked: Parked<Tally>) -> Bool {
+  any Lanes.swap_tally(_, at) returned answer {
+    at == place and answer.0 is :swapped(given) | :left(given) and identical(given, parked)
+  }
 }
