@@ -88,11 +88,15 @@ fn resident_bytes() -> Int {
   (pages else panic("the second figure is the resident pages")) * 4096
 }
 
-// Takes a step that should leave all the delays for the next collection.
-fn repeat_without_growing(step: fn(Recorder, Int)) {
-  recorder = Recorder.new()
+fn record_three(recorder: Recorder) {
   writer = recorder.join()
   for delay in [5, 1 << 32, 1 << 40] { writer.record(delay) }
+}
+
+// Takes a step that should leave the three delays for the next collection.
+fn repeat_without_growing(step: fn(Recorder, Int)) {
+  recorder = Recorder.new()
+  record_three(recorder)
 
   for round in 0..100 { step(recorder, round) }
   early = resident_bytes()
@@ -110,6 +114,13 @@ fn give_back(recorder: Recorder, _round: Int) {
   check(collector.hold().interval().raw.total == 3, "to hold all three")
 }
 
+// This takes the three delays for good, and then records them again.
+fn confirm(recorder: Recorder, _round: Int) {
+  var collector = recorder.collector()
+  collector.hold().confirm()
+  record_three(recorder)
+}
+
 // The limit stops either the collection or the report.
 fn stop_a_holder(recorder: Recorder, round: Int) {
   tasks.isolated(limits: Limits { memory: (100 - round % 100) * 5000 }, () => {
@@ -124,6 +135,7 @@ fn stop_a_holder(recorder: Recorder, round: Int) {
 fn main() {
   with latency.Recording = latency.Memory {} {
     repeat_without_growing(give_back)
+    repeat_without_growing(confirm)
     repeat_without_growing(stop_a_holder)
   }
 
