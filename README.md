@@ -39,7 +39,9 @@ fn main() {
 | `Recorder.new()` | Makes a recorder for one kind of delay. A program can have several. |
 | `recorder.join(spacing)` | Returns a writer, at any time. Dropping it leaves. With no spacing, it estimates nothing. |
 | `writer.record(delay)`, `record_all(delays)` | Counts any Int from 0 up, in whichever unit you use. |
-| `collector.collect()` | Returns an `Interval` with all that hasn't been collected yet. |
+| `collector.collect()` | Returns an `Interval` with all that hasn't been collected yet. If it's stopped, it takes nothing. |
+| `collector.hold()` | Returns the same as a `HeldInterval`, which is given back unless it's confirmed. |
+| `held.interval()`, `held.confirm()` | Reads a held interval, and makes it final. |
 | `interval.raw`, `.estimated`, `.corrected()` | Histograms of what was measured, what stalls hid, and both. |
 | `histogram.percentile(99.9)` | Returns the bucket of the smallest sample that 99.9% don't exceed, or none if it's empty. |
 | `histogram.total`, `.buckets()`, `.add(other)` | Counts, lists and merges samples. Printing a histogram gives the tops of four buckets. |
@@ -51,6 +53,33 @@ Delays below 256 are exact, and above that a bucket's ends differ by less than 1
 demo/main.stet is an exchange whose threads come and go. Build it with
 `stet build demo/main.stet -o tmp/demo`, and run tmp/demo.
 
+## Collecting in a request
+A request can be stopped by a limit or a panic while it writes its report. So hold the interval, and
+confirm it last. Keep the `with` outside the request, as around `http.serve`.
+
+```stet
+fn figures(recorder: Recorder) -> http.Response {
+  var collector = recorder.collector()
+  held = collector.hold()
+  response = http.text(200, "{held.interval().raw}")
+  held.confirm()
+  response
+}
+```
+
+If a held interval is dropped unconfirmed, or its holder is stopped, the next collection has all of it,
+along with what was recorded since. Until then no other collection has its delays, and nobody waits for
+it. Several can be held at once, and be settled in any order.
+
+A stop can still lose or repeat an interval at these instants, and all is lost if the process ends.
+- **After it's final, and before your report has left.** Above, that's from `confirm` until the server
+  has sent the response. With `collect`, it's any time after the call returns.
+- **After your report has left, and before `confirm`,** if you send it or push it to a shared window
+  first. The next collection then repeats those delays. Choose the order by which harm is less.
+- **Between `collect`'s last step and its return.** That step confirms the interval. If a CPU limit
+  passes just then, Stet lets the call run for about 1 ms more, which is far longer than returning
+  takes. But the interval is lost if that runs out first, or if the stop comes from another thread.
+
 ## What it costs
 bench/day.stet is a trading day, with three busy writers, 201 quiet ones, and four windows of 600
 intervals that are read every 10 ms. bench/main.stet has only three writers. Built in the same way,
@@ -60,47 +89,61 @@ they measured these on a shared 4-core AMD EPYC, where times vary by a tenth or 
 |-|-|
 | In the day, `record` and drawing the delay | 24 ns |
 | In the day, collecting, pushing and reading all four kinds | 0.4 ms |
-| In the day, the whole process's peak memory | 9.5 MB |
+| In the day, the whole process's peak memory | 10 MB |
 | `record`, with a collection every 100 ms | 21 ns |
 | `record`, with a collector that never rests | 29 ns |
 | `record_all`, for each delay in a batch of 100 | 1.5 ns |
-| `collect`, with three writers | 0.03 ms |
+| `collect`, with three busy writers | 0.04 to 0.07 ms |
 
-- The handshake is a lock, which is all but about 2 ns of `record`. The collector holds it to swap a
-  pointer. A writer can wait for that swap, but never for the reading. Give the collector a core of
-  its own, since a writer waits for milliseconds if the system suspends the collector inside a swap.
+- The handshake is a lock, which is all but about 2 ns of `record`. The collector takes it to swap a
+  pointer, and again to let go of the old one. A writer can wait for those, but never for the reading.
+  Give the collector a core of its own, since a writer waits for milliseconds if the system suspends
+  the collector just then.
 - There are 255 locks for writers. A recorder keeps a place for as many writers as it has ever had at
   once, and past 255 places in all the recorders, some share a lock, even if most are vacant. A writer
   that shares one can wait for several of the other's calls in a row.
 - Make a few recorders, and keep them. None is freed until the `with` ends, and each slows the others'
   `join`, leaving and `collect`. Beside 2,000 recorders of 8 writers, a join and leave take 13 us.
-- Collect on a thread of your own. In a server's request or another unit of work, Stet copies what's
-  swapped, so a writer waits microseconds longer, and if the unit is stopped its interval is lost with
-  it. So have that thread push to a window behind a `locked port`, and have requests only read it.
+- `collect` and `hold` take about 0.6 us for each writer that has recorded, or 2 us in a request or
+  another unit of work, and 30 us for one with a 175 KB histogram. Giving an interval back takes 2 to
+  30 us. All collectors take turns at one lock to add up counts, which no writer ever takes.
+- In a unit of work, Stet copies the empty spare while the writer's lock is held, so a writer can wait
+  a microsecond longer, or several for a 175 KB one. The unit needs about 30 KB for collecting, or
+  200 KB if a delay has outgrown its writer's histogram, and `collect` needs room for its result. Under
+  a lower limit it's stopped each time, and the delays wait for another collector.
 - Recording a stall takes a step for each bucket that gains estimates, which is at most 7,296. It
   takes twice as many if the estimates might not fit, as in a large batch, since they're tried first.
-- A writer takes 20 KB, a collector 40 KB, and a recorder 175 KB once it has been joined. A writer's
-  is reused after it leaves, and is freed when the `with` ends. An interval in a window is packed,
-  and takes about 1 KB in the trading day.
+- A writer takes 20 KB, a collector 20 KB, and a recorder 195 KB once it's in use. A writer's is reused
+  after it leaves, and is freed when the `with` ends. An interval takes 1 KB for each doubling up to its
+  longest delay, in each view. In a window it's packed, and takes about 1 KB in the trading day.
+- However many stops there are, they leave at most one interval in a recorder, and one more histogram
+  in a place, until the next collection.
 - A writer's 20 KB holds delays below 2^32, and in one interval 2^32 - 1 of them, with 65,535
   estimates in a bucket. Anything more is counted just as exactly in the recorder's 175 KB, but
   writers take turns at that, and three that do nothing else take 370 ns a delay. The next collection
   ends that, by giving the writer 175 KB of its own. The collector then keeps a spare of that size.
 
 ## What's proved
-**Each delay is in exactly one interval.** This is proved in four parts, each on the code that runs.
+**Each delay is in exactly one final interval.** This is proved in parts, each on the code that runs.
+Counts go from a writer's place (a slot for a histogram) to the recorder's ledger, and stay there until
+their interval is confirmed.
 - `record` and `record_all` have their delays accepted by exactly one histogram: the writer's own, or
-  the recorder's overflow if the writer's has no room for them.
-- In whatever order threads take a lock, what a histogram has accepted has been swapped out of it once
-  or is still there. A batch is accepted whole or refused whole, and the overflow refuses nothing.
-- `collect` visits every place that the recorder lists, and its overflow. It returns exactly what it
-  swapped out, swaps in only empty spares, and keeps no counts back.
-- `join` returns a place (a slot for a histogram) that's listed, and places stay listed. A vacant
-  place stops being vacant when it's given to a writer, and keeps its counts.
+  the recorder's overflow if the writer's has no room for them. A batch is accepted whole or refused
+  whole, and the overflow refuses nothing.
+- In whatever order threads take the locks, and after any step at which a collector may stop, what a
+  place has accepted is in one confirmed interval, or else is still in the place or the ledger, once.
+- Holding takes all of a recorder's counts in the ledger that aren't held already. Giving back returns
+  them all, and neither that nor confirming touches another held interval.
+- `collect` and `hold` first visit every place that the recorder lists, and its overflow. They swap in
+  only empty spares, and have a place let go of its counts only once the ledger has them. They return
+  just what the ledger set aside, and `collect` confirms it.
+- `join` returns a place that's listed, and places stay listed. A vacant place stops being vacant when
+  it's given to a writer, and keeps its counts.
 
 No proof joins those parts into one about a whole program. They take the runtime's locks on trust, and
-are about calls that return, so they don't cover a `collect` that's stopped partway. That dropping a
-writer frees its place, and that two recorders are never taken for the same one, are only tested.
+that it never stops a step halfway. These are only tested: that a stopped holder's interval is given
+back, that `collect` leaves nothing to be stopped after it confirms, that `Roster` passes each call on,
+that dropping a writer frees its place, and that two recorders are never taken for the same one.
 
 **Percentiles.** If a histogram has counted some delays, the bucket that it reports for a percentile
 contains their true percentile. `buckets()` lists each bucket that has samples, in order, with its count.
@@ -119,27 +162,32 @@ were added are subtracted.
 **Recording isn't held up.**
 - `record` and `record_all` never allocate or free. The compiler checks this in the package's own demo
   and benchmarks. To have it checked in your program, put `claim never allocates` on a caller.
-- A collector only takes a writer's lock to swap, and the overflow's to find it or swap it. That code
-  doesn't know a histogram's type, so the compiler refuses any edit that has it read, compare or copy
-  one. It also checks that a swap doesn't allocate or free, and that the collector holds no lock in
-  between, when it reads the figures. That leaves out the copy that Stet makes in a unit of work. No
-  claim or test limits how long a swap takes, or how long writers that share a lock wait for each other.
-- Counting and swapping never panic under the lock, except that a full-size count could overflow. That
-  takes 2^64 delays in one interval. The estimates of a stall that a writer's small histogram accepts
-  always fit it.
+- A collector only takes a lock that recording takes to find a histogram, swap it or let go of it. That
+  code doesn't know a histogram's type, so the compiler refuses any edit that has it read, compare or
+  copy one. It also checks that no lock is held in between, or while an interval is held. That leaves
+  out the copy of the spare that Stet makes in a unit of work. A swap allocates one small cell, and no
+  claim or test limits how long it takes, or how long writers that share a lock wait for each other.
+- Counting and swapping never panic under the lock, except that a count could overflow. That takes
+  2^64 delays in one interval, or 2^63 swaps. The estimates of a stall that a writer's small histogram
+  accepts always fit it.
 
 ## What's tested or checked
 - Threads join, record and leave while two collectors run, both in simulated orders and on real threads
   with 24 million delays (test/threads.stet). Every delay has to turn up exactly once.
   test/overflow.stet does the same for delays that outgrow a writer's histogram, and another test takes
   writers past 2^32 - 1 delays in one interval.
+- Collections are stopped before each of their steps, and while other collectors race them.
+  test/stopped.stet stops them by real limits on memory and CPU time, and checks that 10,000 stops
+  don't grow the process. test/holding.stet confirms and gives back intervals on real threads.
+- test/locked_reading.sh checks that four edits which could read counts under a lock are refused.
 - Writers that are there together never share a place, and the first 255 places ask for a lock
   each. That they get one is only measured, since Stet promises it for at most 128.
 - Estimates, percentiles and windows are compared with plain lists of samples (model.tests), and with
   the package as it was before it was tuned (plain.tests). `record_all` is compared with `record`.
 - What a histogram prints is only tested. So is that a writer gets a full histogram at the next
   collection if it has outgrown its own, and never otherwise.
-- `collect` checks on every call that each listed place has a histogram, and that a small spare is
-  swapped for a small one. Adding up counts checks that there are fewer than 2^127 samples.
+- Collecting checks on every call that each listed place has a histogram. Adding up counts checks that
+  there are fewer than 2^127 samples, and ends the process otherwise.
 - A negative delay, a spacing or window below 1, a percentile outside 0 to 100, or a recorder that's
-  used under another `with` is a panic in the caller.
+  used under another `with` is a panic in the caller. So is confirming or dropping a held interval
+  there, and it then stays held.
