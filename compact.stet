@@ -217,14 +217,7 @@ pub simd fn Compact.merge_into(self, edit sum: Compact) {
     }
 
     if not has_row(@estimated_rows, at) { continue }
-    for index in at * row_size..(at + 1) * row_size {
-      invariant every each in 0..compact_buckets {
-        added = if each < index { @estimated[each] } else { 0 }
-        sum.estimated[each] == (old sum).estimated[each] + added
-      }
-
-      sum.estimated[index] += @estimated[index]
-    }
+    for index in at * row_size..(at + 1) * row_size { sum.estimated[index] += @estimated[index] }
   }
 
   // The sum's masks still mark every row that has a count, in both views.

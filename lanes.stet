@@ -16,7 +16,7 @@
 // nothing of T, so they can move a tally, but can't read, compare or copy one.
 //
 // A panic in these methods would end the process, so they do nothing for a place that isn't here.
-// All that their claims allow is for a full tally's count to overflow, which takes 2^64 delays.
+// All that their claims allow is for a count to overflow, after 2^64 delays or 2^63 swaps.
 
 import tasks
 import ./buckets { Delay }

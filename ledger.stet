@@ -1,8 +1,8 @@
 // Keeps each recorder's counts from when they leave a lane until their interval is confirmed.
 //
 // A collector can be stopped between any two of its calls, so it never has the only copy of a
-// count. Each method here is one step that can't be stopped, and that does nothing if it's
-// repeated. Recording never takes this lock, and nor do joining and leaving.
+// count. Each method here is one step that can't be stopped, and filing or settling twice does no
+// harm. Recording never takes this lock, and nor do joining and leaving.
 
 import ./buckets { BucketIndex }
 import ./compact { Compact }
