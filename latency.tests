@@ -755,3 +755,42 @@ test "a collection has all that came before it, even as another is stopped" {
     }
   }))
 }
+
+type Turn = record | hold | confirm(u8) | give_back(u8) | collect
+
+test "any holds, settled in any order, have the plain version's reports" (
+  turns: [Turn; 16],
+  seed: u32,
+) {
+  var twins = Twins.new(), rng = random.new(seed), holds = List<(HeldInterval, plain.Views)>()
+  writer = twins.recorder.join(max(any_delay(edit rng), 1))
+  for turn in turns {
+    match turn {
+      :record => twins.record(writer, any_delay(edit rng))
+      :hold => holds.push((twins.collector.hold(), replace(edit twins.pending, plain.Views {})))
+      :confirm(which) | :give_back(which) => if not holds.is_empty() {
+        (held, views) = holds.remove(which % holds.size)
+        expect views.agrees_with(held.interval())
+        if turn is :confirm(_) {
+          held.confirm()
+        } else {
+          twins.pending = plain.sum_of([twins.pending, views])
+        }
+      }
+      :collect => twins.compare()
+    }
+  }
+
+  twins.compare()
+}
+
+test "the longest stalls are held and given back exactly" {
+  var twins = Twins.new()
+  writer = twins.recorder.join(spacing: 1)
+  for _ in 0..3 {
+    twins.record(writer, Int.max_value())
+    expect twins.pending.agrees_with(twins.collector.hold().interval())
+  }
+
+  twins.compare()
+}
