@@ -245,7 +245,8 @@ pub fn Collector.collect(edit self) -> Interval uses Roster, Lanes {
   }
 
   claim before Roster.confirm(id) { Roster.hold(id) returned _ }
-  claim never uses Roster.hold except [Collector.hold]
+  claim never uses Lanes except [Collector.hold]
+  claim never uses Roster except [Collector.hold, HeldInterval.confirm, give_back]
 
   held = @hold()
   interval = copy held.interval()  // A limit can stop this, so it has to come first.
