@@ -8,13 +8,21 @@ There are none.
    since exited, and wherever a collection is stopped. An interval is final once `collect` has returned
    it, or its holder has confirmed it. One that was given back doesn't count.
 2. The bucket that's reported for a percentile contains the true percentile of what was measured.
-3. Estimated samples never enter the raw counts.
+3. Estimated samples never enter the raw counts, even when they're saved or merged.
 4. Only a delay that's longer than the expected spacing adds estimated samples.
-5. Recording never allocates, and never waits while an interval is read, held or given back. So a
-   collector never goes through a histogram's counts while it holds a lock that recording takes.
+5. Recording never allocates, and never waits while an interval is read, held, given back, saved or
+   merged. So while a collector holds a lock that recording takes, it never goes through a histogram's
+   counts, never frees, and allocates only a swap's one small cell.
 6. A rolling window holds its latest intervals, all of them and nothing else.
 7. While an interval is held, no other collection has its delays, and nobody waits for its holder.
 8. Stops that keep happening don't make memory keep growing.
+9. An entry reads back exactly, whatever its counts, and the same contents always give the same bytes.
+10. No bytes make reading panic. It returns every whole entry in order, and says what it skipped. Any
+    one changed byte is detected.
+11. An archive counts each saved delay once. Its answers don't depend on the order in which entries
+    arrive, or how often, and two spans that meet add up to the whole.
+12. Missing figures never pass for a quiet market. An answer lists all that a source doesn't cover, and
+    a question whose sum would include a clashing entry is refused.
 
 ## Other rules
 - The handshake is a lock, so callers needn't trust the package. Recording isn't wait-free, since a
@@ -28,3 +36,7 @@ There are none.
 - Of two delays that one writer records, the later may be in the earlier final interval. That happens
   if the first was given back, or if the second went to the shared histogram during a collection.
 - A program that calls `collect` or `hold` lists only `latency.Roster` and `latency.Lanes` in `uses`.
+- An entry of a version that the reader doesn't know is skipped, as damage is.
+- A question's source and times follow an entry's rules, and anything else panics in the caller.
+- A clashing entry still covers its time, so it isn't missing from a question that's answered.
+- An entry that a later one replaces is dropped, so an answer can change when more logs arrive.
