@@ -180,6 +180,8 @@ were added are subtracted.
   test/stopped.stet stops them by real limits on memory and CPU time, and checks that 10,000 stops
   don't grow the process. test/holding.stet confirms and gives back intervals on real threads.
 - test/locked_reading.sh checks that four edits which could read counts under a lock are refused.
+  test/locked_allocation.sh has the compiler check that a swap never frees, and allocates nothing but
+  its cell, which is tested to take at most 64 bytes.
 - Writers that are there together never share a place, and the first 255 places ask for a lock
   each. That they get one is only measured, since Stet promises it for at most 128.
 - Estimates, percentiles and windows are compared with plain lists of samples (model.tests), and with

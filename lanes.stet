@@ -99,6 +99,8 @@ pub fn Lane.add_seat(edit self, lane: Int, recorder: RecorderKey, take tally: T)
 }
 
 pub fn Lane.find_overflow(self, lane: Int, recorder: RecorderKey) -> Place? {
+  claim never frees
+  claim never allocates
   claim (result is none) == every seat in @seats { seat.recorder != recorder }
   claim if result is some(place) {
     place.recorder == recorder
@@ -186,6 +188,9 @@ spec fn Seat.has_answered<T: Owned + Counter>(
 }
 
 // `is_full` says which kind of tally the spare is. It's returned if it isn't needed.
+//
+// This allocates one cell for the parked tally, and frees nothing. A claim can't make that
+// exception, so test/locked_allocation.sh checks it.
 pub fn Lane.swap_tally(
   edit self,
   _lane: Int,
