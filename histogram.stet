@@ -146,6 +146,17 @@ internal fn Histogram.count_in(self, index: BucketIndex) -> Count {
   if at < @rows.size { @rows[at].count_in(index % row_size) } else { 0 }
 }
 
+// Returns the first bucket from this one on that has samples, or `bucket_count` if there's none.
+internal fn Histogram.next_used(self, from: BucketIndex) -> Int {
+  var index = Int(from)
+  while index / row_size < @rows.size {
+    if @count_in(index) > 0 { return index }
+    index += if @rows[index / row_size].total == 0 { row_size - index % row_size } else { 1 }
+  }
+
+  bucket_count
+}
+
 internal fn Histogram.add_in(edit self, index: BucketIndex, count: Count) {
   claim @total == old @total + count
   claim every other: BucketIndex {

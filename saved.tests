@@ -1,0 +1,42 @@
+import ./row { Count }
+
+fn histogram_of(counts: [(BucketIndex, Count)]) -> Histogram {
+  var histogram = Histogram.new()
+  for (index, count) in counts {
+    if count <= i128.max_value() - histogram.total { histogram.add_in(index, count) }
+  }
+
+  histogram
+}
+
+fn is_readable(numbers: [Count]) -> Bool {
+  var bytes = List<u8>()
+  for number in numbers { put_number(edit bytes, number) }
+  var input = cursor.new(bytes)
+  _ = read_interval(edit input) catch _ { return false }
+  true
+}
+
+test "any counts read back, with raw counts and estimates apart" (
+  raw: List<(BucketIndex, Count)>,
+  estimated: List<(BucketIndex, Count)>,
+) {
+  interval = Interval { raw: histogram_of(raw), estimated: histogram_of(estimated) }
+  back = save(interval).interval()
+  expect back.raw.buckets() == interval.raw.buckets()
+  expect back.estimated.buckets() == interval.estimated.buckets()
+}
+
+test "so do two views that each have as many samples as they can" {
+  full = histogram_of([(each(0, bucket_count - 1), i128.max_value())])
+  back = save(Interval { raw: full, estimated: full }).interval()
+  expect back.raw.buckets() == full.buckets() and back.estimated.buckets() == full.buckets()
+}
+
+test "counts that go past the last bucket, or add up to 2^127, are refused" {
+  most = i128.max_value()
+  expect is_readable([most - 1, 1, 0, bucket_count - 2, 0, bucket_count])
+  expect not is_readable([most, 1, 0, bucket_count - 2, 0, bucket_count])
+  expect not is_readable([0, each(Count(0), bucket_count + 1, most), 0, bucket_count])
+  expect not is_readable([0, bucket_count])
+}
