@@ -4,6 +4,7 @@ pub module
 
 import tasks
 import ./buckets
+import ./entry
 import ./histogram
 import ./interval
 import ./lanes { Lane, Parked, Place, RecorderKey, Swap, overflow_lane }
@@ -24,6 +25,9 @@ pub type Percent = histogram.Percent
 pub type Histogram = histogram.Histogram
 pub type Interval = interval.Interval
 pub type Window = window.Window
+pub type Source = entry.Source
+pub type Time = entry.Time
+pub type Entry = entry.Entry
 
 // The memory that threads share. Provide it once, around the call that starts them, as in
 // `with latency.Recording = latency.Memory {} { … }`. It serves any number of recorders.
