@@ -9,6 +9,7 @@ import ./histogram
 import ./interval
 import ./lanes { Lane, Parked, Place, RecorderKey, Swap, overflow_lane }
 import ./ledger { HoldId, Ledger }
+import ./logs
 import ./roster { Members }
 import ./row
 import ./stalls
@@ -28,6 +29,11 @@ pub type Window = window.Window
 pub type Source = entry.Source
 pub type Time = entry.Time
 pub type Entry = entry.Entry
+pub type LogContents = logs.LogContents
+pub type Skipped = logs.Skipped
+
+// Returns every whole entry in a log, in order, and each stretch of bytes that was skipped.
+pub fn read_log(bytes: [u8]) -> LogContents uses nothing { logs.read(bytes) }
 
 // The memory that threads share. Provide it once, around the call that starts them, as in
 // `with latency.Recording = latency.Memory {} { … }`. It serves any number of recorders.
