@@ -1,5 +1,3 @@
-import ./row { Count }
-
 fn histogram_of(counts: [(BucketIndex, Count)]) -> Histogram {
   var histogram = Histogram.new()
   for (index, count) in counts {
@@ -39,4 +37,26 @@ test "counts that go past the last bucket, or add up to 2^127, are refused" {
   expect not is_readable([most, 1, 0, bucket_count - 2, 0, bucket_count])
   expect not is_readable([0, each(Count(0), bucket_count + 1, most), 0, bucket_count])
   expect not is_readable([0, bucket_count])
+}
+
+test "counts include others just if no bucket of either view has fewer" (
+  mine: [Bool; 8],
+  theirs: [Bool; 8],
+) {
+  var one = Interval {}, other = Interval {}
+  for at, index in [0, 1, 300, bucket_count - 1] {
+    one.raw.add_in(index, Int(mine[at]))
+    one.estimated.add_in(index, Int(mine[4 + at]))
+    other.raw.add_in(index, Int(theirs[at]))
+    other.estimated.add_in(index, Int(theirs[4 + at]))
+  }
+
+  lacks = List.filled_by(8, at => theirs[at] and not mine[at])
+  expect save(one).includes(save(other)) == not lacks.has(true)
+
+  var both = copy one
+  both.raw.add(other.raw)
+  both.estimated.add(other.estimated)
+  expect save(both).includes(save(other))
+  expect save(other).includes(save(both)) == not mine.has(true)
 }
