@@ -3,6 +3,7 @@
 pub module
 
 import tasks
+import ./archive
 import ./buckets
 import ./entry
 import ./histogram
@@ -31,6 +32,10 @@ pub type Time = entry.Time
 pub type Entry = entry.Entry
 pub type LogContents = logs.LogContents
 pub type Skipped = logs.Skipped
+pub type Archive = archive.Archive
+pub type Answer = archive.Answer
+pub type Missing = archive.Missing
+pub type Refusal = archive.Refusal
 
 // Returns every whole entry in a log, in order, and each stretch of bytes that was skipped.
 pub fn read_log(bytes: [u8]) -> LogContents uses nothing { logs.read(bytes) }

@@ -1,0 +1,173 @@
+import sim
+import tasks
+import ./buckets { Delay }
+import ./latency { Memory, Recorder, Recording }
+import ./logs
+import ./model
+import ./row { Count }
+import ./samples { gateways, interval_of }
+
+fn entry_of(source: Source, start: Time, end: Time, delays: [Delay]) -> Entry {
+  Entry(source, start, end, interval_of(delays))
+}
+
+fn with_totals(source: Source, start: Time, end: Time, raw: Count, estimated: Count) -> Entry {
+  var interval = Interval {}
+  interval.raw.add_in(5, raw)
+  interval.estimated.add_in(3, estimated)
+  Entry(source, start, end, interval)
+}
+
+// Goes through bytes. The test runs for every order of the entries, with each once and twice.
+fn archive_of(entries: [Entry]) -> Archive {
+  var left = copy entries, log = List<u8>(), archive = Archive.new()
+  while not left.is_empty() { log.extend(left.remove(each(0..left.size)).bytes()) }
+  for _ in 0..each(1, 2) {
+    for entry in logs.read(log).entries { archive.add(entry) }
+  }
+
+  archive
+}
+
+fn Answer.has_just(self, delays: [Delay], missing: Str) -> Bool {
+  model.counts_exactly(@interval.corrected(), delays)
+    and @missing.map(gap => "{gap.source} {gap.start}-{gap.end}").join(", ") == missing
+}
+
+test "gateways add up to their true percentiles" {
+  archive = archive_of(gateways())
+  all = archive.ask(0, 10)
+  expect "{all.interval.raw}" == "count=3000 p50=100 p99=50175 p99.9=50175 max=50175"
+  expect all.interval.estimated.total == 200 and all.missing.is_empty()
+  expect "{archive.ask(0, 10, "a").interval.raw}" == "count=1000 p50=100 p99=100 p99.9=100 max=100"
+}
+
+test "a sum of 2^127 samples is refused, whether they're raw or estimated" {
+  half = Count(1) << 126
+  estimated = each(Count(0), 1, half)
+  archive = archive_of([
+    with_totals("a", 0, 1, half, 0),
+    with_totals("b", 0, 1, half - estimated, estimated),
+  ])
+  expect archive.ask(0, 1, "a").interval.raw.total == half
+  expect archive.ask(0, 1, "b").interval.corrected().total == half
+  expect archive.ask(0, 1) fails :too_many_samples
+}
+
+test "one sample fewer is answered, and a single entry can be too large" {
+  most = i128.max_value()
+  archive = archive_of([with_totals("a", 0, 1, most - 1, 1), with_totals("a", 1, 2, most, most)])
+  expect archive.ask(0, 1).interval.corrected().total == most
+  expect archive.ask(1, 2) fails :too_many_samples
+}
+
+test "an answer lists what each source doesn't cover" {
+  archive = archive_of([
+    entry_of("a", 0, 10, [1]),
+    entry_of("a", 10, 20, []),
+    entry_of("a", 30, 40, [3]),
+    entry_of("b", 5, 25, [2]),
+  ])
+
+  expect archive.ask(0, 20).has_just([1], "b 0-5")
+  expect archive.ask(20, 40).has_just([2, 3], "a 20-30, b 25-40")
+  expect archive.ask(0, 40).has_just([1, 2, 3], "a 20-30, b 0-5, b 25-40")
+  expect archive.ask(0, 40, "z").has_just([], "z 0-40")
+}
+
+test "sources are in byte order, and an archive with none has none missing" {
+  archive = archive_of([entry_of("a", 1, 2, []), entry_of("B", 1, 2, []), entry_of("_", 1, 2, [])])
+  expect archive.ask(0, 2).has_just([], "B 0-1, _ 0-1, a 0-1")
+  expect Archive.new().ask(0, 2).has_just([], "")
+}
+
+type Disk { entries: List<Entry> = [] }
+
+fn Disk.append(edit self, bytes: [u8]) { @entries.append(logs.read(bytes).entries) }
+
+fn Disk.written(self) -> List<Entry> { @entries }
+
+locked port LogFile = Disk { append, written }
+
+fn log_interval(recorder: Recorder, start: Time, end: Time, is_stopped: Bool = false) {
+  var collector = recorder.collector()
+  held = collector.hold()
+  LogFile.append(Entry("a", start, end, held.interval()).bytes())
+  if is_stopped { panic("stopped before confirming") }
+  held.confirm()
+}
+
+test "delays that a stopped logger wrote count once" with Recording = Memory {}, LogFile = Disk {} {
+  sim.allow_panics(1)
+  recorder = Recorder.new()
+  writer = recorder.join(spacing: 10)
+  writer.record(50)
+  tasks.isolated(() => log_interval(recorder, 0, 10, is_stopped: true)) catch _ {}
+  writer.record(7)
+  log_interval(recorder, 0, 20)
+  writer.record(9)
+  log_interval(recorder, 20, 30)
+  expect LogFile.written().size == 3
+
+  archive = archive_of(LogFile.written())
+  all = archive.ask(0, 30)
+  expect "{all.interval.raw}" == "count=3 p50=9 p99=50 p99.9=50 max=50"
+  expect "{all.interval.corrected()}" == "count=7 p50=20 p99=50 p99.9=50 max=50"
+  expect all.missing.is_empty() and archive.ask(0, 10).has_just([], "")
+}
+
+fn with_clash() -> List<Entry> {
+  [
+    entry_of("a", 0, 10, [1]),
+    entry_of("a", 0, 20, [2]),
+    entry_of("a", 20, 30, [3]),
+    entry_of("b", 0, 10, [4]),
+  ]
+}
+
+test "only a question that would count a clashing entry is refused" {
+  archive = archive_of(with_clash())
+  expect archive.ask(0, 30) fails :clash("a", 0)
+  expect archive.ask(10, 30) fails :clash("a", 0)
+  expect archive.ask(20, 30).has_just([3], "b 20-30")
+  expect archive.ask(0, 30, "b").has_just([4], "b 10-30")
+}
+
+test "an entry that replaces both sides of a clash ends it" {
+  archive = archive_of(with_clash() + [entry_of("a", 0, 20, [1, 2])])
+  expect "{archive.ask(0, 30).interval.raw}" == "count=4 p50=2 p99=4 p99.9=4 max=4"
+}
+
+test "an entry clashes with one that ends before the span, or after it" {
+  archive = archive_of([entry_of("a", 0, 10, [1]), entry_of("a", 9, 19, [2])])
+  expect archive.ask(18, 19) fails :clash("a", 9)
+  expect archive.ask(9, 10) fails :clash("a", 0)
+  expect archive.ask(10, 18).has_just([], "")
+}
+
+test "a clash is reported before a sum that's too large, even in a later source" {
+  most = i128.max_value()
+  archive = archive_of([
+    with_totals("a", 0, 1, most, most),
+    entry_of("b", 1, 3, []),
+    entry_of("b", 2, 3, []),
+  ])
+
+  expect archive.ask(0, 3) fails :clash("b", 1)
+  expect "{Refusal.clash("b", 1)}" == "the entry of b that starts at 1 overlaps another"
+}
+
+test "the earliest and latest times can be asked about" {
+  latest = Int.max_value()
+  archive = archive_of([entry_of("a", 0, latest, [1]), entry_of("b", latest - 1, latest, [2])])
+  expect archive.ask(0, 1).has_just([], "b 0-1")
+  expect archive.ask(latest - 1, latest).has_just([1, 2], "")
+}
+
+test "a question that breaks an entry's rules is a panic in the caller" {
+  sim.allow_panics(1)
+  (start, end, source) = each((1, 1, "a"), (2, 1, "a"), (-1, 1, "a"), (0, 1, ""))
+  expect tasks.isolated(
+    () => Archive.new().ask(start, end, source).missing.size
+  ) fails tasks.StopReport { .. }
+}
