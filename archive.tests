@@ -1,9 +1,12 @@
+import random
 import sim
 import tasks
 import ./buckets { Delay }
+import ./histogram { Histogram }
 import ./latency { Memory, Recorder, Recording }
 import ./logs
 import ./model
+import ./plain_archive { Outcome, PlainAnswer, PlainEntry }
 import ./row { Count }
 import ./samples { gateways, interval_of }
 
@@ -170,4 +173,110 @@ test "a question that breaks an entry's rules is a panic in the caller" {
   expect tasks.isolated(
     () => Archive.new().ask(start, end, source).missing.size
   ) fails tasks.StopReport { .. }
+}
+
+const last_time = 14
+
+// There are so few times and delays that entries often touch, clash and replace each other.
+fn random_entries(edit rng: random.Rng) -> List<PlainEntry> {
+  longest = rng.between(1, 5)
+  List.filled_by(rng.below(12), _ => {
+    start = rng.below(10)
+    PlainEntry {
+      source: if rng.below(3) == 0 { "b" } else { "a" },
+      start,
+      end: start + rng.between(1, longest),
+      raw: List.filled_by(rng.below(3), _ => Delay(rng.below(2))).sorted(),
+      estimated: List.filled_by(rng.below(2), _ => Delay(rng.below(2))),
+    }
+  })
+}
+
+fn Archive.add_plain(edit self, plain: PlainEntry) {
+  interval = Interval {
+    raw: interval_of(plain.raw).raw,
+    estimated: interval_of(plain.estimated).raw,
+  }
+
+  for entry in logs.read(Entry(plain.source, plain.start, plain.end, interval).bytes()).entries {
+    @add(entry)
+  }
+}
+
+fn delays_in(histogram: Histogram) -> List<Delay> {
+  histogram.buckets().flat_map(((bucket, count)) => List.filled(Int(count), bucket.low))
+}
+
+fn Archive.outcome(self, start: Time, end: Time, source: Source?) -> Outcome {
+  answer = @ask(start, end, source) catch refusal {
+    :clash(name, at) = refusal else panic("there are only a few samples")
+    return :clash(name, at)
+  }
+
+  :answered(PlainAnswer {
+    raw: delays_in(answer.interval.raw),
+    estimated: delays_in(answer.interval.estimated),
+    missing: answer.missing.map(gap => (gap.source, gap.start, gap.end)),
+  })
+}
+
+test "every answer matches the plain archive's, in whatever order entries arrive" (seed: u32) {
+  var rng = random.new(seed), archive = Archive.new()
+  entries = random_entries(edit rng)
+  var arrivals = entries + entries.filter(entry => entry.end % 2 == 0)
+  rng.shuffle(edit arrivals)
+  for entry in arrivals { archive.add_plain(entry) }
+
+  sources: List<Source?> = [none, "a", "z"]
+  for source in sources {
+    for start in 0..last_time {
+      for end in start + 1..=last_time {
+        expect archive.outcome(start, end, source) == plain_archive.ask(entries, start, end, source)
+      }
+    }
+  }
+}
+
+test "two spans that meet add up to the whole, which is refused just if one of them is" (
+  seed: u32,
+) {
+  var rng = random.new(seed), archive = Archive.new()
+  for entry in random_entries(edit rng) { archive.add_plain(entry) }
+
+  whole = archive.outcome(0, last_time, none)
+  for middle in 1..last_time {
+    if archive.outcome(0, middle, none) is :answered(early)
+        and archive.outcome(middle, last_time, none) is :answered(late) {
+      expect whole is :answered(both)
+        and both.raw == (early.raw + late.raw).sorted()
+        and both.estimated == (early.estimated + late.estimated).sorted()
+    } else {
+      expect whole is :clash(_, _)
+    }
+  }
+}
+
+// Whatever the rule for replacing is, this is what it's for.
+test "each delay counts once, however often a logger is stopped before it confirms" (
+  rounds: List<(List<u8>, Bool)>,
+) with Recording = Memory {} {
+  recorder = Recorder.new()
+  writer = recorder.join(spacing: 100)
+  var collector = recorder.collector(), archive = Archive.new(), start = 0, recorded = List<Delay>()
+  for round, (delays, is_confirmed) in rounds {
+    recorded.append(delays.map(delay => Delay(delay)))
+    for delay in delays { writer.record(delay) }
+
+    held = collector.hold()
+    archive.add(Entry("a", start, round + 1, held.interval()))
+    if is_confirmed {
+      held.confirm()
+      start = round + 1
+    }
+
+    answer = archive.ask(0, round + 1)
+    hidden = recorded.flat_map(delay => model.hidden_samples(delay, 100))
+    expect model.counts_exactly(answer.interval.raw, recorded) and answer.missing.is_empty()
+    expect model.counts_exactly(answer.interval.estimated, hidden)
+  }
 }

@@ -1,0 +1,65 @@
+// A slow, plain archive, which keeps every sample of every entry in one list.
+
+import ./buckets { Delay }
+
+pub data PlainEntry { source: Text, start: Int, end: Int, raw: List<Delay>, estimated: List<Delay> }
+
+pub data PlainAnswer { raw: List<Delay>, estimated: List<Delay>, missing: List<(Text, Int, Int)> }
+
+pub type Outcome = answered(PlainAnswer) | clash(Text, Int)
+
+// The samples have to be sorted, and small enough to have a bucket each.
+pub fn ask(added: [PlainEntry], start: Int, end: Int, source: Text?) -> Outcome {
+  var distinct = List<PlainEntry>()
+  for entry in added { distinct.push_unique(entry) }
+  remaining = distinct.filter(entry => not distinct.any(other => replaces(other, entry)))
+
+  sources = if source is some(name) {
+    [name]
+  } else {
+    Set.of(added.map(entry => entry.source)).keys().sorted()
+  }
+
+  counted = remaining.filter(entry => sources.has(entry.source) and start < entry.end <= end)
+  clashing = counted.filter(entry => remaining.any(other => clashes(entry, other)))
+  if clashing.map(entry => (entry.source, entry.start)).min() is some((name, at)) {
+    return :clash(name, at)
+  }
+
+  :answered(PlainAnswer {
+    raw: counted.flat_map(entry => entry.raw).sorted(),
+    estimated: counted.flat_map(entry => entry.estimated).sorted(),
+    missing: sources.flat_map(name => uncovered(remaining, name, start, end)),
+  })
+}
+
+fn replaces(one: PlainEntry, other: PlainEntry) -> Bool {
+  one != other
+    and one.source == other.source
+    and one.start == other.start
+    and one.end >= other.end
+    and has_all(one.raw, other.raw)
+    and has_all(one.estimated, other.estimated)
+}
+
+fn has_all(samples: [Delay], wanted: [Delay]) -> Bool {
+  wanted.all(delay => samples.count(each => each == delay) >= wanted.count(each => each == delay))
+}
+
+fn clashes(one: PlainEntry, other: PlainEntry) -> Bool {
+  one != other and one.source == other.source and one.start < other.end and other.start < one.end
+}
+
+fn uncovered(entries: [PlainEntry], source: Text, start: Int, end: Int) -> List<(Text, Int, Int)> {
+  var found = List<(Text, Int, Int)>()
+  for time in start..end {
+    if entries.any(entry => entry.source == source and entry.start <= time < entry.end) { continue }
+    if edit found.last() is some(last) and last.2 == time {
+      last.2 += 1
+    } else {
+      found.push((source, time, time + 1))
+    }
+  }
+
+  found
+}
