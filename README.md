@@ -80,6 +80,88 @@ A stop can still lose or repeat an interval at these instants, and all is lost i
   passes just then, Stet lets the call run for about 1 ms more, which is far longer than returning
   takes. But the interval is lost if that runs out first, or if the stop comes from another thread.
 
+## Saving intervals, and asking about them later
+Percentiles can't be averaged, but saved intervals add up exactly. Each process appends entries to a
+log, and an archive merges any logs. You do the reading and writing of files, and neither reading a log
+nor an archive needs a recorder or a `with`. This is from demo/history.stet.
+
+```stet
+fn append(path: Path, bytes: [u8]) {
+  var log = io.open_appender(path)
+  log.add(bytes)
+  log.sync()
+}
+
+// Returns the next entry's start. If this fails or is stopped, call it again with the same start.
+fn log_interval(recorder: Recorder, source: Source, start: Time) -> Time {
+  var collector = recorder.collector()
+  held = collector.hold()
+  end = max(Clock.now().ms(), start + 1)
+  append("{folder}/{source}.log", Entry(source, start, end, held.interval()).bytes())
+  held.confirm()
+  end
+}
+
+fn report(start: Time, end: Time) {
+  var archive = Archive.new()
+  for name in io.list_names(folder) {
+    log = latency.read_log(io.read("{folder}/{name}"))
+    for entry in log.entries { archive.add(entry) }
+    for part in log.skipped {
+      Console.print("{name}: skipped {part.length} at {part.offset}")
+    }
+  }
+
+  answer = archive.ask(start, end)
+  Console.print("{answer.interval.raw}")
+  for gap in answer.missing {
+    Console.print("{gap.source}: missing {gap.start} to {gap.end}")
+  }
+}
+```
+
+| Call | What it does |
+|-|-|
+| `Entry(source, start, end, interval)` | Makes an entry. A source is 1 to 64 ASCII letters, digits, dots, dashes or underscores. Times are Ints from 0 up in any unit, with the start first. |
+| `entry.bytes()` | Returns what to append to a log. Logs can be joined end to end. |
+| `entry.source`, `.start`, `.end`, `.interval()` | Reads it back. |
+| `latency.read_log(bytes)` | Returns every whole entry in order as `.entries`, and the `offset` and `length` of each stretch in `.skipped`. |
+| `Archive.new()`, `archive.add(entry)` | Takes entries in any order, at any time, and any number of times. |
+| `archive.ask(start, end, source)` | Adds up the entries that end after `start`, and no later than `end`. With no source, it asks about all that the archive has. |
+| `answer.interval`, `.missing` | The sum, and the `source`, `start` and `end` of each stretch that a source's entries don't cover, by source and then by time. |
+
+An entry replaces another that has the same source and start, if it ends no earlier and has at least its
+count in every bucket, raw and estimated. Two that remain clash if they have the same source and their
+times overlap. `ask` fails with `:clash(source, start)` for the first clashing entry that its sum would
+include, or else with `:too_many_samples` if the sum would have 2^127 samples or more in all.
+
+**The logger** may be stopped before, during or after its write. It then tries again from the same start,
+and its new entry replaces whatever it wrote. For that, make it the recorder's only collector, and give
+it a clock that doesn't go back. A stop can still lose or repeat delays at these instants.
+- **From `confirm` until the caller has stored the new start.** The next entry then has the old start,
+  without the old delays. Usually the two clash, and questions about them are refused. But if it has at
+  least as many in every bucket, it replaces the first, whose delays are silently lost. Don't move the
+  start before `confirm` instead, since a stop in between would then have those delays counted twice.
+- **When the process ends,** it loses what it hasn't written, and in a power cut what it hasn't synced.
+  Start from the present after a restart, and never from an old start. That time then shows as missing.
+
+### The format
+An entry is these parts, in this order. A *number* has six bits in each byte, highest first, with 64
+added to every byte but the last. So 70 is the bytes 65 and 6.
+
+| Part | Bytes |
+|-|-|
+| Opening | 0xf8, and then 0x80 plus the version, which is 1 |
+| Source | Its length as a number, and then its ASCII |
+| Start and end | A number each |
+| Raw counts, and then estimates | Each goes through all 7,296 buckets in order. A used bucket is its count as a number. A whole run of empty ones is a 0, and then its length as a number. |
+| Checksum | The CRC-32C of all the above, in five bytes of seven bits, highest first |
+| Closing | 0xf9 |
+
+A delay `d` is in bucket `128 * s + (d >> s)`, where `s` is the number of bits that it has beyond eight.
+Only the opening and closing have bytes over 127, so a reader finds the next entry after any damage. Any
+one changed byte is detected. Other damage gets past the checksum about once in 2^32, and forgery can.
+
 ## What it costs
 bench/day.stet is a trading day, with three busy writers, 201 quiet ones, and four windows of 600
 intervals that are read every 10 ms. bench/main.stet has only three writers. Built in the same way,

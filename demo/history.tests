@@ -1,0 +1,36 @@
+import sim
+import system { FakeDisk, FakeLog, FakeStdout }
+
+with Console = FakeStdout.new(), Log = FakeLog.new()
+with Fs, Disk, FileInfo, FileControl = FakeDisk.new()
+
+test "the report has both gateways' delays, and says when each wasn't running" {
+  expect main() == 0
+  lines = Console.out.utf8_lossy().lines().map(line => Text(line))
+  expect lines[0] == "count=6000 p50=100 p99=50175 p99.9=50175 max=50175"
+  expect lines.any(line => line.starts_with("gw-1: missing"))
+  expect lines.any(line => line.starts_with("gw-2: missing"))
+}
+
+test "each delay is reported once, whichever of the logger's writes fail" {
+  io.make_folders(folder)
+  with latency.Recording = latency.Memory {} {
+    recorder = Recorder.new()
+    writer = recorder.join()
+    first = Clock.now().ms()
+    var start = first
+    simulate(
+      () => for delay in 1..=3 {
+        writer.record(delay)
+        _ = tasks.sleep(100ms)
+        start = log_interval(recorder, "a", start) catch _ { start }
+      }
+    )
+
+    _ = tasks.sleep(100ms)
+    report(first, log_interval(recorder, "a", start))
+  }
+
+  output = Console.out.utf8_lossy()
+  expect output.contains("count=3 p50=2 p99=3 p99.9=3 max=3") and not output.contains("missing")
+}
