@@ -148,6 +148,9 @@ internal fn Histogram.count_in(self, index: BucketIndex) -> Count {
 
 // Returns the first bucket from this one on that has samples, or `bucket_count` if there's none.
 internal fn Histogram.next_used(self, from: BucketIndex) -> Int {
+  claim from <= result <= bucket_count and every index in from..result { @count_in(index) == 0 }
+  claim result == bucket_count or @count_in(result) > 0
+
   var index = Int(from)
   while index / row_size < @rows.size {
     if @count_in(index) > 0 { return index }
@@ -164,6 +167,7 @@ internal fn Histogram.add_in(edit self, index: BucketIndex, count: Count) {
   }
 
   @reach(index / row_size)
+  prove @rows[index / row_size].total <= @total
   @rows[index / row_size].add_in(index % row_size, count)
   @total = plus(@total, count)
 }
@@ -242,4 +246,16 @@ proof fn empty_buckets_are_skipped(histogram: Histogram, start: Int, end: Int) {
   decreases end
 
   if start < end { empty_buckets_are_skipped(histogram, start, end - 1) }
+}
+
+internal proof fn counts_add_up(histogram: Histogram, index: BucketIndex, end: Int) {
+  require index < end <= bucket_count
+  require every each in index + 1..end { histogram.count_in(each) == 0 }
+  claim histogram.count_before(end) == histogram.count_before(index) + histogram.count_in(index)
+  claim histogram.count_before(end) <= histogram.total
+  decreases end
+
+  prove histogram.count_before(end) == histogram.count_before(end - 1) + histogram.count_in(end - 1)
+
+  if index + 1 < end { counts_add_up(histogram, index, end - 1) }
 }

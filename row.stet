@@ -72,6 +72,7 @@ pub fn Row.add_in(edit self, column: Column, count: Count) {
     @count_in(other) == (old self).count_in(other) + if other == column { count } else { 0 }
   }
 
+  prove @count_in(column) <= @total
   total = plus(@total, count)
   if total > Int.max_value() and @counts is :narrow(counts) {
     @counts = :wide(Box.of(widened(counts)))
