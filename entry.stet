@@ -5,9 +5,11 @@
 
 import crc
 import cursor { Cursor }
-import ./digits { Damaged, put_number, read_number }
+import ./digits { Damaged, is_seven_bit, number_bytes, put_number, read_number }
 import ./interval { Interval }
-import ./saved { Saved, read_interval, save }
+import ./saved {
+  Saved, have_same_counts, interval_bytes, read_interval, same_counts_same_bytes, save,
+}
 
 const version = 1
 const opening: [u8; 2] = [0xf8, 0x80 + version]
@@ -34,14 +36,22 @@ pub type Entry {
 
 pub fn Entry.new(take source: Source, start: Time, end: Time, interval: Interval) -> Entry {
   require start < end
+  claim result.source == old source and result.start == start and result.end == end
+  claim identical(result.saved.contents, interval)
 
   Entry { source, start, end, saved: save(interval) }
 }
 
-pub fn Entry.interval(self) -> Interval { @saved.interval() }
+pub fn Entry.interval(self) -> Interval {
+  claim have_same_counts(result, @saved.contents)
+
+  @saved.interval()
+}
 
 // Returns what to append to a log. The same contents always give the same bytes.
 pub fn Entry.bytes(self) -> List<u8> {
+  claim result == entry_bytes(self)
+
   var bytes = copy opening[..]
   put_number(edit bytes, @source.size)
   bytes.extend(@source.bytes)
@@ -55,6 +65,22 @@ pub fn Entry.bytes(self) -> List<u8> {
 
 // Returns the whole entry that these bytes start with, if there is one, and its size in bytes.
 internal fn first_entry(bytes: [u8]) -> (Entry, Size)? {
+  claim never panics
+  claim terminates
+
+  // It never takes in the start of another entry.
+  claim if result is some((_, size)) {
+    1 <= size <= bytes.size and every at in 1..size { bytes[at] != opening[0] }
+  }
+
+  claim every written: Entry {
+    if bytes.starts_with(entry_bytes(written)) {
+      result is some((entry, size))
+        and is_same(entry, written)
+        and size == entry_bytes(written).size
+    }
+  }
+
   if not bytes.starts_with(opening) { return none }
   last = opening.size + try bytes[opening.size..].find_where(byte => byte > 127)
   if bytes[last] != closing or last < opening.size + checksum_size { return none }
@@ -65,6 +91,10 @@ internal fn first_entry(bytes: [u8]) -> (Entry, Size)? {
 }
 
 fn read_contents(bytes: [u8]) -> Entry fails Damaged {
+  claim every written: Entry {
+    if bytes == contents_bytes(written) { succeeds and is_same(result, written) }
+  }
+
   var input = cursor.new(bytes)
   source = read_source(edit input)
   start = read_int(edit input)
@@ -75,17 +105,61 @@ fn read_contents(bytes: [u8]) -> Entry fails Damaged {
 }
 
 fn read_source(edit input: Cursor) -> Source fails Damaged {
+  claim every written: Source {
+    if (old input.rest).starts_with(source_bytes(written)) {
+      succeeds and result == written and old input.rest == source_bytes(written) + input.rest
+    }
+  }
+
   size = read_int(edit input)
   name = input.bytes(size) catch _ { fail Damaged {} }
   Source.of(name.utf8() else fail Damaged {}) else fail Damaged {}
 }
 
 fn read_int(edit input: Cursor) -> Time fails Damaged {
+  claim every written: Time {
+    if (old input.rest).starts_with(number_bytes(written)) {
+      succeeds and result == written and old input.rest == number_bytes(written) + input.rest
+    }
+  }
+
   Time.of(read_number(edit input)) else fail Damaged {}
 }
 
-// The CRC-32C, seven bits in a byte, highest first.
-fn checksum_of(bytes: [u8]) -> [u8; checksum_size] {
-  sum = crc.crc32c(0, bytes)
+fn checksum_of(bytes: [u8]) -> [u8; checksum_size] { in_seven_bits(crc.crc32c(0, bytes)) }
+
+fn in_seven_bits(sum: u32) -> [u8; checksum_size] {
   [u8(sum >> 28), u8((sum >> 21) & 127), u8((sum >> 14) & 127), u8((sum >> 7) & 127), u8(sum & 127)]
+}
+
+internal spec fn entry_bytes(entry: Entry) -> List<u8> {
+  claim result.size >= 1 and result[0] == opening[0]
+
+  checked = opening[..] + contents_bytes(entry)
+  checked + in_seven_bits(crc.crc32c_of(0, checked)) + [closing]
+}
+
+spec fn contents_bytes(entry: Entry) -> List<u8> {
+  claim is_seven_bit(result)
+
+  source_bytes(entry.source)
+    + number_bytes(entry.start)
+    + number_bytes(entry.end)
+    + interval_bytes(entry.saved.contents)
+}
+
+spec fn source_bytes(source: Source) -> List<u8> { number_bytes(source.size) + source.bytes }
+
+internal spec fn is_same(one: Entry, other: Entry) -> Bool {
+  one.source == other.source
+    and one.start == other.start
+    and one.end == other.end
+    and have_same_counts(one.saved.contents, other.saved.contents)
+}
+
+internal proof fn same_contents_same_bytes(one: Entry, other: Entry) {
+  require is_same(one, other)
+  claim entry_bytes(one) == entry_bytes(other)
+
+  same_counts_same_bytes(one.saved.contents, other.saved.contents)
 }

@@ -1,7 +1,7 @@
 import sim
 import tasks
 import ./buckets { Delay }
-import ./samples { have_same_counts, interval_of }
+import ./samples { have_same_buckets, interval_of }
 import ./stalls { Spacing }
 import ./window { Window }
 
@@ -54,7 +54,7 @@ test "the bytes don't depend on what a histogram once held" {
 test "the shortest and longest delays read back exactly, with all their estimates" {
   interval = interval_of([0, Int.max_value()], spacing: 1)
   back = read_back(Entry("a", 0, 10, interval)).interval()
-  expect have_same_counts(back, interval) and back.estimated.total == Int.max_value() - 1
+  expect have_same_buckets(back, interval) and back.estimated.total == Int.max_value() - 1
 }
 
 test "so do the longest source and the latest times" (delays: List<Delay>, spacing: Spacing?) {
@@ -62,7 +62,7 @@ test "so do the longest source and the latest times" (delays: List<Delay>, spaci
   interval = interval_of(delays, spacing)
   back = read_back(Entry(source, latest - 1, latest, interval))
   expect back.source == source and back.start == latest - 1 and back.end == latest
-  expect have_same_counts(back.interval(), interval)
+  expect have_same_buckets(back.interval(), interval)
 }
 
 fn panics(source: Text, start: Int, end: Int) -> Bool {

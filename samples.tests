@@ -13,7 +13,7 @@ pub fn interval_of(delays: [Delay], spacing: Spacing? = none) -> Interval {
   interval
 }
 
-pub fn have_same_counts(one: Interval, other: Interval) -> Bool {
+pub fn have_same_buckets(one: Interval, other: Interval) -> Bool {
   one.raw.buckets() == other.raw.buckets() and one.estimated.buckets() == other.estimated.buckets()
 }
 
