@@ -1,9 +1,11 @@
 // Keeps entries from any logs, and answers questions about spans of time.
 
 import sorted { SortedMap }
+import ./buckets { BucketIndex }
 import ./entry { Entry, Source, Time }
-import ./interval { Interval }
-import ./timeline { Kept, Span, Timeline }
+import ./interval { Interval, View }
+import ./row
+import ./timeline { Kept, Span, Timeline, is_in_order, overlap }
 
 pub type Archive { timelines: SortedMap<Source, Timeline> }
 
@@ -32,14 +34,16 @@ data Near { source: read Source, entries: List<read Kept> }
 pub fn Archive.new() -> Archive { Archive { timelines: SortedMap.new() } }
 
 // Entries may come in any order, and any number of times.
-pub fn Archive.add(edit self, entry: Entry) {
+pub fn Archive.add(edit self, entry: Entry) uses nothing {
   kept = Kept { span: Span { start: entry.start, end: entry.end }, saved: entry.saved }
   @timelines.get_or_insert(entry.source, Timeline.new()).add(kept)
 }
 
 // Adds up the entries that end after `start` and no later than `end`, of one source or all.
-pub fn Archive.ask(self, start: Time, end: Time, source: Source? = none) -> Answer fails Refusal {
+pub fn Archive.ask(self, start: Time, end: Time, source: Source? = none) -> Answer fails Refusal
+    uses nothing {
   require start < end
+  claim never panics except [row.plus]
 
   span = Span { start, end }
   var asked = List<Near>()
@@ -56,17 +60,37 @@ pub fn Archive.ask(self, start: Time, end: Time, source: Source? = none) -> Answ
 }
 
 fn answer_from(asked: [Near], span: Span) -> Answer fails Refusal {
+  proved require every near in asked { is_near(near.entries, span) }
+
+  // Nothing that's counted overlaps another entry of its source.
+  claim if succeeds { not has_clash(asked, span) }
+  claim if succeeds {
+    every view: View, index: BucketIndex {
+      result.interval.count_in(view, index)
+        == asked.sum(near => sum_in(near.entries, span, view, index))
+    }
+  }
+
+  claim fails
+    == (has_clash(asked, span) or asked.sum(near => samples_in(near.entries, span)) >= 1 << 127)
+  claim (fails :clash(_, _)) == has_clash(asked, span)
+
   // A clash in any source comes before a sum that's too large.
   for near in asked {
     if first_clash(near.entries, span) is some(start) { fail :clash(near.source, start) }
   }
 
   var answer = Answer {}
-  for near in asked {
-    for entry in near.entries {
-      if counts_in(entry, span) { add_to(edit answer.interval, entry.saved.interval()) }
+  for done, near in asked {
+    invariant samples_of(answer.interval)
+      == asked[..done].sum(each => samples_in(each.entries, span))
+    invariant samples_of(answer.interval) < 1 << 127
+    invariant every view: View, index: BucketIndex {
+      answer.interval.count_in(view, index)
+        == asked[..done].sum(each => sum_in(each.entries, span, view, index))
     }
 
+    add_up(edit answer.interval, near.entries, span)
     for gap in gaps(near.entries, span) {
       answer.missing.push(Missing { source: near.source, start: gap.start, end: gap.end })
     }
@@ -79,8 +103,25 @@ fn counts_in(entry: Kept, span: Span) -> Bool { span.start < entry.span.end <= s
 
 // Returns the start of the first entry that counts in the span and overlaps another.
 fn first_clash(entries: [read Kept], span: Span) -> Time? {
+  proved require is_in_order(entries)
+  claim (result is none) == every at in 0..entries.size { not clashes_in(entries, at, span) }
+  claim if result is some(start) {
+    (any at in 0..entries.size {
+      clashes_in(entries, at, span) and entries[at].span.start == start
+    })
+      and every at in 0..entries.size {
+        if clashes_in(entries, at, span) { start <= entries[at].span.start }
+      }
+  }
+
   var latest_end = 0
   for at, entry in entries {
+    invariant every each in 0..at {
+      entries[each].span.end <= latest_end and not clashes_in(entries, each, span)
+    }
+
+    invariant latest_end == 0 or any each in 0..at { entries[each].span.end == latest_end }
+
     overlaps = latest_end > entry.span.start
       or at + 1 < entries.size and entries[at + 1].span.start < entry.span.end
     if overlaps and counts_in(entry, span) { return entry.span.start }
@@ -90,25 +131,120 @@ fn first_clash(entries: [read Kept], span: Span) -> Time? {
   none
 }
 
+fn add_up(edit sum: Interval, entries: [read Kept], span: Span) fails Refusal {
+  proved require samples_of(sum) < 1 << 127
+  claim fails == (samples_of(old sum) + samples_in(entries, span) >= 1 << 127)
+  claim never fails :clash(_, _)
+  claim if succeeds {
+    samples_of(sum) == samples_of(old sum) + samples_in(entries, span)
+  }
+
+  claim if succeeds {
+    every view: View, index: BucketIndex {
+      sum.count_in(view, index)
+        == (old sum).count_in(view, index) + sum_in(entries, span, view, index)
+    }
+  }
+
+  for done, entry in entries {
+    invariant samples_of(sum) == samples_of(old sum) + samples_in(entries[..done], span)
+    invariant samples_of(sum) < 1 << 127
+    invariant every view: View, index: BucketIndex {
+      sum.count_in(view, index)
+        == (old sum).count_in(view, index) + sum_in(entries[..done], span, view, index)
+    }
+
+    if counts_in(entry, span) { add_to(edit sum, entry.saved.interval()) }
+  }
+}
+
 // The limit is on both views together, so that the corrected view of a sum can be worked out.
 fn add_to(edit sum: Interval, more: Interval) fails Refusal {
-  var total = i128(0)
-  for part in [sum.raw.total, sum.estimated.total, more.raw.total, more.estimated.total] {
-    total = total.checked_add(part) else fail :too_many_samples
-  }
+  raw = sum.raw.total.checked_add(more.raw.total) else fail :too_many_samples
+  estimated = sum.estimated.total.checked_add(more.estimated.total) else fail :too_many_samples
+  if raw.checked_add(estimated) is none { fail :too_many_samples }
 
   sum.raw.add(more.raw)
   sum.estimated.add(more.estimated)
 }
 
-// Returns the stretches of the span that no entry covers. Each entry starts before the span ends.
+// Returns the stretches of the span that no entry covers.
 fn gaps(entries: [read Kept], span: Span) -> List<Span> {
+  proved require is_near(entries, span)
+  claim every time: Time {
+    (any gap in result { gap.has(time) })
+      == (span.has(time) and every entry in entries { not entry.span.has(time) })
+  }
+
+  // They're in order, and no two could be joined.
+  claim every at in 1..result.size { result[at - 1].end < result[at].start }
+
   var found = List<Span>(), covered = span.start
-  for entry in entries {
+  for done, entry in entries {
+    invariant covered >= span.start and every each in 0..done { entries[each].span.end <= covered }
+    invariant every gap in found { gap.end < covered }
+    invariant every at in 1..found.size { found[at - 1].end < found[at].start }
+    invariant every time: Time {
+      (any gap in found { gap.has(time) })
+        == (span.start <= time < covered and every each in entries { not each.span.has(time) })
+    }
+
+    invariant every gap in found { gap.end < span.end }
+
     if covered < entry.span.start { found.push(Span { start: covered, end: entry.span.start }) }
     covered = max(covered, entry.span.end)
   }
 
   if covered < span.end { found.push(Span { start: covered, end: span.end }) }
   found
+}
+
+spec fn is_near(entries: [read Kept], span: Span) -> Bool {
+  is_in_order(entries) and every entry in entries { entry.span.start < span.end }
+}
+
+spec fn clashes_in(entries: [read Kept], at: Int, span: Span) -> Bool {
+  require 0 <= at < entries.size
+
+  span.start < entries[at].span.end <= span.end and any other in 0..entries.size {
+    other != at and overlap(entries[at].span, entries[other].span)
+  }
+}
+
+spec fn has_clash(asked: [Near], span: Span) -> Bool {
+  any near in asked {
+    any at in 0..near.entries.size { clashes_in(near.entries, at, span) }
+  }
+}
+
+spec fn sum_in(entries: [read Kept], span: Span, view: View, index: BucketIndex) -> Int {
+  entries.sum(entry => if span.start < entry.span.end <= span.end {
+    entry.saved.contents.count_in(view, index)
+  } else {
+    0
+  })
+}
+
+spec fn samples_in(entries: [read Kept], span: Span) -> Int {
+  claim result >= 0
+
+  entries.sum(entry => if span.start < entry.span.end <= span.end {
+    samples_of(entry.saved.contents)
+  } else {
+    0
+  })
+}
+
+spec fn samples_of(interval: Interval) -> Int { interval.raw.total + interval.estimated.total }
+
+pub proof fn spans_add_up(
+  entries: [read Kept],
+  early: Span,
+  late: Span,
+  view: View,
+  index: BucketIndex,
+) {
+  require early.end == late.start
+  claim sum_in(entries, early, view, index) + sum_in(entries, late, view, index)
+    == sum_in(entries, Span { start: early.start, end: late.end }, view, index)
 }

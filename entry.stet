@@ -34,7 +34,8 @@ pub type Entry {
   internal readonly saved: Saved,
 } where start < end
 
-pub fn Entry.new(take source: Source, start: Time, end: Time, interval: Interval) -> Entry {
+pub fn Entry.new(take source: Source, start: Time, end: Time, interval: Interval) -> Entry
+    uses nothing {
   require start < end
   claim result.source == old source and result.start == start and result.end == end
   claim identical(result.saved.contents, interval)
@@ -42,14 +43,14 @@ pub fn Entry.new(take source: Source, start: Time, end: Time, interval: Interval
   Entry { source, start, end, saved: save(interval) }
 }
 
-pub fn Entry.interval(self) -> Interval {
+pub fn Entry.interval(self) -> Interval uses nothing {
   claim have_same_counts(result, @saved.contents)
 
   @saved.interval()
 }
 
 // Returns what to append to a log. The same contents always give the same bytes.
-pub fn Entry.bytes(self) -> List<u8> {
+pub fn Entry.bytes(self) -> List<u8> uses nothing {
   claim result == entry_bytes(self)
 
   var bytes = copy opening[..]

@@ -92,6 +92,7 @@ fn read_histogram(edit input: Cursor) -> Histogram fails Damaged {
   claim every written: Histogram {
     if (old input.rest).starts_with(bytes_from(written, 0)) {
       succeeds
+        and result.total == written.total
         and (every index: BucketIndex { result.count_in(index) == written.count_in(index) })
         and old input.rest == bytes_from(written, 0) + input.rest
     }
@@ -233,10 +234,12 @@ spec fn is_at(rest: [u8], written: Histogram, index: Int, input: [u8]) -> Bool {
 }
 
 pub spec fn have_same_counts(one: Interval, other: Interval) -> Bool {
-  every index: BucketIndex {
-    one.raw.count_in(index) == other.raw.count_in(index)
-      and one.estimated.count_in(index) == other.estimated.count_in(index)
-  }
+  one.raw.total == other.raw.total
+    and one.estimated.total == other.estimated.total
+    and every index: BucketIndex {
+      one.raw.count_in(index) == other.raw.count_in(index)
+        and one.estimated.count_in(index) == other.estimated.count_in(index)
+    }
 }
 
 // So the bytes don't depend on how a histogram came by its counts.

@@ -1,7 +1,9 @@
 // The entries of one source that haven't been replaced.
 
 import sorted { SortedMap }
+import ./buckets { BucketIndex }
 import ./entry { Time }
+import ./interval { View }
 import ./saved { Saved }
 
 pub data Span { start: Time, end: Time } where start < end
@@ -11,10 +13,28 @@ pub data Kept { span: Span, saved: Saved }
 
 // Several entries have the same start only if they clash.
 pub type Timeline { by_start: SortedMap<Time, List<Kept>> = SortedMap.new(), longest: Time = 0 }
+  claim @by_start.is_valid()
+  claim every group in @by_start.entries() {
+    every entry in group.value {
+      entry.span.start == group.key and entry.span.end - entry.span.start <= @longest
+    }
+  }
 
-pub fn Timeline.new() -> Timeline { Timeline {} }
+pub fn Timeline.new() -> Timeline {
+  claim every start: Time { result.starting_at(start).is_empty() }
+
+  Timeline {}
+}
 
 pub fn Timeline.add(edit self, take entry: Kept) {
+  claim every start: Time {
+    if start == old entry.span.start {
+      has_taken_in(@starting_at(start), (old self).starting_at(start), old entry)
+    } else {
+      identical(@starting_at(start), (old self).starting_at(start))
+    }
+  }
+
   @longest = max(@longest, entry.span.end - entry.span.start)
   start = entry.span.start
   keep(edit @by_start.get_or_insert(start, []), entry)
@@ -23,6 +43,8 @@ pub fn Timeline.add(edit self, take entry: Kept) {
 // Whatever a replaced entry would replace, so does the one that replaced it. So dropping it changes
 // nothing for those that arrive later.
 fn keep(edit kept: List<Kept>, take entry: Kept) {
+  claim has_taken_in(kept, old kept, old entry)
+
   if kept.any(other => other.replaces(entry)) { return }
   kept.retain(other => not entry.replaces(other))
   kept.reserve_exact(1)  // There's seldom a second.
@@ -31,17 +53,119 @@ fn keep(edit kept: List<Kept>, take entry: Kept) {
 
 // Equal entries replace each other.
 fn Kept.replaces(self, other: Kept) -> Bool {
+  claim result == @has_all_of(other)
+
   @span.start == other.span.start and @span.end >= other.span.end and @saved.includes(other.saved)
 }
 
 // Returns, in order of their starts, the entries that overlap the span, those that overlap one that
 // ends in it, and perhaps some earlier ones.
 pub fn Timeline.near(self, span: Span) -> List<read Kept> {
+  claim is_in_order(result) and every entry in result { entry.span.start < span.end }
+  claim every group in @by_start.entries() {
+    every entry in group.value {
+      if @bears_on(entry, span) {
+        any each in result { identical(each, entry) }
+      }
+    }
+  }
+
   earliest = max(max(span.start - @longest, 0) - @longest, 0)
+  groups = @by_start.iter().at_least(earliest).less_than(span.end)
+  spec all = groups.entries()
+  spec var done = 0
+  prove every at in 0..all.size {
+    all[at].key < span.end and every entry in all[at].value { entry.span.start == all[at].key }
+  }
+
+  prove every later in 0..all.size {
+    every at in 0..later { all[at].key < all[later].key }
+  }
+
   var near = List<read Kept>()
-  for group in @by_start.iter().at_least(earliest).less_than(span.end) {
-    for entry in group.value { near.push(entry) }
+  for group in groups {
+    invariant 0 <= done <= all.size and identical(_rest.entries(), all[done..])
+    invariant is_in_order(near)
+    invariant every entry in near { done > 0 and entry.span.start <= all[done - 1].key }
+    invariant every at in 0..done {
+      every entry in all[at].value {
+        any each in near { identical(each, entry) }
+      }
+    }
+
+    spec before = near
+    for at, entry in group.value {
+      invariant near.size == before.size + at
+      invariant every k in 0..before.size { identical(near[k], before[k]) }
+      invariant every k in 0..at { identical(near[before.size + k], group.value[k]) }
+      invariant every k in before.size..near.size { near[k].span.start == group.key }
+
+      near.push(entry)
+    }
+
+    spec done += 1
   }
 
   near
+}
+
+pub spec fn Timeline.starting_at(self, start: Time) -> List<Kept> { @by_start.get(start) else [] }
+
+spec fn Timeline.bears_on(self, entry: Kept, span: Span) -> Bool {
+  overlap(entry.span, span) or any group in @by_start.entries() {
+    any other in group.value {
+      span.start < other.span.end <= span.end and overlap(entry.span, other.span)
+    }
+  }
+}
+
+pub spec fn Span.has(self, time: Time) -> Bool { @start <= time < @end }
+
+pub spec fn overlap(one: Span, other: Span) -> Bool {
+  one.start < other.end and other.start < one.end
+}
+
+pub spec fn is_in_order(entries: [read Kept]) -> Bool {
+  every later in 0..entries.size {
+    every at in 0..later { entries[at].span.start <= entries[later].span.start }
+  }
+}
+
+spec fn is_among(entry: Kept, entries: [Kept]) -> Bool {
+  any each in entries { identical(each, entry) }
+}
+
+spec fn Kept.has_all_of(self, other: Kept) -> Bool {
+  @span.start == other.span.start
+    and @span.end >= other.span.end
+    and every view: View, index: BucketIndex {
+      @saved.contents.count_in(view, index) >= other.saved.contents.count_in(view, index)
+    }
+}
+
+// Whether `kept` is what remains of `added` once those that are equal or replaced are left out.
+spec fn remains_of(kept: [Kept], added: [Kept]) -> Bool {
+  (every entry in kept { is_among(entry, added) })
+    and (every entry in added {
+      any each in kept { each.has_all_of(entry) }
+    })
+    and every at in 0..kept.size {
+      every other in 0..kept.size { at == other or not kept[at].has_all_of(kept[other]) }
+    }
+}
+
+pub spec fn has_taken_in(after: [Kept], before: [Kept], entry: Kept) -> Bool {
+  every added: List<Kept> {
+    if remains_of(before, added) { remains_of(after, added + [entry]) }
+  }
+}
+
+// What remains doesn't depend on the order in which entries were added, or how often.
+pub proof fn order_is_ignored(one: [Kept], added: [Kept], other: [Kept], reordered: [Kept]) {
+  require remains_of(one, added) and remains_of(other, reordered)
+  require every entry in added { is_among(entry, reordered) }
+  require every entry in reordered { is_among(entry, added) }
+  claim every entry in one {
+    any twin in other { twin.has_all_of(entry) and entry.has_all_of(twin) }
+  }
 }
