@@ -149,10 +149,6 @@ fn add_up(edit sum: Interval, entries: [read Kept], span: Span) fails Refusal {
   for done, entry in entries {
     invariant samples_of(sum) == samples_of(old sum) + samples_in(entries[..done], span)
     invariant samples_of(sum) < 1 << 127
-    invariant every view: View, index: BucketIndex {
-      sum.count_in(view, index)
-        == (old sum).count_in(view, index) + sum_in(entries[..done], span, view, index)
-    }
 
     if counts_in(entry, span) { add_to(edit sum, entry.saved.interval()) }
   }
@@ -180,16 +176,12 @@ fn gaps(entries: [read Kept], span: Span) -> List<Span> {
   claim every at in 1..result.size { result[at - 1].end < result[at].start }
 
   var found = List<Span>(), covered = span.start
-  for done, entry in entries {
-    invariant covered >= span.start and every each in 0..done { entries[each].span.end <= covered }
+  for entry in entries {
     invariant every gap in found { gap.end < covered }
-    invariant every at in 1..found.size { found[at - 1].end < found[at].start }
     invariant every time: Time {
       (any gap in found { gap.has(time) })
         == (span.start <= time < covered and every each in entries { not each.span.has(time) })
     }
-
-    invariant every gap in found { gap.end < span.end }
 
     if covered < entry.span.start { found.push(Span { start: covered, end: entry.span.start }) }
     covered = max(covered, entry.span.end)

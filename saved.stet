@@ -257,8 +257,5 @@ proof fn same_bytes_from(one: Histogram, other: Histogram, index: Int) {
   claim bytes_from(one, index) == bytes_from(other, index)
   decreases bucket_count - index
 
-  if index < bucket_count {
-    prove run_end(one, index) == run_end(other, index)
-    same_bytes_from(one, other, step_end(one, index))
-  }
+  if index < bucket_count { same_bytes_from(one, other, step_end(one, index)) }
 }

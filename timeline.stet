@@ -74,9 +74,6 @@ pub fn Timeline.near(self, span: Span) -> List<read Kept> {
   groups = @by_start.iter().at_least(earliest).less_than(span.end)
   spec all = groups.entries()
   spec var done = 0
-  prove every at in 0..all.size {
-    all[at].key < span.end and every entry in all[at].value { entry.span.start == all[at].key }
-  }
 
   prove every later in 0..all.size {
     every at in 0..later { all[at].key < all[later].key }
@@ -85,7 +82,6 @@ pub fn Timeline.near(self, span: Span) -> List<read Kept> {
   var near = List<read Kept>()
   for group in groups {
     invariant 0 <= done <= all.size and identical(_rest.entries(), all[done..])
-    invariant is_in_order(near)
     invariant every entry in near { done > 0 and entry.span.start <= all[done - 1].key }
     invariant every at in 0..done {
       every entry in all[at].value {
@@ -93,15 +89,7 @@ pub fn Timeline.near(self, span: Span) -> List<read Kept> {
       }
     }
 
-    spec before = near
-    for at, entry in group.value {
-      invariant near.size == before.size + at
-      invariant every k in 0..before.size { identical(near[k], before[k]) }
-      invariant every k in 0..at { identical(near[before.size + k], group.value[k]) }
-      invariant every k in before.size..near.size { near[k].span.start == group.key }
-
-      near.push(entry)
-    }
+    for entry in group.value { near.push(entry) }
 
     spec done += 1
   }
