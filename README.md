@@ -1,7 +1,8 @@
 # latency
 A Stet package that measures delays on many threads, and reports their percentiles without stopping
 those threads. Each thread records into its own histogram. A collector swaps that for an empty spare
-in a brief handshake, and then reads it while the thread carries on.
+in a brief handshake, and then reads it while the thread carries on. Intervals can be saved to logs,
+and merged across processes later.
 
 ## Using it
 Add it with `stet add PATH exchange/latency`, and put `may use tasks` below its entry in
@@ -205,6 +206,24 @@ they measured these on a shared 4-core AMD EPYC, where times vary by a tenth or 
   writers take turns at that, and three that do nothing else take 370 ns a delay. The next collection
   ends that, by giving the writer 175 KB of its own. The collector then keeps a spare of that size.
 
+bench/archive.stet has three sources that each log 28,800 entries, with 1,001 delays in each.
+
+| | Cost |
+|-|-|
+| One of those entries | 349 bytes, and about 2 us to save |
+| Reading the three logs into an archive, and asking about the whole day | 1.3 s |
+| Asking about a minute | 1 ms |
+| The whole process's peak memory, with the 30 MB of logs | 87 MB |
+
+- An empty entry takes 20 bytes, or more with a longer source or later times. A used bucket adds a byte
+  for each six bits of its count, and a run of empty ones 2 to 4 bytes.
+- An archive keeps counts as they were in the log, and about 130 bytes more for each entry. It drops
+  those that are replaced. `read_log` takes time in proportion to its bytes, whatever they are.
+- A question takes about 6 us for each of those entries that it sums. It also looks at the times of those
+  that start before the span by up to twice their source's longest entry, at about 20 ns each.
+- Adding an entry compares it with each that has the same source and start, and only those that clash
+  pile up there. 5,000 of them take 0.6 s in all, and twice as many take four times as long.
+
 ## What's proved
 **Each delay is in exactly one final interval.** This is proved in parts, each on the code that runs.
 Counts go from a writer's place (a slot for a histogram) to the recorder's ledger, and stay there until
@@ -241,7 +260,29 @@ contains their true percentile. `buckets()` lists each bucket that has samples, 
 sums of theirs. An interval is unpacked with the counts that it was packed with, and only samples that
 were added are subtracted.
 
+**Entries and logs.**
+- An entry's bytes depend only on its source, its times and its counts. They read back with just those,
+  whatever the counts are, with raw counts and estimates apart.
+- Reading any bytes ends without a panic. Each whole entry is returned, whatever is around it, and none
+  of its bytes is listed as skipped.
+
+These are only tested: that entries come in the log's order, that nothing else is returned, that all the
+rest is listed as skipped, and that a changed byte is detected.
+
+**The archive.** This is proved in parts too.
+- Of a source's entries, it keeps just those that no other replaces, and one of any that are equal.
+  Which those are doesn't depend on the order in which they arrive, or how often.
+- A question finds every kept entry that overlaps its span, or overlaps one that ends in it.
+- The sum has exactly the raw counts and the estimates of those found that end in the span. For the same
+  entries, two spans that meet add up to the whole.
+- It's refused for a clash just if one of those overlaps another, and otherwise just if the sum would
+  have 2^127 samples. A source's gaps are exactly the times that none covers, in order and unbroken.
+
+These are only tested: that an entry goes to its own source, that a question finds nothing else and
+nothing twice, that it names the right sources in the right order, and that adding up never overflows.
+
 **Recording isn't held up.**
+- Saving, reading and the archive use no port, so they take no lock.
 - `record` and `record_all` never allocate or free. The compiler checks this in the package's own demo
   and benchmarks. To have it checked in your program, put `claim never allocates` on a caller.
 - A collector only takes a lock that recording takes to find a histogram, swap it or let go of it. That
@@ -268,10 +309,13 @@ were added are subtracted.
   each. That they get one is only measured, since Stet promises it for at most 128.
 - Estimates, percentiles and windows are compared with plain lists of samples (model.tests), and with
   the package as it was before it was tuned (plain.tests). `record_all` is compared with `record`.
+- Every answer of small random archives is compared with a plain one's (plain_archive.tests). The logger
+  above runs on a disk that fails, and test/archived_day.sh checks bench/archive.stet's time and memory.
 - What a histogram prints is only tested. So is that a writer gets a full histogram at the next
   collection if it has outgrown its own, and never otherwise.
 - Collecting checks on every call that each listed place has a histogram. Adding up counts checks that
   there are fewer than 2^127 samples, and ends the process otherwise.
 - A negative delay, a spacing or window below 1, a percentile outside 0 to 100, or a recorder that's
   used under another `with` is a panic in the caller. So is confirming or dropping a held interval
-  there, and it then stays held.
+  there, and it then stays held. So is a source or a pair of times that breaks an entry's rules, in an
+  entry or a question.

@@ -229,6 +229,7 @@ spec fn samples_in(entries: [read Kept], span: Span) -> Int {
 
 spec fn samples_of(interval: Interval) -> Int { interval.raw.total + interval.estimated.total }
 
+// Two spans that meet count each entry between them just once, as the whole does.
 pub proof fn spans_add_up(
   entries: [read Kept],
   early: Span,
