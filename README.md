@@ -217,7 +217,7 @@ bench/archive.stet has three sources that each log 28,800 entries, with 1,001 de
 
 - An empty entry takes 20 bytes, or more with a longer source or later times. A used bucket adds a byte
   for each six bits of its count, and a run of empty ones 2 to 4 bytes.
-- An archive keeps counts as they were in the log, and about 130 bytes more for each entry. It drops
+- An archive keeps counts as they were in the log, and about 100 bytes more for each entry. It drops
   those that are replaced. `read_log` takes time in proportion to its bytes, whatever they are.
 - A question takes about 6 us for each of those entries that it sums. It also looks at the times of those
   that start before the span by up to twice their source's longest entry, at about 20 ns each.
@@ -276,7 +276,7 @@ rest is listed as skipped, and that a changed byte is detected.
 - The sum has exactly the raw counts and the estimates of those found that end in the span. For the same
   entries, two spans that meet add up to the whole.
 - It's refused for a clash just if one of those overlaps another, and otherwise just if the sum would
-  have 2^127 samples. A source's gaps are exactly the times that none covers, in order and unbroken.
+  have 2^127 samples or more. A source's gaps are just the times that none covers, in order and unbroken.
 
 These are only tested: that an entry goes to its own source, that a question finds nothing else and
 nothing twice, that it names the right sources in the right order, and that adding up never overflows.
