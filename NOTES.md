@@ -1,7 +1,11 @@
 # Notes
 
 ## Open questions about the spec
-There are none.
+- Should a roll-up merge across a gap or a clash? The ticket asks for as few entries as it can, but
+  that would hide the gap, or count a clash's delays twice, against rules 11 and 12. So it merges only
+  entries that meet and don't clash, and a step can keep several. A clash doesn't refuse the call.
+- Is an entry that's alone in its step "a merged entry"? It's taken as one, so if it has 2^127 samples
+  or more by itself, the roll-up is refused, as a question about it is.
 
 ## Rules that must always hold
 1. Every measurement ends up in exactly one final interval, with its estimates, even if its thread has
@@ -22,7 +26,10 @@ There are none.
 11. An archive counts each saved delay once. Its answers don't depend on the order in which entries
     arrive, or how often, and two spans that meet add up to the whole.
 12. Missing figures never pass for a quiet market. An answer lists all that a source doesn't cover, and
-    a question whose sum would include a clashing entry is refused.
+    a question whose sum would include a clashing entry is refused. Rolling up hides neither.
+13. In any span that starts and ends on multiples of the step, each source's rolled-up entries have
+    exactly the counts that its entries in the archive have.
+14. Rolling up leaves the archive as it was.
 
 ## Other rules
 - The handshake is a lock, so callers needn't trust the package. Recording isn't wait-free, since a
@@ -40,3 +47,5 @@ There are none.
 - A question's source and times follow an entry's rules, and anything else panics in the caller.
 - A clashing entry still covers its time, so it isn't missing from a question that's answered.
 - An entry that a later one replaces is dropped, so an answer can change when more logs arrive.
+- Rolled-up entries that have the same source and start, and so clash, are ordered by their ends, and
+  then by their counts' bytes. So the same entries give the same log, in whatever order they arrived.
