@@ -1,5 +1,7 @@
 // Keeps entries from any logs, and answers questions about spans of time.
 
+part rollup
+
 import sorted { SortedMap }
 import ./buckets { BucketIndex }
 import ./entry { Entry, Source, Time }
@@ -122,13 +124,19 @@ fn first_clash(entries: [read Kept], span: Span) -> Time? {
 
     invariant latest_end == 0 or any each in 0..at { entries[each].span.end == latest_end }
 
-    overlaps = latest_end > entry.span.start
-      or at + 1 < entries.size and entries[at + 1].span.start < entry.span.end
-    if overlaps and counts_in(entry, span) { return entry.span.start }
+    if is_clashing(entries, at, latest_end) and counts_in(entry, span) { return entry.span.start }
     latest_end = max(latest_end, entry.span.end)
   }
 
   none
+}
+
+// The entries are in order of their starts, and `latest_end` is the latest of those before `at`.
+fn is_clashing(entries: [read Kept], at: Size, latest_end: Time) -> Bool {
+  require at < entries.size
+
+  latest_end > entries[at].span.start
+    or at + 1 < entries.size and entries[at + 1].span.start < entries[at].span.end
 }
 
 fn add_up(edit sum: Interval, entries: [read Kept], span: Span) fails Refusal {

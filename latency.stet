@@ -36,6 +36,7 @@ pub type Archive = archive.Archive
 pub type Answer = archive.Answer
 pub type Missing = archive.Missing
 pub type Refusal = archive.Refusal
+pub type StepSize = archive.StepSize
 
 // Returns every whole entry in a log, in order, and each stretch of bytes that was skipped.
 pub fn read_log(bytes: [u8]) -> LogContents uses nothing { logs.read(bytes) }

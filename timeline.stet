@@ -97,6 +97,14 @@ pub fn Timeline.near(self, span: Span) -> List<read Kept> {
   near
 }
 
+// Returns every entry, in order of their starts. The order of those with the same start doesn't
+// depend on how they arrived.
+pub fn Timeline.all(self) -> List<read Kept> {
+  var all = @near(Span { start: 0, end: Int.max_value() })
+  all.sort_by(entry => (entry.span.start, entry.span.end, entry.saved.bytes[..]))
+  all
+}
+
 pub spec fn Timeline.starting_at(self, start: Time) -> List<Kept> { @by_start.get(start) else [] }
 
 spec fn Timeline.bears_on(self, entry: Kept, span: Span) -> Bool {
