@@ -10,10 +10,7 @@ pub type Outcome = answered(PlainAnswer) | clash(Text, Int)
 
 // The samples have to be sorted, and small enough to have a bucket each.
 pub fn ask(added: [PlainEntry], start: Int, end: Int, source: Text?) -> Outcome {
-  var distinct = List<PlainEntry>()
-  for entry in added { distinct.push_unique(entry) }
-  remaining = distinct.filter(entry => not distinct.any(other => replaces(other, entry)))
-
+  remaining = not_replaced(added)
   sources = if source is some(name) {
     [name]
   } else {
@@ -31,6 +28,44 @@ pub fn ask(added: [PlainEntry], start: Int, end: Int, source: Text?) -> Outcome 
     estimated: counted.flat_map(entry => entry.estimated).sorted(),
     missing: sources.flat_map(name => uncovered(remaining, name, start, end)),
   })
+}
+
+// Merges any two entries that it may, until there are none. The result is in no particular order.
+pub fn roll_up(added: [PlainEntry], step: Int) -> List<PlainEntry> {
+  var entries = not_replaced(added)
+  while mergeable_pair(entries, step) is some((early, late)) {
+    entries.retain(entry => entry != early and entry != late)
+    entries.push(PlainEntry {
+      source: early.source,
+      start: early.start,
+      end: late.end,
+      raw: (early.raw + late.raw).sorted(),
+      estimated: (early.estimated + late.estimated).sorted(),
+    })
+  }
+
+  entries
+}
+
+fn mergeable_pair(entries: [PlainEntry], step: Int) -> (PlainEntry, PlainEntry)? {
+  clear = entries.filter(entry => not entries.any(other => clashes(entry, other)))
+  for early in clear {
+    for late in clear {
+      if early.source == late.source
+          and early.end == late.start
+          and early.end.ceil_div(step) == late.end.ceil_div(step) {
+        return (early, late)
+      }
+    }
+  }
+
+  none
+}
+
+fn not_replaced(added: [PlainEntry]) -> List<PlainEntry> {
+  var distinct = List<PlainEntry>()
+  for entry in added { distinct.push_unique(entry) }
+  distinct.filter(entry => not distinct.any(other => replaces(other, entry)))
 }
 
 fn replaces(one: PlainEntry, other: PlainEntry) -> Bool {

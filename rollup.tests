@@ -1,5 +1,8 @@
+import random
 import sim
 import tasks
+import ./buckets { Delay }
+import ./plain_archive { PlainEntry }
 import ./row { Count }
 import ./samples { interval_of }
 import ./logs
@@ -147,4 +150,115 @@ test "an entry that was replaced is left out" {
   ])
 
   expect described(archive.roll_up(60)) == "a 0-30 [1, 2, 3]"
+}
+
+// Most entries start where the last one ended, as a logger's do. The rest leave gaps, clash or
+// replace another.
+fn random_logs(edit rng: random.Rng) -> List<PlainEntry> {
+  var entries = random_entries(edit rng).filter(_ => rng.below(6) == 0)
+  for source in ["a", "b"] {
+    var start = rng.below(3)
+    while start < last_time {
+      end = min(start + rng.between(1, 3), last_time)
+      raw = List.filled_by(rng.below(3), _ => Delay(rng.below(4))).sorted()
+      estimated = List.filled_by(rng.below(2), _ => Delay(rng.below(4)))
+      if rng.below(8) > 0 {
+        entries.push(PlainEntry { source, start, end, raw, estimated })
+      }
+
+      start = end
+    }
+  }
+
+  entries
+}
+
+fn shuffled_archive(entries: [PlainEntry], edit rng: random.Rng) -> Archive {
+  var arrivals = entries + entries.filter(_ => rng.below(2) == 0), archive = Archive.new()
+  rng.shuffle(edit arrivals)
+  for entry in arrivals { archive.add_plain(entry) }
+  archive
+}
+
+fn as_plain(entry: Entry) -> PlainEntry {
+  PlainEntry {
+    source: entry.source,
+    start: entry.start,
+    end: entry.end,
+    raw: delays_in(entry.interval().raw),
+    estimated: delays_in(entry.interval().estimated),
+  }
+}
+
+test "every roll-up matches the plain archive's, in whatever order entries arrive" (seed: u32) {
+  var rng = random.new(seed)
+  entries = random_logs(edit rng)
+  archive = shuffled_archive(entries, edit rng)
+  reordered = shuffled_archive(entries, edit rng)
+  for step in 1..=last_time {
+    rolled = archive.roll_up(step)
+    expected = plain_archive.roll_up(entries, step)
+    expect rolled.size == expected.size and expected.all(plain => rolled.map(as_plain).has(plain))
+    expect rolled.map(entry => (entry.source, entry.start, entry.end)).is_sorted()
+    expect bytes_of(reordered.roll_up(step)) == bytes_of(rolled)
+  }
+}
+
+// Whatever the rule for merging is, this is what makes it safe to delete the originals.
+test "whole steps get the same answers afterward, and any span has the same gaps" (seed: u32) {
+  var rng = random.new(seed)
+  archive = shuffled_archive(random_logs(edit rng), edit rng)
+  step = rng.between(1, 7)
+  rolled = loaded(archive.roll_up(step))
+  sources: List<Source?> = [none, "a", "b"]
+  for source in sources {
+    for start in 0..last_time {
+      for end in start + 1..last_time + step {
+        (before, after) = (archive.outcome(start, end, source), rolled.outcome(start, end, source))
+        if start % step == 0 and end % step == 0 { expect after == before }
+        if before is :answered(answer) {
+          expect after is :answered(coarse) and coarse.missing == answer.missing
+        } else {
+          expect after == before
+        }
+      }
+    }
+  }
+}
+
+test "rolling up again, to a multiple of the step, is the same as doing it once" (seed: u32) {
+  var rng = random.new(seed)
+  archive = shuffled_archive(random_logs(edit rng), edit rng)
+  step = rng.between(1, 5)
+  longer = step * rng.between(1, 3)
+  expect bytes_of(loaded(archive.roll_up(step)).roll_up(longer))
+    == bytes_of(archive.roll_up(longer))
+}
+
+test "originals that are loaded beside their roll-up are never counted twice" (seed: u32) {
+  var rng = random.new(seed)
+  entries = random_logs(edit rng)
+  archive = shuffled_archive(entries, edit rng)
+  step = rng.between(1, 7)
+  var both = loaded(archive.roll_up(step))
+  for entry in entries {
+    if rng.below(2) == 0 { both.add_plain(entry) }
+  }
+
+  for start in 0..last_time by step {
+    outcome = both.outcome(start, start + step, "b")
+    expect outcome is :clash(_, _) or outcome == archive.outcome(start, start + step, "b")
+  }
+}
+
+test "a question shorter than the step gets a whole merged entry, or nothing" {
+  rolled = loaded(loaded([entry_of("a", 0, 10, [1]), entry_of("a", 10, 60, [2])]).roll_up(60))
+  expect rolled.ask(0, 10).has_just([], "")
+  expect rolled.ask(59, 60).has_just([1, 2], "")
+}
+
+test "a logger's retry that arrives after the roll-up clashes with the merged entry" {
+  var rolled = loaded(loaded([entry_of("a", 0, 10, [1]), entry_of("a", 10, 20, [2])]).roll_up(60))
+  rolled.add(entry_of("a", 10, 30, [2, 3]))
+  expect rolled.ask(0, 60) fails :clash("a", 0)
 }
