@@ -1,4 +1,5 @@
-// Loads a day's logs from three sources, and checks the answers, the time and the memory.
+// Loads a day's logs from three sources and rolls them up, and checks the answers, the time and the
+// memory.
 
 import io
 import latency { Archive, Entry, Interval, Recorder }
@@ -51,6 +52,31 @@ fn sum_of(archive: Archive, start: Int, end: Int) -> Interval {
   answer.interval
 }
 
+fn check_day(archive: Archive) {
+  day = sum_of(archive, 0, seconds)
+  check("{day.raw}" == "count=86486400 p50=5023 p99=7967 p99.9=7999 max=200703", "the raw day")
+  check(
+    "{day.corrected()}" == "count=88128000 p50=5055 p99=100351 p99.9=190463 max=200703",
+    "the corrected day",
+  )
+}
+
+fn check_minutes(minutes: [Entry]) {
+  check(minutes.size == 1440, "an entry for each source's minute")
+  for minute in minutes {
+    counts = minute.interval()
+    check(counts.raw.total == 60_060 and counts.estimated.total == 1140, "a minute's samples")
+  }
+
+  log = minutes.flat_map(minute => minute.bytes())
+  Console.print("{log.size} bytes once it's rolled up")
+  check(log.size < 1_000_000, "the minutes to take under 1 MB")
+
+  var archive = Archive.new()
+  for entry in latency.read_log(log).entries { archive.add(entry) }
+  check_day(archive)
+}
+
 fn main() {
   interval = busy_second()
   logs = ["gw-1", "gw-2", "gw-3"].map(source => log_of(source, interval))
@@ -62,12 +88,7 @@ fn main() {
       for entry in latency.read_log(log).entries { archive.add(entry) }
     }
 
-    day = sum_of(archive, 0, seconds)
-    check("{day.raw}" == "count=86486400 p50=5023 p99=7967 p99.9=7999 max=200703", "the raw day")
-    check(
-      "{day.corrected()}" == "count=88128000 p50=5055 p99=100351 p99.9=190463 max=200703",
-      "the corrected day",
-    )
+    check_day(archive)
   })
 
   // Logs get shipped twice, and in any order.
@@ -82,6 +103,13 @@ fn main() {
       check(sum_of(archive, start, start + 60).raw.total == 180_180, "a minute's delays")
     }
   })
+
+  var minutes = List<Entry>()
+  within_ten_seconds("rolling up to the minute", () => {
+    minutes = archive.roll_up(60) catch refusal { panic("{refusal}") }
+  })
+
+  check_minutes(minutes)
 
   Console.print("{peak_kilobytes() / 1000} MB at the peak")
   check(peak_kilobytes() * 1024 < 300_000_000, "the process to stay under 300 MB")
