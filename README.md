@@ -2,7 +2,7 @@
 A Stet package that measures delays on many threads, and reports their percentiles without stopping
 those threads. Each thread records into its own histogram. A collector swaps that for an empty spare
 in a brief handshake, and then reads it while the thread carries on. Intervals can be saved to logs,
-and merged across processes later.
+merged across processes later, and rolled up when they're old.
 
 ## Using it
 Add it with `stet add PATH exchange/latency`, and put `may use tasks` below its entry in
@@ -146,6 +146,57 @@ it a clock that doesn't go back. A stop can still lose or repeat delays at these
 - **When the process ends,** it loses what it hasn't written, and in a power cut what it hasn't synced.
   Start from the present after a restart, and never from an old start. That time then shows as missing.
 
+### Rolling old logs up
+`archive.roll_up(step)` returns the archive's counts in fewer entries, by source in byte order and then
+by start, and leaves the archive as it was. You write those as a log, and then delete the originals.
+This is from demo/minutes.stet, whose times are in milliseconds.
+
+```stet
+// Nothing may still be writing to the day's logs.
+fn roll_up_day(day: Path, rolled: Path) {
+  claim before io.remove(_, _) { io.save_new returned _ }
+
+  var archive = Archive.new(), fully_read = List<Text>()
+  for name in io.list_names(day) {
+    log = latency.read_log(io.read("{day}/{name}"))
+    for entry in log.entries { archive.add(entry) }
+    if log.skipped.is_empty() {
+      fully_read.push(name)
+    } else {
+      Console.print("{name}: kept, since some of it was skipped")
+    }
+  }
+
+  // If some originals are gone already, saving over an earlier roll-up would lose them.
+  minutes = archive.roll_up(60_000)
+  io.save_new(rolled, minutes.flat_map(entry => entry.bytes()))
+  for name in fully_read { io.remove("{day}/{name}") }
+}
+```
+
+The step is an Int from 1 up, in the entries' unit. Steps are counted from time 0, and an entry belongs
+to the one that it ends in. So with a step of 60, the first has those that end at 1 to 60. A source's
+entries in a step become one, from their earliest start to their latest end, with the sum of their
+counts. No entry is split. There are two exceptions, so that bad figures never look like good ones.
+- **Nothing is merged across a gap,** so that time is still listed as missing.
+- **An entry that clashes comes back as it was,** so questions about it are still refused.
+
+The call fails with `:too_many_samples` if an entry that it would return has 2^127 samples or more in all.
+
+A question that starts and ends on multiples of the step gets the same answer as before. **A shorter
+question gets all of a merged entry, or none of it,** by where that ends. If 0 to 60 is now one entry,
+asking about 59 to 60 gives the whole minute. Asking about 0 to 59 gives no delays, and lists nothing as
+missing, so it looks like a quiet market. An entry doesn't say that it was rolled up, so it's up to you
+to ask about old days in whole steps.
+
+- Keep the rolled-up log apart from any originals that remain. In one archive they clash, unless the
+  original is replaced, and questions that would count them are refused.
+- Roll up only once all of the day's entries have arrived. If a log's last entry was never confirmed,
+  the logger's retry may be in the next day's log, so load that too. A retry that arrives later can
+  replace an original, but clashes with a merged entry that starts earlier.
+- What `read_log` skipped isn't in the roll-up, and it may be entries of a later version. So the example
+  keeps such a log, for you to look at. If it's stopped while it deletes, delete the rest by hand.
+
 ### The format
 An entry is these parts, in this order. A *number* has six bits in each byte, highest first, with 64
 added to every byte but the last. So 70 is the bytes 65 and 6.
@@ -213,6 +264,7 @@ bench/archive.stet has three sources that each log 28,800 entries, with 1,001 de
 | One of those entries | 349 bytes, and about 2 us to save |
 | Reading the three logs into an archive, and asking about the whole day | 1.3 s |
 | Asking about a minute | 1 ms |
+| Rolling the day up to 1,440 minutes, which take 866 KB | 0.5 s |
 | The whole process's peak memory, with the 30 MB of logs | 87 MB |
 
 - An empty entry takes 20 bytes, or more with a longer source or later times. A used bucket adds a byte
