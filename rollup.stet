@@ -8,22 +8,99 @@ pub type StepSize = Int where 1 <= it
 // Returns the entries by source and then by start, with those that end in the same step merged. It
 // never merges across a gap, or an entry that clashes, so later questions still find those.
 pub fn Archive.roll_up(self, step: StepSize) -> List<Entry> fails Refusal uses nothing {
+  claim never panics except [row.plus]
+
   var rolled = List<Entry>()
   for each in @timelines.iter() { rolled.append(merge_runs(each.key, each.value.all(), step)) }
   rolled
 }
 
 fn merge_runs(source: Source, entries: [read Kept], step: StepSize) -> List<Entry> fails Refusal {
+  proved require is_in_order(entries)
+  claim if succeeds {
+    every entry in result { entry.source == source }
+  }
+
+  claim if succeeds {
+    every span: Span, view: View, index: BucketIndex {
+      if is_whole_steps(span, step) {
+        rolled_in(result, span, view, index) == sum_in(entries, span, view, index)
+      }
+    }
+  }
+
+  // No gap is hidden, and none is made.
+  claim if succeeds {
+    every time: Time {
+      (any entry in result { entry.start <= time < entry.end })
+        == any entry in entries { entry.span.has(time) }
+    }
+  }
+
+  // Nor is a clash hidden.
+  claim if succeeds {
+    every at in 0..entries.size {
+      if overlaps_another(entries, at) {
+        any entry in result { is_unchanged(entry, entries[at]) }
+      }
+    }
+  }
+
+  // Every two neighbors that may be merged are.
+  claim if succeeds {
+    result.size == range_list(0, entries.size).count(at => not joins_next(entries, at, step))
+  }
+
+  claim never fails :clash(_, _)
+  claim if succeeds {
+    every entry in result { samples_of(entry.saved.contents) < 1 << 127 }
+  }
+
+  claim if fails {
+    any from in 0..entries.size {
+      any last in from..entries.size {
+        (every at in from..last { joins_next(entries, at, step) })
+          and entries[from..last + 1].sum(entry => samples_of(entry.saved.contents)) >= 1 << 127
+      }
+    }
+  }
+
   clashing = find_clashing(entries)
   var merged = List<Entry>(), first = 0
   for at, entry in entries {
+    invariant 0 <= first <= at and (first == at or at < entries.size)
+    invariant every each in first..at { joins_next(entries, each, step) }
+    invariant every each in merged {
+      each.source == source and samples_of(each.saved.contents) < 1 << 127
+    }
+
+    invariant every span: Span, view: View, index: BucketIndex {
+      if is_whole_steps(span, step) {
+        rolled_in(merged, span, view, index) == sum_in(entries[..first], span, view, index)
+      }
+    }
+
+    invariant every time: Time {
+      (any each in merged { each.start <= time < each.end })
+        == any each in entries[..first] { each.span.has(time) }
+    }
+
+    invariant every done in 0..first {
+      if overlaps_another(entries, done) {
+        any each in merged { is_unchanged(each, entries[done]) }
+      }
+    }
+
+    invariant merged.size == range_list(0, at).count(each => not joins_next(entries, each, step))
+
     is_joined = at + 1 < entries.size
       and not clashing[at]
       and not clashing[at + 1]
       and meet_in_step(entry.span, entries[at + 1].span, step)
+    prove is_joined == joins_next(entries, at, step)
     if is_joined { continue }
 
-    merged.push(merge(source, entries[first..at + 1]))
+    merged.push(merge(source, entries[first..at + 1], proof_only(step)))
     first = at + 1
   }
 
@@ -32,8 +109,19 @@ fn merge_runs(source: Source, entries: [read Kept], step: StepSize) -> List<Entr
 
 // Returns whether each entry overlaps another.
 fn find_clashing(entries: [read Kept]) -> List<Bool> {
+  proved require is_in_order(entries)
+  claim result.size == entries.size
+  claim every at in 0..entries.size { result[at] == overlaps_another(entries, at) }
+
   var clashing = List<Bool>(), latest_end = 0
   for at, entry in entries {
+    invariant clashing.size == at
+    invariant every each in 0..at {
+      entries[each].span.end <= latest_end and clashing[each] == overlaps_another(entries, each)
+    }
+
+    invariant latest_end == 0 or any each in 0..at { entries[each].span.end == latest_end }
+
     clashing.push(is_clashing(entries, at, latest_end))
     latest_end = max(latest_end, entry.span.end)
   }
@@ -42,13 +130,117 @@ fn find_clashing(entries: [read Kept]) -> List<Bool> {
 }
 
 fn meet_in_step(early: Span, late: Span, step: StepSize) -> Bool {
+  claim result == follows_in_step(early, late, step)
+
   early.end == late.start and (early.end - 1) / step == (late.end - 1) / step
 }
 
-// Each entry of the run starts where the one before it ends.
-fn merge(source: Source, run: [read Kept]) -> Entry fails Refusal {
+fn merge(source: Source, run: [read Kept], step: ProofOnly<StepSize>) -> Entry fails Refusal {
+  proved require is_run(run, step)
+  claim fails == (run.sum(entry => samples_of(entry.saved.contents)) >= 1 << 127)
+  claim never fails :clash(_, _)
+  claim if succeeds {
+    result.source == source and samples_of(result.saved.contents) < 1 << 127
+  }
+
+  claim if succeeds and run.size == 1 { is_unchanged(result, run[0]) }
+  claim if succeeds {
+    every time: Time {
+      (result.start <= time < result.end) == any entry in run { entry.span.has(time) }
+    }
+  }
+
+  claim if succeeds {
+    every asked: Span, view: View, index: BucketIndex {
+      if is_whole_steps(asked, step) {
+        rolled_in([result], asked, view, index) == sum_in(run, asked, view, index)
+      }
+    }
+  }
+
+  proof run_is_unbroken(run, step)
   span = Span { start: run[0].span.start, end: run[run.size - 1].span.end }
   var sum = Interval {}
   add_up(edit sum, run, span)
+  prove every asked: Span, view: View, index: BucketIndex {
+    if is_whole_steps(asked, step) {
+      sum_in(run, asked, view, index)
+        == if asked.start < span.end <= asked.end { sum_in(run, span, view, index) } else { 0 }
+    }
+  } by {
+    prove every entry in run {
+      (asked.start < entry.span.end <= asked.end) == (asked.start < span.end <= asked.end)
+    } by {
+      steps_count_whole(entry.span.end, span.end, asked, step)
+    }
+  }
+
   Entry(source, span.start, span.end, sum)
+}
+
+spec fn is_whole_steps(span: Span, step: StepSize) -> Bool {
+  span.start % step == 0 and span.end % step == 0
+}
+
+spec fn rolled_in(entries: [Entry], span: Span, view: View, index: BucketIndex) -> Int {
+  entries.sum(entry => if span.start < entry.end <= span.end {
+    entry.saved.contents.count_in(view, index)
+  } else {
+    0
+  })
+}
+
+spec fn is_unchanged(entry: Entry, kept: Kept) -> Bool {
+  entry.start == kept.span.start
+    and entry.end == kept.span.end
+    and every view: View, index: BucketIndex {
+      entry.saved.contents.count_in(view, index) == kept.saved.contents.count_in(view, index)
+    }
+}
+
+spec fn overlaps_another(entries: [read Kept], at: Int) -> Bool {
+  require 0 <= at < entries.size
+
+  any other in 0..entries.size {
+    other != at and overlap(entries[at].span, entries[other].span)
+  }
+}
+
+spec fn follows_in_step(early: Span, late: Span, step: StepSize) -> Bool {
+  early.end == late.start and early.end.ceil_div(step) == late.end.ceil_div(step)
+}
+
+spec fn joins_next(entries: [read Kept], at: Int, step: StepSize) -> Bool {
+  0 <= at < entries.size - 1
+    and not overlaps_another(entries, at)
+    and not overlaps_another(entries, at + 1)
+    and follows_in_step(entries[at].span, entries[at + 1].span, step)
+}
+
+spec fn is_run(run: [read Kept], step: StepSize) -> Bool {
+  run.size > 0 and every at in 1..run.size { follows_in_step(run[at - 1].span, run[at].span, step) }
+}
+
+proof fn run_is_unbroken(run: [read Kept], step: StepSize) {
+  require is_run(run, step)
+
+  spec start = run[0].span.start
+  spec end = run[run.size - 1].span.end
+  claim every entry in run {
+    start < entry.span.end <= end and entry.span.end.ceil_div(step) == end.ceil_div(step)
+  }
+
+  claim every time: Time {
+    (start <= time < end) == any entry in run { entry.span.has(time) }
+  }
+
+  decreases run.size
+
+  if run.size > 1 { run_is_unbroken(run[..run.size - 1], step) }
+}
+
+// A span of whole steps has all of a step's times, or none of them.
+proof fn steps_count_whole(one: Time, other: Time, span: Span, step: StepSize) {
+  require is_whole_steps(span, step), one.ceil_div(step) == other.ceil_div(step)
+  claim (span.start < one <= span.end) == (span.start < other <= span.end)
 }
