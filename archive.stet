@@ -10,6 +10,7 @@ import ./row
 import ./timeline { Kept, Span, Timeline, is_in_order, overlap }
 
 pub type Archive { timelines: SortedMap<Source, Timeline> }
+  claim @timelines.is_valid()
 
 // `missing` is ordered by source, and then by time.
 pub data Answer { interval: Interval = Interval {}, missing: List<Missing> = [] }

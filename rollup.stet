@@ -9,9 +9,45 @@ pub type StepSize = Int where 1 <= it
 // never merges across a gap, or an entry that clashes, so later questions still find those.
 pub fn Archive.roll_up(self, step: StepSize) -> List<Entry> fails Refusal uses nothing {
   claim never panics except [row.plus]
+  claim never fails :clash(_, _)
+  claim if succeeds {
+    every source: Source, span: Span, view: View, index: BucketIndex {
+      if is_whole_steps(span, step) {
+        rolled_in(result, source, span, view, index)
+          == kept_in(@timelines.entries(), source, span, view, index)
+      }
+    }
+  }
 
+  spec timelines = @timelines.entries()
+  spec var done = 0
   var rolled = List<Entry>()
-  for each in @timelines.iter() { rolled.append(merge_runs(each.key, each.value.all(), step)) }
+  for timeline in @timelines.iter() {
+    invariant 0 <= done <= timelines.size and identical(_rest.entries(), timelines[done..])
+    invariant every source: Source, span: Span, view: View, index: BucketIndex {
+      if is_whole_steps(span, step) {
+        rolled_in(rolled, source, span, view, index)
+          == kept_in(timelines[..done], source, span, view, index)
+      }
+    }
+
+    entries = timeline.value.all()
+    merged = merge_runs(timeline.key, entries, step)
+    prove every source: Source, span: Span, view: View, index: BucketIndex {
+      if is_whole_steps(span, step) {
+        rolled_in(merged, source, span, view, index)
+          == if timeline.key == source { timeline.value.count_in(span, view, index) } else { 0 }
+      }
+    } by {
+      prove sum_in(entries, span, view, index) == timeline.value.count_in(span, view, index)
+      cases timeline.key == source
+    }
+
+    rolled.append(merged)
+    spec done += 1
+  }
+
+  prove identical(timelines[..done], timelines)
   rolled
 }
 
@@ -24,7 +60,7 @@ fn merge_runs(source: Source, entries: [read Kept], step: StepSize) -> List<Entr
   claim if succeeds {
     every span: Span, view: View, index: BucketIndex {
       if is_whole_steps(span, step) {
-        rolled_in(result, span, view, index) == sum_in(entries, span, view, index)
+        rolled_in(result, source, span, view, index) == sum_in(entries, span, view, index)
       }
     }
   }
@@ -76,7 +112,7 @@ fn merge_runs(source: Source, entries: [read Kept], step: StepSize) -> List<Entr
 
     invariant every span: Span, view: View, index: BucketIndex {
       if is_whole_steps(span, step) {
-        rolled_in(merged, span, view, index) == sum_in(entries[..first], span, view, index)
+        rolled_in(merged, source, span, view, index) == sum_in(entries[..first], span, view, index)
       }
     }
 
@@ -153,7 +189,7 @@ fn merge(source: Source, run: [read Kept], step: ProofOnly<StepSize>) -> Entry f
   claim if succeeds {
     every asked: Span, view: View, index: BucketIndex {
       if is_whole_steps(asked, step) {
-        rolled_in([result], asked, view, index) == sum_in(run, asked, view, index)
+        rolled_in([result], source, asked, view, index) == sum_in(run, asked, view, index)
       }
     }
   }
@@ -182,12 +218,28 @@ spec fn is_whole_steps(span: Span, step: StepSize) -> Bool {
   span.start % step == 0 and span.end % step == 0
 }
 
-spec fn rolled_in(entries: [Entry], span: Span, view: View, index: BucketIndex) -> Int {
-  entries.sum(entry => if span.start < entry.end <= span.end {
+spec fn rolled_in(
+  entries: [Entry],
+  source: Source,
+  span: Span,
+  view: View,
+  index: BucketIndex,
+) -> Int {
+  entries.sum(entry => if entry.source == source and span.start < entry.end <= span.end {
     entry.saved.contents.count_in(view, index)
   } else {
     0
   })
+}
+
+spec fn kept_in(
+  timelines: [sorted.Entry<Source, Timeline>],
+  source: Source,
+  span: Span,
+  view: View,
+  index: BucketIndex,
+) -> Int {
+  timelines.sum(each => if each.key == source { each.value.count_in(span, view, index) } else { 0 })
 }
 
 spec fn is_unchanged(entry: Entry, kept: Kept) -> Bool {

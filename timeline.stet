@@ -100,9 +100,46 @@ pub fn Timeline.near(self, span: Span) -> List<read Kept> {
 // Returns every entry, in order of their starts. The order of those with the same start doesn't
 // depend on how they arrived.
 pub fn Timeline.all(self) -> List<read Kept> {
-  var all = @near(Span { start: 0, end: Int.max_value() })
+  claim is_in_order(result)
+  claim every span: Span, view: View, index: BucketIndex {
+    result.sum(entry => entry.count_in(span, view, index)) == @count_in(span, view, index)
+  }
+
+  spec groups = @by_start.entries()
+  spec var done = 0
+  var all = List<read Kept>()
+  for group in @by_start.iter() {
+    invariant 0 <= done <= groups.size and identical(_rest.entries(), groups[done..])
+    invariant every span: Span, view: View, index: BucketIndex {
+      all.sum(entry => entry.count_in(span, view, index))
+        == groups[..done].sum(each => each.value.sum(entry => entry.count_in(span, view, index)))
+    }
+
+    spec before = all
+    for at, entry in group.value {
+      invariant every span: Span, view: View, index: BucketIndex {
+        all.sum(each => each.count_in(span, view, index))
+          == before.sum(each => each.count_in(span, view, index))
+            + group.value[..at].sum(each => each.count_in(span, view, index))
+      }
+
+      all.push(entry)
+    }
+
+    spec done += 1
+  }
+
   all.sort_by(entry => (entry.span.start, entry.span.end, entry.saved.bytes[..]))
   all
+}
+
+// The samples in a bucket, of all the entries that end in the span.
+pub spec fn Timeline.count_in(self, span: Span, view: View, index: BucketIndex) -> Int {
+  @by_start.entries().sum(group => group.value.sum(entry => entry.count_in(span, view, index)))
+}
+
+spec fn Kept.count_in(self, span: Span, view: View, index: BucketIndex) -> Int {
+  if span.start < @span.end <= span.end { @saved.contents.count_in(view, index) } else { 0 }
 }
 
 pub spec fn Timeline.starting_at(self, start: Time) -> List<Kept> { @by_start.get(start) else [] }
