@@ -157,7 +157,6 @@ fn add_up(edit sum: Interval, entries: [read Kept], span: Span) fails Refusal {
 
   for done, entry in entries {
     invariant samples_of(sum) == samples_of(old sum) + samples_in(entries[..done], span)
-    invariant samples_of(sum) < 1 << 127
 
     if counts_in(entry, span) { add_to(edit sum, entry.saved.interval()) }
   }

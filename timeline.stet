@@ -81,6 +81,7 @@ pub fn Timeline.near(self, span: Span) -> List<read Kept> {
 
   var near = List<read Kept>()
   for group in groups {
+    // `done` counts the groups that the loop has been through.
     invariant 0 <= done <= all.size and identical(_rest.entries(), all[done..])
     invariant every entry in near { done > 0 and entry.span.start <= all[done - 1].key }
     invariant every at in 0..done {
