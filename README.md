@@ -130,6 +130,7 @@ fn report(start: Time, end: Time) {
 | `Archive.new()`, `archive.add(entry)` | Takes entries in any order, at any time, and any number of times. |
 | `archive.ask(start, end, source)` | Adds up the entries that end after `start`, and no later than `end`. With no source, it asks about all that the archive has. |
 | `answer.interval`, `.missing` | The sum, and the `source`, `start` and `end` of each stretch that a source's entries don't cover, by source and then by time. |
+| `archive.roll_up(step)` | Returns the archive's counts in fewer entries, as described below. |
 
 An entry replaces another that has the same source and start, if it ends no earlier and has at least its
 count in every bucket, raw and estimated. Two that remain clash if they have the same source and their
@@ -271,6 +272,7 @@ bench/archive.stet has three sources that each log 28,800 entries, with 1,001 de
   for each six bits of its count, and a run of empty ones 2 to 4 bytes.
 - An archive keeps counts as they were in the log, and about 100 bytes more for each entry. It drops
   those that are replaced. `read_log` takes time in proportion to its bytes, whatever they are.
+- A roll-up goes through each entry's counts once, and holds all the entries that it returns in memory.
 - A question takes about 6 us for each of those entries that it sums. It also looks at the times of those
   that start before the span by up to twice their source's longest entry, at about 20 ns each.
 - Adding an entry compares it with each that has the same source and start, and only those that clash
@@ -333,6 +335,16 @@ rest is listed as skipped, and that a changed byte is detected.
 These are only tested: that an entry goes to its own source, that a question finds nothing else and
 nothing twice, that it names the right sources in the right order, and that adding up never overflows.
 
+**Rolling up.** In any span of whole steps, each source's returned entries have exactly the raw counts
+and the estimates of its entries in the archive. The call can't change the archive, and a clash never
+refuses it. The rest is proved of merging one source's list of entries.
+- The returned entries cover just the times that those did, and each that clashes comes back unchanged.
+- There's one fewer for each two neighbors that meet, end in the same step and don't clash.
+- None has 2^127 samples or more, and it's refused only if one would.
+
+These are only tested: that the list has each of the source's entries once, even an empty one, that
+entries are returned in order, that merging makes no new clash, and that adding up never overflows.
+
 **Recording isn't held up.**
 - Saving, reading and the archive use no port, so they take no lock.
 - `record` and `record_all` never allocate or free. The compiler checks this in the package's own demo
@@ -363,11 +375,13 @@ nothing twice, that it names the right sources in the right order, and that addi
   the package as it was before it was tuned (plain.tests). `record_all` is compared with `record`.
 - Every answer of small random archives is compared with a plain one's (plain_archive.tests). The logger
   above runs on a disk that fails, and test/archived_day.sh checks bench/archive.stet's time and memory.
+- Roll-ups of small random logs are compared with a plain archive's, and their answers with the
+  originals'. The example of a roll-up runs on a disk that fails, and the script above times a full day's.
 - What a histogram prints is only tested. So is that a writer gets a full histogram at the next
   collection if it has outgrown its own, and never otherwise.
 - Collecting checks on every call that each listed place has a histogram. Adding up counts checks that
   there are fewer than 2^127 samples, and ends the process otherwise.
-- A negative delay, a spacing or window below 1, a percentile outside 0 to 100, or a recorder that's
+- A negative delay, a spacing, window or step below 1, a percentile outside 0 to 100, or a recorder that's
   used under another `with` is a panic in the caller. So is confirming or dropping a held interval
   there, and it then stays held. So is a source or a pair of times that breaks an entry's rules, in an
   entry or a question.
