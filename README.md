@@ -279,26 +279,28 @@ bench/archive.stet has three sources that each log 28,800 entries, with 1,001 de
   pile up there. 5,000 of them take 0.6 s in all, and twice as many take four times as long.
 
 ## What's proved
-**Each delay is in exactly one final interval.** This is proved in parts, each on the code that runs.
-Counts go from a writer's place (a slot for a histogram) to the recorder's ledger, and stay there until
+Each proof is about the code that runs. Where a rule is proved in parts, each step is proved by itself,
+and it's only tested that the steps are joined up rightly.
+
+**Each delay is in exactly one final interval.** This is proved in parts. A writer's histogram is kept in
+a slot, called its *place*. Collecting moves its counts to the recorder's *ledger*, where they stay until
 their interval is confirmed.
-- `record` and `record_all` have their delays accepted by exactly one histogram: the writer's own, or
-  the recorder's overflow if the writer's has no room for them. A batch is accepted whole or refused
-  whole, and the overflow refuses nothing.
-- In whatever order threads take the locks, and after any step at which a collector may stop, what a
-  place has accepted is in one confirmed interval, or else is still in the place or the ledger, once.
+- `record` and `record_all` count their delays in exactly one histogram. That's the writer's own, or if
+  it has no room, the one that the recorder's writers share, which refuses nothing. A batch isn't split.
+- A delay that a place has counted is in one confirmed interval, or else is still in the place or the
+  ledger, once. That holds in whatever order threads run, and wherever a collector stops.
 - Holding takes all of a recorder's counts in the ledger that aren't held already. Giving back returns
   them all, and neither that nor confirming touches another held interval.
-- `collect` and `hold` first visit every place that the recorder lists, and its overflow. They swap in
-  only empty spares, and have a place let go of its counts only once the ledger has them. They return
-  just what the ledger set aside, and `collect` confirms it.
-- `join` returns a place that's listed, and places stay listed. A vacant place stops being vacant when
-  it's given to a writer, and keeps its counts.
+- `collect` and `hold` first visit every place that the recorder lists, and the shared histogram. They
+  swap in only empty spares, and a place keeps its counts until the ledger has them. They return just
+  what they hold, and `collect` confirms it.
+- `join` gives a writer a place that the recorder lists, and places stay listed. A place that one writer
+  has left goes to just one other, and keeps its counts.
 
-No proof joins those parts into one about a whole program. They take the runtime's locks on trust, and
-that it never stops a step halfway. These are only tested: that a stopped holder's interval is given
-back, that `collect` leaves nothing to be stopped after it confirms, that `Roster` passes each call on,
-that dropping a writer frees its place, and that two recorders are never taken for the same one.
+The proofs trust Stet's locks, and that it never stops a step halfway. These are only tested: that an
+interval is given back when it's dropped or its holder is stopped, that `collect` can't be stopped after
+it confirms (but for the instant named above), that dropping a writer frees its place, and that two
+recorders are never taken for the same one.
 
 **Percentiles.** If a histogram has counted some delays, the bucket that it reports for a percentile
 contains their true percentile. `buckets()` lists each bucket that has samples, in order, with its count.
@@ -311,8 +313,7 @@ contains their true percentile. `buckets()` lists each bucket that has samples, 
   estimates.
 
 **Windows.** A push keeps exactly the latest intervals, in their order, and the window's counts are the
-sums of theirs. An interval is unpacked with the counts that it was packed with, and only samples that
-were added are subtracted.
+sums of theirs.
 
 **Entries and logs.**
 - An entry's bytes depend only on its source, its times and its counts. They read back with just those,
@@ -320,43 +321,50 @@ were added are subtracted.
 - Reading any bytes ends without a panic. Each whole entry is returned, whatever is around it, and none
   of its bytes is listed as skipped.
 
-These are only tested: that entries come in the log's order, that nothing else is returned, that all the
-rest is listed as skipped, and that a changed byte is detected.
+These are only tested: that the bytes follow the format above, that `read_log` gives the proved reader
+the whole log, that entries come in the log's order, that nothing else is returned, that all the rest is
+listed as skipped, and that a changed byte is detected.
 
-**The archive.** This is proved in parts too.
-- Of a source's entries, it keeps just those that no other replaces, and one of any that are equal.
+**The archive.** This is proved in parts, and nothing is proved of what `add` keeps or `ask` returns as a
+whole. These are the steps that they use.
+- Keeping a source's entries keeps just those that no other replaces, and one of any that are equal.
   Which those are doesn't depend on the order in which they arrive, or how often.
-- A question finds every kept entry that overlaps its span, or overlaps one that ends in it.
-- The sum has exactly the raw counts and the estimates of those found that end in the span. For the same
-  entries, two spans that meet add up to the whole.
-- It's refused for a clash just if one of those overlaps another, and otherwise just if the sum would
-  have 2^127 samples or more. A source's gaps are just the times that none covers, in order and unbroken.
+- Searching a source's entries finds each that overlaps the span, or overlaps one that ends in it.
+- Adding up gives exactly the raw counts and the estimates of the entries found that end in the span.
+  For the same entries, two spans that meet add up to the whole.
+- Adding up is refused if one of those entries clashes, or else if the sum would have 2^127 samples or
+  more. It's never refused otherwise.
+- Looking for gaps gives just the times that none of the entries found covers, in order and unbroken.
 
-These are only tested: that an entry goes to its own source, that a question finds nothing else and
-nothing twice, that it names the right sources in the right order, and that adding up never overflows.
+So these are only tested: that `add` passes every entry to its own source, that `ask` uses the span and
+the sources that you gave, that it finds no entry twice, that `missing` lists the gaps that were found,
+in order of source, and that a refusal names the right entry.
 
 **Rolling up.** In any span of whole steps, each source's returned entries have exactly the raw counts
 and the estimates of its entries in the archive. The call can't change the archive, and a clash never
-refuses it. The rest is proved of merging one source's list of entries.
-- The returned entries cover just the times that those did, and each that clashes comes back unchanged.
-- There's one fewer for each two neighbors that meet, end in the same step and don't clash.
-- None has 2^127 samples or more, and it's refused only if one would.
+refuses it. The rest is proved in parts, of the code that merges one source's entries.
+- No gap is hidden or made, and each entry that clashes comes back unchanged.
+- The number of entries falls by one for each two that meet, end in the same step and don't clash.
+- No entry that's returned has 2^127 samples or more, and merging is refused only if one would.
 
-These are only tested: that the list has each of the source's entries once, even an empty one, that
-entries are returned in order, that merging makes no new clash, and that adding up never overflows.
+These are only tested: that `roll_up` gives that code your step and each entry once, even an empty one,
+that it returns what was merged, in order, and refuses nothing else, and that merging makes no new clash.
 
 **Recording isn't held up.**
-- Saving, reading and the archive use no port, so they take no lock.
+- Saving, reading and the archive take none of the package's locks.
 - `record` and `record_all` never allocate or free. The compiler checks this in the package's own demo
   and benchmarks. To have it checked in your program, put `claim never allocates` on a caller.
-- A collector only takes a lock that recording takes to find a histogram, swap it or let go of it. That
-  code doesn't know a histogram's type, so the compiler refuses any edit that has it read, compare or
-  copy one. It also checks that no lock is held in between, or while an interval is held. That leaves
-  out the copy of the spare that Stet makes in a unit of work. A swap allocates one small cell, and no
-  claim or test limits how long it takes, or how long writers that share a lock wait for each other.
-- Counting and swapping never panic under the lock, except that a count could overflow. That takes
-  2^64 delays in one interval, or 2^63 swaps. The estimates of a stall that a writer's small histogram
-  accepts always fit it.
+- A collector only takes a lock that recording takes to find a histogram, swap it or let go of it. The
+  compiler refuses any edit that has it read, compare or copy one there. It also checks that no lock is
+  held in between, or while an interval is held.
+- A panic under that lock would end the process. Counting in a writer's 20 KB histogram never panics,
+  and swapping doesn't before 2^63 swaps. A 175 KB one should only panic after 2^64 delays in one
+  interval, but that isn't proved.
+
+A writer can still wait while a swap allocates its one small cell, while Stet copies the spare in a unit
+of work, or for another writer that shares its lock. No claim or test limits how long those take.
+
+**Overflow.** It's only tested that a question or a roll-up is refused before its sum can overflow.
 
 ## What's tested or checked
 - Threads join, record and leave while two collectors run, both in simulated orders and on real threads
