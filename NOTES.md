@@ -1,11 +1,7 @@
 # Notes
 
 ## Open questions about the spec
-- Should a roll-up merge across a gap or a clash? The ticket asks for as few entries as it can, but
-  that would hide the gap, or count a clash's delays twice, against rules 11 and 12. So it merges only
-  entries that meet and don't clash, and a step can keep several. A clash doesn't refuse the call.
-- Is an entry that's alone in its step "a merged entry"? It's taken as one, so if it has 2^127 samples
-  or more by itself, the roll-up is refused, as a question about it is.
+None.
 
 ## Rules that must always hold
 1. Every measurement ends up in exactly one final interval, with its estimates, even if its thread has
@@ -49,3 +45,5 @@
 - An entry that a later one replaces is dropped, so an answer can change when more logs arrive.
 - Rolled-up entries that have the same source and start, and so clash, are ordered by their ends, and
   then by their counts' bytes. So the same entries give the same log, in whatever order they arrived.
+- A roll-up merges across no gap or clash, so a step can keep several entries. Neither refuses it.
+- An entry of 2^127 samples or more refuses a roll-up, even if it's alone in its step.
