@@ -34,3 +34,16 @@ test "each delay is reported once, whichever of the logger's writes fail" {
   output = Console.out.utf8_lossy()
   expect output.contains("count=3 p50=2 p99=3 p99.9=3 max=3") and not output.contains("missing")
 }
+
+test "a span whose delays are in an entry that ends later doesn't look quiet" {
+  io.make_folders(folder)
+  with latency.Recording = latency.Memory {} {
+    recorder = Recorder.new()
+    recorder.join().record(1)
+    var collector = recorder.collector()
+    append("{folder}/a.log", Entry("a", 0, 3_600_000, collector.collect()).bytes())
+  }
+
+  report(0, 1_800_000)
+  expect Console.out.utf8_lossy() == "count=0\na: counted later 0 to 1800000\n"
+}
