@@ -12,11 +12,19 @@ import ./timeline { Kept, Span, Timeline, is_in_order, overlap }
 pub type Archive { timelines: SortedMap<Source, Timeline> }
   claim @timelines.is_valid()
 
-// `missing` is ordered by source, and then by time.
-pub data Answer { interval: Interval = Interval {}, missing: List<Missing> = [] }
+// The lists are ordered by source, and then by time.
+pub data Answer {
+  interval: Interval = Interval {},
+  missing: List<Missing> = [],
+  counted_later: List<CountedLater> = [],
+}
 
 // An unbroken stretch of a span that none of a source's entries covers.
 pub data Missing { source: Source, start: Time, end: Time }
+
+// The stretch of a span that's covered by a source's entries that end after it. Its delays aren't
+// in the sum.
+pub data CountedLater { source: Source, start: Time, end: Time }
 
 // `clash` has the source and start of an entry that overlaps another, so that its delays might be
 // counted twice.
@@ -64,6 +72,21 @@ pub fn Archive.ask(self, start: Time, end: Time, source: Source? = none) -> Answ
 
 fn answer_from(asked: [Near], span: Span) -> Answer fails Refusal {
   proved require every near in asked { is_near(near.entries, span) }
+  proved require every later in 0..asked.size {
+    every at in 0..later { asked[at].source != asked[later].source }
+  }
+
+  // No time passes for a quiet one unless its delays are in the sum.
+  claim if succeeds {
+    every near in asked {
+      every time in span.start..span.end {
+        Int(is_summed(near.entries, span, time))
+            + Int(result.is_missing(near.source, time))
+            + Int(result.is_counted_later(near.source, time))
+          == 1
+      }
+    }
+  }
 
   // Nothing that's counted overlaps another entry of its source.
   claim if succeeds { not has_clash(asked, span) }
@@ -201,6 +224,20 @@ fn gaps(entries: [read Kept], span: Span) -> List<Span> {
 
 spec fn is_near(entries: [read Kept], span: Span) -> Bool {
   is_in_order(entries) and every entry in entries { entry.span.start < span.end }
+}
+
+spec fn is_summed(entries: [read Kept], span: Span, time: Time) -> Bool {
+  any entry in entries {
+    entry.span.has(time) and span.start < entry.span.end <= span.end
+  }
+}
+
+spec fn Answer.is_missing(self, source: Source, time: Time) -> Bool {
+  any gap in @missing { gap.source == source and gap.start <= time < gap.end }
+}
+
+spec fn Answer.is_counted_later(self, source: Source, time: Time) -> Bool {
+  any later in @counted_later { later.source == source and later.start <= time < later.end }
 }
 
 spec fn clashes_in(entries: [read Kept], at: Int, span: Span) -> Bool {

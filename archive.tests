@@ -217,6 +217,7 @@ fn Archive.outcome(self, start: Time, end: Time, source: Source?) -> Outcome {
     raw: delays_in(answer.interval.raw),
     estimated: delays_in(answer.interval.estimated),
     missing: answer.missing.map(gap => (gap.source, gap.start, gap.end)),
+    counted_later: answer.counted_later.map(later => (later.source, later.start, later.end)),
   })
 }
 

@@ -35,6 +35,7 @@ pub type Skipped = logs.Skipped
 pub type Archive = archive.Archive
 pub type Answer = archive.Answer
 pub type Missing = archive.Missing
+pub type CountedLater = archive.CountedLater
 pub type Refusal = archive.Refusal
 pub type StepSize = archive.StepSize
 

@@ -4,7 +4,12 @@ import ./buckets { Delay }
 
 pub data PlainEntry { source: Text, start: Int, end: Int, raw: List<Delay>, estimated: List<Delay> }
 
-pub data PlainAnswer { raw: List<Delay>, estimated: List<Delay>, missing: List<(Text, Int, Int)> }
+pub data PlainAnswer {
+  raw: List<Delay>,
+  estimated: List<Delay>,
+  missing: List<(Text, Int, Int)>,
+  counted_later: List<(Text, Int, Int)>,
+}
 
 pub type Outcome = answered(PlainAnswer) | clash(Text, Int)
 
@@ -23,10 +28,12 @@ pub fn ask(added: [PlainEntry], start: Int, end: Int, source: Text?) -> Outcome 
     return :clash(name, at)
   }
 
+  later = remaining.filter(entry => entry.end > end)
   :answered(PlainAnswer {
     raw: counted.flat_map(entry => entry.raw).sorted(),
     estimated: counted.flat_map(entry => entry.estimated).sorted(),
-    missing: sources.flat_map(name => uncovered(remaining, name, start, end)),
+    missing: stretches(sources, start, end, (name, time) => not covers(remaining, name, time)),
+    counted_later: stretches(sources, start, end, (name, time) => covers(later, name, time)),
   })
 }
 
@@ -85,14 +92,25 @@ fn clashes(one: PlainEntry, other: PlainEntry) -> Bool {
   one != other and one.source == other.source and one.start < other.end and other.start < one.end
 }
 
-fn uncovered(entries: [PlainEntry], source: Text, start: Int, end: Int) -> List<(Text, Int, Int)> {
+fn covers(entries: [PlainEntry], source: Text, time: Int) -> Bool {
+  entries.any(entry => entry.source == source and entry.start <= time < entry.end)
+}
+
+fn stretches(
+  sources: [Text],
+  start: Int,
+  end: Int,
+  is_listed: fn(Text, Int) -> Bool,
+) -> List<(Text, Int, Int)> {
   var found = List<(Text, Int, Int)>()
-  for time in start..end {
-    if entries.any(entry => entry.source == source and entry.start <= time < entry.end) { continue }
-    if edit found.last() is some(last) and last.2 == time {
-      last.2 += 1
-    } else {
-      found.push((source, time, time + 1))
+  for source in sources {
+    for time in start..end {
+      if not is_listed(source, time) { continue }
+      if edit found.last() is some(last) and last.0 == source and last.2 == time {
+        last.2 += 1
+      } else {
+        found.push((source, time, time + 1))
+      }
     }
   }
 
