@@ -22,7 +22,9 @@ None.
 11. An archive counts each saved delay once. Its answers don't depend on the order in which entries
     arrive, or how often, and two spans that meet add up to the whole.
 12. Missing figures never pass for a quiet market. An answer lists all that a source doesn't cover, and
-    a question whose sum would include a clashing entry is refused. Rolling up hides neither.
+    a question whose sum would include a clashing entry is refused. Rolling up hides neither. In an
+    answer, each instant of a source's span is in a summed entry, or missing, or counted later, and only
+    one of those.
 13. In any span that starts and ends on multiples of the step, each source's rolled-up entries have
     exactly the counts that its entries in the archive have.
 14. Rolling up leaves the archive as it was.

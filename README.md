@@ -118,6 +118,10 @@ fn report(start: Time, end: Time) {
   for gap in answer.missing {
     Console.print("{gap.source}: missing {gap.start} to {gap.end}")
   }
+
+  for later in answer.counted_later {
+    Console.print("{later.source}: counted later {later.start} to {later.end}")
+  }
 }
 ```
 
@@ -130,12 +134,16 @@ fn report(start: Time, end: Time) {
 | `Archive.new()`, `archive.add(entry)` | Takes entries in any order, at any time, and any number of times. |
 | `archive.ask(start, end, source)` | Adds up the entries that end after `start`, and no later than `end`. With no source, it asks about all that the archive has. |
 | `answer.interval`, `.missing` | The sum, and the `source`, `start` and `end` of each stretch that a source's entries don't cover, by source and then by time. |
+| `answer.counted_later` | The same for each source's stretch that's covered by entries that end after the span, even empty ones. Their delays aren't in the sum. A source has at most one, which runs to the span's end. |
 | `archive.roll_up(step)` | Returns the archive's counts in fewer entries, as described below. |
 
 An entry replaces another that has the same source and start, if it ends no earlier and has at least its
 count in every bucket, raw and estimated. Two that remain clash if they have the same source and their
 times overlap. `ask` fails with `:clash(source, start)` for the first clashing entry that its sum would
 include, or else with `:too_many_samples` if the sum would have 2^127 samples or more in all.
+
+In an answer, each instant of a source's span is in a summed entry, or missing, or counted later, and
+only one of those. So `count=0` only means a quiet time if both lists are empty.
 
 **The logger** may be stopped before, during or after its write. It then tries again from the same start,
 and its new entry replaces whatever it wrote. For that, make it the recorder's only collector, and give
@@ -146,6 +154,14 @@ it a clock that doesn't go back. A stop can still lose or repeat delays at these
   start before `confirm` instead, since a stop in between would then have those delays counted twice.
 - **When the process ends,** it loses what it hasn't written, and in a power cut what it hasn't synced.
   Start from the present after a restart, and never from an old start. That time then shows as missing.
+
+The logger above reads `Clock.now()`, which can jump. Its delays are then filed under the wrong times.
+- **After a jump forward,** even for one reading, one entry covers the whole jump. A question that ends
+  inside that entry gets none of its delays, and lists the time as counted later.
+- **After a jump back,** or that one fast reading, entries are 1 ms long until the clock catches up. So
+  all the delays until then are filed just after the latest time that it read, and nothing marks that.
+- **A retry or a restart while the clock is behind** writes entries that overlap earlier ones. Questions
+  that would count those are refused, unless one replaces the other.
 
 ### Rolling old logs up
 `archive.roll_up(step)` returns the archive's counts in fewer entries, by source in byte order and then
@@ -186,9 +202,9 @@ The call fails with `:too_many_samples` if an entry that it would return has 2^1
 
 A question that starts and ends on multiples of the step gets the same answer as before. **A shorter
 question gets all of a merged entry, or none of it,** by where that ends. If 0 to 60 is now one entry,
-asking about 59 to 60 gives the whole minute. Asking about 0 to 59 gives no delays, and lists nothing as
-missing, so it looks like a quiet market. An entry doesn't say that it was rolled up, so it's up to you
-to ask about old days in whole steps.
+asking about 59 to 60 gives the whole minute. Asking about 0 to 59 gives no delays, and lists all of it as
+counted later. An entry doesn't say that it was rolled up, so it's up to you to ask about old days in
+whole steps.
 
 - Keep the rolled-up log apart from any originals that remain. In one archive they clash, unless the
   original is replaced, and questions that would count them are refused.
@@ -335,10 +351,13 @@ whole. These are the steps that they use.
 - Adding up is refused if one of those entries clashes, or else if the sum would have 2^127 samples or
   more. It's never refused otherwise.
 - Looking for gaps gives just the times that none of the entries found covers, in order and unbroken.
+- Listing gives each source just those times as missing. It gives as counted later just the times that
+  are covered by an entry found that ends after the span. Each instant of the span is in one of the
+  lists or in a summed entry, and in only one of the three.
 
 So these are only tested: that `add` passes every entry to its own source, that `ask` uses the span and
-the sources that you gave, that it finds no entry twice, that `missing` lists the gaps that were found,
-in order of source, and that a refusal names the right entry.
+the sources that you gave, that it finds no entry twice, that both lists are in order and break no
+stretch in two, and that a refusal names the right entry.
 
 **Rolling up.** In any span of whole steps, each source's returned entries have exactly the raw counts
 and the estimates of its entries in the archive. The call can't change the archive, and a clash never

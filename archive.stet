@@ -88,6 +88,8 @@ fn answer_from(asked: [Near], span: Span) -> Answer fails Refusal {
     }
   }
 
+  claim if succeeds { lists_stretches(result, asked, span) }
+
   // Nothing that's counted overlaps another entry of its source.
   claim if succeeds { not has_clash(asked, span) }
   claim if succeeds {
@@ -111,18 +113,41 @@ fn answer_from(asked: [Near], span: Span) -> Answer fails Refusal {
     invariant samples_of(answer.interval)
       == asked[..done].sum(each => samples_in(each.entries, span))
     invariant samples_of(answer.interval) < 1 << 127
+    invariant lists_stretches(answer, asked[..done], span)
     invariant every view: View, index: BucketIndex {
       answer.interval.count_in(view, index)
         == asked[..done].sum(each => sum_in(each.entries, span, view, index))
     }
 
     add_up(edit answer.interval, near.entries, span)
-    for gap in gaps(near.entries, span) {
-      answer.missing.push(Missing { source: near.source, start: gap.start, end: gap.end })
-    }
+    answer.list_stretches(near, span)
   }
 
   answer
+}
+
+fn Answer.list_stretches(edit self, near: Near, span: Span) {
+  proved require is_near(near.entries, span)
+  claim identical(@interval, old @interval)
+  claim every source: Source, time: Time {
+    @is_missing(source, time)
+      == ((old self).is_missing(source, time) or near.leaves_out(span, source, time))
+  }
+
+  claim every source: Source, time: Time {
+    @is_counted_later(source, time)
+      == ((old self).is_counted_later(source, time) or near.counts_later(span, source, time))
+  }
+
+  for gap in gaps(near.entries, span) {
+    @missing.push(Missing { source: near.source, start: gap.start, end: gap.end })
+  }
+
+  // Each entry that ends after the span covers all the rest of it, so the first covers the most.
+  if near.entries.first_where(entry => entry.span.end > span.end) is some(first) {
+    start = max(first.span.start, span.start)
+    @counted_later.push(CountedLater { source: near.source, start, end: span.end })
+  }
 }
 
 fn counts_in(entry: Kept, span: Span) -> Bool { span.start < entry.span.end <= span.end }
@@ -238,6 +263,24 @@ spec fn Answer.is_missing(self, source: Source, time: Time) -> Bool {
 
 spec fn Answer.is_counted_later(self, source: Source, time: Time) -> Bool {
   any later in @counted_later { later.source == source and later.start <= time < later.end }
+}
+
+spec fn Near.leaves_out(self, span: Span, source: Source, time: Time) -> Bool {
+  @source == source and span.has(time) and every entry in @entries { not entry.span.has(time) }
+}
+
+spec fn Near.counts_later(self, span: Span, source: Source, time: Time) -> Bool {
+  @source == source
+    and span.has(time)
+    and any entry in @entries { entry.span.has(time) and entry.span.end > span.end }
+}
+
+spec fn lists_stretches(answer: Answer, asked: [Near], span: Span) -> Bool {
+  every source: Source, time: Time {
+    answer.is_missing(source, time) == (any near in asked { near.leaves_out(span, source, time) })
+      and answer.is_counted_later(source, time)
+        == any near in asked { near.counts_later(span, source, time) }
+  }
 }
 
 spec fn clashes_in(entries: [read Kept], at: Int, span: Span) -> Bool {

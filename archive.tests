@@ -84,6 +84,34 @@ test "sources are in byte order, and an archive with none has none missing" {
   expect Archive.new().ask(0, 2).has_just([], "")
 }
 
+fn Answer.counts_later(self, stretches: Str) -> Bool {
+  @counted_later.map(later => "{later.source} {later.start}-{later.end}").join(", ") == stretches
+}
+
+test "an answer lists what each source counts later" {
+  var archive = archive_of([
+    entry_of("a", 0, 10_000, [1]),
+    entry_of("a", 10_000, 50_000, [2]),
+    entry_of("B", 0, 5000, [3]),
+    entry_of("B", 20_000, 40_000, []),
+  ])
+
+  early = archive.ask(0, 30_000)
+  expect early.has_just([1, 3], "B 5000-20000")
+  expect early.counts_later("B 20000-30000, a 10000-30000")
+
+  inside = archive.ask(15_000, 30_000)
+  expect inside.has_just([], "B 15000-20000")
+  expect inside.counts_later("B 20000-30000, a 15000-30000")
+
+  whole = archive.ask(0, 50_000)
+  expect whole.has_just([1, 2, 3], "B 5000-20000, B 40000-50000") and whole.counts_later("")
+
+  archive.add(entry_of("a", 20_000, 60_000, [9]))
+  again = archive.ask(0, 30_000)
+  expect again.has_just([1, 3], "B 5000-20000") and again.counted_later == early.counted_later
+}
+
 type Disk { entries: List<Entry> = [] }
 
 fn Disk.append(edit self, bytes: [u8]) { @entries.append(logs.read(bytes).entries) }
@@ -163,7 +191,7 @@ test "a clash is reported before a sum that's too large, even in a later source"
 test "the earliest and latest times can be asked about" {
   latest = Int.max_value()
   archive = archive_of([entry_of("a", 0, latest, [1]), entry_of("b", latest - 1, latest, [2])])
-  expect archive.ask(0, 1).has_just([], "b 0-1")
+  expect archive.ask(0, 1).has_just([], "b 0-1") and archive.ask(0, 1).counts_later("a 0-1")
   expect archive.ask(latest - 1, latest).has_just([1, 2], "")
 }
 

@@ -253,7 +253,7 @@ test "originals that are loaded beside their roll-up are never counted twice" (s
 
 test "a question shorter than the step gets a whole merged entry, or nothing" {
   rolled = loaded(loaded([entry_of("a", 0, 10, [1]), entry_of("a", 10, 60, [2])]).roll_up(60))
-  expect rolled.ask(0, 10).has_just([], "")
+  expect rolled.ask(0, 10).has_just([], "") and rolled.ask(0, 10).counts_later("a 0-10")
   expect rolled.ask(59, 60).has_just([1, 2], "")
 }
 

@@ -38,6 +38,10 @@ fn report(start: Time, end: Time) {
   for gap in answer.missing {
     Console.print("{gap.source}: missing {gap.start} to {gap.end}")
   }
+
+  for later in answer.counted_later {
+    Console.print("{later.source}: counted later {later.start} to {later.end}")
+  }
 }
 
 fn run_gateway(source: Source, delay: latency.Delay) {

@@ -1,3 +1,4 @@
+import clock { FakeClock }
 import sim
 import system { FakeDisk, FakeLog, FakeStdout }
 
@@ -46,4 +47,22 @@ test "a span whose delays are in an entry that ends later doesn't look quiet" {
 
   report(0, 1_800_000)
   expect Console.out.utf8_lossy() == "count=0\na: counted later 0 to 1800000\n"
+}
+
+test "after one fast reading of the clock, the time until then is counted later"
+    with Clock = FakeClock { ms: 0, frozen: true }, latency.Recording = latency.Memory {} {
+  io.make_folders(folder)
+  recorder = Recorder.new()
+  writer = recorder.join()
+  var start = 0
+  for reading in [3_610_000, 20_000, 30_000] {
+    writer.record(1)
+    Clock.ms = reading
+    start = log_interval(recorder, "a", start)
+  }
+
+  report(0, 30_000)
+  report(3_610_000, 3_610_002)
+  expect Console.out.utf8_lossy()
+    == "count=0\na: counted later 0 to 30000\ncount=2 p50=1 p99=1 p99.9=1 max=1\n"
 }
