@@ -1,4 +1,5 @@
 import latency { Answer, Delay, Entry, Recorder, Refusal, Time }
+import random
 import sim
 import system { FakeDisk, FakeStdout }
 
@@ -132,4 +133,73 @@ test "a retry in the next day's log still replaces the entry that wasn't confirm
 test "a clash between two days is still refused" {
   archive = after_rolling_up([entry_of(0, 50, [5]), entry_of(0, 70, [7]) + entry_of(70, 120, [5])])
   expect archive.ask(0, 120_000) fails :clash("a", 0)
+}
+
+// How a call of history.stet's logger ends.
+type Ending = returned | not_written | torn | not_confirmed | start_not_stored | process_ended
+
+const endings: List<Ending> = List.filled(8, Ending.returned) + Ending.all[..]
+const day_count = 3
+
+// Returns each day's log, and the latest time in any. There are so few different delays that
+// entries often replace each other by chance, and a day may have no entries at all.
+fn run_logger(edit rng: random.Rng) -> (List<List<u8>>, Time) {
+  recorder = Recorder.new()
+  writer = recorder.join()
+  var collector = recorder.collector(), logs = List.filled(day_count, List<u8>())
+  var now = 0, start = 0, latest = 0
+  for edit log in logs {
+    for _ in 0..rng.below(14) {
+      for _ in 0..rng.below(3) { writer.record(rng.below(2)) }
+      now += [0, 10_000, 10_000, 10_000, 25_000, 70_000][rng.below(6)]
+      clock_error = if rng.below(20) == 0 { rng.between(-10, 10) * 10_000 } else { 0 }
+
+      held = collector.hold()
+      end = max(now + clock_error, start + 1)
+      latest = max(latest, end)
+      bytes = Entry("a", start, end, held.interval()).bytes()
+      ending = endings[rng.below(endings.size)]
+      if ending is :torn { log.extend(bytes[..rng.below(bytes.size)]) }
+      if ending is not :torn | :not_written { log.extend(bytes) }
+      if ending is :returned | :start_not_stored | :process_ended { held.confirm() }
+      if ending is :returned { start = end }
+      if ending is :process_ended {
+        now = max(now, start) + rng.below(3) * 10_000
+        start = now
+      }
+    }
+  }
+
+  (logs, latest)
+}
+
+fn outcome(archive: Archive, start: Time, end: Time) -> Text {
+  answer = archive.ask(start, end) catch refusal { return "{refusal}" }
+  "{answer.interval.raw.buckets()} {answer.missing} {answer.counted_later}"
+}
+
+// Whatever a roll-up merges, this is what makes it safe to delete a day's originals.
+test "whichever of a logger's days are rolled up, whole minutes get the originals' answers" (
+  seed: u32,
+) with latency.Recording = latency.Memory {} {
+  var rng = random.new(seed)
+  (logs, latest) = run_logger(edit rng)
+  save_days(logs)
+  rolled = List.filled_by(day_count, rolled_up)
+  originals = archive_of(logs)
+  mixtures = List.filled_by(
+    1 << day_count,
+    choice => archive_of(List.filled_by(day_count, day => if ((choice >> day) & 1) == 1 {
+      rolled[day]
+    } else {
+      logs[day]
+    })),
+  )
+
+  for start in 0..=latest by 60_000 {
+    for end in start + 60_000..=latest + 60_000 by 60_000 {
+      expected = outcome(originals, start, end)
+      for mixture in mixtures { expect outcome(mixture, start, end) == expected }
+    }
+  }
 }
