@@ -28,6 +28,8 @@ None.
 13. In any span that starts and ends on multiples of the step, each source's rolled-up entries have
     exactly the counts that its entries in the archive have.
 14. Rolling up leaves the archive as it was.
+15. Whichever days have been rolled up as README.md shows, a question in whole minutes gets just the
+    answer or the refusal that the original logs give.
 
 ## Other rules
 - The handshake is a lock, so callers needn't trust the package. Recording isn't wait-free, since a

@@ -135,7 +135,7 @@ fn report(start: Time, end: Time) {
 | `archive.ask(start, end, source)` | Adds up the entries that end after `start`, and no later than `end`. With no source, it asks about all that the archive has. |
 | `answer.interval`, `.missing` | The sum, and the `source`, `start` and `end` of each stretch that a source's entries don't cover, by source and then by time. |
 | `answer.counted_later` | The same for each source's stretch that's covered by entries that end after the span, even empty ones. Their delays aren't in the sum. A source has at most one, which runs to the span's end. |
-| `archive.roll_up(step)` | Returns the archive's counts in fewer entries, as described below. |
+| `archive.roll_up(step, keep_ends)` | Returns the archive's counts in fewer entries, as described below. |
 
 An entry replaces another that has the same source and start, if it ends no earlier and has at least its
 count in every bucket, raw and estimated. Two that remain clash if they have the same source and their
@@ -185,7 +185,7 @@ fn roll_up_day(day: Path, rolled: Path) {
   }
 
   // If some originals are gone already, saving over an earlier roll-up would lose them.
-  minutes = archive.roll_up(60_000)
+  minutes = archive.roll_up(60_000, keep_ends: true)
   io.save_new(rolled, minutes.flat_map(entry => entry.bytes()))
   for name in fully_read { io.remove("{day}/{name}") }
 }
@@ -206,11 +206,20 @@ asking about 59 to 60 gives the whole minute. Asking about 0 to 59 gives no dela
 counted later. An entry doesn't say that it was rolled up, so it's up to you to ask about old days in
 whole steps.
 
+**Roll up one day at a time, in any order,** each with just its own logs. `keep_ends: true` leaves each
+source's first and last entries as they were, so that a logger's retry in another day's log still
+replaces what it should, and a clash with one still shows. That costs a source at most two more entries.
+Whichever days you've rolled up, a question in whole steps gets the answer or the refusal that the
+originals give. Leave `keep_ends` out only if the archive has all the entries that there will ever be.
+
+The limit is that **none of a source's entries may start earlier than one in an earlier day's logs.** The
+logger above keeps to that through all its retries and stops, unless it's restarted while its clock is
+behind its last entry's start. Other logs may not, such as two loggers' with one source, or one that's
+copied into two days. An answer can then become a refusal, or a refusal an answer that lacks some delays.
+So roll such days up together, from one folder.
+
 - Keep the rolled-up log apart from any originals that remain. In one archive they clash, unless the
   original is replaced, and questions that would count them are refused.
-- Roll up only once all of the day's entries have arrived. If a log's last entry was never confirmed,
-  the logger's retry may be in the next day's log, so load that too. A retry that arrives later can
-  replace an original, but clashes with a merged entry that starts earlier.
 - What `read_log` skipped isn't in the roll-up, and it may be entries of a later version. So the example
   keeps such a log, for you to look at. If it's stopped while it deletes, delete the rest by hand.
 
@@ -362,12 +371,14 @@ stretch in two, and that a refusal names the right entry.
 **Rolling up.** In any span of whole steps, each source's returned entries have exactly the raw counts
 and the estimates of its entries in the archive. The call can't change the archive, and a clash never
 refuses it. The rest is proved in parts, of the code that merges one source's entries.
-- No gap is hidden or made, and each entry that clashes comes back unchanged.
-- The number of entries falls by one for each two that meet, end in the same step and don't clash.
+- No gap is hidden or made, and each entry that clashes comes back unchanged. With `keep_ends`, so do
+  the first and the last.
+- The number of entries falls by one for each two others that meet and end in the same step.
 - No entry that's returned has 2^127 samples or more, and merging is refused only if one would.
 
-These are only tested: that `roll_up` gives that code your step and each entry once, even an empty one,
-that it returns what was merged, in order, and refuses nothing else, and that merging makes no new clash.
+These are only tested: that `roll_up` gives that code your arguments and each entry once, even an empty
+one, that it returns what was merged, in order, and refuses nothing else, that merging makes no new clash,
+and that days which are rolled up apart get the originals' answers.
 
 **Recording isn't held up.**
 - Saving, reading and the archive take none of the package's locks.
@@ -404,6 +415,7 @@ of work, or for another writer that shares its lock. No claim or test limits how
   above runs on a disk that fails, and test/archived_day.sh checks bench/archive.stet's time and memory.
 - Roll-ups of small random logs are compared with a plain archive's, and their answers with the
   originals'. The example of a roll-up runs on a disk that fails, and the script above times a full day's.
+  It also rolls up every choice of a random logger's days, with its retries, stops and wrong clocks.
 - What a histogram prints is only tested. So is that a writer gets a full histogram at the next
   collection if it has outgrown its own, and never otherwise.
 - Collecting checks on every call that each listed place has a histogram. Adding up counts checks that

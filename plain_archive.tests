@@ -38,9 +38,10 @@ pub fn ask(added: [PlainEntry], start: Int, end: Int, source: Text?) -> Outcome 
 }
 
 // Merges any two entries that it may, until there are none. The result is in no particular order.
-pub fn roll_up(added: [PlainEntry], step: Int) -> List<PlainEntry> {
+pub fn roll_up(added: [PlainEntry], step: Int, keep_ends: Bool) -> List<PlainEntry> {
   var entries = not_replaced(added)
-  while mergeable_pair(entries, step) is some((early, late)) {
+  ends = entries.filter(entry => keep_ends and is_first_or_last(entry, entries))
+  while mergeable_pair(entries, step, ends) is some((early, late)) {
     entries.retain(entry => entry != early and entry != late)
     entries.push(PlainEntry {
       source: early.source,
@@ -54,8 +55,18 @@ pub fn roll_up(added: [PlainEntry], step: Int) -> List<PlainEntry> {
   entries
 }
 
-fn mergeable_pair(entries: [PlainEntry], step: Int) -> (PlainEntry, PlainEntry)? {
-  clear = entries.filter(entry => not entries.any(other => clashes(entry, other)))
+fn is_first_or_last(entry: PlainEntry, entries: [PlainEntry]) -> Bool {
+  starts = entries.filter(other => other.source == entry.source).map(other => other.start)
+  starts.min() == entry.start or starts.max() == entry.start
+}
+
+fn mergeable_pair(
+  entries: [PlainEntry],
+  step: Int,
+  ends: [PlainEntry],
+) -> (PlainEntry, PlainEntry)? {
+  clear =
+    entries.filter(entry => not ends.has(entry) and not entries.any(other => clashes(entry, other)))
   for early in clear {
     for late in clear {
       if early.source == late.source

@@ -7,7 +7,12 @@ pub type StepSize = Int where 1 <= it
 
 // Returns the entries by source and then by start, with those that end in the same step merged. It
 // never merges across a gap, or an entry that clashes, so later questions still find those.
-pub fn Archive.roll_up(self, step: StepSize) -> List<Entry> fails Refusal uses nothing {
+//
+// Pass `keep_ends` if the logs have earlier or later entries that aren't in the archive, as other
+// days do. Each source's first and last entries then come back as they were, since those are the
+// ones that may replace an entry of another day, or be replaced by one.
+pub fn Archive.roll_up(self, step: StepSize, keep_ends: Bool = false) -> List<Entry> fails Refusal
+    uses nothing {
   claim never panics except [row.plus]
   claim never fails :clash(_, _)
   claim if succeeds {
@@ -32,7 +37,7 @@ pub fn Archive.roll_up(self, step: StepSize) -> List<Entry> fails Refusal uses n
     }
 
     entries = timeline.value.all()
-    merged = merge_runs(timeline.key, entries, step)
+    merged = merge_runs(timeline.key, entries, step, keep_ends)
     prove every source: Source, span: Span, view: View, index: BucketIndex {
       if is_whole_steps(span, step) {
         rolled_in(merged, source, span, view, index)
@@ -51,7 +56,8 @@ pub fn Archive.roll_up(self, step: StepSize) -> List<Entry> fails Refusal uses n
   rolled
 }
 
-fn merge_runs(source: Source, entries: [read Kept], step: StepSize) -> List<Entry> fails Refusal {
+fn merge_runs(source: Source, entries: [read Kept], step: StepSize, keep_ends: Bool) -> List<Entry>
+    fails Refusal {
   proved require is_in_order(entries)
   claim if succeeds {
     every entry in result { entry.source == source }
@@ -73,10 +79,10 @@ fn merge_runs(source: Source, entries: [read Kept], step: StepSize) -> List<Entr
     }
   }
 
-  // Nor is a clash hidden.
+  // Nor is a clash hidden, or an end that has to be kept.
   claim if succeeds {
     every at in 0..entries.size {
-      if overlaps_another(entries, at) {
+      if stays_apart(entries, at, keep_ends) {
         any entry in result { is_unchanged(entry, entries[at]) }
       }
     }
@@ -84,7 +90,8 @@ fn merge_runs(source: Source, entries: [read Kept], step: StepSize) -> List<Entr
 
   // Every two neighbors that may be merged are.
   claim if succeeds {
-    result.size == range_list(0, entries.size).count(at => not joins_next(entries, at, step))
+    result.size
+      == range_list(0, entries.size).count(at => not joins_next(entries, at, step, keep_ends))
   }
 
   claim never fails :clash(_, _)
@@ -95,17 +102,17 @@ fn merge_runs(source: Source, entries: [read Kept], step: StepSize) -> List<Entr
   claim if fails {
     any from in 0..entries.size {
       any last in from..entries.size {
-        (every at in from..last { joins_next(entries, at, step) })
+        (every at in from..last { joins_next(entries, at, step, keep_ends) })
           and entries[from..last + 1].sum(entry => samples_of(entry.saved.contents)) >= 1 << 127
       }
     }
   }
 
-  clashing = find_clashing(entries)
+  apart = find_apart(entries, keep_ends)
   var merged = List<Entry>(), first = 0
   for at, entry in entries {
     invariant 0 <= first <= at and (first == at or at < entries.size)
-    invariant every each in first..at { joins_next(entries, each, step) }
+    invariant every each in first..at { joins_next(entries, each, step, keep_ends) }
     invariant every each in merged {
       each.source == source and samples_of(each.saved.contents) < 1 << 127
     }
@@ -122,18 +129,19 @@ fn merge_runs(source: Source, entries: [read Kept], step: StepSize) -> List<Entr
     }
 
     invariant every done in 0..first {
-      if overlaps_another(entries, done) {
+      if stays_apart(entries, done, keep_ends) {
         any each in merged { is_unchanged(each, entries[done]) }
       }
     }
 
-    invariant merged.size == range_list(0, at).count(each => not joins_next(entries, each, step))
+    invariant merged.size
+      == range_list(0, at).count(each => not joins_next(entries, each, step, keep_ends))
 
     is_joined = at + 1 < entries.size
-      and not clashing[at]
-      and not clashing[at + 1]
+      and not apart[at]
+      and not apart[at + 1]
       and meet_in_step(entry.span, entries[at + 1].span, step)
-    prove is_joined == joins_next(entries, at, step)
+    prove is_joined == joins_next(entries, at, step, keep_ends)
     if is_joined { continue }
 
     merged.push(merge(source, entries[first..at + 1], proof_only(step)))
@@ -143,26 +151,27 @@ fn merge_runs(source: Source, entries: [read Kept], step: StepSize) -> List<Entr
   merged
 }
 
-// Returns whether each entry overlaps another.
-fn find_clashing(entries: [read Kept]) -> List<Bool> {
+// Returns whether each entry has to come back as it was.
+fn find_apart(entries: [read Kept], keep_ends: Bool) -> List<Bool> {
   proved require is_in_order(entries)
   claim result.size == entries.size
-  claim every at in 0..entries.size { result[at] == overlaps_another(entries, at) }
+  claim every at in 0..entries.size { result[at] == stays_apart(entries, at, keep_ends) }
 
-  var clashing = List<Bool>(), latest_end = 0
+  var apart = List<Bool>(), latest_end = 0
   for at, entry in entries {
-    invariant clashing.size == at
+    invariant apart.size == at
     invariant every each in 0..at {
-      entries[each].span.end <= latest_end and clashing[each] == overlaps_another(entries, each)
+      entries[each].span.end <= latest_end and apart[each] == stays_apart(entries, each, keep_ends)
     }
 
     invariant latest_end == 0 or any each in 0..at { entries[each].span.end == latest_end }
 
-    clashing.push(is_clashing(entries, at, latest_end))
+    is_end = at == 0 or at == entries.size - 1
+    apart.push(is_clashing(entries, at, latest_end) or (keep_ends and is_end))
     latest_end = max(latest_end, entry.span.end)
   }
 
-  clashing
+  apart
 }
 
 fn meet_in_step(early: Span, late: Span, step: StepSize) -> Bool {
@@ -258,14 +267,20 @@ spec fn overlaps_another(entries: [read Kept], at: Int) -> Bool {
   }
 }
 
+spec fn stays_apart(entries: [read Kept], at: Int, keep_ends: Bool) -> Bool {
+  require 0 <= at < entries.size
+
+  overlaps_another(entries, at) or (keep_ends and not 0 < at < entries.size - 1)
+}
+
 spec fn follows_in_step(early: Span, late: Span, step: StepSize) -> Bool {
   early.end == late.start and early.end.ceil_div(step) == late.end.ceil_div(step)
 }
 
-spec fn joins_next(entries: [read Kept], at: Int, step: StepSize) -> Bool {
+spec fn joins_next(entries: [read Kept], at: Int, step: StepSize, keep_ends: Bool) -> Bool {
   0 <= at < entries.size - 1
-    and not overlaps_another(entries, at)
-    and not overlaps_another(entries, at + 1)
+    and not stays_apart(entries, at, keep_ends)
+    and not stays_apart(entries, at + 1, keep_ends)
     and follows_in_step(entries[at].span, entries[at + 1].span, step)
 }
 

@@ -196,11 +196,13 @@ test "every roll-up matches the plain archive's, in whatever order entries arriv
   archive = shuffled_archive(entries, edit rng)
   reordered = shuffled_archive(entries, edit rng)
   for step in 1..=last_time {
-    rolled = archive.roll_up(step)
-    expected = plain_archive.roll_up(entries, step)
-    expect rolled.size == expected.size and expected.all(plain => rolled.map(as_plain).has(plain))
-    expect rolled.map(entry => (entry.source, entry.start, entry.end)).is_sorted()
-    expect bytes_of(reordered.roll_up(step)) == bytes_of(rolled)
+    for keep_ends in [false, true] {
+      rolled = archive.roll_up(step, keep_ends)
+      expected = plain_archive.roll_up(entries, step, keep_ends)
+      expect rolled.size == expected.size and expected.all(plain => rolled.map(as_plain).has(plain))
+      expect rolled.map(entry => (entry.source, entry.start, entry.end)).is_sorted()
+      expect bytes_of(reordered.roll_up(step, keep_ends)) == bytes_of(rolled)
+    }
   }
 }
 
@@ -221,6 +223,35 @@ test "whole steps get the same answers afterward, and any span has the same gaps
         } else {
           expect after == before
         }
+      }
+    }
+  }
+}
+
+// This is the limit that README.md gives. Entries that start at the cut may be on either side.
+test "any entries that are parted by their starts can be rolled up apart, keeping their ends" (
+  seed: u32,
+) {
+  var rng = random.new(seed), parts = List.filled(2, List<PlainEntry>())
+  entries = random_logs(edit rng) + random_entries(edit rng).first_items(3)
+  cut = rng.below(last_time)
+  for entry in entries {
+    parts[if entry.start == cut { rng.below(2) } else { Int(entry.start > cut) }].push(entry)
+  }
+
+  whole = shuffled_archive(entries, edit rng)
+  archives = parts.map(part => shuffled_archive(part, edit rng))
+  for step in 1..=7 {
+    rolled = archives.map(archive => archive.roll_up(step, keep_ends: true))
+    var mixtures = [loaded(rolled[1]), loaded(rolled[0]), loaded(rolled.flatten())]
+    for at, part in parts {
+      for entry in part { mixtures[at].add_plain(entry) }
+    }
+
+    for start in 0..last_time by step {
+      for end in start + step..last_time + step by step {
+        expected = whole.outcome(start, end, none)
+        for mixture in mixtures { expect mixture.outcome(start, end, none) == expected }
       }
     }
   }

@@ -20,7 +20,7 @@ fn roll_up_day(day: Path, rolled: Path) {
   }
 
   // If some originals are gone already, saving over an earlier roll-up would lose them.
-  minutes = archive.roll_up(60_000)
+  minutes = archive.roll_up(60_000, keep_ends: true)
   io.save_new(rolled, minutes.flat_map(entry => entry.bytes()))
   for name in fully_read { io.remove("{day}/{name}") }
 }

@@ -1,4 +1,4 @@
-import latency { Answer, Delay, Entry, Recorder, Refusal, Time }
+import latency { Answer, CountedLater, Delay, Entry, Recorder, Refusal, Time }
 import random
 import sim
 import system { FakeDisk, FakeStdout }
@@ -26,10 +26,10 @@ fn write_day() {
 }
 
 fn has_whole_day(log: [u8]) -> Bool {
-  latency.read_log(log).entries.map(entry => entry.interval().raw.total) == [3, 3, 3, 3]
+  latency.read_log(log).entries.map(entry => entry.interval().raw.total) == [1, 2, 2, 1, 1, 2, 2, 1]
 }
 
-test "a day's logs are replaced by one that has an entry for each source's minute" {
+test "a day's logs are replaced by one that has each source's minutes, and its two ends" {
   write_day()
   roll_up_day("day", "rolled.log")
   expect has_whole_day(io.read("rolled.log")) and io.list_names("day").is_empty()
@@ -106,6 +106,18 @@ fn after_rolling_up(logs: [List<u8>]) -> Archive {
   archive_of(kept)
 }
 
+// Returns an archive for each choice of the days that are rolled up.
+fn mixtures_of(logs: [List<u8>], rolled: [List<u8>]) -> List<Archive> {
+  List.filled_by(
+    1 << logs.size,
+    choice => archive_of(List.filled_by(logs.size, day => if ((choice >> day) & 1) == 1 {
+      rolled[day]
+    } else {
+      logs[day]
+    })),
+  )
+}
+
 fn is_whole(answer: Answer, raw: Str) -> Bool {
   "{answer.interval.raw}" == raw and answer.missing.is_empty() and answer.counted_later.is_empty()
 }
@@ -133,6 +145,28 @@ test "a retry in the next day's log still replaces the entry that wasn't confirm
 test "a clash between two days is still refused" {
   archive = after_rolling_up([entry_of(0, 50, [5]), entry_of(0, 70, [7]) + entry_of(70, 120, [5])])
   expect archive.ask(0, 120_000) fails :clash("a", 0)
+}
+
+test "a full day keeps few entries beyond its minutes" with latency.Recording = latency.Memory {} {
+  recorder = Recorder.new()
+  recorder.join().record(1)
+  var collector = recorder.collector(), logs = List.filled(3, List<u8>())
+  interval = collector.collect()
+  for at in 0..3 * 8640 {
+    start = 5000 + at * 10_000
+    logs[at / 8640].extend(Entry("a", start, start + 10_000, interval).bytes())
+  }
+
+  save_days(logs)
+  rolled = List.filled_by(3, rolled_up)
+  for log in rolled { expect latency.read_log(log).entries.size <= 1450 }
+  for archive in mixtures_of(logs, rolled) {
+    answer = archive.ask(86_400_000, 172_800_000)
+    expect "{answer.interval.raw}" == "count=8640 p50=1 p99=1 p99.9=1 max=1"
+    expect answer.missing.is_empty()
+    expect answer.counted_later
+      == [CountedLater { source: "a", start: 172_795_000, end: 172_800_000 }]
+  }
 }
 
 // How a call of history.stet's logger ends.
@@ -164,6 +198,7 @@ fn run_logger(edit rng: random.Rng) -> (List<List<u8>>, Time) {
       if ending is :returned | :start_not_stored | :process_ended { held.confirm() }
       if ending is :returned { start = end }
       if ending is :process_ended {
+        // README.md's limit rules out a restart while the clock is behind the last start.
         now = max(now, start) + rng.below(3) * 10_000
         start = now
       }
@@ -187,15 +222,7 @@ test "whichever of a logger's days are rolled up, whole minutes get the original
   save_days(logs)
   rolled = List.filled_by(day_count, rolled_up)
   originals = archive_of(logs)
-  mixtures = List.filled_by(
-    1 << day_count,
-    choice => archive_of(List.filled_by(day_count, day => if ((choice >> day) & 1) == 1 {
-      rolled[day]
-    } else {
-      logs[day]
-    })),
-  )
-
+  mixtures = mixtures_of(logs, rolled)
   for start in 0..=latest by 60_000 {
     for end in start + 60_000..=latest + 60_000 by 60_000 {
       expected = outcome(originals, start, end)
