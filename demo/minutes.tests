@@ -2,6 +2,7 @@ import latency { Answer, CountedLater, Delay, Entry, Recorder, Refusal, Time }
 import random
 import sim
 import system { FakeDisk, FakeStdout }
+import tasks
 
 with Console = FakeStdout.new()
 with Fs, Disk, FileInfo, FileControl = FakeDisk.new()
@@ -229,4 +230,29 @@ test "whichever of a logger's days are rolled up, whole minutes get the original
       for mixture in mixtures { expect outcome(mixture, start, end) == expected }
     }
   }
+}
+
+// This is how history.stet's logger appends.
+fn append(path: Path, bytes: [u8]) {
+  var log = io.open_appender(path)
+  log.add(bytes)
+  log.sync()
+}
+
+test "a log that grows after it was read is kept, and named" {
+  (early, late) = (entry_of(0, 10, [1]), entry_of(10, 20, [2]))
+  save_days([early])
+
+  _ = tasks.all(
+    () => roll_up_day("day0", "rolled.log"),
+    () => {
+      while Disk.draft_in_turn.calls.is_empty() { _ = tasks.yield_now() }  // That begins the save.
+      expect not Fs.files.has("rolled.log")
+      append("day0/a.log", late)
+    },
+  )
+
+  expect io.read("rolled.log") == early
+  expect io.read("day0/a.log") == early + late
+  expect Console.out.utf8_lossy().starts_with("a.log: kept")
 }
