@@ -256,3 +256,30 @@ test "a log that grows after it was read is kept, and named" {
   expect io.read("day0/a.log") == early + late
   expect Console.out.utf8_lossy().starts_with("a.log: kept")
 }
+
+test "an entry that a logger appends at any point of a roll-up is in some file afterward" (
+  turns: u8,
+) {
+  save_days([entry_of(0, 10, [1])])
+  late = [entry_of(10, 20, [2]), entry_of(20, 30, [3])]
+  (_, appended) = simulate(
+    () => tasks.all(
+      () => roll_up_day("day0", "rolled.log") catch _ {},
+      () => {
+        var appended = List<List<u8>>()
+        for bytes in late {
+          for _ in 0..turns % 16 { _ = tasks.yield_now() }
+          append("day0/a.log", bytes) catch _ { continue }
+          appended.push(bytes)
+        }
+
+        appended
+      },
+    )
+  )
+
+  // A day this short has nothing to merge, so an entry keeps its bytes.
+  for bytes in appended {
+    expect Fs.files.any((_, contents) => contents.contains(bytes))
+  }
+}
