@@ -30,6 +30,7 @@ None.
 14. Rolling up leaves the archive as it was.
 15. Whichever days have been rolled up as README.md shows, a question in whole minutes gets just the
     answer or the refusal that the original logs give.
+16. README.md's roll-up deletes no entry that it hasn't saved, but for the instants that README.md gives.
 
 ## Other rules
 - The handshake is a lock, so callers needn't trust the package. Recording isn't wait-free, since a

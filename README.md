@@ -169,25 +169,41 @@ by start, and leaves the archive as it was. You write those as a log, and then d
 This is from demo/minutes.stet, whose times are in milliseconds.
 
 ```stet
-// Nothing may still be writing to the day's logs.
+data ReadLog { name: Text, stat: io.Stat, is_whole: Bool }
+
+// The logger can't append until the file that this returns is dropped.
+fn open_locked(path: Path) -> io.File {
+  file = io.open(path)
+  file.lock(shared: true)
+  file
+}
+
 fn roll_up_day(day: Path, rolled: Path) {
   claim before io.remove(_, _) { io.save_new returned _ }
 
-  var archive = Archive.new(), fully_read = List<Text>()
+  var archive = Archive.new(), logs = List<ReadLog>()
   for name in io.list_names(day) {
-    log = latency.read_log(io.read("{day}/{name}"))
+    file = open_locked("{day}/{name}")
+    stat = file.stat()
+    log = latency.read_log(file.read_all())
     for entry in log.entries { archive.add(entry) }
-    if log.skipped.is_empty() {
-      fully_read.push(name)
-    } else {
-      Console.print("{name}: kept, since some of it was skipped")
-    }
+    logs.push(ReadLog { name, stat, is_whole: log.skipped.is_empty() })
+    if not log.skipped.is_empty() { Console.print("{name}: kept, since some of it was skipped") }
   }
 
   // If some originals are gone already, saving over an earlier roll-up would lose them.
   minutes = archive.roll_up(60_000, keep_ends: true)
   io.save_new(rolled, minutes.flat_map(entry => entry.bytes()))
-  for name in fully_read { io.remove("{day}/{name}") }
+
+  for log in logs {
+    path: Path = "{day}/{log.name}"
+    _locked = open_locked(path)
+    if io.stat(path) != log.stat {
+      Console.print("{log.name}: kept, since it has changed. Its size was {log.stat.size}")
+    } else if log.is_whole {
+      io.remove(path)
+    }
+  }
 }
 ```
 
@@ -221,7 +237,19 @@ So roll such days up together, from one folder.
 - Keep the rolled-up log apart from any originals that remain. In one archive they clash, unless the
   original is replaced, and questions that would count them are refused.
 - What `read_log` skipped isn't in the roll-up, and it may be entries of a later version. So the example
-  keeps such a log, for you to look at. If it's stopped while it deletes, delete the rest by hand.
+  keeps such a log, for you to look at.
+- The example also keeps a log that has grown or changed since it was read, and prints its name and the
+  size that it had. The roll-up has only that much of it. So save the bytes after those as a log of
+  their own, which you can load beside the roll-up, and then delete the original.
+- An entry that the logger appends after its log was deleted makes a new one. That stays in the folder,
+  as does any other new log, and can be loaded beside the roll-up as it is. The run doesn't name it.
+
+The logger's appends take the file's lock, so the example never deletes one of them that it hasn't read.
+An entry can still be lost at these instants.
+- **From the example's last look at a log until it's deleted,** if something that takes no lock adds to it
+  or replaces it, as `>>` or a copy does. If that keeps the file open, all that it writes later is lost too.
+- **When you delete by hand,** as you have to if the example is stopped after its save. It hasn't yet
+  named the logs that grew, so keep any that was modified since the run began.
 
 ### The format
 An entry is these parts, in this order. A *number* has six bits in each byte, highest first, with 64
@@ -415,7 +443,8 @@ of work, or for another writer that shares its lock. No claim or test limits how
   above runs on a disk that fails, and test/archived_day.sh checks bench/archive.stet's time and memory.
 - Roll-ups of small random logs are compared with a plain archive's, and their answers with the
   originals'. The example of a roll-up runs on a disk that fails, and the script above times a full day's.
-  It also rolls up every choice of a random logger's days, with its retries, stops and wrong clocks.
+  It also rolls up every choice of a random logger's days, with its retries, stops and wrong clocks,
+  and runs while a logger appends.
 - What a histogram prints is only tested. So is that a writer gets a full histogram at the next
   collection if it has outgrown its own, and never otherwise.
 - Collecting checks on every call that each listed place has a histogram. Adding up counts checks that

@@ -254,7 +254,8 @@ test "a log that grows after it was read is kept, and named" {
 
   expect io.read("rolled.log") == early
   expect io.read("day0/a.log") == early + late
-  expect Console.out.utf8_lossy().starts_with("a.log: kept")
+  expect Console.out.utf8_lossy()
+    == "a.log: kept, since it has changed. Its size was {early.size}\n"
 }
 
 test "an entry that a logger appends at any point of a roll-up is in some file afterward" (
@@ -282,4 +283,30 @@ test "an entry that a logger appends at any point of a roll-up is in some file a
   for bytes in appended {
     expect Fs.files.any((_, contents) => contents.contains(bytes))
   }
+}
+
+// Has a logger try to append just as a log is deleted, which is after the last look at it.
+type LastInstant {}
+
+LastInstant is Fs {
+  forward begin, read, write, list, list_with_stat, stat_path, prefetch, mkdir, mkdir_above, rename
+
+  fn remove(self, at: system.At) -> Fs.remove {
+    expect io.open_appender("day0/a.log", wait: 1s) fails io.Error { reason: :busy, .. }
+    Fs.remove(at)
+  }
+}
+
+test "a logger has to wait while its log is deleted" {
+  save_days([entry_of(0, 10, [1])])
+  with Fs = LastInstant {} { roll_up_day("day0", "rolled.log") }
+  expect io.list_names("day0").is_empty()
+}
+
+test "the bytes that a kept log gained can be loaded beside its roll-up" {
+  early = List.filled_by(5, at => entry_of(at * 10, at * 10 + 10, [1])).flatten()
+  grown = early + entry_of(40, 60, [1, 2])
+  save_days([early])
+  archive = archive_of([rolled_up(0), copy grown[early.size..]])
+  expect is_whole(archive.ask(0, 60_000), "count=6 p50=1 p99=2 p99.9=2 max=2")
 }
