@@ -12,3 +12,12 @@ test "a health check's HEAD request takes nothing" with scenarios {
     expect take_figures() == "count=0"
   })
 }
+
+test "whatever is asked first, the figures are in just one response's body" with scenarios {
+  method = each("HEAD", "GET", "OPTIONS", "POST", "PUT", "PATCH", "DELETE")
+  path = each("/figures", "/figures/", "/figures?check=1", "/")
+  scenarios.run(main, () => {
+    bodies = [anonymous().call(method, path, "").body, take_figures(), take_figures()]
+    expect bodies.count(body => body == all_100) == 1
+  })
+}
