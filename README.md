@@ -56,7 +56,8 @@ demo/main.stet is an exchange whose threads come and go. Build it with
 
 ## Collecting in a request
 A request can be stopped by a limit or a panic while it writes its report. So hold the interval, and
-confirm it last. Keep the `with` outside the request, as around `http.serve`.
+confirm it last. Keep the `with` outside the request, as around `http.serve`. This is from
+demo/figures.stet.
 
 ```stet
 fn figures(recorder: Recorder) -> http.Response {
@@ -66,7 +67,17 @@ fn figures(recorder: Recorder) -> http.Response {
   held.confirm()
   response
 }
+
+fn serve_figures(recorder: Recorder, port: net.Port) {
+  http.serve("127.0.0.1", port, http.Config {}, auth.no_sign_in, http.json_errors, router => {
+    router.write("POST /figures", (_: http.Anyone<http.NoLimit>) => figures(recorder))
+  })
+}
 ```
+
+Take the figures with `curl -X POST http://127.0.0.1:8080/figures`. The route is a POST because each
+request uses an interval up. A health check's HEAD or GET gets a 405, and takes nothing. Don't serve it by
+`router.read("GET …")`, which also runs for a HEAD request, and throws the report away.
 
 If a held interval is dropped unconfirmed, or its holder is stopped, the next collection has all of it,
 along with what was recorded since. Until then no other collection has its delays, and nobody waits for
@@ -80,6 +91,10 @@ A stop can still lose or repeat an interval at these instants, and all is lost i
 - **Between `collect`'s last step and its return.** That step confirms the interval. If a CPU limit
   passes just then, Stet lets the call run for about 1 ms more, which is far longer than returning
   takes. But the interval is lost if that runs out first, or if the stop comes from another thread.
+
+**A client that hangs up loses its interval too,** as does one that times out or whose connection breaks.
+The server can't know that in time, so it confirms a report that nobody reads. If that matters, log the
+intervals as below, and answer requests from the logs.
 
 ## Saving intervals, and asking about them later
 Percentiles can't be averaged, but saved intervals add up exactly. Each process appends entries to a
@@ -445,6 +460,7 @@ of work, or for another writer that shares its lock. No claim or test limits how
   originals'. The example of a roll-up runs on a disk that fails, and the script above times a full day's.
   It also rolls up every choice of a random logger's days, with its retries, stops and wrong clocks,
   and runs while a logger appends.
+- The example of a request is sent each kind of request, and only its POST takes an interval.
 - What a histogram prints is only tested. So is that a writer gets a full histogram at the next
   collection if it has outgrown its own, and never otherwise.
 - Collecting checks on every call that each listed place has a histogram. Adding up counts checks that

@@ -17,7 +17,7 @@ fn figures(recorder: Recorder) -> http.Response {
 
 fn serve_figures(recorder: Recorder, port: net.Port) {
   http.serve("127.0.0.1", port, http.Config {}, auth.no_sign_in, http.json_errors, router => {
-    router.read("GET /figures", (_: http.Anyone) => figures(recorder))
+    router.write("POST /figures", (_: http.Anyone<http.NoLimit>) => figures(recorder))
   })
 }
 

@@ -3,11 +3,12 @@ import server/scenarios { anonymous }
 const all_100 = "count=100 p50=50 p99=99 p99.9=100 max=100"
 
 // Sends the request that README.md shows.
-fn take_figures() -> Text { anonymous().get("/figures").body }
+fn take_figures() -> Text { anonymous().post("/figures", "").body }
 
-test "a health check's HEAD request takes nothing" with scenarios {
+test "a health check's HEAD or GET request takes nothing" with scenarios {
+  method = each("HEAD", "GET")
   scenarios.run(main, () => {
-    _ = anonymous().call("HEAD", "/figures", "")
+    expect anonymous().call(method, "/figures", "").status() == 405
     expect take_figures() == all_100
     expect take_figures() == "count=0"
   })
