@@ -794,3 +794,21 @@ test "the longest stalls are held and given back exactly" {
 
   twins.compare()
 }
+
+test "a collection fits in 40 KB beside another recorder's 16,000 writers" {
+  crowded = Recorder.new()
+  _idle = List.filled_by(16_000, _ => crowded.join())
+  recorder = Recorder.new()
+  writer = recorder.join()
+  writer.record(5)
+
+  total = tasks.isolated(limits: tasks.Limits { memory: 40_000 }, () => {
+    var collector = recorder.collector()
+    held = collector.hold()
+    raw = held.interval().raw.total
+    held.confirm()
+    raw
+  })
+
+  expect total == 1
+}
