@@ -812,3 +812,37 @@ test "a collection fits in 40 KB beside another recorder's 16,000 writers" {
 
   expect total == 1
 }
+
+// The first round is left out, since it makes the recorder's room in the ledger.
+fn bytes_to_collect(recorder: Recorder) -> Int {
+  rounds = List.filled_by(2, _ => {
+    recorder.join().record(5)
+    sim.bytes_allocated(() => {
+      var collector = recorder.collector()
+      _ = collector.hold()
+      expect collector.collect().raw.total == 1
+    })
+  })
+
+  rounds[1]
+}
+
+data Crowd { writers: u8, delay: Delay?, is_collected: Bool, has_left: Bool }
+
+test "what a collection allocates doesn't depend on other recorders' writers" (crowds: [Crowd; 3]) {
+  recorder = Recorder.new()
+  alone = bytes_to_collect(recorder)
+
+  var present = List<Writer>()
+  for crowd in crowds {
+    other = Recorder.new()
+    writers = List.filled_by(crowd.writers, _ => other.join())
+    if crowd.delay is some(delay) {
+      for writer in writers { writer.record(delay) }
+    }
+
+    if crowd.is_collected { _ = next_interval(other) }
+    if not crowd.has_left { present.append(writers) }
+    expect bytes_to_collect(recorder) == alone
+  }
+}
