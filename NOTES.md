@@ -39,6 +39,7 @@ None.
 - What a writer's own histogram can't hold goes to the one that the recorder's writers share.
 - A delay between one spacing and two adds no estimates.
 - A window counts intervals, and reads no clock. An empty interval takes up a place, as any other does.
+- The memory that a collection needs doesn't depend on other recorders' writers.
 - If a recorder has several collectors, each measurement goes to just one of them.
 - A stall's estimates go in the same interval as the delay itself, however long it lasted.
 - Of two delays that one writer records, the later may be in the earlier final interval. That happens

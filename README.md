@@ -312,8 +312,10 @@ they measured these on a shared 4-core AMD EPYC, where times vary by a tenth or 
   30 us. All collectors take turns at one lock to add up counts, which no writer ever takes.
 - In a unit of work, Stet copies the empty spare while the writer's lock is held, so a writer can wait
   a microsecond longer, or several for a 175 KB one. The unit needs about 30 KB for collecting, or
-  200 KB if a delay has outgrown its writer's histogram, and `collect` needs room for its result. Under
-  a lower limit it's stopped each time, and the delays wait for another collector.
+  200 KB if a delay has outgrown its writer's histogram, and `collect` needs room for its result. Add 25
+  bytes for each writer that the recorder has ever had at once, so 5,000 need about 150 KB in all. Other
+  recorders' writers add nothing. Under a lower limit it's stopped each time, and the delays wait for
+  another collector.
 - Recording a stall takes a step for each bucket that gains estimates, which is at most 7,296. It
   takes twice as many if the estimates might not fit, as in a large batch, since they're tried first.
 - A writer takes 20 KB, a collector 20 KB, and a recorder 195 KB once it's in use. A writer's is reused

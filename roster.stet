@@ -77,7 +77,14 @@ pub fn Members.places(self, recorder: RecorderKey) -> List<Place> {
     result.has(place) == (@has_place(place) and place.recorder == recorder)
   }
 
-  @entries.map(entry => entry.place).filter(place => place.recorder == recorder)
+  // This counts against the collector's memory limit, so it has room for just the recorder's own.
+  var places = List<Place>()
+  places.reserve_exact(@entries.count(entry => entry.place.recorder == recorder))
+  for entry in @entries {
+    if entry.place.recorder == recorder { places.push(entry.place) }
+  }
+
+  places
 }
 
 spec fn Members.has_place(self, place: Place) -> Bool {
