@@ -1,4 +1,4 @@
-// Keeps each recorder's counts from when they leave a lane until their interval is confirmed.
+// Keeps each recorder's counts from when they leave a lane until their interval is final.
 //
 // A collector can be stopped between any two of its calls, so it never has the only copy of a
 // count. Each method here is one step that can't be stopped, and filing or settling twice does no
@@ -12,24 +12,42 @@ import ./tally { Tally }
 
 pub data HoldId { recorder: RecorderKey, number: Int }
 
+// Counts that a collector may copy, and then accept. Until then they're still pending, so there's
+// nothing to give back if it's stopped.
+pub data Offer { number: Int, contents: Frozen<Interval> }
+
 pub type Ledger {
   latest_filed: Map<Place, Int> = Map(),  // The number of each place's latest tally.
   pending: Map<RecorderKey, Pending> = Map(),
   pub readonly held: Map<HoldId, Frozen<Interval>> = Map(),
-  ids_given: Int = 0,
+  pub readonly ids_given: Int = 0,  // Holds and offers are numbered together.
 }
   claim every method except [file, pending_of] { identical(@latest_filed, old @latest_filed) }
   claim every method except [pending_of] { @ids_given >= old @ids_given }
 
-  // Only filing adds to what a recorder is owed, and only confirming takes from it.
-  claim every method except [file, confirm, pending_of] {
+  // An offer's contents never change, and its number isn't used again.
+  claim every method except [pending_of] {
+    every recorder: RecorderKey {
+      if @offered(recorder) is some(offer) {
+        identical(@offered(recorder), (old self).offered(recorder))
+          or old @ids_given < offer.number <= @ids_given
+      }
+    }
+  }
+
+  // Only filing adds to what a recorder is owed, and only confirming or accepting takes from it.
+  claim every method except [file, confirm, accept, pending_of] {
     every recorder: RecorderKey, view: View, index: BucketIndex {
       @owed_in(recorder, view, index) == (old self).owed_in(recorder, view, index)
     }
   }
 
 // What the next interval of a recorder will have. Compact tallies are added up in `gathered` first.
-type Pending { gathered: Box<Compact> = Box.of(Compact.new()), rest: Interval = Interval {} }
+type Pending {
+  gathered: Box<Compact> = Box.of(Compact.new()),
+  rest: Interval = Interval {},
+  offer: Offer? = none,
+}
 
 pub fn Ledger.new() -> Ledger { Ledger {} }
 
@@ -107,9 +125,44 @@ pub fn Ledger.give_back(edit self, id: HoldId) {
   }
 
   interval = @held.swap_remove(id) else return
-  edit rest = @pending_of(id.recorder).rest
-  rest.raw.add(interval.raw)
-  rest.estimated.add(interval.estimated)
+  @pending_of(id.recorder).put_back(interval.value)
+}
+
+// Offers all that's pending, which includes any earlier offer that hasn't been accepted.
+pub fn Ledger.offer(edit self, recorder: RecorderKey) {
+  claim identical(@held, old @held)
+  claim @offered(recorder) is some(offer) and every view: View, index: BucketIndex {
+    offer.contents.count_in(view, index) == (old self).pending_in(recorder, view, index)
+  }
+
+  @ids_given += 1
+  number = @ids_given
+  edit pending = @pending_of(recorder)
+  pending.offer = Offer { number, contents: Frozen.of(pending.take_all()) }
+}
+
+// Returns none once the latest offer has been accepted, or has gone into a held interval.
+pub fn Ledger.offered(self, recorder: RecorderKey) -> Offer? { @pending.get(recorder)?.offer }
+
+// Makes an offer final, unless it's no longer the one that's offered.
+pub fn Ledger.accept(edit self, recorder: RecorderKey, number: Int) -> Bool {
+  claim result == ((old self).offered(recorder) is some(offer) and offer.number == number)
+  claim identical(@held, old @held)
+  claim if result { @offered(recorder) is none }
+  claim every each: RecorderKey, view: View, index: BucketIndex {
+    @pending_in(each, view, index)
+      == (old self).pending_in(each, view, index)
+        - if result and each == recorder and (old self).offered(recorder) is some(offer) {
+          offer.contents.count_in(view, index)
+        } else {
+          0
+        }
+  }
+
+  edit pending = @pending.get(recorder) else return false
+  if pending.offer?.number != number { return false }
+  pending.offer = none
+  true
 }
 
 pub fn Ledger.latest_from(self, place: Place) -> Int { @latest_filed.get(place) else 0 }
@@ -128,17 +181,25 @@ fn Pending.add(edit self, tally: Tally) {
   compact.merge_into(edit @gathered.value)
 }
 
+fn Pending.put_back(edit self, interval: Interval) {
+  @rest.raw.add(interval.raw)
+  @rest.estimated.add(interval.estimated)
+}
+
 fn Pending.take_all(edit self) -> Interval {
   claim every view: View, index: BucketIndex {
     result.count_in(view, index) == (old self).count_in(view, index) and @count_in(view, index) == 0
   }
 
+  if @offer.take() is some(offer) { @put_back(offer.contents.value) }
   @gathered.drain_into(edit @rest)
   replace(edit @rest, Interval {})
 }
 
 spec fn Pending.count_in(self, view: View, index: BucketIndex) -> Int {
+  offered = if @offer is some(offer) { offer.contents.count_in(view, index) } else { 0 }
   @rest.count_in(view, index)
+    + offered
     + if view is :raw { @gathered.raw_in(index) } else { @gathered.estimated_in(index) }
 }
 

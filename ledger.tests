@@ -51,3 +51,38 @@ test "an interval goes back to its own recorder" {
     expect ledger.holds_just(ledger.new_id(place.recorder), [Delay(at)])
   }
 }
+
+fn Ledger.new_offer(edit self, recorder: RecorderKey) -> Offer {
+  @offer(recorder)
+  @offered(recorder) else panic("it was just made")
+}
+
+test "an offer is accepted once, and leaves what was filed since" {
+  var ledger = Ledger.new()
+  place = new_place()
+  ledger.file(place, parked_with(1, 7))
+  offer = ledger.new_offer(place.recorder)
+  ledger.file(place, parked_with(2, 9))
+
+  expect model.counts_exactly(offer.contents.raw, [7])
+  expect not ledger.accept(tasks.Notify.new(), offer.number)
+  expect ledger.accept(place.recorder, offer.number)
+  expect not ledger.accept(place.recorder, offer.number)
+  expect ledger.holds_just(ledger.new_id(place.recorder), [9])
+}
+
+test "an offer that isn't accepted goes into the next offer or held interval" {
+  var ledger = Ledger.new()
+  place = new_place()
+  ledger.file(place, parked_with(1, 7))
+  first = ledger.new_offer(place.recorder)
+  ledger.file(place, parked_with(2, 9))
+
+  if each(false, true) {
+    expect model.counts_exactly(ledger.new_offer(place.recorder).contents.raw, [7, 9])
+  } else {
+    expect ledger.holds_just(ledger.new_id(place.recorder), [7, 9])
+  }
+
+  expect not ledger.accept(place.recorder, first.number)
+}

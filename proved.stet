@@ -8,7 +8,7 @@ import ./buckets {
 import ./histogram { Histogram, Percent }
 import ./interval { Interval, View }
 import ./lanes { Lane, Parked, Place, RecorderKey, Seat }
-import ./ledger { HoldId, Ledger }
+import ./ledger { HoldId, Ledger, Offer }
 import ./latency { Collector, Writer }
 import ./stalls { Spacing, estimates_in_bucket, hidden_in_bucket }
 import ./tally { Tally }
@@ -33,7 +33,8 @@ spec fn counts_exactly(histogram: Histogram, delays: [Delay]) -> Bool {
 pub data Batch { delays: List<Delay>, spacing: Spacing? }
 
 // One thread's call of a lane or of the ledger. A Bool says whether the tally that it brings is a
-// full one, and a Size picks one of the tallies that the place's swaps have returned so far.
+// full one, and a Size picks one of the tallies that the place's swaps have returned so far, or of
+// the offers that collectors have seen.
 pub type Call =
   | count(Place, Delay)
   | record_all(Place, Batch)
@@ -48,17 +49,21 @@ pub type Call =
   | hold(HoldId)
   | confirm(HoldId)
   | give_back(HoldId)
+  | offer(RecorderKey)
+  | offered
+  | accept(Size)
+  | accept_other(RecorderKey, Int)
 
 pub data History {
   accepted: List<Batch> = [],
-  from_others: List<Frozen<Tally>> = [],  // What the recorder's other places filed.
-  confirmed: List<Frozen<Interval>> = [],
+  from_others: List<Frozen<Tally>> = [],   // What the recorder's other places filed.
+  confirmed: List<Frozen<Interval>> = [],  // These include the offers that were accepted.
 }
 
 // The locks put all threads' calls in some order, and a collector that's stopped just makes no
 // more. Whatever the order is, each delay that a place accepted is either in one confirmed
-// interval, or still in its seat or the ledger, once. `record` and `hold` have their own claims
-// about which calls they make, and what they do with the answers.
+// interval, or still in its seat or the ledger, once. `record`, `hold` and `collect` have their own
+// claims about which calls they make, and what they do with the answers.
 pub fn in_any_order(
   edit lane: Lane<Tally>,
   edit ledger: Ledger,
@@ -70,7 +75,7 @@ pub fn in_any_order(
     and has_true_flags(seat)
     and seat.swaps == 0
     and seat.parked is none
-  proved require ledger.latest_from(place) == 0
+  proved require ledger.latest_from(place) == 0 and ledger.offered(place.recorder) is none
   proved require every view: View, index: BucketIndex {
     ledger.owed_in(place.recorder, view, index) == 0
   }
@@ -78,7 +83,7 @@ pub fn in_any_order(
   claim accounts_for(lane, ledger, place, result)
   claim if is_full_at(old lane, place) { is_full_at(lane, place) }
 
-  var history = History {}, returned = List<Parked<Tally>>()
+  var history = History {}, returned = List<Parked<Tally>>(), seen = List<Offer>()
   for call in calls {
     // The claims hold after every call, and not just the last.
     invariant accounts_for(lane, ledger, place, history)
@@ -88,6 +93,14 @@ pub fn in_any_order(
     invariant lane.look_at(place) is some(seat) and every parked in returned {
       parked.number <= ledger.latest_from(place) or seat.has_parked(parked)
     }
+
+    // However long ago a collector saw an offer, its number still stands for what it copied.
+    invariant if ledger.offered(place.recorder) is some(current) {
+      current.number <= ledger.ids_given
+        and every offer in seen { offer.number != current.number or identical(offer, current) }
+    }
+
+    invariant every offer in seen { offer.number <= ledger.ids_given }
 
     match call {
       :count(at, delay) => if lane.count(at.lane, at, delay) and is_same_seat(at, place) {
@@ -132,6 +145,14 @@ pub fn in_any_order(
         ledger.confirm(id)
       }
       :give_back(id) => ledger.give_back(id)
+      :offer(recorder) => ledger.offer(recorder)
+      :offered => if ledger.offered(place.recorder) is some(offer) { seen.push(offer) }
+      :accept(which) => if seen.get(which) is some(offer) {
+        if ledger.accept(place.recorder, offer.number) { history.confirmed.push(offer.contents) }
+      }
+      :accept_other(recorder, number) => if recorder != place.recorder {
+        _ = ledger.accept(recorder, number)
+      }
     }
   }
 
