@@ -88,13 +88,17 @@ A stop can still lose or repeat an interval at these instants, and all is lost i
   has sent the response. With `collect`, it's any time after the call returns.
 - **After your report has left, and before `confirm`,** if you send it or push it to a shared window
   first. The next collection then repeats those delays. Choose the order by which harm is less.
-- **Between `collect`'s last step and its return.** That step confirms the interval. If a CPU limit
+- **Between `collect`'s last step and its return.** That step makes it final. If a CPU limit
   passes just then, Stet lets the call run for about 1 ms more, which is far longer than returning
   takes. But the interval is lost if that runs out first, or if the stop comes from another thread.
 
 **A client that hangs up loses its interval too,** as does one that times out or whose connection breaks.
 The server can't know that in time, so it confirms a report that nobody reads. If that matters, log the
 intervals as below, and answer requests from the logs.
+
+A unit of work may provide a `with latency.Recording` of its own, and `collect` both inside and outside it.
+But Stet refuses one that calls `hold` on both sides, or `join` on both, with `provider-conflict`. Give
+each side its own unit, or make both recorders under the outer `with`.
 
 ## Saving intervals, and asking about them later
 Percentiles can't be averaged, but saved intervals add up exactly. Each process appends entries to a
@@ -321,7 +325,7 @@ they measured these on a shared 4-core AMD EPYC, where times vary by a tenth or 
 - A writer takes 20 KB, a collector 20 KB, and a recorder 195 KB once it's in use. A writer's is reused
   after it leaves, and is freed when the `with` ends. An interval takes 1 KB for each doubling up to its
   longest delay, in each view. In a window it's packed, and takes about 1 KB in the trading day.
-- However many stops there are, they leave at most one interval in a recorder, and one more histogram
+- However many stops there are, they leave at most two intervals in a recorder, and one more histogram
   in a place, until the next collection.
 - A writer's 20 KB holds delays below 2^32, and in one interval 2^32 - 1 of them, with 65,535
   estimates in a bucket. Anything more is counted just as exactly in the recorder's 175 KB, but
@@ -354,22 +358,24 @@ and it's only tested that the steps are joined up rightly.
 
 **Each delay is in exactly one final interval.** This is proved in parts. A writer's histogram is kept in
 a slot, called its *place*. Collecting moves its counts to the recorder's *ledger*, where they stay until
-their interval is confirmed.
+their interval is final.
 - `record` and `record_all` count their delays in exactly one histogram. That's the writer's own, or if
   it has no room, the one that the recorder's writers share, which refuses nothing. A batch isn't split.
-- A delay that a place has counted is in one confirmed interval, or else is still in the place or the
+- A delay that a place has counted is in one final interval, or else is still in the place or the
   ledger, once. That holds in whatever order threads run, and wherever a collector stops.
 - Holding takes all of a recorder's counts in the ledger that aren't held already. Giving back returns
   them all, and neither that nor confirming touches another held interval.
+- `collect` has the ledger offer it the same counts, copies them, and then accepts the offer. That takes
+  out just what it copied, or nothing if another collector has since taken the offer over.
 - `collect` and `hold` first visit every place that the recorder lists, and the shared histogram. They
-  swap in only empty spares, and a place keeps its counts until the ledger has them. They return just
-  what they hold, and `collect` confirms it.
+  swap in only empty spares, and a place keeps its counts until the ledger has them. `hold` returns just
+  what it holds. `collect` returns just what it accepted, or an empty interval if no offer is left.
 - `join` gives a writer a place that the recorder lists, and places stay listed. A place that one writer
   has left goes to just one other, and keeps its counts.
 
 The proofs trust Stet's locks, and that it never stops a step halfway. These are only tested: that an
 interval is given back when it's dropped or its holder is stopped, that `collect` can't be stopped after
-it confirms (but for the instant named above), that dropping a writer frees its place, and that two
+it accepts (but for the instant named above), that dropping a writer frees its place, and that two
 recorders are never taken for the same one.
 
 **Percentiles.** If a histogram has counted some delays, the bucket that it reports for a percentile
@@ -449,6 +455,8 @@ of work, or for another writer that shares its lock. No claim or test limits how
 - Collections are stopped before each of their steps, and while other collectors race them.
   test/stopped.stet stops them by real limits on memory and CPU time, and checks that 10,000 stops
   don't grow the process. test/holding.stet confirms and gives back intervals on real threads.
+  test/own_memory.stet collects from two memories in one unit of work.
+- What a collection allocates is compared with and without other recorders' writers.
 - test/locked_reading.sh checks that four edits which could read counts under a lock are refused.
   test/locked_allocation.sh has the compiler check that a swap never frees, and allocates nothing but
   its cell, which is tested to take at most 64 bytes.

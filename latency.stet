@@ -9,7 +9,7 @@ import ./entry
 import ./histogram
 import ./interval
 import ./lanes { Lane, Parked, Place, RecorderKey, Swap, overflow_lane }
-import ./ledger { HoldId, Ledger }
+import ./ledger { HoldId, Ledger, Offer }
 import ./logs
 import ./roster { Members }
 import ./row
@@ -81,6 +81,9 @@ port Roster {
   hold(id: HoldId) -> Frozen<Interval>
   confirm(id: HoldId)
   give_back(id: HoldId)
+  offer(recorder: RecorderKey)
+  offered(recorder: RecorderKey) -> Offer?
+  accept(recorder: RecorderKey, number: Int) -> Bool
 }
 
 // The ledger has a lock of its own, so that joining and leaving don't wait while it adds up counts.
@@ -101,6 +104,9 @@ Office is Roster {
   fn hold(self, id: HoldId) -> Frozen<Interval> { Books.hold(id) }
   fn confirm(self, id: HoldId) { Books.confirm(id) }
   fn give_back(self, id: HoldId) { Books.give_back(id) }
+  fn offer(self, recorder: RecorderKey) { Books.offer(recorder) }
+  fn offered(self, recorder: RecorderKey) -> Offer? { Books.offered(recorder) }
+  fn accept(self, recorder: RecorderKey, number: Int) -> Bool { Books.accept(recorder, number) }
 }
 
 locked port Membership = Members {
@@ -113,7 +119,7 @@ locked port Membership = Members {
   places,
 }
 
-locked port Books = Ledger { file, new_id, hold, confirm, give_back }
+locked port Books = Ledger { file, new_id, hold, confirm, give_back, offer, offered, accept }
 
 // Only a writer's calls can read a tally under its lane's lock. Anything else may just move one.
 claim never uses Lanes except [
@@ -252,24 +258,47 @@ pub type Collector { key: RecorderKey, spares: Spares = Spares {} }
 pub fn Collector.collect(edit self) -> Interval uses Roster, Lanes {
   claim @key == old @key
 
-  // It returns the one interval that it held, which is then final.
-  claim Roster.hold.calls.size == 1
-  claim if succeeds { Roster.give_back never returned _ }
-  claim any Roster.hold(id) returned contents {
-    Roster.new_id(@key) returned id
-      and identical(contents.value, result)
-      and Roster.confirm(id) called
+  // It returns the one offer that it accepted, or nothing if others have taken all that it offered.
+  claim offers_accepted() <= 1
+  claim offers_accepted() == 1
+    or (identical(result, Interval {}) and last Roster.offered(@key) returned none)
+  claim offers_accepted() == 0
+    or any Roster.offered(key) returned offered {
+      key == @key
+        and offered is some(offer)
+        and identical(offer.contents.value, result)
+        and Roster.accept(@key, offer.number) returned true
+    }
+
+  claim before Roster.offer(key) { key == old @key and Spares.collect_all(_, key) returned _ }
+  claim before Roster.offered(key) { Roster.offer(key) called }
+  claim never uses Lanes except [Spares.collect_all]
+  claim never uses Roster except [Spares.collect_all, Roster.offer, Roster.offered, Roster.accept]
+
+  grace = Grace {}
+  @spares.collect_all(@key)
+  Roster.offer(@key)
+
+  // This only goes around again if another collector has made a new offer of these counts and more.
+  while Roster.offered(@key) is some(offer) {
+    interval = copy offer.contents.value  // A limit can stop this, so it has to come first.
+    if Roster.accept(@key, offer.number) {
+      grace.cancel_cleanup()  // A limit could stop this as it ran the cleanup.
+      return interval
+    }
   }
 
-  claim before Roster.confirm(id) { Roster.hold(id) returned _ }
-  claim never uses Lanes except [Collector.hold]
-  claim never uses Roster except [Collector.hold, HeldInterval.confirm, give_back]
-
-  held = @hold()
-  interval = copy held.interval()  // A limit can stop this, so it has to come first.
-  held.confirm()
-  interval
+  Interval {}
 }
+
+spec fn offers_accepted() -> Int { Roster.accept.calls.count(call => call.result == true) }
+
+// A unit of work that may own a cleanup runs on a little after it passes a limit, which lets
+// `collect` return what it has accepted. This one has to use no port, or a unit couldn't collect
+// both inside and outside a `with` of its own.
+unique type Grace {} cleanup do_nothing()
+
+fn do_nothing() {}
 
 // Collects as `collect` does, but the interval isn't final until it's confirmed. Use it where the
 // caller may be stopped before it has finished with the figures, as a request may.
@@ -284,47 +313,12 @@ pub fn Collector.hold(edit self) -> HeldInterval uses Roster, Lanes {
     id == result.ticket.id and identical(contents, result.contents)
   }
 
+  claim before Roster.hold(_) { Spares.collect_all(_, old @key) returned _ }
+  claim never uses Lanes except [Spares.collect_all]
   claim never uses Roster.confirm
+  claim never uses Roster.accept
 
-  // The swaps put no counts in. What they return is filed as it is, and only then released.
-  claim before Lanes.swap_tally(lane, place, spare, is_full) {
-    lane == place.lane and spare.is_empty() and is_full == (spare is :full(_))
-  }
-
-  claim before Roster.file(place, parked) { was_swapped_out(place, parked) }
-  claim before Lanes.release(lane, place, number) {
-    lane == place.lane
-      and any Roster.file(at, parked) returned _ { at == place and parked.number == number }
-  }
-
-  // These are all that it does while it holds a lane's lock.
-  claim never uses Lanes except [Lanes.swap_tally, Lanes.release, Lanes.find_overflow]
-  claim before Lanes.find_overflow(lane, _) { lane == overflow_lane }
-
-  // The interval leaves out no place that the recorder had as this began.
-  claim before Roster.hold(_) {
-    any Roster.places(key) returned places {
-      key == old @key and every place in places { Spares.collect_from(_, place) returned _ }
-    }
-  }
-
-  claim before Roster.hold(_) {
-    any Lanes.find_overflow(_, key) returned found {
-      key == old @key
-        and (found is none or found is some(place) and Spares.collect_from(_, place) returned _)
-    }
-  }
-
-  if not Roster.has_recorder(@key) { panic(wrong_memory) }
-
-  places = Roster.places(@key)
-  for done, place in places {
-    invariant every each in places[..done] { Spares.collect_from(_, each) returned _ }
-
-    @spares.collect_from(place)
-  }
-
-  if Lanes.find_overflow(overflow_lane, @key) is some(overflow) { @spares.collect_from(overflow) }
+  @spares.collect_all(@key)
 
   // The ticket comes first, so that there's no moment when a stop wouldn't give the interval back.
   ticket = Ticket { id: Roster.new_id(@key) }
@@ -358,7 +352,7 @@ pub fn HeldInterval.confirm(take self) uses Roster {
   if not Roster.has_recorder(ticket.id.recorder) { panic(wrong_memory) }
   Roster.confirm(ticket.id)
 
-  // Giving it back would do nothing now, but a limit could stop `collect` at that call.
+  // Giving it back would do nothing now, but a limit could stop the caller at that call.
   ticket.cancel_cleanup()
 }
 
@@ -366,6 +360,47 @@ pub fn HeldInterval.confirm(take self) uses Roster {
 type Spares { compact: Tally? = none, full: Tally? = none }
   claim if @compact is some(spare) { spare.is_empty() and spare is :compact(_) }
   claim if @full is some(spare) { spare.is_empty() and spare is :full(_) }
+
+// Moves the counts of all of a recorder's places to the ledger.
+fn Spares.collect_all(edit self, recorder: RecorderKey) {
+  // The swaps put no counts in. What they return is filed as it is, and only then released.
+  claim before Lanes.swap_tally(lane, place, spare, is_full) {
+    lane == place.lane and spare.is_empty() and is_full == (spare is :full(_))
+  }
+
+  claim before Roster.file(place, parked) { was_swapped_out(place, parked) }
+  claim before Lanes.release(lane, place, number) {
+    lane == place.lane
+      and any Roster.file(at, parked) returned _ { at == place and parked.number == number }
+  }
+
+  // These are all that it does while it holds a lane's lock.
+  claim never uses Lanes except [Lanes.swap_tally, Lanes.release, Lanes.find_overflow]
+  claim before Lanes.find_overflow(lane, _) { lane == overflow_lane }
+
+  // It leaves out no place that the recorder had as this began.
+  claim any Roster.places(key) returned places {
+    key == recorder and every place in places { Spares.collect_from(_, place) returned _ }
+  }
+
+  claim any Lanes.find_overflow(_, key) returned found {
+    key == recorder
+      and (found is none or found is some(place) and Spares.collect_from(_, place) returned _)
+  }
+
+  claim never uses Roster except [Roster.has_recorder, Roster.places, Roster.file]
+
+  if not Roster.has_recorder(recorder) { panic(wrong_memory) }
+
+  places = Roster.places(recorder)
+  for done, place in places {
+    invariant every each in places[..done] { Spares.collect_from(_, each) returned _ }
+
+    @collect_from(place)
+  }
+
+  if Lanes.find_overflow(overflow_lane, recorder) is some(overflow) { @collect_from(overflow) }
+}
 
 // A tally that was left may be older than this collection, so it takes a second swap to be sure of
 // all that was recorded before. If that finds one left too, it was swapped out since the first.

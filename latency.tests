@@ -657,6 +657,7 @@ Fused is Lanes {
 
 Fused is Roster {
   forward add_recorder, has_recorder, next_lane, enroll, take_vacant, vacate, places, new_id
+  forward offered
 
   fn file(self, place: Place, parked: Parked<Tally>) {
     burn()
@@ -677,12 +678,36 @@ Fused is Roster {
     burn()
     Roster.give_back(id)
   }
+
+  fn offer(self, recorder: RecorderKey) {
+    burn()
+    Roster.offer(recorder)
+  }
+
+  fn accept(self, recorder: RecorderKey, number: Int) -> Bool {
+    burn()
+    Roster.accept(recorder, number)
+  }
+}
+
+fn next_confirmed(recorder: Recorder) -> Interval {
+  var collector = recorder.collector()
+  held = collector.hold()
+  interval = copy held.interval()
+  held.confirm()
+  interval
 }
 
 // Returns none if it's stopped, which it is if it tries to make more than this many such calls.
-fn collect_for(recorder: Recorder, calls: Int) -> Interval? {
+fn collect_for(recorder: Recorder, calls: Int, is_held: Bool) -> Interval? {
   with Fuse = Countdown { calls_left: calls }, Lanes = Fused {}, Roster = Fused {} {
-    tasks.isolated(() => next_interval(recorder)) catch tasks.StopReport(_) { none }
+    tasks.isolated(() => if is_held {
+      next_confirmed(recorder)
+    } else {
+      next_interval(recorder)
+    }) catch tasks.StopReport(_) {
+      none
+    }
   }
 }
 
@@ -697,7 +722,7 @@ test "wherever two collections in a row are stopped, the next has all, old and n
 
     // The first makes 13 calls if it isn't stopped, and the second up to 16.
     calls = each(0..=16)
-    interval = collect_for(twins.recorder, calls)
+    interval = collect_for(twins.recorder, calls, is_held: each(false, true))
     if round == 1 { expect (interval is none) == (calls < 13) }
     if calls == 16 { expect interval is not none }
     if interval is some(whole) {
@@ -721,6 +746,7 @@ fn hold_twice(recorder: Recorder) -> List<Int> {
 
 test "each delay is in one final interval, while collectors race, give back and are stopped" (
   calls: u8,
+  is_held: Bool,
 ) {
   sim.allow_panics(1)
   recorder = Recorder.new()
@@ -731,7 +757,7 @@ test "each delay is in one final interval, while collectors race, give back and 
     }
     2 => hold_twice(recorder)
     3 => collect_thrice(recorder)
-    else => delays_in((collect_for(recorder, calls % 8) else Interval {}).raw)
+    else => delays_in((collect_for(recorder, calls % 8, is_held) else Interval {}).raw)
   }))
 
   seen = seen_by_thread.flatten() + delays_in(next_interval(recorder).raw)
@@ -746,14 +772,40 @@ test "a collection has all that came before it, even as another is stopped" {
 
   // This is stopped before it can hold anything, so it can only get in the way.
   calls = each(1, 2)
+  is_held = each(false, true)
   _ = simulate(only: [], () => cores.map([0, 1], thread => {
     if thread == 0 {
-      expect collect_for(recorder, calls) is none
+      expect collect_for(recorder, calls, is_held) is none
     } else {
       writer.record(2)
       expect delays_in(next_interval(recorder).raw) == [1, 2]
     }
   }))
+}
+
+test "a collection has all that came before it, even as a stopped one offers the same counts" {
+  sim.allow_panics(2)
+  recorder = Recorder.new()
+  recorder.join().record(1)
+  _ = collect_for(recorder, 3, is_held: false)  // This files the delay, and is stopped.
+  seen = simulate(only: [], () => cores.map([0, 1], thread => if thread == 0 {
+    // Two swaps find nothing, and it's stopped once it has made its offer.
+    delays_in((collect_for(recorder, 3, is_held: false) else Interval {}).raw)
+  } else {
+    delays_in(next_interval(recorder).raw)
+  }))
+
+  expect seen == [[], [1]]
+}
+
+test "collections that race have all that came before them, between them" {
+  recorder = Recorder.new()
+  seen = simulate(only: [], () => cores.map([0, 1, 2], thread => {
+    recorder.join().record(thread)
+    delays_in(next_interval(recorder).raw)
+  }))
+
+  expect seen.flatten().sorted() == [0, 1, 2]
 }
 
 type Turn = record | hold | confirm(u8) | give_back(u8) | collect

@@ -48,6 +48,36 @@ fn stop_at_each_memory_limit() {
   check(0 < stops < 400, "some collections to be stopped, and some not")
 }
 
+// Returns how many kilobytes a unit with a limit of 100 can go on to allocate after this step.
+fn room_after(step: concurrent fn()) -> Int {
+  var kilobytes = 0
+  loop {
+    _ = tasks.isolated(limits: Limits { memory: 100_000 }, () => {
+      step()
+      List.filled_by(kilobytes + 1, _ => List.filled(1000, u8(1))).size
+    }) catch StopReport(_) {
+      return kilobytes
+    }
+
+    kilobytes += 1
+  }
+}
+
+// Stet lets a unit that has held an interval run on past a limit, by up to 32 KB or 1 ms. `collect`
+// needs that too, to return what it has taken. Only the allowance of memory can be measured.
+fn run_on_after_collecting() {
+  with latency.Recording = latency.Memory {} {
+    recorder = Recorder.new()
+    after_collecting = room_after(() => _ = next_interval(recorder))
+    after_holding = room_after(() => {
+      var collector = recorder.collector()
+      collector.hold().confirm()
+    })
+
+    check(after_collecting >= after_holding - 4, "a collector to run on as a holder does")
+  }
+}
+
 type Side = recorded | collected
 
 // A cleanup that's interrupted runs again, so each note gives a total so far.
@@ -132,14 +162,23 @@ fn stop_a_holder(recorder: Recorder, round: Int) {
   }) catch StopReport(_) {}
 }
 
+// Most limits stop this, and some of them once it has offered the delays.
+fn stop_a_collection(recorder: Recorder, round: Int) {
+  total = collect_within(recorder, (100 - round % 100) * 700) else return
+  check(total == 3, "to collect all three")
+  record_three(recorder)
+}
+
 fn main() {
   with latency.Recording = latency.Memory {} {
     repeat_without_growing(give_back)
     repeat_without_growing(confirm)
     repeat_without_growing(stop_a_holder)
+    repeat_without_growing(stop_a_collection)
   }
 
   stop_at_each_memory_limit()
+  run_on_after_collecting()
   for _ in 0..100 { stop_by_cpu_limit() }
   Console.print("nothing was lost")
 }
