@@ -29,10 +29,14 @@ pub type Ledger {
   claim every method except [pending_of] {
     every recorder: RecorderKey {
       if @offered(recorder) is some(offer) {
-        identical(@offered(recorder), (old self).offered(recorder))
-          or old @ids_given < offer.number <= @ids_given
+        @keeps_offer(old self, recorder) or old @ids_given < offer.number <= @ids_given
       }
     }
+  }
+
+  // An offer stands until it's accepted, or another collector of its recorder takes it over.
+  claim every method except [offer, accept, hold, pending_of] {
+    every recorder: RecorderKey { @keeps_offer(old self, recorder) }
   }
 
   // Only filing adds to what a recorder is owed, and only confirming or accepting takes from it.
@@ -83,7 +87,7 @@ pub fn Ledger.new_id(edit self, recorder: RecorderKey) -> HoldId {
 // Sets aside all that's pending. The holder shares it, and reads it with no lock held.
 pub fn Ledger.hold(edit self, id: HoldId) -> Frozen<Interval> {
   claim @held.get(id) is some(kept) and identical(kept, result)
-  claim @keeps_other_holds(old self, id)
+  claim @keeps_other_holds(old self, id) and @keeps_other_offers(old self, id.recorder)
   claim if (old @held).has(id) {
     identical(self, old self)
   } else {
@@ -130,7 +134,7 @@ pub fn Ledger.give_back(edit self, id: HoldId) {
 
 // Offers all that's pending, which includes any earlier offer that hasn't been accepted.
 pub fn Ledger.offer(edit self, recorder: RecorderKey) {
-  claim identical(@held, old @held)
+  claim identical(@held, old @held) and @keeps_other_offers(old self, recorder)
   claim @offered(recorder) is some(offer) and every view: View, index: BucketIndex {
     offer.contents.count_in(view, index) == (old self).pending_in(recorder, view, index)
   }
@@ -147,8 +151,8 @@ pub fn Ledger.offered(self, recorder: RecorderKey) -> Offer? { @pending.get(reco
 // Makes an offer final, unless it's no longer the one that's offered.
 pub fn Ledger.accept(edit self, recorder: RecorderKey, number: Int) -> Bool {
   claim result == ((old self).offered(recorder) is some(offer) and offer.number == number)
-  claim identical(@held, old @held)
-  claim if result { @offered(recorder) is none }
+  claim identical(@held, old @held) and @keeps_other_offers(old self, recorder)
+  claim if result { @offered(recorder) is none } else { @keeps_offer(old self, recorder) }
   claim every each: RecorderKey, view: View, index: BucketIndex {
     @pending_in(each, view, index)
       == (old self).pending_in(each, view, index)
@@ -225,4 +229,12 @@ spec fn Ledger.keeps_other_holds(self, before: Ledger, changed: HoldId) -> Bool 
   every id: HoldId {
     id == changed or identical(@held.get(id), before.held.get(id))
   }
+}
+
+spec fn Ledger.keeps_offer(self, before: Ledger, recorder: RecorderKey) -> Bool {
+  identical(@offered(recorder), before.offered(recorder))
+}
+
+spec fn Ledger.keeps_other_offers(self, before: Ledger, changed: RecorderKey) -> Bool {
+  every recorder: RecorderKey { recorder == changed or @keeps_offer(before, recorder) }
 }
