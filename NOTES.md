@@ -29,8 +29,8 @@ None.
     exactly the counts that its entries in the archive have.
 14. Rolling up leaves the archive as it was.
 15. Whichever days have been rolled up as README.md shows, a question in whole minutes gets just the
-    answer or the refusal that the original logs give.
-16. README.md's roll-up deletes no entry that it hasn't saved, but for the instants that README.md gives.
+    answer or the refusal that the original logs give. README.md gives the limit on those logs.
+16. README.md's roll-up deletes no entry that it hasn't saved, but for the instants that it names.
 
 ## Other rules
 - The handshake is a lock, so callers needn't trust the package. Recording isn't wait-free, since a
@@ -39,7 +39,6 @@ None.
 - What a writer's own histogram can't hold goes to the one that the recorder's writers share.
 - A delay between one spacing and two adds no estimates.
 - A window counts intervals, and reads no clock. An empty interval takes up a place, as any other does.
-- The memory that a collection needs doesn't depend on other recorders' writers.
 - If a recorder has several collectors, each measurement goes to just one of them.
 - A stall's estimates go in the same interval as the delay itself, however long it lasted.
 - Of two delays that one writer records, the later may be in the earlier final interval. That happens

@@ -96,9 +96,9 @@ A stop can still lose or repeat an interval at these instants, and all is lost i
 The server can't know that in time, so it confirms a report that nobody reads. If that matters, log the
 intervals as below, and answer requests from the logs.
 
-A unit of work may provide a `with latency.Recording` of its own, and `collect` both inside and outside it.
-But Stet refuses one that calls `hold` on both sides, or `join` on both, with `provider-conflict`. Give
-each side its own unit, or make both recorders under the outer `with`.
+A unit of work may provide a `with latency.Recording` of its own, and `collect` both inside and outside
+it. But Stet refuses one that calls `hold` on both sides, or `join` on both, with `provider-conflict`.
+Give each side its own unit, or make both recorders under the outer `with`.
 
 ## Saving intervals, and asking about them later
 Percentiles can't be averaged, but saved intervals add up exactly. Each process appends entries to a
@@ -237,8 +237,8 @@ The call fails with `:too_many_samples` if an entry that it would return has 2^1
 
 A question that starts and ends on multiples of the step gets the same answer as before. **A shorter
 question gets all of a merged entry, or none of it,** by where that ends. If 0 to 60 is now one entry,
-asking about 59 to 60 gives the whole minute. Asking about 0 to 59 gives no delays, and lists all of it as
-counted later. An entry doesn't say that it was rolled up, so it's up to you to ask about old days in
+asking about 59 to 60 gives the whole minute. Asking about 0 to 59 gives no delays, and lists all of it
+as counted later. An entry doesn't say that it was rolled up, so it's up to you to ask about old days in
 whole steps.
 
 **Roll up one day at a time, in any order,** each with just its own logs. `keep_ends: true` leaves each
@@ -266,7 +266,7 @@ So roll such days up together, from one folder.
 The logger's appends take the file's lock, so the example never deletes one of them that it hasn't read.
 An entry can still be lost at these instants.
 - **From the example's last look at a log until it's deleted,** if something that takes no lock adds to it
-  or replaces it, as `>>` or a copy does. If that keeps the file open, all that it writes later is lost too.
+  or replaces it, as `>>` or a copy does. If that keeps the file open, it loses all that it writes later.
 - **When you delete by hand,** as you have to if the example is stopped after its save. It hasn't yet
   named the logs that grew, so keep any that was modified since the run began.
 
