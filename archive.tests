@@ -84,6 +84,16 @@ test "sources are in byte order, and an archive with none has none missing" {
   expect Archive.new().ask(0, 2).has_just([], "")
 }
 
+test "a source with no readable entry is only listed as missing if it's asked about by name" {
+  torn = entry_of("b", 0, 10, [2]).bytes()
+  log = logs.read(entry_of("a", 0, 10, [1]).bytes() + torn[..torn.size - 1])
+  expect log.skipped == [logs.Skipped { offset: 23, length: 22 }]
+
+  archive = archive_of(log.entries)
+  expect archive.ask(0, 10).has_just([1], "")
+  expect archive.ask(0, 10, "b").has_just([], "b 0-10")
+}
+
 fn Answer.counts_later(self, stretches: Str) -> Bool {
   @counted_later.map(later => "{later.source} {later.start}-{later.end}").join(", ") == stretches
 }

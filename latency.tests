@@ -898,3 +898,59 @@ test "what a collection allocates doesn't depend on other recorders' writers" (c
     expect bytes_to_collect(recorder) == alone
   }
 }
+
+test "a window counts an interval that's given back again, in the next one that's pushed" {
+  recorder = Recorder.new()
+  writer = recorder.join(spacing: 10)
+  var collector = recorder.collector(), window = Window.new(2)
+  writer.record(30)
+  held = collector.hold()
+  window.push(held.interval())
+  drop(held)
+
+  writer.record(5)
+  window.push(collector.collect())
+  expect "{window.sum.raw}" == "count=3 p50=30 p99=30 p99.9=30 max=30"
+  expect "{window.sum.corrected()}" == "count=7 p50=20 p99=30 p99.9=30 max=30"
+
+  window.push(Interval {})
+  expect "{window.sum.raw}" == "count=2 p50=5 p99=30 p99.9=30 max=30"
+  expect "{window.sum.corrected()}" == "count=4 p50=10 p99=30 p99.9=30 max=30"
+}
+
+test "a hold takes what has been given back, and leaves what's still held" {
+  recorder = Recorder.new()
+  writer = recorder.join()
+  var collector = recorder.collector()
+  writer.record(1)
+  first = collector.hold()
+  writer.record(2)
+  second = collector.hold()
+  writer.record(3)
+
+  drop(first)
+  third = collector.hold()
+  drop(second)
+  expect "{third.interval().raw}" == "count=2 p50=1 p99=3 p99.9=3 max=3"
+  third.confirm()
+
+  expect delays_in(collector.collect().raw) == [2]
+  expect collector.collect().corrected().total == 0
+}
+
+type SixPlaces = Decimal(6)
+
+fn read_percent(text: Str) -> Percent? {
+  number = try SixPlaces.read(text)
+  if 0 <= number <= 100 { Percent.units(number.units) } else { none }
+}
+
+test "a percentile can be read from text at run time" {
+  recorder = Recorder.new()
+  writer = recorder.join()
+  for delay in 1..=200 { writer.record(delay) }
+
+  percent = read_percent("99.5") else panic("it's from 0 to 100")
+  expect next_interval(recorder).raw.percentile(percent) == Bucket { low: 199, high: 199 }
+  expect read_percent(each("100.1", "-1", "many", "99.1234567")) is none
+}

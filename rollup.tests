@@ -152,6 +152,22 @@ test "an entry that was replaced is left out" {
   expect described(archive.roll_up(60)) == "a 0-30 [1, 2, 3]"
 }
 
+test "each source's first and last entries are only merged if its ends aren't kept" {
+  archive = loaded([
+    entry_of("a", 0, 10, [1]),
+    entry_of("a", 10, 20, [2]),
+    entry_of("a", 20, 30, [3]),
+    entry_of("a", 30, 40, [4]),
+    entry_of("a", 30, 50, [4, 5]),
+    entry_of("b", 0, 10, [6]),
+    entry_of("b", 10, 20, [7]),
+  ])
+
+  expect described(archive.roll_up(60, keep_ends: true))
+    == "a 0-10 [1], a 10-30 [2, 3], a 30-50 [4, 5], b 0-10 [6], b 10-20 [7]"
+  expect described(archive.roll_up(60)) == "a 0-50 [1, 2, 3, 4, 5], b 0-20 [6, 7]"
+}
+
 // Most entries start where the last one ended, as a logger's do. The rest leave gaps, clash or
 // replace another.
 fn random_logs(edit rng: random.Rng) -> List<PlainEntry> {

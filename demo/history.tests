@@ -49,6 +49,25 @@ test "a span whose delays are in an entry that ends later doesn't look quiet" {
   expect Console.out.utf8_lossy() == "count=0\na: counted later 0 to 1800000\n"
 }
 
+test "the report lists what was skipped, what's missing and what's counted later"
+    with latency.Recording = latency.Memory {} {
+  io.make_folders(folder)
+  recorder = Recorder.new()
+  var collector = recorder.collector()
+  recorder.join().record(1)
+  append("{folder}/a.log", Entry("a", 0, 10, collector.collect()).bytes() + [0, 0, 0])
+  recorder.join().record(2)
+  append("{folder}/a.log", Entry("a", 15, 40, collector.collect()).bytes())
+
+  report(0, 20)
+  expect Console.out.utf8_lossy().lines() == [
+    "a.log: skipped 3 at 23",
+    "count=1 p50=1 p99=1 p99.9=1 max=1",
+    "a: missing 10 to 15",
+    "a: counted later 15 to 20",
+  ]
+}
+
 test "after one fast reading of the clock, the time until then is counted later"
     with Clock = FakeClock { ms: 0, frozen: true }, latency.Recording = latency.Memory {} {
   io.make_folders(folder)

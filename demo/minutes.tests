@@ -1,7 +1,7 @@
 import latency { Answer, CountedLater, Delay, Entry, Recorder, Refusal, Time }
 import random
 import sim
-import system { FakeDisk, FakeStdout }
+import system { FakeDisk, FakeEnv, FakeLog, FakeStdout }
 import tasks
 
 with Console = FakeStdout.new()
@@ -28,6 +28,23 @@ fn write_day() {
 
 fn has_whole_day(log: [u8]) -> Bool {
   latency.read_log(log).entries.map(entry => entry.interval().raw.total) == [1, 2, 2, 1, 1, 2, 2, 1]
+}
+
+test "without both arguments, it prints its usage and makes no file"
+    with Env = FakeEnv.new(), Log = FakeLog.new() {
+  if each(false, true) { Env.arguments = ["day"] }
+  io.make_folders("day")
+  expect main() == 2
+  expect Log.lines == ["usage: minutes FOLDER NEW_LOG"]
+  expect Fs.files.is_empty() and Console.out.is_empty()
+}
+
+test "an empty folder is rolled up to an empty log"
+    with Env = FakeEnv { arguments: ["day", "rolled.log"] }, Log = FakeLog.new() {
+  io.make_folders("day")
+  expect main() == 0
+  expect io.read("rolled.log").is_empty()
+  expect Log.lines.is_empty() and Console.out.is_empty()
 }
 
 test "a day's logs are replaced by one that has each source's minutes, and its two ends" {
