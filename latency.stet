@@ -1,6 +1,11 @@
 // Measures delays on many threads, and reports their percentiles without pausing those threads.
+//
+// This file has the public calls. ports.stet connects them to what the threads share, and swap.stet
+// takes the counts from the writers.
 
 pub module
+
+part ports, swap
 
 import tasks
 import ./archive
@@ -47,89 +52,6 @@ pub fn read_log(bytes: [u8]) -> LogContents uses nothing { logs.read(bytes) }
 pub port Recording {}
 
 pub data Memory {}
-
-pub Memory is Recording {
-  with Membership = Members.new()
-  with Books = Ledger.new()
-  with Roster = Office {}
-  with Lanes = lanes.all_lanes<Tally>()
-}
-
-// Callers can't use Lanes or Roster directly. They're declared here so that a `uses` list can name
-// them.
-locked port Lanes = Lane<Tally> {
-  add_seat,
-  find_overflow,
-  add_overflow,
-  count,
-  record_all,
-  swap_tally,
-  release,
-}
-
-port Roster {
-  add_recorder(recorder: RecorderKey)
-  has_recorder(recorder: RecorderKey) -> Bool
-  next_lane() -> Int
-  enroll(place: Place)
-  take_vacant(recorder: RecorderKey) -> Place?
-  vacate(place: Place)
-  places(recorder: RecorderKey) -> List<Place>
-
-  file(place: Place, parked: Parked<Tally>)
-  new_id(recorder: RecorderKey) -> HoldId
-  hold(id: HoldId) -> Frozen<Interval>
-  confirm(id: HoldId)
-  give_back(id: HoldId)
-  offer(recorder: RecorderKey)
-  offered(recorder: RecorderKey) -> Offer?
-  accept(recorder: RecorderKey, number: Int) -> Bool
-}
-
-// The ledger has a lock of its own, so that joining and leaving don't wait while it adds up counts.
-// It's behind Roster because callers would have to add a new port to their `uses` lists.
-type Office {}
-
-Office is Roster {
-  fn add_recorder(self, recorder: RecorderKey) { Membership.add_recorder(recorder) }
-  fn has_recorder(self, recorder: RecorderKey) -> Bool { Membership.has_recorder(recorder) }
-  fn next_lane(self) -> Int { Membership.next_lane() }
-  fn enroll(self, place: Place) { Membership.enroll(place) }
-  fn take_vacant(self, recorder: RecorderKey) -> Place? { Membership.take_vacant(recorder) }
-  fn vacate(self, place: Place) { Membership.vacate(place) }
-  fn places(self, recorder: RecorderKey) -> List<Place> { Membership.places(recorder) }
-
-  fn file(self, place: Place, parked: Parked<Tally>) { Books.file(place, parked) }
-  fn new_id(self, recorder: RecorderKey) -> HoldId { Books.new_id(recorder) }
-  fn hold(self, id: HoldId) -> Frozen<Interval> { Books.hold(id) }
-  fn confirm(self, id: HoldId) { Books.confirm(id) }
-  fn give_back(self, id: HoldId) { Books.give_back(id) }
-  fn offer(self, recorder: RecorderKey) { Books.offer(recorder) }
-  fn offered(self, recorder: RecorderKey) -> Offer? { Books.offered(recorder) }
-  fn accept(self, recorder: RecorderKey, number: Int) -> Bool { Books.accept(recorder, number) }
-}
-
-locked port Membership = Members {
-  add_recorder,
-  has_recorder,
-  next_lane,
-  enroll,
-  take_vacant,
-  vacate,
-  places,
-}
-
-locked port Books = Ledger { file, new_id, hold, confirm, give_back, offer, offered, accept }
-
-// Only a writer's calls can read a tally under its lane's lock. Anything else may just move one.
-claim never uses Lanes except [
-  Recorder.join,
-  Writer.record,
-  Writer.record_all,
-  Lanes.find_overflow,
-  Lanes.swap_tally,
-  Lanes.release,
-]
 
 const wrong_memory =
   "a recorder is only used under the `with latency.Recording` that it was made in"
@@ -239,18 +161,6 @@ pub fn Writer.record_all(self, delays: [Delay]) uses Lanes {
   if not Lanes.record_all(overflow_lane, @overflow, delays, @spacing) { panic(wrong_memory) }
 }
 
-// A tally counts all of a call's delays if it returns true, and none of them otherwise.
-spec fn times_accepted() -> Int {
-  Lanes.count.calls.count(call => call.result == true)
-    + Lanes.record_all.calls.count(call => call.result == true)
-}
-
-// A writer only shares the overflow once its own tally has refused the delays.
-spec fn Writer.may_use(self, lane: Int, place: Place) -> Bool {
-  (lane == @place.lane and place == @place)
-    or (lane == overflow_lane and place == @overflow and Lanes.record_all(_, @place) returned false)
-}
-
 pub type Collector { key: RecorderKey, spares: Spares = Spares {} }
 
 // Returns what has been recorded and not yet collected. A delay that's recorded during this call is
@@ -290,8 +200,6 @@ pub fn Collector.collect(edit self) -> Interval uses Roster, Lanes {
 
   Interval {}
 }
-
-spec fn offers_accepted() -> Int { Roster.accept.calls.count(call => call.result == true) }
 
 // A unit of work that may own a cleanup runs on a little after it passes a limit, which lets
 // `collect` return what it has accepted. This one has to use no port, or a unit couldn't collect
@@ -356,104 +264,16 @@ pub fn HeldInterval.confirm(take self) uses Roster {
   ticket.cancel_cleanup()
 }
 
-// Empty tallies to swap in. Most collectors never need a full one.
-type Spares { compact: Tally? = none, full: Tally? = none }
-  claim if @compact is some(spare) { spare.is_empty() and spare is :compact(_) }
-  claim if @full is some(spare) { spare.is_empty() and spare is :full(_) }
-
-// Moves the counts of all of a recorder's places to the ledger.
-fn Spares.collect_all(edit self, recorder: RecorderKey) {
-  // The swaps put no counts in. What they return is filed as it is, and only then released.
-  claim before Lanes.swap_tally(lane, place, spare, is_full) {
-    lane == place.lane and spare.is_empty() and is_full == (spare is :full(_))
-  }
-
-  claim before Roster.file(place, parked) { was_swapped_out(place, parked) }
-  claim before Lanes.release(lane, place, number) {
-    lane == place.lane
-      and any Roster.file(at, parked) returned _ { at == place and parked.number == number }
-  }
-
-  // These are all that it does while it holds a lane's lock.
-  claim never uses Lanes except [Lanes.swap_tally, Lanes.release, Lanes.find_overflow]
-  claim before Lanes.find_overflow(lane, _) { lane == overflow_lane }
-
-  // It leaves out no place that the recorder had as this began.
-  claim any Roster.places(key) returned places {
-    key == recorder and every place in places { Spares.collect_from(_, place) returned _ }
-  }
-
-  claim any Lanes.find_overflow(_, key) returned found {
-    key == recorder
-      and (found is none or found is some(place) and Spares.collect_from(_, place) returned _)
-  }
-
-  claim never uses Roster except [Roster.has_recorder, Roster.places, Roster.file]
-
-  if not Roster.has_recorder(recorder) { panic(wrong_memory) }
-
-  places = Roster.places(recorder)
-  for done, place in places {
-    invariant every each in places[..done] { Spares.collect_from(_, each) returned _ }
-
-    @collect_from(place)
-  }
-
-  if Lanes.find_overflow(overflow_lane, recorder) is some(overflow) { @collect_from(overflow) }
+// A tally counts all of a call's delays if it returns true, and none of them otherwise.
+spec fn times_accepted() -> Int {
+  Lanes.count.calls.count(call => call.result == true)
+    + Lanes.record_all.calls.count(call => call.result == true)
 }
 
-// A tally that was left may be older than this collection, so it takes a second swap to be sure of
-// all that was recorded before. If that finds one left too, it was swapped out since the first.
-fn Spares.collect_from(edit self, place: Place) {
-  claim before Lanes.swap_tally(_, at) { at == place }
-  claim after Lanes.swap_tally returned (:swapped(parked) | :left(parked), _) {
-    Lanes.release(_, place, parked.number) called
-  }
-
-  claim (any Lanes.swap_tally returned answer { answer.0 is :swapped(_) | :idle })
-    or Lanes.swap_tally.calls.count(call => call.result is some((:left(_), _))) == 2
-
-  for _ in 0..2 {
-    var outcome = @swap_at(place, is_full: false)
-    if outcome is :needs_full { outcome = @swap_at(place, is_full: true) }
-
-    match take outcome {
-      :swapped(parked) => {
-        file_and_release(place, parked)
-        return @reuse(parked.tally.into_owned())
-      }
-      :left(parked) => file_and_release(place, parked)
-      :idle => return
-      :needs_full | :missing => panic("a listed place has a tally, and takes a full spare")
-    }
-  }
+// A writer only shares the overflow once its own tally has refused the delays.
+spec fn Writer.may_use(self, lane: Int, place: Place) -> Bool {
+  (lane == @place.lane and place == @place)
+    or (lane == overflow_lane and place == @overflow and Lanes.record_all(_, @place) returned false)
 }
 
-// After a swap the lock is free again, and the writer carries on with what was the spare.
-fn Spares.swap_at(edit self, place: Place, is_full: Bool) -> Swap<Tally> {
-  spare = if is_full {
-    @full.take() else Tally.new_full()
-  } else {
-    @compact.take() else Tally.new_compact()
-  }
-
-  (outcome, unused) = Lanes.swap_tally(place.lane, place, spare, is_full)
-  if take unused is some(tally) { @reuse(tally) }
-  outcome
-}
-
-fn Spares.reuse(edit self, take tally: Tally) {
-  tally.clear()
-  if tally is :full(_) { @full = tally } else { @compact = tally }
-}
-
-fn file_and_release(place: Place, parked: Parked<Tally>) {
-  Roster.file(place, parked)
-  _ = Lanes.release(place.lane, place, parked.number)
-}
-
-spec fn was_swapped_out(place: Place, parked: Parked<Tally>) -> Bool {
-  any Lanes.swap_tally(_, at) returned answer {
-    at == place and answer.0 is :swapped(given) | :left(given) and identical(given, parked)
-  }
-}
+spec fn offers_accepted() -> Int { Roster.accept.calls.count(call => call.result == true) }

@@ -51,6 +51,6 @@ expect_refused "a swap that asks to see into its tally" '^proved.stet:.*error'
 cat >> lanes.stet <<'END'
 pub fn Lane.peek<T: Owned + Counter>(self, _lane: Int) -> Bool { @seats.is_empty() }
 END
-edit latency.stet 's/^  add_overflow,/& peek,/'
+edit ports.stet 's/^  add_overflow,/& peek,/'
 echo 'pub fn Collector.peek(self) -> Bool uses Lanes { Lanes.peek(0) }' >> latency.stet
 expect_refused "a collector that calls a new method of a lane" '^latency.stet:.*other-route'
