@@ -16,7 +16,7 @@ import ./interval
 import ./lanes { Lane, Parked, Place, RecorderKey, Swap, overflow_lane }
 import ./ledger { HoldId, Ledger, Offer }
 import ./logs
-import ./roster { Members }
+import ./registry { Registry }
 import ./row
 import ./stalls
 import ./tally { Tally }

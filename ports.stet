@@ -1,16 +1,21 @@
-// The ports behind `Recording`, through which latency.stet's calls reach what threads share.
+// The ports behind `Recording`, through which latency.stet's calls reach what threads share. There
+// are three such things, and each is locked apart from the others.
+// - The lanes (lanes.stet) have the tallies that writers count in.
+// - The registry (registry.stet) lists each recorder's places, and which of them are vacant.
+// - The ledger (ledger.stet) has the counts that have been collected, until they're final.
+//
+// Callers can't use these ports, but their `uses` lists name `Lanes` and `Roster`. So those two
+// have to keep their names, and have to be all that a public call uses.
 
 part of latency
 
 pub Memory is Recording {
-  with Membership = Members.new()
-  with Books = Ledger.new()
-  with Roster = Office {}
+  with LockedRegistry = Registry.new()
+  with LockedLedger = Ledger.new()
+  with Roster = RegistryAndLedger {}
   with Lanes = lanes.all_lanes<Tally>()
 }
 
-// Callers can't use Lanes or Roster directly. They're declared here so that a `uses` list can name
-// them.
 locked port Lanes = Lane<Tally> {
   add_seat,
   find_overflow,
@@ -21,6 +26,18 @@ locked port Lanes = Lane<Tally> {
   release,
 }
 
+// Only a writer's calls can read a tally under its lane's lock. Anything else may just move one.
+claim never uses Lanes except [
+  Recorder.join,
+  Writer.record,
+  Writer.record_all,
+  Lanes.find_overflow,
+  Lanes.swap_tally,
+  Lanes.release,
+]
+
+// The registry's calls, and then the ledger's. They share a port only for the sake of callers'
+// `uses` lists.
 port Roster {
   add_recorder(recorder: RecorderKey)
   has_recorder(recorder: RecorderKey) -> Bool
@@ -40,30 +57,32 @@ port Roster {
   accept(recorder: RecorderKey, number: Int) -> Bool
 }
 
-// The ledger has a lock of its own, so that joining and leaving don't wait while it adds up counts.
-// It's behind Roster because callers would have to add a new port to their `uses` lists.
-type Office {}
+// Passes each call on to its own lock, so that joining and leaving don't wait while the ledger adds
+// up counts.
+type RegistryAndLedger {}
 
-Office is Roster {
-  fn add_recorder(self, recorder: RecorderKey) { Membership.add_recorder(recorder) }
-  fn has_recorder(self, recorder: RecorderKey) -> Bool { Membership.has_recorder(recorder) }
-  fn next_lane(self) -> Int { Membership.next_lane() }
-  fn enroll(self, place: Place) { Membership.enroll(place) }
-  fn take_vacant(self, recorder: RecorderKey) -> Place? { Membership.take_vacant(recorder) }
-  fn vacate(self, place: Place) { Membership.vacate(place) }
-  fn places(self, recorder: RecorderKey) -> List<Place> { Membership.places(recorder) }
+RegistryAndLedger is Roster {
+  fn add_recorder(self, recorder: RecorderKey) { LockedRegistry.add_recorder(recorder) }
+  fn has_recorder(self, recorder: RecorderKey) -> Bool { LockedRegistry.has_recorder(recorder) }
+  fn next_lane(self) -> Int { LockedRegistry.next_lane() }
+  fn enroll(self, place: Place) { LockedRegistry.enroll(place) }
+  fn take_vacant(self, recorder: RecorderKey) -> Place? { LockedRegistry.take_vacant(recorder) }
+  fn vacate(self, place: Place) { LockedRegistry.vacate(place) }
+  fn places(self, recorder: RecorderKey) -> List<Place> { LockedRegistry.places(recorder) }
 
-  fn file(self, place: Place, parked: Parked<Tally>) { Books.file(place, parked) }
-  fn new_id(self, recorder: RecorderKey) -> HoldId { Books.new_id(recorder) }
-  fn hold(self, id: HoldId) -> Frozen<Interval> { Books.hold(id) }
-  fn confirm(self, id: HoldId) { Books.confirm(id) }
-  fn give_back(self, id: HoldId) { Books.give_back(id) }
-  fn offer(self, recorder: RecorderKey) { Books.offer(recorder) }
-  fn offered(self, recorder: RecorderKey) -> Offer? { Books.offered(recorder) }
-  fn accept(self, recorder: RecorderKey, number: Int) -> Bool { Books.accept(recorder, number) }
+  fn file(self, place: Place, parked: Parked<Tally>) { LockedLedger.file(place, parked) }
+  fn new_id(self, recorder: RecorderKey) -> HoldId { LockedLedger.new_id(recorder) }
+  fn hold(self, id: HoldId) -> Frozen<Interval> { LockedLedger.hold(id) }
+  fn confirm(self, id: HoldId) { LockedLedger.confirm(id) }
+  fn give_back(self, id: HoldId) { LockedLedger.give_back(id) }
+  fn offer(self, recorder: RecorderKey) { LockedLedger.offer(recorder) }
+  fn offered(self, recorder: RecorderKey) -> Offer? { LockedLedger.offered(recorder) }
+  fn accept(self, recorder: RecorderKey, number: Int) -> Bool {
+    LockedLedger.accept(recorder, number)
+  }
 }
 
-locked port Membership = Members {
+locked port LockedRegistry = Registry {
   add_recorder,
   has_recorder,
   next_lane,
@@ -73,14 +92,4 @@ locked port Membership = Members {
   places,
 }
 
-locked port Books = Ledger { file, new_id, hold, confirm, give_back, offer, offered, accept }
-
-// Only a writer's calls can read a tally under its lane's lock. Anything else may just move one.
-claim never uses Lanes except [
-  Recorder.join,
-  Writer.record,
-  Writer.record_all,
-  Lanes.find_overflow,
-  Lanes.swap_tally,
-  Lanes.release,
-]
+locked port LockedLedger = Ledger { file, new_id, hold, confirm, give_back, offer, offered, accept }

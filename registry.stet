@@ -6,9 +6,9 @@
 
 import ./lanes { Place, RecorderKey, overflow_lane }
 
-pub type Members {
+pub type Registry {
   recorders: Set<RecorderKey> = Set(),
-  entries: List<Entry> = [],
+  listings: List<Listing> = [],
   lane_to_use: Int = 0,
 } where 0 <= lane_to_use < overflow_lane
   claim every method {
@@ -20,16 +20,16 @@ pub type Members {
     every place: Place { @vacancies(place) <= (old self).vacancies(place) }
   }
 
-type Entry { place: Place, is_vacant: Bool }
+type Listing { place: Place, is_vacant: Bool }
 
-pub fn Members.new() -> Members { Members {} }
+pub fn Registry.new() -> Registry { Registry {} }
 
-pub fn Members.add_recorder(edit self, recorder: RecorderKey) { @recorders.add(recorder) }
+pub fn Registry.add_recorder(edit self, recorder: RecorderKey) { @recorders.add(recorder) }
 
-pub fn Members.has_recorder(self, recorder: RecorderKey) -> Bool { @recorders.has(recorder) }
+pub fn Registry.has_recorder(self, recorder: RecorderKey) -> Bool { @recorders.has(recorder) }
 
 // Returns each of the writers' lanes in turn, so that none is shared until all are in use.
-pub fn Members.next_lane(edit self) -> Int {
+pub fn Registry.next_lane(edit self) -> Int {
   claim result == old @lane_to_use and @lane_to_use == (result + 1) % overflow_lane
 
   lane = @lane_to_use
@@ -38,15 +38,16 @@ pub fn Members.next_lane(edit self) -> Int {
 }
 
 // Adds a new place, which its first writer is about to use.
-pub fn Members.enroll(edit self, place: Place) {
+pub fn Registry.enroll(edit self, place: Place) {
   claim @has_place(place)
 
-  @entries.push(Entry { place, is_vacant: false })
+  @listings.push(Listing { place, is_vacant: false })
 }
 
-pub fn Members.take_vacant(edit self, recorder: RecorderKey) -> Place? {
-  claim (result is none)
-    == every entry in old @entries { not entry.is_vacant or entry.place.recorder != recorder }
+pub fn Registry.take_vacant(edit self, recorder: RecorderKey) -> Place? {
+  claim (result is none) == every listing in old @listings {
+    not listing.is_vacant or listing.place.recorder != recorder
+  }
 
   // The vacancy is used up, so the next writer to join isn't given it too.
   claim if result is some(place) {
@@ -55,43 +56,43 @@ pub fn Members.take_vacant(edit self, recorder: RecorderKey) -> Place? {
       and @vacancies(place) == (old self).vacancies(place) - 1
   }
 
-  edit entry =
-    try @entries.first_where(entry => entry.is_vacant and entry.place.recorder == recorder)
-  entry.is_vacant = false
-  entry.place
+  edit listing =
+    try @listings.first_where(listing => listing.is_vacant and listing.place.recorder == recorder)
+  listing.is_vacant = false
+  listing.place
 }
 
-pub fn Members.vacate(edit self, place: Place) {
+pub fn Registry.vacate(edit self, place: Place) {
   claim if @has_place(place) { @vacancies(place) >= 1 }
   claim every other: Place {
     other == place or @vacancies(other) == (old self).vacancies(other)
   }
 
-  edit entry = @entries.first_where(entry => entry.place == place) else return
-  entry.is_vacant = true
+  edit listing = @listings.first_where(listing => listing.place == place) else return
+  listing.is_vacant = true
 }
 
 // This includes the vacant places, since they may hold counts.
-pub fn Members.places(self, recorder: RecorderKey) -> List<Place> {
+pub fn Registry.places(self, recorder: RecorderKey) -> List<Place> {
   claim every place: Place {
     result.has(place) == (@has_place(place) and place.recorder == recorder)
   }
 
   // This counts against the collector's memory limit, so it has room for just the recorder's own.
   var places = List<Place>()
-  places.reserve_exact(@entries.count(entry => entry.place.recorder == recorder))
-  for entry in @entries {
-    if entry.place.recorder == recorder { places.push(entry.place) }
+  places.reserve_exact(@listings.count(listing => listing.place.recorder == recorder))
+  for listing in @listings {
+    if listing.place.recorder == recorder { places.push(listing.place) }
   }
 
   places
 }
 
-spec fn Members.has_place(self, place: Place) -> Bool {
-  any entry in @entries { entry.place == place }
+spec fn Registry.has_place(self, place: Place) -> Bool {
+  any listing in @listings { listing.place == place }
 }
 
 // How many more writers could be given this place.
-spec fn Members.vacancies(self, place: Place) -> Int {
-  @entries.count(entry => entry.place == place and entry.is_vacant)
+spec fn Registry.vacancies(self, place: Place) -> Int {
+  @listings.count(listing => listing.place == place and listing.is_vacant)
 }
