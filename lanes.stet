@@ -1,8 +1,14 @@
 // The handshake between a writer and a collector.
 //
-// Each lane has its own lock. A writer holds it while it counts a delay, and a collector holds it
-// while it swaps the writer's tally for an empty one. So a delay is counted wholly before a swap or
-// wholly after it, and nobody writes to a tally once it has been swapped out.
+// - A tally (tally.stet) is the live histogram that a writer counts its delays in.
+// - A seat has one tally at a time. It belongs to one recorder for good, and outlasts its writers.
+// - A lane is a list of seats with one lock. Writers only share a lane once all lanes are in use.
+// - A place is a seat's address: its recorder, its lane, and its position in that lane. Writers,
+//   the registry and the ledger only keep places, since a seat can't be reached without the lock.
+//
+// A writer holds its lane's lock while it counts a delay, and a collector holds it while it swaps
+// the writer's tally for an empty one. So a delay is counted wholly before a swap or wholly after
+// it, and nobody writes to a tally once it has been swapped out.
 //
 // The collector may be stopped at any moment, so the lane doesn't give that tally away. It's parked
 // in the seat, and shared with whoever collects, until its counts are in the ledger.
@@ -33,7 +39,6 @@ pub const overflow_lane = lane_count - 1
 // Identifies a recorder. Unlike a counter, it isn't repeated under another `with`.
 pub type RecorderKey = tasks.Notify
 
-// Where a tally is kept.
 pub data Place { recorder: RecorderKey, lane: Int, seat: Size }
 
 // What a writer's methods ask of a tally. Each returns false if it has no room for the delays.

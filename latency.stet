@@ -1,7 +1,8 @@
 // Measures delays on many threads, and reports their percentiles without pausing those threads.
 //
 // This file has the public calls. ports.stet connects them to what the threads share, and swap.stet
-// takes the counts from the writers.
+// takes the counts from the writers. The top of lanes.stet says what a tally, a seat, a lane and a
+// place are.
 
 pub module
 
@@ -202,8 +203,8 @@ pub fn Collector.collect(edit self) -> Interval uses Roster, Lanes {
 }
 
 // A unit of work that may own a cleanup runs on a little after it passes a limit, which lets
-// `collect` return what it has accepted. This one has to use no port, or a unit couldn't collect
-// both inside and outside a `with` of its own.
+// `collect` return what it has accepted. This cleanup mustn't use a port, for the same reason that
+// `collect` takes an offer and not a hold, which ledger.stet gives.
 unique type Grace {} cleanup do_nothing()
 
 fn do_nothing() {}

@@ -3,6 +3,15 @@
 // A collector can be stopped between any two of its calls, so it never has the only copy of a
 // count. Each method here is one step that can't be stopped, and filing or settling twice does no
 // harm. Recording never takes this lock, and nor do joining and leaving.
+//
+// Counts are pending once they've been filed. They leave in two ways, since neither can do the
+// other's job.
+// - A hold sets them aside until it's confirmed or given back, so its holder can take its time over
+//   a report. But a holder that's stopped has to give them back, by a cleanup that calls a port.
+//   Stet refuses a unit of work that has such a cleanup under two `with latency.Recording` blocks.
+// - An offer leaves them pending while a collector copies them, and accepting it makes them final.
+//   A stop leaves nothing to give back, so `collect` works under any `with`. But another collector
+//   may take an offer over at any time, so nothing can be reported until it has been accepted.
 
 import ./buckets { BucketIndex }
 import ./compact { Compact }
@@ -12,8 +21,7 @@ import ./tally { Tally }
 
 pub data HoldId { recorder: RecorderKey, number: Int }
 
-// Counts that a collector may copy, and then accept. Until then they're still pending, so there's
-// nothing to give back if it's stopped.
+// Pending counts that a collector may copy, and then accept.
 pub data Offer { number: Int, contents: Frozen<Interval> }
 
 pub type Ledger {
