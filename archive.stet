@@ -4,10 +4,11 @@ part rollup
 
 import sorted { SortedMap }
 import ./buckets { BucketIndex }
+import ./clashes { Clashes, overlaps_another }
 import ./entry { Entry, Source, Time }
 import ./interval { Interval, View }
 import ./row
-import ./timeline { Kept, Span, Timeline, is_in_order, overlap }
+import ./timeline { Kept, Span, Timeline, is_in_order }
 
 pub type Archive { timelines: SortedMap<Source, Timeline> }
   claim @timelines.is_valid()
@@ -165,27 +166,12 @@ fn first_clash(entries: [read Kept], span: Span) -> Time? {
       }
   }
 
-  var latest_end = 0
-  for at, entry in entries {
-    invariant every each in 0..at {
-      entries[each].span.end <= latest_end and not clashes_in(entries, each, span)
-    }
-
-    invariant latest_end == 0 or any each in 0..at { entries[each].span.end == latest_end }
-
-    if is_clashing(entries, at, latest_end) and counts_in(entry, span) { return entry.span.start }
-    latest_end = max(latest_end, entry.span.end)
+  var clashes = Clashes.among(entries)
+  while clashes.next() is some(at) {
+    if counts_in(entries[at], span) { return entries[at].span.start }
   }
 
   none
-}
-
-// The entries are in order of their starts, and `latest_end` is the latest of those before `at`.
-fn is_clashing(entries: [read Kept], at: Size, latest_end: Time) -> Bool {
-  require at < entries.size
-
-  latest_end > entries[at].span.start
-    or at + 1 < entries.size and entries[at + 1].span.start < entries[at].span.end
 }
 
 fn add_up(edit sum: Interval, entries: [read Kept], span: Span) fails Refusal {
@@ -286,9 +272,7 @@ spec fn lists_stretches(answer: Answer, asked: [Near], span: Span) -> Bool {
 spec fn clashes_in(entries: [read Kept], at: Int, span: Span) -> Bool {
   require 0 <= at < entries.size
 
-  span.start < entries[at].span.end <= span.end and any other in 0..entries.size {
-    other != at and overlap(entries[at].span, entries[other].span)
-  }
+  span.start < entries[at].span.end <= span.end and overlaps_another(entries, at)
 }
 
 spec fn has_clash(asked: [Near], span: Span) -> Bool {

@@ -157,18 +157,17 @@ fn find_apart(entries: [read Kept], keep_ends: Bool) -> List<Bool> {
   claim result.size == entries.size
   claim every at in 0..entries.size { result[at] == stays_apart(entries, at, keep_ends) }
 
-  var apart = List<Bool>(), latest_end = 0
-  for at, entry in entries {
-    invariant apart.size == at
-    invariant every each in 0..at {
-      entries[each].span.end <= latest_end and apart[each] == stays_apart(entries, each, keep_ends)
+  var apart = List.filled_by(entries.size, at => keep_ends and (at == 0 or at == entries.size - 1))
+  var clashes = Clashes.among(entries)
+  while clashes.next() is some(at) {
+    invariant identical(clashes.entries, entries) and apart.size == entries.size
+    invariant every each in 0..entries.size {
+      apart[each]
+        == (each < clashes.passed and overlaps_another(entries, each)
+          or keep_ends and not 0 < each < entries.size - 1)
     }
 
-    invariant latest_end == 0 or any each in 0..at { entries[each].span.end == latest_end }
-
-    is_end = at == 0 or at == entries.size - 1
-    apart.push(is_clashing(entries, at, latest_end) or (keep_ends and is_end))
-    latest_end = max(latest_end, entry.span.end)
+    apart[at] = true
   }
 
   apart
@@ -257,14 +256,6 @@ spec fn is_unchanged(entry: Entry, kept: Kept) -> Bool {
     and every view: View, index: BucketIndex {
       entry.saved.contents.count_in(view, index) == kept.saved.contents.count_in(view, index)
     }
-}
-
-spec fn overlaps_another(entries: [read Kept], at: Int) -> Bool {
-  require 0 <= at < entries.size
-
-  any other in 0..entries.size {
-    other != at and overlap(entries[at].span, entries[other].span)
-  }
 }
 
 spec fn stays_apart(entries: [read Kept], at: Int, keep_ends: Bool) -> Bool {
