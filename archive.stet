@@ -90,9 +90,6 @@ fn answer_from(asked: [Near], span: Span) -> Answer fails Refusal {
   }
 
   claim if succeeds { lists_stretches(result, asked, span) }
-
-  // Nothing that's counted overlaps another entry of its source.
-  claim if succeeds { not has_clash(asked, span) }
   claim if succeeds {
     every view: View, index: BucketIndex {
       result.interval.count_in(view, index)
@@ -100,6 +97,7 @@ fn answer_from(asked: [Near], span: Span) -> Answer fails Refusal {
     }
   }
 
+  // Nothing that's counted overlaps another entry of its source.
   claim fails
     == (has_clash(asked, span) or asked.sum(near => samples_in(near.entries, span)) >= 1 << 127)
   claim (fails :clash(_, _)) == has_clash(asked, span)
@@ -151,7 +149,11 @@ fn Answer.list_stretches(edit self, near: Near, span: Span) {
   }
 }
 
-fn counts_in(entry: Kept, span: Span) -> Bool { span.start < entry.span.end <= span.end }
+fn counts_in(entry: Kept, span: Span) -> Bool {
+  claim result == span.has_end(entry.span.end)
+
+  span.start < entry.span.end <= span.end
+}
 
 // Returns the start of the first entry that counts in the span and overlaps another.
 fn first_clash(entries: [read Kept], span: Span) -> Time? {
@@ -192,12 +194,12 @@ fn add_up(edit sum: Interval, entries: [read Kept], span: Span) fails Refusal {
   for done, entry in entries {
     invariant samples_of(sum) == samples_of(old sum) + samples_in(entries[..done], span)
 
-    if counts_in(entry, span) { add_to(edit sum, entry.saved.interval()) }
+    if counts_in(entry, span) { add_within_limit(edit sum, entry.saved.interval()) }
   }
 }
 
 // The limit is on both views together, so that the corrected view of a sum can be worked out.
-fn add_to(edit sum: Interval, more: Interval) fails Refusal {
+fn add_within_limit(edit sum: Interval, more: Interval) fails Refusal {
   raw = sum.raw.total.checked_add(more.raw.total) else fail :too_many_samples
   estimated = sum.estimated.total.checked_add(more.estimated.total) else fail :too_many_samples
   if raw.checked_add(estimated) is none { fail :too_many_samples }
@@ -238,9 +240,7 @@ spec fn is_near(entries: [read Kept], span: Span) -> Bool {
 }
 
 spec fn is_summed(entries: [read Kept], span: Span, time: Time) -> Bool {
-  any entry in entries {
-    entry.span.has(time) and span.start < entry.span.end <= span.end
-  }
+  any entry in entries { entry.span.has(time) and span.has_end(entry.span.end) }
 }
 
 spec fn Answer.is_missing(self, source: Source, time: Time) -> Bool {
@@ -272,7 +272,7 @@ spec fn lists_stretches(answer: Answer, asked: [Near], span: Span) -> Bool {
 spec fn clashes_in(entries: [read Kept], at: Int, span: Span) -> Bool {
   require 0 <= at < entries.size
 
-  span.start < entries[at].span.end <= span.end and overlaps_another(entries, at)
+  span.has_end(entries[at].span.end) and overlaps_another(entries, at)
 }
 
 spec fn has_clash(asked: [Near], span: Span) -> Bool {
@@ -282,17 +282,13 @@ spec fn has_clash(asked: [Near], span: Span) -> Bool {
 }
 
 spec fn sum_in(entries: [read Kept], span: Span, view: View, index: BucketIndex) -> Int {
-  entries.sum(entry => if span.start < entry.span.end <= span.end {
-    entry.saved.contents.count_in(view, index)
-  } else {
-    0
-  })
+  entries.sum(entry => entry.count_in(span, view, index))
 }
 
 spec fn samples_in(entries: [read Kept], span: Span) -> Int {
   claim result >= 0
 
-  entries.sum(entry => if span.start < entry.span.end <= span.end {
+  entries.sum(entry => if span.has_end(entry.span.end) {
     samples_of(entry.saved.contents)
   } else {
     0

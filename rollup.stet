@@ -209,12 +209,10 @@ fn merge(source: Source, run: [read Kept], step: ProofOnly<StepSize>) -> Entry f
   prove every asked: Span, view: View, index: BucketIndex {
     if is_whole_steps(asked, step) {
       sum_in(run, asked, view, index)
-        == if asked.start < span.end <= asked.end { sum_in(run, span, view, index) } else { 0 }
+        == if asked.has_end(span.end) { sum_in(run, span, view, index) } else { 0 }
     }
   } by {
-    prove every entry in run {
-      (asked.start < entry.span.end <= asked.end) == (asked.start < span.end <= asked.end)
-    } by {
+    prove every entry in run { asked.has_end(entry.span.end) == asked.has_end(span.end) } by {
       steps_count_whole(entry.span.end, span.end, asked, step)
     }
   }
@@ -233,7 +231,7 @@ spec fn rolled_in(
   view: View,
   index: BucketIndex,
 ) -> Int {
-  entries.sum(entry => if entry.source == source and span.start < entry.end <= span.end {
+  entries.sum(entry => if entry.source == source and span.has_end(entry.end) {
     entry.saved.contents.count_in(view, index)
   } else {
     0
@@ -300,5 +298,5 @@ proof fn run_is_unbroken(run: [read Kept], step: StepSize) {
 // A span of whole steps has all of a step's times, or none of them.
 proof fn steps_count_whole(one: Time, other: Time, span: Span, step: StepSize) {
   require is_whole_steps(span, step), one.ceil_div(step) == other.ceil_div(step)
-  claim (span.start < one <= span.end) == (span.start < other <= span.end)
+  claim span.has_end(one) == span.has_end(other)
 }

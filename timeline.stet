@@ -139,8 +139,8 @@ pub spec fn Timeline.count_in(self, span: Span, view: View, index: BucketIndex) 
   @by_start.entries().sum(group => group.value.sum(entry => entry.count_in(span, view, index)))
 }
 
-spec fn Kept.count_in(self, span: Span, view: View, index: BucketIndex) -> Int {
-  if span.start < @span.end <= span.end { @saved.contents.count_in(view, index) } else { 0 }
+pub spec fn Kept.count_in(self, span: Span, view: View, index: BucketIndex) -> Int {
+  if span.has_end(@span.end) { @saved.contents.count_in(view, index) } else { 0 }
 }
 
 pub spec fn Timeline.starting_at(self, start: Time) -> List<Kept> { @by_start.get(start) else [] }
@@ -148,12 +148,15 @@ pub spec fn Timeline.starting_at(self, start: Time) -> List<Kept> { @by_start.ge
 spec fn Timeline.bears_on(self, entry: Kept, span: Span) -> Bool {
   overlap(entry.span, span) or any group in @by_start.entries() {
     any other in group.value {
-      span.start < other.span.end <= span.end and overlap(entry.span, other.span)
+      span.has_end(other.span.end) and overlap(entry.span, other.span)
     }
   }
 }
 
 pub spec fn Span.has(self, time: Time) -> Bool { @start <= time < @end }
+
+// Whether an entry that ends at this time "ends in the span", and so counts in it.
+pub spec fn Span.has_end(self, end: Time) -> Bool { @start < end <= @end }
 
 pub spec fn overlap(one: Span, other: Span) -> Bool {
   one.start < other.end and other.start < one.end
