@@ -2,13 +2,12 @@ import random
 import sim
 import tasks
 import ./buckets { Delay }
-import ./histogram { Histogram }
 import ./latency { Memory, Recorder, Recording }
 import ./logs
 import ./model
 import ./plain_archive { Outcome, PlainAnswer, PlainEntry }
 import ./row { Count }
-import ./samples { gateways, interval_of }
+import ./samples { delays_in, gateways, interval_of }
 
 fn entry_of(source: Source, start: Time, end: Time, delays: [Delay]) -> Entry {
   Entry(source, start, end, interval_of(delays))
@@ -239,10 +238,6 @@ fn Archive.add_plain(edit self, plain: PlainEntry) {
   for entry in logs.read(Entry(plain.source, plain.start, plain.end, interval).bytes()).entries {
     @add(entry)
   }
-}
-
-fn delays_in(histogram: Histogram) -> List<Delay> {
-  histogram.buckets().flat_map(((bucket, count)) => List.filled(Int(count), bucket.low))
 }
 
 fn Archive.outcome(self, start: Time, end: Time, source: Source?) -> Outcome {

@@ -3,15 +3,16 @@ import random
 import sim
 import tasks
 import ./buckets { bucket_of }
+import ./collecting { collect_thrice, next_interval, trade }
 import ./compact { Compact }
 import ./plain
+import ./samples { any_delay, delays_in }
+import ./twins { Twins }
 
 with Recording = Memory {}
 
-// Lists delays that are small enough to have a bucket each.
-fn delays_in(histogram: Histogram) -> List<Int> {
-  histogram.buckets().flat_map(((bucket, count)) => List<Int>.filled(Int(count), bucket.low))
-}
+// This lets twins.tests read a private field.
+pub fn spacing_of(writer: Writer) -> Spacing? { writer.spacing }
 
 test "an interval has what every writer recorded since the last one" {
   recorder = Recorder.new()
@@ -193,22 +194,6 @@ test "a call under another memory panics in its caller, and loses nothing" {
   expect delays_in(collector.collect().raw) == [1]
 }
 
-// Each of the threads joins twice, and records three delays that no other stay has.
-fn trade(recorder: Recorder, thread: Int) {
-  for stay in 0..2 {
-    writer = recorder.join()
-    first = thread * 6 + stay * 3
-    writer.record(first)
-    writer.record_all([first + 1, first + 2])
-  }
-}
-
-fn collect_thrice(recorder: Recorder) -> List<Int> {
-  var collector = recorder.collector(), seen = List<Int>()
-  for _ in 0..3 { seen.append(delays_in(collector.collect().raw)) }
-  seen
-}
-
 test "however threads and collectors interleave, each delay is in exactly one interval" {
   recorder = Recorder.new()
   seen_by_thread = simulate(only: [], () => cores.map([0, 1, 2, 3, 4], thread => {
@@ -235,41 +220,6 @@ test "a delay is in the very next interval, while other threads come and go" {
   }))
 }
 
-// Does everything both to the package and to the plain version, and compares each report.
-type Twins {
-  recorder: Recorder,
-  collector: Collector,
-  window: Window,
-  pending: plain.Views = plain.Views {},
-  past: List<plain.Views> = [],
-}
-
-const twins_window = 2
-
-fn Twins.new() -> Twins {
-  recorder = Recorder.new()
-  Twins { recorder, collector: recorder.collector(), window: Window.new(twins_window) }
-}
-
-fn Twins.record(edit self, writer: Writer, delay: Delay) {
-  writer.record(delay)
-  @pending.record(delay, writer.spacing)
-}
-
-fn Twins.record_all(edit self, writer: Writer, delays: [Delay]) {
-  writer.record_all(delays)
-  for delay in delays { @pending.record(delay, writer.spacing) }
-}
-
-fn Twins.compare(edit self) {
-  interval = @collector.collect()
-  expect @pending.agrees_with(interval)
-
-  @window.push(interval)
-  @past.push(replace(edit @pending, plain.Views {}))
-  expect plain.sum_of(@past.last_items(twins_window)).agrees_with(@window.sum)
-}
-
 // The trading day's delays, but with long stalls far more often.
 fn trading_delay(edit rng: random.Rng) -> Delay {
   sort = rng.below(2000)
@@ -289,9 +239,6 @@ test "a trading day has the plain version's reports" {
     twins.compare()
   }
 }
-
-// A delay of any magnitude, so that every doubling is as likely as any other.
-fn any_delay(edit rng: random.Rng) -> Delay { Int(rng.next() >> 1) >> rng.below(64) }
 
 type Step = record(Bool) | batch(Bool, u8) | rejoin(Bool) | collect
 
@@ -536,11 +483,6 @@ test "however often collections are stopped, the next one has all that they left
   twins.compare()
 }
 
-fn next_interval(recorder: Recorder) -> Interval {
-  var collector = recorder.collector()
-  collector.collect()
-}
-
 test "a held interval is read like any other, and is final once it's confirmed" {
   recorder = Recorder.new()
   writer = recorder.join()
@@ -734,7 +676,7 @@ test "wherever two collections in a row are stopped, the next has all, old and n
 }
 
 // Gives one interval back, and returns what's in another that it confirms.
-fn hold_twice(recorder: Recorder) -> List<Int> {
+fn hold_twice(recorder: Recorder) -> List<Delay> {
   var collector = recorder.collector()
   dropped = collector.hold()
   kept = collector.hold()

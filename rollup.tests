@@ -4,7 +4,7 @@ import tasks
 import ./buckets { Delay }
 import ./plain_archive { PlainEntry }
 import ./row { Count }
-import ./samples { interval_of }
+import ./samples { delays_in, interval_of }
 import ./logs
 
 // Delays below 256 have a bucket each, so this lists just those that were recorded.

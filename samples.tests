@@ -1,16 +1,26 @@
-// Intervals and entries that the tests of logs and archives share.
+// Delays, intervals and entries that several modules' tests share.
 
+import random
 import ./buckets { Delay }
 import ./entry { Entry }
 import ./full { Full }
+import ./histogram { Histogram }
 import ./interval { Interval }
 import ./stalls { Spacing }
+
+// A delay of any magnitude, so that every doubling is as likely as any other.
+pub fn any_delay(edit rng: random.Rng) -> Delay { Int(rng.next() >> 1) >> rng.below(64) }
 
 pub fn interval_of(delays: [Delay], spacing: Spacing? = none) -> Interval {
   var tally = Full.new(), interval = Interval {}
   tally.record_all(delays, spacing)
   tally.add_to(edit interval)
   interval
+}
+
+// Lists delays that are small enough to have a bucket each.
+pub fn delays_in(histogram: Histogram) -> List<Delay> {
+  histogram.buckets().flat_map(((bucket, count)) => List.filled(Int(count), bucket.low))
 }
 
 pub fn have_same_buckets(one: Interval, other: Interval) -> Bool {

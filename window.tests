@@ -1,27 +1,20 @@
 import ./buckets { Delay }
 import ./histogram { Percent }
 import ./model
-import ./full { Full }
+import ./samples { interval_of }
 
 const spacing = 5000
 
-fn interval_of(delays: [Delay]) -> Interval {
-  var tally = Full.new(), interval = Interval {}
-  tally.record_all(delays, spacing)
-  tally.add_to(edit interval)
-  interval
-}
-
 test "a stall leaves the window with its interval, even if nothing else is recorded" {
   var window = Window.new(2)
-  window.push(interval_of([7, 15_000]))
-  window.push(interval_of([9]))
+  window.push(interval_of([7, 15_000], spacing))
+  window.push(interval_of([9], spacing))
   expect model.counts_exactly(window.sum.corrected(), [7, 9, 5000, 10_000, 15_000])
 
-  window.push(interval_of([]))
+  window.push(interval_of([], spacing))
   expect model.counts_exactly(window.sum.corrected(), [9])
 
-  window.push(interval_of([]))
+  window.push(interval_of([], spacing))
   expect window.sum.corrected().percentile(100) is none
 }
 
@@ -34,7 +27,7 @@ test "a window matches a list of its latest intervals" (
 ) {
   var window = Window.new(length)
   for done, delays in intervals {
-    window.push(interval_of(delays.map(delay => Delay(delay))))
+    window.push(interval_of(delays.map(delay => Delay(delay)), spacing))
 
     latest = intervals[..done + 1].last_items(length).flatten().map(delay => Delay(delay))
     hidden = latest.flat_map(delay => model.hidden_samples(delay, spacing))
