@@ -1,11 +1,16 @@
+// Joining, recording, collecting, and calls under the wrong `with`. The other tests of a recorder
+// are in these files.
+// - reports.tests, which compares intervals and windows with a plain model
+// - swap.tests, for writers that outgrow their tallies
+// - holds.tests, for intervals that are held
+// - ports.tests, for collections that are stopped at each step
+// - memory.tests, for what collecting allocates, and stops by a limit on that
+
 import cores
-import random
 import sim
 import tasks
 import ./collecting { collect_thrice, next_interval, trade }
-import ./plain
-import ./samples { any_delay, delays_in }
-import ./twins { Twins }
+import ./samples { delays_in }
 
 with Recording = Memory {}
 
@@ -152,6 +157,42 @@ test "there can be more writers than lanes, each with its own tally" {
   expect delays_in(collector.collect().raw) == List.filled_by(300, at => at / 2)
 }
 
+test "however threads and collectors interleave, each delay is in exactly one interval" {
+  recorder = Recorder.new()
+  seen_by_thread = simulate(only: [], () => cores.map([0, 1, 2, 3, 4], thread => {
+    if thread >= 3 { return collect_thrice(recorder) }
+    trade(recorder, thread)
+    []
+  }))
+
+  var collector = recorder.collector()
+  seen = seen_by_thread.flatten() + delays_in(collector.collect().raw)
+  expect seen.sorted() == List.filled_by(18, delay => delay)
+}
+
+test "a delay is in the very next interval, while other threads come and go" {
+  recorder = Recorder.new()
+  _ = simulate(only: [], () => cores.map([0, 1, 2], thread => {
+    if thread < 2 { return trade(recorder, thread) }
+
+    var collector = recorder.collector()
+    for delay in 100..103 {
+      recorder.join().record(delay)
+      expect delays_in(collector.collect().raw).filter(seen => seen >= 100) == [delay]
+    }
+  }))
+}
+
+test "collections that race have all that came before them, between them" {
+  recorder = Recorder.new()
+  seen = simulate(only: [], () => cores.map([0, 1, 2], thread => {
+    recorder.join().record(thread)
+    delays_in(next_interval(recorder).raw)
+  }))
+
+  expect seen.flatten().sorted() == [0, 1, 2]
+}
+
 test "a writer is refused by another memory, and can't reach a tally there" {
   writer = Recorder.new().join()
   with Recording = Memory {} {
@@ -192,91 +233,6 @@ test "a call under another memory panics in its caller, and loses nothing" {
   expect delays_in(collector.collect().raw) == [1]
 }
 
-test "however threads and collectors interleave, each delay is in exactly one interval" {
-  recorder = Recorder.new()
-  seen_by_thread = simulate(only: [], () => cores.map([0, 1, 2, 3, 4], thread => {
-    if thread >= 3 { return collect_thrice(recorder) }
-    trade(recorder, thread)
-    []
-  }))
-
-  var collector = recorder.collector()
-  seen = seen_by_thread.flatten() + delays_in(collector.collect().raw)
-  expect seen.sorted() == List.filled_by(18, delay => delay)
-}
-
-test "a delay is in the very next interval, while other threads come and go" {
-  recorder = Recorder.new()
-  _ = simulate(only: [], () => cores.map([0, 1, 2], thread => {
-    if thread < 2 { return trade(recorder, thread) }
-
-    var collector = recorder.collector()
-    for delay in 100..103 {
-      recorder.join().record(delay)
-      expect delays_in(collector.collect().raw).filter(seen => seen >= 100) == [delay]
-    }
-  }))
-}
-
-// Returns the interval's raw total, or none if the call was stopped.
-fn collect_within(recorder: Recorder, memory: Int) -> Count? {
-  tasks.isolated(limits: tasks.Limits { memory }, () => {
-    var collector = recorder.collector()
-    collector.collect().raw.total
-  }) catch tasks.StopReport(_) {
-    none
-  }
-}
-
-test "a collection that's stopped by a memory limit takes nothing" {
-  sim.allow_panics(400)
-  var stops = 0
-  for kilobytes in 1..=400 {
-    recorder = Recorder.new()
-    for writer in List.filled_by(4, _ => recorder.join(spacing: 1000)) {
-      for order in 1..=100 { writer.record(order * 1000) }
-    }
-
-    total = collect_within(recorder, kilobytes << 10)
-    var collector = recorder.collector()
-    later = collector.collect()
-    if total is none {
-      stops += 1
-      expect "{later.raw}" == "count=400 p50=50175 p99=99327 p99.9=100351 max=100351"
-      expect later.estimated.total == 19_800
-    } else {
-      expect total == 400 and later.corrected().total == 0
-    }
-  }
-
-  expect 0 < stops < 400
-}
-
-// This either takes all that is pending, or is stopped and leaves it all for the next collection.
-fn Twins.collect_within(edit self, memory: Int) {
-  total = collect_within(@recorder, memory) else return
-  expect total == @pending.raw.total()
-  @pending = plain.Views {}
-}
-
-test "however often collections are stopped, the next one has all that they left" (
-  kilobytes: [u8; 4],
-  seed: u32,
-) {
-  sim.allow_panics(kilobytes.size)
-  var twins = Twins.new(), rng = random.new(seed)
-  writers = List.filled_by(3, _ => twins.recorder.join(max(any_delay(edit rng), 1)))
-  for limit in kilobytes {
-    for writer in writers {
-      twins.record_all(writer, List.filled_by(rng.below(3), _ => any_delay(edit rng)))
-    }
-
-    twins.collect_within((Int(limit) + 1) << 11)
-  }
-
-  twins.compare()
-}
-
 test "settling an interval under another memory is a panic" {
   sim.allow_panics(1)
   is_confirmed = each(false, true)
@@ -287,193 +243,4 @@ test "settling an interval under another memory is a panic" {
       if is_confirmed { held.confirm() } else { _ = take held }
     }
   }) fails tasks.StopReport(_)
-}
-
-type Countdown { calls_left: Int }
-
-fn Countdown.is_up(edit self) -> Bool {
-  @calls_left -= 1
-  @calls_left == -1
-}
-
-locked port Fuse = Countdown { is_up }
-
-// Stops a collector just before one of its calls that changes something, as a limit would.
-type Fused {}
-
-fn burn() {
-  if Fuse.is_up() { panic("stopped") }
-}
-
-Fused is Lanes {
-  forward add_seat, find_overflow, add_overflow, count, record_all
-
-  fn swap_tally(
-    self,
-    lane: Int,
-    place: Place,
-    take spare: Tally,
-    is_full: Bool,
-  ) -> (Swap<Tally>, Tally?) {
-    burn()
-    Lanes.swap_tally(lane, place, spare, is_full)
-  }
-
-  fn release(self, lane: Int, place: Place, number: Int) -> Frozen<Tally>? {
-    burn()
-    Lanes.release(lane, place, number)
-  }
-}
-
-Fused is Roster {
-  forward add_recorder, has_recorder, next_lane, enroll, take_vacant, vacate, places, new_id
-  forward offered
-
-  fn file(self, place: Place, parked: Parked<Tally>) {
-    burn()
-    Roster.file(place, parked)
-  }
-
-  fn hold(self, id: HoldId) -> Frozen<Interval> {
-    burn()
-    Roster.hold(id)
-  }
-
-  fn confirm(self, id: HoldId) {
-    burn()
-    Roster.confirm(id)
-  }
-
-  fn give_back(self, id: HoldId) {
-    burn()
-    Roster.give_back(id)
-  }
-
-  fn offer(self, recorder: RecorderKey) {
-    burn()
-    Roster.offer(recorder)
-  }
-
-  fn accept(self, recorder: RecorderKey, number: Int) -> Bool {
-    burn()
-    Roster.accept(recorder, number)
-  }
-}
-
-fn next_confirmed(recorder: Recorder) -> Interval {
-  var collector = recorder.collector()
-  held = collector.hold()
-  interval = copy held.interval()
-  held.confirm()
-  interval
-}
-
-// Returns none if it's stopped, which it is if it tries to make more than this many such calls.
-fn collect_for(recorder: Recorder, calls: Int, is_held: Bool) -> Interval? {
-  with Fuse = Countdown { calls_left: calls }, Lanes = Fused {}, Roster = Fused {} {
-    tasks.isolated(() => if is_held {
-      next_confirmed(recorder)
-    } else {
-      next_interval(recorder)
-    }) catch tasks.StopReport(_) {
-      none
-    }
-  }
-}
-
-test "wherever two collections in a row are stopped, the next has all, old and new" {
-  sim.allow_panics(2)
-  var twins = Twins.new()
-  writers = [twins.recorder.join(spacing: 10), twins.recorder.join(spacing: 1 << 32)]
-  for round in 1..=2 {
-    twins.record(writers[0], 30 * round)
-    twins.record(writers[1], round)
-    twins.record(writers[1], 3 << 32)
-
-    // The first makes 13 calls if it isn't stopped, and the second up to 16.
-    calls = each(0..=16)
-    interval = collect_for(twins.recorder, calls, is_held: each(false, true))
-    if round == 1 { expect (interval is none) == (calls < 13) }
-    if calls == 16 { expect interval is not none }
-    if interval is some(whole) {
-      expect replace(edit twins.pending, plain.Views {}).agrees_with(whole)
-    }
-  }
-
-  twins.compare()
-}
-
-// Gives one interval back, and returns what's in another that it confirms.
-fn hold_twice(recorder: Recorder) -> List<Delay> {
-  var collector = recorder.collector()
-  dropped = collector.hold()
-  kept = collector.hold()
-  _ = take dropped
-  delays = delays_in(kept.interval().raw)
-  kept.confirm()
-  delays
-}
-
-test "each delay is in one final interval, while collectors race, give back and are stopped" (
-  calls: u8,
-  is_held: Bool,
-) {
-  sim.allow_panics(1)
-  recorder = Recorder.new()
-  seen_by_thread = simulate(only: [], () => cores.map([0, 1, 2, 3, 4], thread => match thread {
-    0 | 1 => {
-      trade(recorder, thread)
-      []
-    }
-    2 => hold_twice(recorder)
-    3 => collect_thrice(recorder)
-    else => delays_in((collect_for(recorder, calls % 8, is_held) else Interval {}).raw)
-  }))
-
-  seen = seen_by_thread.flatten() + delays_in(next_interval(recorder).raw)
-  expect seen.sorted() == List.filled_by(12, delay => delay)
-}
-
-test "a collection has all that came before it, even as another is stopped" {
-  sim.allow_panics(1)
-  recorder = Recorder.new()
-  writer = recorder.join()
-  writer.record(1)
-
-  // This is stopped before it can hold anything, so it can only get in the way.
-  calls = each(1, 2)
-  is_held = each(false, true)
-  _ = simulate(only: [], () => cores.map([0, 1], thread => {
-    if thread == 0 {
-      expect collect_for(recorder, calls, is_held) is none
-    } else {
-      writer.record(2)
-      expect delays_in(next_interval(recorder).raw) == [1, 2]
-    }
-  }))
-}
-
-test "a collection has all that came before it, even as a stopped one offers the same counts" {
-  sim.allow_panics(2)
-  recorder = Recorder.new()
-  recorder.join().record(1)
-  _ = collect_for(recorder, 3, is_held: false)  // This files the delay, and is stopped.
-  seen = simulate(only: [], () => cores.map([0, 1], thread => if thread == 0 {
-    // Two swaps find nothing, and it's stopped once it has made its offer.
-    delays_in((collect_for(recorder, 3, is_held: false) else Interval {}).raw)
-  } else {
-    delays_in(next_interval(recorder).raw)
-  }))
-
-  expect seen == [[], [1]]
-}
-
-test "collections that race have all that came before them, between them" {
-  recorder = Recorder.new()
-  seen = simulate(only: [], () => cores.map([0, 1, 2], thread => {
-    recorder.join().record(thread)
-    delays_in(next_interval(recorder).raw)
-  }))
-
-  expect seen.flatten().sorted() == [0, 1, 2]
 }
