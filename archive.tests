@@ -1,3 +1,5 @@
+// The helpers at the top are rollup.tests's too.
+
 import random
 import sim
 import tasks
@@ -8,6 +10,8 @@ import ./model
 import ./plain_archive { Outcome, PlainAnswer, PlainEntry }
 import ./row { Count }
 import ./samples { delays_in, gateways, interval_of }
+
+const last_time = 14
 
 fn entry_of(source: Source, start: Time, end: Time, delays: [Delay]) -> Entry {
   Entry(source, start, end, interval_of(delays))
@@ -20,15 +24,20 @@ fn with_totals(source: Source, start: Time, end: Time, raw: Count, estimated: Co
   Entry(source, start, end, interval)
 }
 
-// Goes through bytes. The test runs for every order of the entries, with each once and twice.
-fn archive_of(entries: [Entry]) -> Archive {
-  var left = copy entries, log = List<u8>(), archive = Archive.new()
-  while not left.is_empty() { log.extend(left.remove(each(0..left.size)).bytes()) }
-  for _ in 0..each(1, 2) {
-    for entry in logs.read(log).entries { archive.add(entry) }
-  }
+fn log_of(entries: [Entry]) -> List<u8> { entries.flat_map(entry => entry.bytes()) }
 
+// The entries get there by way of a log.
+fn archive_of(entries: [Entry]) -> Archive {
+  var archive = Archive.new()
+  for entry in logs.read(log_of(entries)).entries { archive.add(entry) }
   archive
+}
+
+// The test runs for an archive of every order of the entries, with each added once and twice.
+fn in_every_order(entries: [Entry]) -> Archive {
+  var left = copy entries, order = List<Entry>()
+  while not left.is_empty() { order.push(left.remove(each(0..left.size))) }
+  archive_of(if each(false, true) { order + order } else { order })
 }
 
 fn Answer.has_just(self, delays: [Delay], missing: Str) -> Bool {
@@ -36,8 +45,52 @@ fn Answer.has_just(self, delays: [Delay], missing: Str) -> Bool {
     and @missing.map(gap => "{gap.source} {gap.start}-{gap.end}").join(", ") == missing
 }
 
+fn Answer.counts_later(self, stretches: Str) -> Bool {
+  @counted_later.map(later => "{later.source} {later.start}-{later.end}").join(", ") == stretches
+}
+
+// There are so few times and delays that entries often touch, clash and replace each other.
+fn random_entries(edit rng: random.Rng) -> List<PlainEntry> {
+  longest = rng.between(1, 5)
+  List.filled_by(rng.below(12), _ => {
+    start = rng.below(10)
+    PlainEntry {
+      source: if rng.below(3) == 0 { "b" } else { "a" },
+      start,
+      end: start + rng.between(1, longest),
+      raw: List.filled_by(rng.below(3), _ => Delay(rng.below(2))).sorted(),
+      estimated: List.filled_by(rng.below(2), _ => Delay(rng.below(2))),
+    }
+  })
+}
+
+fn Archive.add_plain(edit self, plain: PlainEntry) {
+  interval = Interval {
+    raw: interval_of(plain.raw).raw,
+    estimated: interval_of(plain.estimated).raw,
+  }
+
+  for entry in logs.read(Entry(plain.source, plain.start, plain.end, interval).bytes()).entries {
+    @add(entry)
+  }
+}
+
+fn Archive.outcome(self, start: Time, end: Time, source: Source?) -> Outcome {
+  answer = @ask(start, end, source) catch refusal {
+    :clash(name, at) = refusal else panic("there are only a few samples")
+    return :clash(name, at)
+  }
+
+  :answered(PlainAnswer {
+    raw: delays_in(answer.interval.raw),
+    estimated: delays_in(answer.interval.estimated),
+    missing: answer.missing.map(gap => (gap.source, gap.start, gap.end)),
+    counted_later: answer.counted_later.map(later => (later.source, later.start, later.end)),
+  })
+}
+
 test "gateways add up to their true percentiles" {
-  archive = archive_of(gateways())
+  archive = in_every_order(gateways())
   all = archive.ask(0, 10)
   expect "{all.interval.raw}" == "count=3000 p50=100 p99=50175 p99.9=50175 max=50175"
   expect all.interval.estimated.total == 200 and all.missing.is_empty()
@@ -47,7 +100,7 @@ test "gateways add up to their true percentiles" {
 test "a sum of 2^127 samples is refused, whether they're raw or estimated" {
   half = Count(1) << 126
   estimated = each(Count(0), 1, half)
-  archive = archive_of([
+  archive = in_every_order([
     with_totals("a", 0, 1, half, 0),
     with_totals("b", 0, 1, half - estimated, estimated),
   ])
@@ -58,13 +111,14 @@ test "a sum of 2^127 samples is refused, whether they're raw or estimated" {
 
 test "one sample fewer is answered, and a single entry can be too large" {
   most = i128.max_value()
-  archive = archive_of([with_totals("a", 0, 1, most - 1, 1), with_totals("a", 1, 2, most, most)])
+  archive =
+    in_every_order([with_totals("a", 0, 1, most - 1, 1), with_totals("a", 1, 2, most, most)])
   expect archive.ask(0, 1).interval.corrected().total == most
   expect archive.ask(1, 2) fails :too_many_samples
 }
 
 test "an answer lists what each source doesn't cover" {
-  archive = archive_of([
+  archive = in_every_order([
     entry_of("a", 0, 10, [1]),
     entry_of("a", 10, 20, []),
     entry_of("a", 30, 40, [3]),
@@ -78,7 +132,8 @@ test "an answer lists what each source doesn't cover" {
 }
 
 test "sources are in byte order, and an archive with none has none missing" {
-  archive = archive_of([entry_of("a", 1, 2, []), entry_of("B", 1, 2, []), entry_of("_", 1, 2, [])])
+  archive =
+    in_every_order([entry_of("a", 1, 2, []), entry_of("B", 1, 2, []), entry_of("_", 1, 2, [])])
   expect archive.ask(0, 2).has_just([], "B 0-1, _ 0-1, a 0-1")
   expect Archive.new().ask(0, 2).has_just([], "")
 }
@@ -88,17 +143,13 @@ test "a source with no readable entry is only listed as missing if it's asked ab
   log = logs.read(entry_of("a", 0, 10, [1]).bytes() + torn[..torn.size - 1])
   expect log.skipped == [logs.Skipped { offset: 23, length: 22 }]
 
-  archive = archive_of(log.entries)
+  archive = in_every_order(log.entries)
   expect archive.ask(0, 10).has_just([1], "")
   expect archive.ask(0, 10, "b").has_just([], "b 0-10")
 }
 
-fn Answer.counts_later(self, stretches: Str) -> Bool {
-  @counted_later.map(later => "{later.source} {later.start}-{later.end}").join(", ") == stretches
-}
-
 test "an answer lists what each source counts later" {
-  var archive = archive_of([
+  var archive = in_every_order([
     entry_of("a", 0, 10_000, [1]),
     entry_of("a", 10_000, 50_000, [2]),
     entry_of("B", 0, 5000, [3]),
@@ -149,7 +200,7 @@ test "delays that a stopped logger wrote count once" with Recording = Memory {},
   log_interval(recorder, 20, 30)
   expect LogFile.written().size == 3
 
-  archive = archive_of(LogFile.written())
+  archive = in_every_order(LogFile.written())
   all = archive.ask(0, 30)
   expect "{all.interval.raw}" == "count=3 p50=9 p99=50 p99.9=50 max=50"
   expect "{all.interval.corrected()}" == "count=7 p50=20 p99=50 p99.9=50 max=50"
@@ -166,7 +217,7 @@ fn with_clash() -> List<Entry> {
 }
 
 test "only a question that would count a clashing entry is refused" {
-  archive = archive_of(with_clash())
+  archive = in_every_order(with_clash())
   expect archive.ask(0, 30) fails :clash("a", 0)
   expect archive.ask(10, 30) fails :clash("a", 0)
   expect archive.ask(20, 30).has_just([3], "b 20-30")
@@ -174,12 +225,12 @@ test "only a question that would count a clashing entry is refused" {
 }
 
 test "an entry that replaces both sides of a clash ends it" {
-  archive = archive_of(with_clash() + [entry_of("a", 0, 20, [1, 2])])
+  archive = in_every_order(with_clash() + [entry_of("a", 0, 20, [1, 2])])
   expect "{archive.ask(0, 30).interval.raw}" == "count=4 p50=2 p99=4 p99.9=4 max=4"
 }
 
 test "an entry clashes with one that ends before the span, or after it" {
-  archive = archive_of([entry_of("a", 0, 10, [1]), entry_of("a", 9, 19, [2])])
+  archive = in_every_order([entry_of("a", 0, 10, [1]), entry_of("a", 9, 19, [2])])
   expect archive.ask(18, 19) fails :clash("a", 9)
   expect archive.ask(9, 10) fails :clash("a", 0)
   expect archive.ask(10, 18).has_just([], "")
@@ -187,7 +238,7 @@ test "an entry clashes with one that ends before the span, or after it" {
 
 test "a clash is reported before a sum that's too large, even in a later source" {
   most = i128.max_value()
-  archive = archive_of([
+  archive = in_every_order([
     with_totals("a", 0, 1, most, most),
     entry_of("b", 1, 3, []),
     entry_of("b", 2, 3, []),
@@ -199,7 +250,7 @@ test "a clash is reported before a sum that's too large, even in a later source"
 
 test "the earliest and latest times can be asked about" {
   latest = Int.max_value()
-  archive = archive_of([entry_of("a", 0, latest, [1]), entry_of("b", latest - 1, latest, [2])])
+  archive = in_every_order([entry_of("a", 0, latest, [1]), entry_of("b", latest - 1, latest, [2])])
   expect archive.ask(0, 1).has_just([], "b 0-1") and archive.ask(0, 1).counts_later("a 0-1")
   expect archive.ask(latest - 1, latest).has_just([1, 2], "")
 }
@@ -210,48 +261,6 @@ test "a question that breaks an entry's rules is a panic in the caller" {
   expect tasks.isolated(
     () => Archive.new().ask(start, end, source).missing.size
   ) fails tasks.StopReport { .. }
-}
-
-const last_time = 14
-
-// There are so few times and delays that entries often touch, clash and replace each other.
-fn random_entries(edit rng: random.Rng) -> List<PlainEntry> {
-  longest = rng.between(1, 5)
-  List.filled_by(rng.below(12), _ => {
-    start = rng.below(10)
-    PlainEntry {
-      source: if rng.below(3) == 0 { "b" } else { "a" },
-      start,
-      end: start + rng.between(1, longest),
-      raw: List.filled_by(rng.below(3), _ => Delay(rng.below(2))).sorted(),
-      estimated: List.filled_by(rng.below(2), _ => Delay(rng.below(2))),
-    }
-  })
-}
-
-fn Archive.add_plain(edit self, plain: PlainEntry) {
-  interval = Interval {
-    raw: interval_of(plain.raw).raw,
-    estimated: interval_of(plain.estimated).raw,
-  }
-
-  for entry in logs.read(Entry(plain.source, plain.start, plain.end, interval).bytes()).entries {
-    @add(entry)
-  }
-}
-
-fn Archive.outcome(self, start: Time, end: Time, source: Source?) -> Outcome {
-  answer = @ask(start, end, source) catch refusal {
-    :clash(name, at) = refusal else panic("there are only a few samples")
-    return :clash(name, at)
-  }
-
-  :answered(PlainAnswer {
-    raw: delays_in(answer.interval.raw),
-    estimated: delays_in(answer.interval.estimated),
-    missing: answer.missing.map(gap => (gap.source, gap.start, gap.end)),
-    counted_later: answer.counted_later.map(later => (later.source, later.start, later.end)),
-  })
 }
 
 test "every answer matches the plain archive's, in whatever order entries arrive" (seed: u32) {

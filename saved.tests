@@ -1,4 +1,4 @@
-fn histogram_of(counts: [(BucketIndex, Count)]) -> Histogram {
+fn with_counts(counts: [(BucketIndex, Count)]) -> Histogram {
   var histogram = Histogram.new()
   for (index, count) in counts {
     if count <= i128.max_value() - histogram.total { histogram.add_in(index, count) }
@@ -19,14 +19,14 @@ test "any counts read back, with raw counts and estimates apart" (
   raw: List<(BucketIndex, Count)>,
   estimated: List<(BucketIndex, Count)>,
 ) {
-  interval = Interval { raw: histogram_of(raw), estimated: histogram_of(estimated) }
+  interval = Interval { raw: with_counts(raw), estimated: with_counts(estimated) }
   back = save(interval).interval()
   expect back.raw.buckets() == interval.raw.buckets()
   expect back.estimated.buckets() == interval.estimated.buckets()
 }
 
 test "so do two views that each have as many samples as they can" {
-  full = histogram_of([(each(0, bucket_count - 1), i128.max_value())])
+  full = with_counts([(each(0, bucket_count - 1), i128.max_value())])
   back = save(Interval { raw: full, estimated: full }).interval()
   expect back.raw.buckets() == full.buckets() and back.estimated.buckets() == full.buckets()
 }

@@ -30,6 +30,72 @@ fn has_whole_day(log: [u8]) -> Bool {
   latency.read_log(log).entries.map(entry => entry.interval().raw.total) == [1, 2, 2, 1, 1, 2, 2, 1]
 }
 
+// Returns the bytes of an entry of source a, whose times are given in seconds.
+fn entry_bytes(start: Time, end: Time, delays: [Delay]) -> List<u8> {
+  with latency.Recording = latency.Memory {} {
+    recorder = Recorder.new()
+    recorder.join().record_all(delays)
+    var collector = recorder.collector()
+    Entry("a", start * 1000, end * 1000, collector.collect()).bytes()
+  }
+}
+
+fn load_logs(logs: [List<u8>]) -> Archive {
+  var archive = Archive.new()
+  for log in logs {
+    for entry in latency.read_log(log).entries { archive.add(entry) }
+  }
+
+  archive
+}
+
+fn save_days(logs: [List<u8>]) {
+  for day, log in logs {
+    io.make_folders("day{day}")
+    io.save("day{day}/a.log", log)
+  }
+}
+
+fn rolled_up(day: Int) -> List<u8> {
+  roll_up_day("day{day}", "rolled{day}.log")
+  io.read("rolled{day}.log")
+}
+
+// Each log is one day's. The test runs for every choice of days to roll up, in every order.
+fn after_rolling_up(logs: [List<u8>]) -> Archive {
+  save_days(logs)
+  var kept = copy logs, left = List.filled_by(logs.size, day => day)
+  for _ in 0..each(0..=logs.size) {
+    day = left.remove(each(0..left.size))
+    kept[day] = rolled_up(day)
+  }
+
+  load_logs(kept)
+}
+
+// Returns an archive for each choice of the days that are rolled up.
+fn mixtures_of(logs: [List<u8>], rolled: [List<u8>]) -> List<Archive> {
+  List.filled_by(
+    1 << logs.size,
+    choice => load_logs(List.filled_by(logs.size, day => if ((choice >> day) & 1) == 1 {
+      rolled[day]
+    } else {
+      logs[day]
+    })),
+  )
+}
+
+fn is_whole(answer: Answer, raw: Str) -> Bool {
+  "{answer.interval.raw}" == raw and answer.missing.is_empty() and answer.counted_later.is_empty()
+}
+
+// This is how history.stet's logger appends.
+fn append(path: Path, bytes: [u8]) {
+  var log = io.open_appender(path)
+  log.add(bytes)
+  log.sync()
+}
+
 test "without both arguments, it prints its usage and makes no file"
     with Env = FakeEnv.new(), Log = FakeLog.new() {
   if each(false, true) { Env.arguments = ["day"] }
@@ -81,70 +147,11 @@ test "the roll-up or all the originals remain, whatever fails and however often 
   }
 }
 
-// Returns the bytes of an entry of source a, whose times are given in seconds.
-fn entry_of(start: Time, end: Time, delays: [Delay]) -> List<u8> {
-  with latency.Recording = latency.Memory {} {
-    recorder = Recorder.new()
-    recorder.join().record_all(delays)
-    var collector = recorder.collector()
-    Entry("a", start * 1000, end * 1000, collector.collect()).bytes()
-  }
-}
-
-fn archive_of(logs: [List<u8>]) -> Archive {
-  var archive = Archive.new()
-  for log in logs {
-    for entry in latency.read_log(log).entries { archive.add(entry) }
-  }
-
-  archive
-}
-
-fn save_days(logs: [List<u8>]) {
-  for day, log in logs {
-    io.make_folders("day{day}")
-    io.save("day{day}/a.log", log)
-  }
-}
-
-fn rolled_up(day: Int) -> List<u8> {
-  roll_up_day("day{day}", "rolled{day}.log")
-  io.read("rolled{day}.log")
-}
-
-// Each log is one day's. The test runs for every choice of days to roll up, in every order.
-fn after_rolling_up(logs: [List<u8>]) -> Archive {
-  save_days(logs)
-  var kept = copy logs, left = List.filled_by(logs.size, day => day)
-  for _ in 0..each(0..=logs.size) {
-    day = left.remove(each(0..left.size))
-    kept[day] = rolled_up(day)
-  }
-
-  archive_of(kept)
-}
-
-// Returns an archive for each choice of the days that are rolled up.
-fn mixtures_of(logs: [List<u8>], rolled: [List<u8>]) -> List<Archive> {
-  List.filled_by(
-    1 << logs.size,
-    choice => archive_of(List.filled_by(logs.size, day => if ((choice >> day) & 1) == 1 {
-      rolled[day]
-    } else {
-      logs[day]
-    })),
-  )
-}
-
-fn is_whole(answer: Answer, raw: Str) -> Bool {
-  "{answer.interval.raw}" == raw and answer.missing.is_empty() and answer.counted_later.is_empty()
-}
-
 test "days that change within a minute add up as before" {
   archive = after_rolling_up([
-    entry_of(0, 65, [1]),
-    entry_of(65, 75, [2]) + entry_of(75, 125, [3]),
-    entry_of(125, 180, [4]),
+    entry_bytes(0, 65, [1]),
+    entry_bytes(65, 75, [2]) + entry_bytes(75, 125, [3]),
+    entry_bytes(125, 180, [4]),
   ])
 
   expect is_whole(archive.ask(0, 180_000), "count=4 p50=2 p99=4 p99.9=4 max=4")
@@ -152,16 +159,17 @@ test "days that change within a minute add up as before" {
 
 test "a retry in the next day's log still replaces the entry that wasn't confirmed" {
   archive = after_rolling_up([
-    entry_of(0, 50, [1]),
-    entry_of(0, 70, [1, 2]) + entry_of(70, 90, [3]) + entry_of(90, 110, [4]),
-    entry_of(90, 130, [4, 5]) + entry_of(130, 180, [6]),
+    entry_bytes(0, 50, [1]),
+    entry_bytes(0, 70, [1, 2]) + entry_bytes(70, 90, [3]) + entry_bytes(90, 110, [4]),
+    entry_bytes(90, 130, [4, 5]) + entry_bytes(130, 180, [6]),
   ])
 
   expect is_whole(archive.ask(0, 180_000), "count=6 p50=3 p99=6 p99.9=6 max=6")
 }
 
 test "a clash between two days is still refused" {
-  archive = after_rolling_up([entry_of(0, 50, [5]), entry_of(0, 70, [7]) + entry_of(70, 120, [5])])
+  archive =
+    after_rolling_up([entry_bytes(0, 50, [5]), entry_bytes(0, 70, [7]) + entry_bytes(70, 120, [5])])
   expect archive.ask(0, 120_000) fails :clash("a", 0)
 }
 
@@ -239,7 +247,7 @@ test "whichever of a logger's days are rolled up, whole minutes get the original
   (logs, latest) = run_logger(edit rng)
   save_days(logs)
   rolled = List.filled_by(day_count, rolled_up)
-  originals = archive_of(logs)
+  originals = load_logs(logs)
   mixtures = mixtures_of(logs, rolled)
   for start in 0..=latest by 60_000 {
     for end in start + 60_000..=latest + 60_000 by 60_000 {
@@ -249,15 +257,8 @@ test "whichever of a logger's days are rolled up, whole minutes get the original
   }
 }
 
-// This is how history.stet's logger appends.
-fn append(path: Path, bytes: [u8]) {
-  var log = io.open_appender(path)
-  log.add(bytes)
-  log.sync()
-}
-
 test "a log that grows after it was read is kept, and named" {
-  (early, late) = (entry_of(0, 10, [1]), entry_of(10, 20, [2]))
+  (early, late) = (entry_bytes(0, 10, [1]), entry_bytes(10, 20, [2]))
   save_days([early])
 
   _ = tasks.all(
@@ -278,8 +279,8 @@ test "a log that grows after it was read is kept, and named" {
 test "an entry that a logger appends at any point of a roll-up is in some file afterward" (
   turns: u8,
 ) {
-  save_days([entry_of(0, 10, [1])])
-  late = [entry_of(10, 20, [2]), entry_of(20, 30, [3])]
+  save_days([entry_bytes(0, 10, [1])])
+  late = [entry_bytes(10, 20, [2]), entry_bytes(20, 30, [3])]
   (_, appended) = simulate(
     () => tasks.all(
       () => roll_up_day("day0", "rolled.log") catch _ {},
@@ -315,15 +316,15 @@ LastInstant is Fs {
 }
 
 test "a logger has to wait while its log is deleted" {
-  save_days([entry_of(0, 10, [1])])
+  save_days([entry_bytes(0, 10, [1])])
   with Fs = LastInstant {} { roll_up_day("day0", "rolled.log") }
   expect io.list_names("day0").is_empty()
 }
 
 test "the bytes that a kept log gained can be loaded beside its roll-up" {
-  early = List.filled_by(5, at => entry_of(at * 10, at * 10 + 10, [1])).flatten()
-  grown = early + entry_of(40, 60, [1, 2])
+  early = List.filled_by(5, at => entry_bytes(at * 10, at * 10 + 10, [1])).flatten()
+  grown = early + entry_bytes(40, 60, [1, 2])
   save_days([early])
-  archive = archive_of([rolled_up(0), copy grown[early.size..]])
+  archive = load_logs([rolled_up(0), copy grown[early.size..]])
   expect is_whole(archive.ask(0, 60_000), "count=6 p50=1 p99=2 p99.9=2 max=2")
 }
