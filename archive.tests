@@ -109,7 +109,7 @@ test "a sum of 2^127 samples is refused, whether they're raw or estimated" {
   expect archive.ask(0, 1) fails :too_many_samples
 }
 
-test "one sample fewer is answered, and a single entry can be too large" {
+test "a sum of 2^127 - 1 samples is answered, and a single entry can be too large" {
   most = i128.max_value()
   archive =
     in_every_order([with_totals("a", 0, 1, most - 1, 1), with_totals("a", 1, 2, most, most)])

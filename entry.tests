@@ -57,7 +57,10 @@ test "the shortest and longest delays read back exactly, with all their estimate
   expect have_same_buckets(back, interval) and back.estimated.total == Int.max_value() - 1
 }
 
-test "so do the longest source and the latest times" (delays: List<Delay>, spacing: Spacing?) {
+test "the longest source and the latest times read back exactly" (
+  delays: List<Delay>,
+  spacing: Spacing?,
+) {
   (source, latest) = ("azAZ09.-_".repeat(7) + "x", Int.max_value())
   interval = interval_of(delays, spacing)
   back = read_back(Entry(source, latest - 1, latest, interval))
@@ -71,11 +74,11 @@ fn panics(source: Text, start: Int, end: Int) -> Bool {
   false
 }
 
-test "any other source or times are a panic in the caller" {
+test "a source that's empty, too long or has other characters is a panic in the caller" {
   expect panics(each("", "a b", "a/b", "é", "a".repeat(65)), 0, 1)
 }
 
-test "and so are times that are negative or out of order" {
+test "times that are negative or out of order are a panic in the caller" {
   (start, end) = each((-1, 1), (1, 1), (2, 1))
   expect panics("a", start, end)
 }

@@ -129,7 +129,7 @@ test "the longest stalls are held and given back exactly" {
 
 type Turn = record | hold | confirm(u8) | give_back(u8) | collect
 
-test "any holds, settled in any order, have the plain version's reports" (
+test "any holds, settled in any order, have the plain model's reports" (
   turns: [Turn; 16],
   seed: u32,
 ) {

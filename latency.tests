@@ -76,7 +76,7 @@ fn Occupants.leave(edit self, place: Place) { @places.retain(each => each != pla
 
 locked port Occupied = Occupants { enter, leave }
 
-test "nor do writers on threads that join and leave at once" with Occupied = Occupants {} {
+test "threads that join and leave at once never share a place" with Occupied = Occupants {} {
   recorder = Recorder.new()
   simulate(only: [], () => cores.each(3, _ => {
     for _ in 0..2 {

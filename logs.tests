@@ -33,7 +33,7 @@ test "any one changed byte costs just its own entry" {
   }
 }
 
-test "so does an entry that's cut short, wherever it is in the log" {
+test "an entry that's cut short costs just itself, wherever it is in the log" {
   (a, b, c) = gateway_bytes()
   for length in 1..c.size {
     expect reads_as(a + c[..length] + b, [a, b], [Skipped { offset: a.size, length }])

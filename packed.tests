@@ -27,7 +27,7 @@ test "an interval is unpacked as it was packed" (seed: u32) {
   expect round_trips(interval)
 }
 
-test "so are counts on either side of the most that a narrow row holds" {
+test "counts on either side of a narrow row's limit are unpacked as they were packed" {
   most = Count(Int.max_value())
   var interval = Interval {}
   interval.raw.add_in(0, 1)

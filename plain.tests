@@ -1,4 +1,4 @@
-// The package as it was before it was tuned, with one wide count for each bucket and no shortcuts.
+// A plain model of recording and reporting, with one wide count for each bucket and no shortcuts.
 // Unlike model.tests, it can follow stalls that hide more samples than a list could hold.
 
 import ./buckets { Bucket, Delay, bucket_at, bucket_of, low_of }

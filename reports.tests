@@ -14,7 +14,7 @@ fn trading_delay(edit rng: random.Rng) -> Delay {
   rng.between(2000, if sort >= 20 { 8000 } else if sort > 0 { 200_000 } else { 50_000_000 })
 }
 
-test "a trading day has the plain version's reports" {
+test "a trading day has the plain model's reports" {
   var twins = Twins.new(), rng = random.new(1)
   quiet = List.filled_by(5, _ => twins.recorder.join(spacing: 10_000))
   for _ in 0..5 {
@@ -30,7 +30,7 @@ test "a trading day has the plain version's reports" {
 
 type Step = record(Bool) | batch(Bool, u8) | rejoin(Bool) | collect
 
-test "any steps have the plain version's reports" (steps: [Step; 12], seed: u32) {
+test "any steps have the plain model's reports" (steps: [Step; 12], seed: u32) {
   var twins = Twins.new(), rng = random.new(seed)
   var writers = List.filled_by(2, _ => twins.recorder.join(max(any_delay(edit rng), 1)))
   for step in steps {

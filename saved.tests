@@ -25,7 +25,7 @@ test "any counts read back, with raw counts and estimates apart" (
   expect back.estimated.buckets() == interval.estimated.buckets()
 }
 
-test "so do two views that each have as many samples as they can" {
+test "counts read back when both views have the most samples that they can" {
   full = with_counts([(each(0, bucket_count - 1), i128.max_value())])
   back = save(Interval { raw: full, estimated: full }).interval()
   expect back.raw.buckets() == full.buckets() and back.estimated.buckets() == full.buckets()

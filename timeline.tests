@@ -19,7 +19,7 @@ test "an entry that's written again with more replaces the first, whichever arri
   expect ends_near([again, first], 0, 99) == [20]
 }
 
-test "one doesn't that starts later, ends earlier, or lacks a delay or an estimate" {
+test "an entry that starts later, ends earlier, or lacks any sample replaces nothing" {
   first = kept(0, 10, [50], 10)
   other = each(kept(1, 20, [50], 10), kept(0, 9, [50, 7], 10), kept(0, 20, [7]), kept(0, 20, [50]))
   expect ends_near([first, other], 0, 99).size == 2 and ends_near([other, first], 0, 99).size == 2

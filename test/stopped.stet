@@ -9,7 +9,7 @@ fn check(is_true: Bool, what: Str) {
   if not is_true { panic("expected {what}") }
 }
 
-// This has the list that callers of `collect` had before it could survive a stop.
+// Callers write this `uses` list, so this checks that `collect` needs no other port.
 fn next_interval(recorder: Recorder) -> Interval uses latency.Roster, latency.Lanes {
   var collector = recorder.collector()
   collector.collect()
