@@ -3,12 +3,9 @@
 
 import io
 import latency { Archive, Entry, Interval, Recorder }
+import /test/checks { check }
 
 const seconds = 28_800
-
-fn check(is_true: Bool, what: Str) {
-  if not is_true { panic("expected {what}") }
-}
 
 fn busy_second() -> Interval {
   with latency.Recording = latency.Memory {} {

@@ -2,29 +2,15 @@
 // confirm some and give the rest back, and every delay and estimate has to be final exactly once.
 
 import cores
-import latency { Interval, Recorder }
+import latency { Recorder }
 import tasks
+import ./progress { Progress, Run }
 
 const traders = 3
 const holders = 2
 const orders = 1_000_000
 const spacing = 1000
 const stall_every = 1000
-
-type Progress { finished: Int = 0, sum: Interval = Interval {} }
-
-fn Progress.finish(edit self) { @finished += 1 }
-
-fn Progress.is_over(self) -> Bool { @finished == traders }
-
-fn Progress.add(edit self, interval: Interval) {
-  @sum.raw.add(interval.raw)
-  @sum.estimated.add(interval.estimated)
-}
-
-fn Progress.sum_of_run(self) -> Interval { @sum }
-
-locked port Run = Progress { finish, is_over, add, sum_of_run }
 
 // Each stall hides two requests.
 fn trade(recorder: Recorder) {
@@ -38,18 +24,18 @@ fn trade(recorder: Recorder) {
 
 fn hold_until_over(recorder: Recorder) {
   var collector = recorder.collector(), round = 0
-  while not Run.is_over() {
+  while Run.finished_traders() < traders {
     held = collector.hold()
     round += 1
     if round % 3 == 0 {
-      Run.add(held.interval())
+      _ = Run.add(held.interval())
       held.confirm()
     }
   }
 }
 
 fn main() {
-  with latency.Recording = latency.Memory {}, Run = Progress {} {
+  with latency.Recording = latency.Memory {}, Run = Progress.new() {
     recorder = Recorder.new()
     cores.each(traders + holders, thread => {
       if thread < traders {
@@ -63,8 +49,8 @@ fn main() {
     })
 
     var collector = recorder.collector()
-    Run.add(collector.collect())
-    sum = Run.sum_of_run()
+    _ = Run.add(collector.collect())
+    sum = Run.all_collected().sum
     stalls = traders * orders / stall_every
     if sum.raw.buckets().map(((_, count)) => Int(count)) != [traders * orders - stalls, stalls] {
       panic("the raw counts are wrong")

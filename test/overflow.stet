@@ -4,6 +4,7 @@
 import cores
 import latency { Delay, Histogram, Interval, Recorder }
 import tasks
+import ./progress { Progress, Run }
 
 const runs = 40
 const traders = 4
@@ -12,18 +13,6 @@ const usual_delay = 7
 const spacing = 1 << 32
 const stall = 3 * spacing  // This hides two requests.
 const stall_every = 100
-
-type Progress { sum: Interval = Interval {} }
-
-fn Progress.add(edit self, interval: Interval) -> Bool {
-  @sum.raw.add(interval.raw)
-  @sum.estimated.add(interval.estimated)
-  @sum.raw.total >= traders * orders
-}
-
-fn Progress.sum_of_run(self) -> Interval { @sum }
-
-locked port Run = Progress { add, sum_of_run }
 
 fn trade(recorder: Recorder) {
   writer = recorder.join(spacing)
@@ -46,7 +35,7 @@ fn collect_all(recorder: Recorder, wait: Duration) {
       panic("a stall and its estimates are in different intervals")
     }
 
-    if Run.add(interval) { return }
+    if Run.add(interval) >= traders * orders { return }
     if Clock.monotonic() > deadline { panic("some delays were never collected") }
   }
 }
@@ -55,7 +44,7 @@ fn lows_and_counts(histogram: Histogram) -> List<(Delay, i128)> {
   histogram.buckets().map(((bucket, count)) => (bucket.low, i128(count)))
 }
 
-fn check(sum: Interval) {
+fn check_counts(sum: Interval) {
   stalls = i128(traders * orders / stall_every)
   if lows_and_counts(sum.raw) != [(usual_delay, traders * orders - stalls), (stall, stalls)] {
     panic("the raw counts are wrong")
@@ -68,7 +57,7 @@ fn check(sum: Interval) {
 
 fn main() {
   for run in 0..runs {
-    with latency.Recording = latency.Memory {}, Run = Progress {} {
+    with latency.Recording = latency.Memory {}, Run = Progress.new() {
       recorder = Recorder.new()
       cores.each(traders + 1, thread => {
         if thread < traders { trade(recorder) } else { collect_all(recorder, 150us * run) }
@@ -76,7 +65,7 @@ fn main() {
 
       var collector = recorder.collector()
       _ = Run.add(collector.collect())
-      check(Run.sum_of_run())
+      check_counts(Run.all_collected().sum)
     }
   }
 

@@ -3,10 +3,7 @@
 
 import latency { Count, Recorder }
 import tasks
-
-fn check(is_true: Bool, what: Str) {
-  if not is_true { panic("expected {what}") }
-}
+import ./checks { check }
 
 fn with_delays(delays: [latency.Delay]) -> Recorder {
   recorder = Recorder.new()
@@ -35,20 +32,32 @@ fn held_in_own_memory() -> Count {
   with latency.Recording = latency.Memory {} { held(with_delays([6, 7])) }
 }
 
-// Stet refuses a unit that holds in both memories, so that takes two, as README.md says.
-const way_count = 6
+// What's done with the outer recorder, and then with the inner one, unless the name says otherwise.
+type Way =
+  | collect_and_collect
+  | collect_and_hold
+  | hold_and_collect
+  | collect_inner_in_nested_unit
+  | collect_inner_first
+  | hold_in_two_units
 
-fn totals_by(way: Int, outer: Recorder) -> (Count, Count) {
+fn totals_by(way: Way, outer: Recorder) -> (Count, Count) {
   match way {
-    0 => tasks.isolated(() => (collected(outer), collected_in_own_memory()))
-    1 => tasks.isolated(() => (collected(outer), held_in_own_memory()))
-    2 => tasks.isolated(() => (held(outer), collected_in_own_memory()))
-    3 => tasks.isolated(() => (collected(outer), tasks.isolated(() => collected_in_own_memory())))
-    4 => tasks.isolated(() => {
+    :collect_and_collect => tasks.isolated(() => (collected(outer), collected_in_own_memory()))
+    :collect_and_hold => tasks.isolated(() => (collected(outer), held_in_own_memory()))
+    :hold_and_collect => tasks.isolated(() => (held(outer), collected_in_own_memory()))
+    :collect_inner_in_nested_unit => tasks.isolated(() => {
+      (collected(outer), tasks.isolated(() => collected_in_own_memory()))
+    })
+    :collect_inner_first => tasks.isolated(() => {
       inner = collected_in_own_memory()
       (collected(outer), inner)
     })
-    else => (tasks.isolated(() => held(outer)), tasks.isolated(() => held_in_own_memory()))
+
+    // Stet refuses a unit that holds in both memories.
+    :hold_in_two_units => {
+      (tasks.isolated(() => held(outer)), tasks.isolated(() => held_in_own_memory()))
+    }
   }
 }
 
@@ -71,14 +80,14 @@ fn stop_at_each_memory_limit() {
   check(0 < stops < 800, "some units to be stopped, and some not")
 }
 
-fn collect_from_both(way: Int) {
+fn collect_from_both(way: Way) {
   outer = with_delays([5])
-  check(totals_by(way, outer) == (1, 2) and collected(outer) == 0, "each recorder's delays, once")
+  check(totals_by(way, outer) == (1, 2) and collected(outer) == 0, "each delay once: {way}")
 }
 
 fn main() {
   with latency.Recording = latency.Memory {} {
-    for way in 0..way_count { collect_from_both(way) }
+    for way in Way.all { collect_from_both(way) }
     stop_at_each_memory_limit()
   }
 

@@ -4,10 +4,7 @@
 import io
 import latency { Count, Interval, Recorder }
 import tasks { Limits, StopReport }
-
-fn check(is_true: Bool, what: Str) {
-  if not is_true { panic("expected {what}") }
-}
+import ./checks { check }
 
 // Callers write this `uses` list, so this checks that `collect` needs no other port.
 fn next_interval(recorder: Recorder) -> Interval uses latency.Roster, latency.Lanes {

@@ -2,31 +2,14 @@
 // swap as fast as they can, and checks every bucket against a count that was made on one thread.
 
 import cores
-import latency { Delay, Interval, Recorder }
+import latency { Delay, Recorder }
+import ./progress { Collected, Progress, Run }
 
 const traders = 6
 const collectors = 2
 const stays = 400
 const orders_per_stay = 10_000
 const spacing = 1 << 20
-
-data Collected { sum: Interval = Interval {}, busy_intervals: Int = 0 }
-
-type Progress { finished: Int = 0, collected: Collected = Collected {} }
-
-fn Progress.finish(edit self) { @finished += 1 }
-
-fn Progress.is_over(self) -> Bool { @finished == traders }
-
-fn Progress.add(edit self, interval: Interval) {
-  @collected.sum.raw.add(interval.raw)
-  @collected.sum.estimated.add(interval.estimated)
-  @collected.busy_intervals += Int(interval.raw.total > 0)
-}
-
-fn Progress.all_collected(self) -> Collected { @collected }
-
-locked port Run = Progress { finish, is_over, add, all_collected }
 
 // Each stay begins with a stall that hides three requests. Its other delays hide none.
 fn delay_of(trader: Int, stay: Int, order: Int) -> Delay {
@@ -45,8 +28,8 @@ fn trade(recorder: Recorder, trader: Int) {
 fn collect_until_over(recorder: Recorder) {
   var collector = recorder.collector()
   loop {
-    is_last = Run.is_over()
-    Run.add(collector.collect())
+    is_last = Run.finished_traders() == traders
+    _ = Run.add(collector.collect())
     if is_last { return }
   }
 }
@@ -63,7 +46,7 @@ fn true_counts() -> List<Int> {
   counts
 }
 
-fn check(collected: Collected) {
+fn check_counts(collected: Collected) {
   if collected.sum.raw.total != traders * stays * orders_per_stay {
     panic("the raw total is wrong")
   }
@@ -79,12 +62,12 @@ fn check(collected: Collected) {
 }
 
 fn main() {
-  with latency.Recording = latency.Memory {}, Run = Progress {} {
+  with latency.Recording = latency.Memory {}, Run = Progress.new() {
     recorder = Recorder.new()
     cores.each(traders + collectors, thread => {
       if thread < traders { trade(recorder, thread) } else { collect_until_over(recorder) }
     })
 
-    check(Run.all_collected())
+    check_counts(Run.all_collected())
   }
 }
