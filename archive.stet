@@ -204,8 +204,7 @@ fn add_within_limit(edit sum: Interval, more: Interval) fails Refusal {
   estimated = sum.estimated.total.checked_add(more.estimated.total) else fail :too_many_samples
   if raw.checked_add(estimated) is none { fail :too_many_samples }
 
-  sum.raw.add(more.raw)
-  sum.estimated.add(more.estimated)
+  sum.add(more)
 }
 
 // Returns the stretches of the span that no entry covers.

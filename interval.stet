@@ -29,3 +29,28 @@ pub fn Interval.corrected(self) -> Histogram {
   both.add(@estimated)
   both
 }
+
+internal fn Interval.add(edit self, other: Interval) {
+  claim @raw.total == old @raw.total + other.raw.total
+  claim @estimated.total == old @estimated.total + other.estimated.total
+  claim every view: View, index: BucketIndex {
+    @count_in(view, index) == (old self).count_in(view, index) + other.count_in(view, index)
+  }
+
+  @raw.add(other.raw)
+  @estimated.add(other.estimated)
+}
+
+// Takes out an interval that was added earlier.
+internal fn Interval.subtract(edit self, other: Interval) {
+  proved require every view: View, index: BucketIndex {
+    other.count_in(view, index) <= @count_in(view, index)
+  }
+
+  claim every view: View, index: BucketIndex {
+    @count_in(view, index) == (old self).count_in(view, index) - other.count_in(view, index)
+  }
+
+  @raw.subtract(other.raw)
+  @estimated.subtract(other.estimated)
+}

@@ -137,7 +137,7 @@ pub fn Ledger.give_back(edit self, id: HoldId) {
   }
 
   interval = @held.swap_remove(id) else return
-  @pending_of(id.recorder).put_back(interval.value)
+  @pending_of(id.recorder).rest.add(interval.value)
 }
 
 // Offers all that's pending, which includes any earlier offer that hasn't been accepted.
@@ -193,17 +193,12 @@ fn Pending.add(edit self, tally: Tally) {
   compact.merge_into(edit @gathered.value)
 }
 
-fn Pending.put_back(edit self, interval: Interval) {
-  @rest.raw.add(interval.raw)
-  @rest.estimated.add(interval.estimated)
-}
-
 fn Pending.take_all(edit self) -> Interval {
   claim every view: View, index: BucketIndex {
     result.count_in(view, index) == (old self).count_in(view, index) and @count_in(view, index) == 0
   }
 
-  if @offer.take() is some(offer) { @put_back(offer.contents.value) }
+  if @offer.take() is some(offer) { @rest.add(offer.contents.value) }
   @gathered.drain_into(edit @rest)
   replace(edit @rest, Interval {})
 }

@@ -11,7 +11,7 @@ import leb128
 import masks
 import ./buckets { BucketIndex, Column, has_row, row_count, row_size, with_row }
 import ./histogram { Histogram }
-import ./interval { Interval }
+import ./interval { Interval, View }
 import ./row { NarrowCount, NarrowCounts, Row }
 
 const block_size = 32
@@ -49,9 +49,8 @@ pub fn pack(take interval: Interval) -> Packed {
 
 pub fn Packed.unpack(self) -> Interval {
   claim never panics except [row.plus]
-  claim every index: BucketIndex {
-    result.raw.count_in(index) == @contents.raw.count_in(index)
-      and result.estimated.count_in(index) == @contents.estimated.count_in(index)
+  claim every view: View, index: BucketIndex {
+    result.count_in(view, index) == @contents.count_in(view, index)
   }
 
   match @form {

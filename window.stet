@@ -1,7 +1,7 @@
 // A rolling window over the latest intervals.
 
 import ./buckets { BucketIndex }
-import ./interval { Interval }
+import ./interval { Interval, View }
 import ./packed { Packed, pack }
 import ./row
 
@@ -30,22 +30,18 @@ pub fn Window.push(edit self, take interval: Interval) {
   claim is_sum_of(@sum, latest)
   claim never panics except [row.plus]
 
-  if @intervals.size == @length and @intervals.pop_front() is some(packed) {
-    oldest = packed.unpack()
-    @sum.raw.subtract(oldest.raw)
-    @sum.estimated.subtract(oldest.estimated)
+  if @intervals.size == @length and @intervals.pop_front() is some(oldest) {
+    @sum.subtract(oldest.unpack())
   }
 
-  @sum.raw.add(interval.raw)
-  @sum.estimated.add(interval.estimated)
+  @sum.add(interval)
   @intervals.push_back(pack(interval))
 }
 
 spec fn Window.contents(self) -> List<Interval> { @intervals.map(packed => packed.contents) }
 
 spec fn is_sum_of(sum: Interval, intervals: [Interval]) -> Bool {
-  every index: BucketIndex {
-    sum.raw.count_in(index) == intervals.sum(each => each.raw.count_in(index))
-      and sum.estimated.count_in(index) == intervals.sum(each => each.estimated.count_in(index))
+  every view: View, index: BucketIndex {
+    sum.count_in(view, index) == intervals.sum(each => each.count_in(view, index))
   }
 }
