@@ -5,11 +5,11 @@ import ./buckets {
   BucketIndex, Column, Delay, bucket_of, delays_in_bucket, extremes, has_row, high_of, row_of,
   with_row, buckets_keep_order, row_size, with_rows,
 }
-import ./interval { Interval }
+import ./interval { Interval, View }
 import ./row { NarrowCount, Row }
 import ./stalls {
   Spacing, estimates_are_between, estimates_in_bucket, hidden_by, hidden_in_bucket,
-  most_in_a_bucket,
+  most_in_a_bucket, samples_in_bucket,
 }
 
 const compact_rows = 26
@@ -30,9 +30,8 @@ pub type Compact {
   claim every index in 0..compact_buckets {
     @raw[index] <= @recorded and @estimated[index] <= @peak
   }
-  claim every index in 0..compact_buckets {
-    (has_row(@raw_rows, index / row_size) or @raw[index] == 0)
-      and (has_row(@estimated_rows, index / row_size) or @estimated[index] == 0)
+  claim every view: View, index: BucketIndex {
+    has_row(@used_rows(view), index / row_size) or @count_in(view, index) == 0
   }
 
 pub inline fn Compact.new() -> Compact {
@@ -46,9 +45,9 @@ pub inline fn Compact.count(edit self, bucket: BucketIndex) -> Bool {
   claim never panics
   claim result == (high_of(bucket) < 1 << 32 and old @recorded < max_raw)
   claim @recorded == old @recorded + Int(result)
-  claim every index: BucketIndex {
-    @raw_in(index) == (old self).raw_in(index) + Int(result and index == bucket)
-      and @estimated_in(index) == (old self).estimated_in(index)
+  claim every view: View, index: BucketIndex {
+    added = Int(result and view is :raw and index == bucket)
+    @count_in(view, index) == (old self).count_in(view, index) + added
   }
 
   if bucket >= compact_buckets or @recorded == max_raw { return false }
@@ -64,10 +63,9 @@ pub simd fn Compact.record_all(edit self, delays: [Delay], spacing: Spacing?) ->
   claim result == (old self).can_hold(delays, spacing)
   claim if result { @recorded == old @recorded + delays.size } else { identical(self, old self) }
   claim if result {
-    every index: BucketIndex {
-      @raw_in(index) == (old self).raw_in(index) + delays_in_bucket(delays, index)
-        and @estimated_in(index)
-          == (old self).estimated_in(index) + estimates_in_bucket(delays, spacing, index)
+    every view: View, index: BucketIndex {
+      @count_in(view, index)
+        == (old self).count_in(view, index) + samples_in_bucket(delays, spacing, view, index)
     }
   }
 
@@ -102,7 +100,7 @@ fn Compact.estimates_fit(self, delays: [Delay], spacing: Spacing) -> Bool {
   proved require every delay in delays { bucket_of(delay) < compact_buckets }
   claim terminates
   claim result == every index: BucketIndex {
-    @estimated_in(index) + estimates_in_bucket(delays, spacing, index) <= max_estimated
+    @count_in(:estimated, index) + estimates_in_bucket(delays, spacing, index) <= max_estimated
   }
 
   var trial = @estimated
@@ -132,13 +130,13 @@ fn Compact.estimates_fit(self, delays: [Delay], spacing: Spacing) -> Bool {
 inline fn Compact.add_estimates(edit self, delays: [Delay], spacing: Spacing, longest: Delay) {
   proved require bucket_of(longest) < compact_buckets and every delay in delays { delay <= longest }
   proved require every index: BucketIndex {
-    @estimated_in(index) + estimates_in_bucket(delays, spacing, index) <= max_estimated
+    @count_in(:estimated, index) + estimates_in_bucket(delays, spacing, index) <= max_estimated
   }
 
   claim identical(@raw, old @raw) and @raw_rows == old @raw_rows and @recorded == old @recorded
   claim every index: BucketIndex {
-    @estimated_in(index)
-      == (old self).estimated_in(index) + estimates_in_bucket(delays, spacing, index)
+    @count_in(:estimated, index)
+      == (old self).count_in(:estimated, index) + estimates_in_bucket(delays, spacing, index)
   }
 
   proof buckets_keep_order(longest)
@@ -200,12 +198,16 @@ pub fn Compact.has_room_for(self, other: Compact) -> Bool {
 // Adds every count to `sum`. That's several times quicker than adding them to an interval.
 pub simd fn Compact.merge_into(self, edit sum: Compact) {
   require sum.has_room_for(self)
-  claim every index: BucketIndex {
-    sum.raw_in(index) == (old sum).raw_in(index) + @raw_in(index)
-      and sum.estimated_in(index) == (old sum).estimated_in(index) + @estimated_in(index)
+  claim every view: View, index: BucketIndex {
+    sum.count_in(view, index) == (old sum).count_in(view, index) + @count_in(view, index)
   }
 
   for at in 0..compact_rows {
+    invariant every each in 0..compact_buckets {
+      added = if each < at * row_size { @raw[each] } else { 0 }
+      sum.raw[each] == (old sum).raw[each] + added
+    }
+
     if not has_row(@raw_rows, at) { continue }
     for index in at * row_size..(at + 1) * row_size { sum.raw[index] += @raw[index] }
   }
@@ -230,22 +232,15 @@ pub simd fn Compact.merge_into(self, edit sum: Compact) {
 }
 
 pub fn Compact.add_to(self, edit interval: Interval) {
-  claim every index: BucketIndex {
-    interval.raw.count_in(index) == (old interval).raw.count_in(index) + @raw_in(index)
-      and interval.estimated.count_in(index)
-        == (old interval).estimated.count_in(index) + @estimated_in(index)
+  claim every view: View, index: BucketIndex {
+    interval.count_in(view, index) == (old interval).count_in(view, index) + @count_in(view, index)
   }
 
   // From the top, so that each histogram only grows once.
   for at in reverse 0..compact_rows {
-    invariant every index: BucketIndex {
-      added = if index / row_size >= at { @raw_in(index) } else { 0 }
-      interval.raw.count_in(index) == (old interval).raw.count_in(index) + added
-    }
-
-    invariant every index: BucketIndex {
-      added = if index / row_size >= at { @estimated_in(index) } else { 0 }
-      interval.estimated.count_in(index) == (old interval).estimated.count_in(index) + added
+    invariant every view: View, index: BucketIndex {
+      added = if index / row_size >= at { @count_in(view, index) } else { 0 }
+      interval.count_in(view, index) == (old interval).count_in(view, index) + added
     }
 
     (start, end) = (at * row_size, (at + 1) * row_size)
@@ -272,10 +267,9 @@ pub fn Compact.clear(edit self) {
 // Moves every count into `interval`.
 pub fn Compact.drain_into(edit self, edit interval: Interval) {
   claim @is_empty()
-  claim every index: BucketIndex {
-    interval.raw.count_in(index) == (old interval).raw.count_in(index) + (old self).raw_in(index)
-      and interval.estimated.count_in(index)
-        == (old interval).estimated.count_in(index) + (old self).estimated_in(index)
+  claim every view: View, index: BucketIndex {
+    interval.count_in(view, index)
+      == (old interval).count_in(view, index) + (old self).count_in(view, index)
   }
 
   @add_to(edit interval)
@@ -300,15 +294,19 @@ simd fn estimated_row(counts: [u16]) -> Row {
   Row.of(widened)
 }
 
-pub spec fn Compact.raw_in(self, index: BucketIndex) -> Int { @raw.get(index) else 0 }
+pub spec fn Compact.count_in(self, view: View, index: BucketIndex) -> Int {
+  if view is :raw { Int(@raw.get(index) else 0) } else { Int(@estimated.get(index) else 0) }
+}
 
-pub spec fn Compact.estimated_in(self, index: BucketIndex) -> Int { @estimated.get(index) else 0 }
+spec fn Compact.used_rows(self, view: View) -> u64 {
+  if view is :raw { @raw_rows } else { @estimated_rows }
+}
 
 // An empty tally has all of its room back.
 pub spec fn Compact.is_empty(self) -> Bool {
   @recorded == 0
     and @peak == 0
-    and every index: BucketIndex { @raw_in(index) == 0 and @estimated_in(index) == 0 }
+    and every view: View, index: BucketIndex { @count_in(view, index) == 0 }
 }
 
 // These are the limits that users are told of. Within them, a writer keeps to its own tally.
@@ -316,7 +314,7 @@ pub spec fn Compact.can_hold(self, delays: [Delay], spacing: Spacing?) -> Bool {
   @recorded + delays.size < 1 << 32
     and (every delay in delays { delay < 1 << 32 })
     and every index: BucketIndex {
-      @estimated_in(index) + estimates_in_bucket(delays, spacing, index) < 1 << 16
+      @count_in(:estimated, index) + estimates_in_bucket(delays, spacing, index) < 1 << 16
     }
 }
 

@@ -5,13 +5,15 @@ import ./buckets {
   with_rows, row_of, with_row, buckets_keep_order, row_count, row_size,
 }
 import ./row { Count, Row }
-import ./interval { Interval }
-import ./stalls { Spacing, estimates_are_between, estimates_in_bucket, hidden_by, hidden_in_bucket }
+import ./interval { Interval, View }
+import ./stalls {
+  Spacing, estimates_are_between, estimates_in_bucket, hidden_by, hidden_in_bucket,
+  samples_in_bucket,
+}
 
 pub type Full { counts: Box<Counts> }
-  claim every index: BucketIndex {
-    (has_row(@counts.raw_rows, index / row_size) or @raw_in(index) == 0)
-      and (has_row(@counts.estimated_rows, index / row_size) or @estimated_in(index) == 0)
+  claim every view: View, index: BucketIndex {
+    has_row(@used_rows(view), index / row_size) or @count_in(view, index) == 0
   }
 
 type Counts {
@@ -30,9 +32,9 @@ pub fn Full.new() -> Full {
 
 // Counts a delay that hides no requests.
 pub inline fn Full.count(edit self, bucket: BucketIndex) {
-  claim every index: BucketIndex {
-    @raw_in(index) == (old self).raw_in(index) + Int(index == bucket)
-      and @estimated_in(index) == (old self).estimated_in(index)
+  claim every view: View, index: BucketIndex {
+    added = Int(view is :raw and index == bucket)
+    @count_in(view, index) == (old self).count_in(view, index) + added
   }
 
   @counts.raw[bucket] += 1
@@ -42,10 +44,9 @@ pub inline fn Full.count(edit self, bucket: BucketIndex) {
 pub simd fn Full.record_all(edit self, delays: [Delay], spacing: Spacing?) {
   claim never allocates
   claim terminates
-  claim every index: BucketIndex {
-    @raw_in(index) == (old self).raw_in(index) + delays_in_bucket(delays, index)
-      and @estimated_in(index)
-        == (old self).estimated_in(index) + estimates_in_bucket(delays, spacing, index)
+  claim every view: View, index: BucketIndex {
+    @count_in(view, index)
+      == (old self).count_in(view, index) + samples_in_bucket(delays, spacing, view, index)
   }
 
   (shortest, longest) = extremes(delays) else return
@@ -53,7 +54,14 @@ pub simd fn Full.record_all(edit self, delays: [Delay], spacing: Spacing?) {
   proof buckets_keep_order(longest)
   edit counts = @counts.value
   counts.raw_rows = with_rows(counts.raw_rows, row_of(shortest), row_of(longest))
-  for delay in delays { counts.raw[bucket_of(delay)] += 1 }
+  for done, delay in delays {
+    invariant every index: BucketIndex {
+      counts.raw[index]
+        == (old self).count_in(:raw, index) + delays_in_bucket(delays[..done], index)
+    }
+
+    counts.raw[bucket_of(delay)] += 1
+  }
 
   if spacing is some(expected) and longest - expected >= expected {
     proof estimates_are_between(delays, expected, longest)
@@ -61,7 +69,8 @@ pub simd fn Full.record_all(edit self, delays: [Delay], spacing: Spacing?) {
     for done, delay in delays {
       invariant every index: BucketIndex {
         counts.estimated[index]
-          == (old self).estimated_in(index) + estimates_in_bucket(delays[..done], spacing, index)
+          == (old self).count_in(:estimated, index)
+            + estimates_in_bucket(delays[..done], spacing, index)
       }
 
       add_hidden(edit counts.estimated, delay, expected)
@@ -91,21 +100,14 @@ inline fn add_hidden(edit estimated: [Count], delay: Delay, spacing: Spacing) {
 }
 
 pub fn Full.add_to(self, edit interval: Interval) {
-  claim every index: BucketIndex {
-    interval.raw.count_in(index) == (old interval).raw.count_in(index) + @raw_in(index)
-      and interval.estimated.count_in(index)
-        == (old interval).estimated.count_in(index) + @estimated_in(index)
+  claim every view: View, index: BucketIndex {
+    interval.count_in(view, index) == (old interval).count_in(view, index) + @count_in(view, index)
   }
 
   for at in reverse 0..row_count {
-    invariant every index: BucketIndex {
-      added = if index / row_size >= at { @raw_in(index) } else { 0 }
-      interval.raw.count_in(index) == (old interval).raw.count_in(index) + added
-    }
-
-    invariant every index: BucketIndex {
-      added = if index / row_size >= at { @estimated_in(index) } else { 0 }
-      interval.estimated.count_in(index) == (old interval).estimated.count_in(index) + added
+    invariant every view: View, index: BucketIndex {
+      added = if index / row_size >= at { @count_in(view, index) } else { 0 }
+      interval.count_in(view, index) == (old interval).count_in(view, index) + added
     }
 
     (start, end) = (at * row_size, (at + 1) * row_size)
@@ -120,6 +122,11 @@ pub fn Full.clear(edit self) {
   claim @is_empty()
 
   for at in 0..row_count {
+    invariant every view: View, index: BucketIndex {
+      @count_in(view, index)
+        == if index / row_size < at { 0 } else { (old self).count_in(view, index) }
+    }
+
     (start, end) = (at * row_size, (at + 1) * row_size)
     if has_row(@counts.raw_rows, at) { @counts.raw[start..end].fill(0) }
     if has_row(@counts.estimated_rows, at) { @counts.estimated[start..end].fill(0) }
@@ -146,10 +153,14 @@ fn estimated_row(counts: [Count]) -> Row {
   Row.of_wide(wide)
 }
 
-pub spec fn Full.raw_in(self, index: BucketIndex) -> Int { @counts.raw[index] }
+pub spec fn Full.count_in(self, view: View, index: BucketIndex) -> Int {
+  if view is :raw { @counts.raw[index] } else { @counts.estimated[index] }
+}
 
-pub spec fn Full.estimated_in(self, index: BucketIndex) -> Int { @counts.estimated[index] }
+spec fn Full.used_rows(self, view: View) -> u64 {
+  if view is :raw { @counts.raw_rows } else { @counts.estimated_rows }
+}
 
 pub spec fn Full.is_empty(self) -> Bool {
-  every index: BucketIndex { @raw_in(index) == 0 and @estimated_in(index) == 0 }
+  every view: View, index: BucketIndex { @count_in(view, index) == 0 }
 }

@@ -205,9 +205,7 @@ fn Pending.take_all(edit self) -> Interval {
 
 spec fn Pending.count_in(self, view: View, index: BucketIndex) -> Int {
   offered = if @offer is some(offer) { offer.contents.count_in(view, index) } else { 0 }
-  @rest.count_in(view, index)
-    + offered
-    + if view is :raw { @gathered.raw_in(index) } else { @gathered.estimated_in(index) }
+  @rest.count_in(view, index) + offered + @gathered.count_in(view, index)
 }
 
 pub spec fn Ledger.pending_in(self, recorder: RecorderKey, view: View, index: BucketIndex) -> Int {

@@ -1,8 +1,7 @@
 // Laws about several calls. This file is only here for its proofs, and users can't import it.
 
 import ./buckets {
-  Bucket, BucketIndex, Delay, bucket_count, bucket_of, buckets_ascend, delays_in_bucket, high_of,
-  low_of,
+  Bucket, BucketIndex, Delay, bucket_count, bucket_of, buckets_ascend, high_of, low_of,
 }
 
 import ./histogram { Histogram, Percent }
@@ -10,7 +9,7 @@ import ./interval { Interval, View }
 import ./lanes { Lane, Parked, Place, RecorderKey, Seat }
 import ./ledger { HoldId, Ledger, Offer }
 import ./latency { Collector, Writer }
-import ./stalls { Spacing, estimates_in_bucket, hidden_in_bucket }
+import ./stalls { Spacing, estimates_in_bucket, hidden_in_bucket, samples_in_bucket }
 import ./tally { Tally }
 
 // Whether `value` is the smallest of the delays that `percent` of them don't exceed.
@@ -175,16 +174,10 @@ spec fn accounts_for(lane: Lane<Tally>, ledger: Ledger, place: Place, history: H
           + ledger.owed_in(place.recorder, view, index)
           + unfiled
           + seat.tally.count_in(view, index)
-        == history.accepted.sum(batch => batch.count_in(view, index))
-          + history.from_others.sum(tally => tally.count_in(view, index))
+        == history.accepted.sum(
+          batch => samples_in_bucket(batch.delays, batch.spacing, view, index)
+        ) + history.from_others.sum(tally => tally.count_in(view, index))
     }
-}
-
-spec fn Batch.count_in(self, view: View, index: BucketIndex) -> Int {
-  match view {
-    :raw => delays_in_bucket(@delays, index)
-    :estimated => estimates_in_bucket(@delays, @spacing, index)
-  }
 }
 
 // A swap goes by the flags. So it only skips a tally that's empty, and never shrinks a full one.

@@ -5,8 +5,10 @@
 // on. As in HdrHistogram, the last one counted is the last that would have waited a whole spacing.
 
 import ./buckets {
-  BucketIndex, Delay, bucket_of, buckets_ascend, buckets_keep_order, high_of, low_of, row_size,
+  BucketIndex, Delay, bucket_of, buckets_ascend, buckets_keep_order, delays_in_bucket, high_of,
+  low_of, row_size,
 }
+import ./interval { View }
 
 // The time that's expected between a thread's requests, in the same unit as its delays.
 pub type Spacing = Int where 1 <= it
@@ -90,6 +92,19 @@ pub spec fn estimates_in_bucket(delays: [Delay], spacing: Spacing?, index: Bucke
 
   expected = spacing else return 0
   delays.sum(delay => hidden_in_bucket(delay, expected, index))
+}
+
+// What recording these delays adds to a bucket.
+pub spec fn samples_in_bucket(
+  delays: [Delay],
+  spacing: Spacing?,
+  view: View,
+  index: BucketIndex,
+) -> Int {
+  match view {
+    :raw => delays_in_bucket(delays, index)
+    :estimated => estimates_in_bucket(delays, spacing, index)
+  }
 }
 
 pub proof fn estimates_are_between(delays: [Delay], spacing: Spacing, longest: Delay) {

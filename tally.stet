@@ -1,12 +1,12 @@
 // The live histogram that one thread records into. Each is allocated whole from the start, and
 // behind a Box, so a swap only moves a pointer.
 
-import ./buckets { BucketIndex, Delay, bucket_of, delays_in_bucket }
+import ./buckets { BucketIndex, Delay, bucket_of }
 import ./compact { Compact }
 import ./full { Full }
 import ./interval { Interval, View }
 import ./lanes { Counter }
-import ./stalls { Spacing, estimates_in_bucket }
+import ./stalls { Spacing, samples_in_bucket }
 
 pub type Tally = compact(Box<Compact>) | full(Full)
 
@@ -60,22 +60,16 @@ pub Tally is Counter {
   ) -> Bool {
     (self is :full(_)) == (before is :full(_))
       and is_accepted == before.can_hold(delays, spacing)
-      and every index: BucketIndex {
-        @raw_in(index)
-            == before.raw_in(index)
-              + (if is_accepted { delays_in_bucket(delays, index) } else { 0 })
-          and @estimated_in(index)
-            == before.estimated_in(index)
-              + (if is_accepted { estimates_in_bucket(delays, spacing, index) } else { 0 })
+      and every view: View, index: BucketIndex {
+        added = if is_accepted { samples_in_bucket(delays, spacing, view, index) } else { 0 }
+        @count_in(view, index) == before.count_in(view, index) + added
       }
   }
 }
 
 pub fn Tally.add_to(self, edit interval: Interval) {
-  claim every index: BucketIndex {
-    interval.raw.count_in(index) == (old interval).raw.count_in(index) + @raw_in(index)
-      and interval.estimated.count_in(index)
-        == (old interval).estimated.count_in(index) + @estimated_in(index)
+  claim every view: View, index: BucketIndex {
+    interval.count_in(view, index) == (old interval).count_in(view, index) + @count_in(view, index)
   }
 
   match self {
@@ -94,26 +88,15 @@ pub fn Tally.clear(edit self) {
   }
 }
 
-pub spec fn Tally.raw_in(self, index: BucketIndex) -> Int {
-  match self {
-    :compact(compact) => compact.raw_in(index)
-    :full(full) => full.raw_in(index)
-  }
-}
-
-pub spec fn Tally.estimated_in(self, index: BucketIndex) -> Int {
-  match self {
-    :compact(compact) => compact.estimated_in(index)
-    :full(full) => full.estimated_in(index)
-  }
-}
-
 pub spec fn Tally.count_in(self, view: View, index: BucketIndex) -> Int {
-  if view is :raw { @raw_in(index) } else { @estimated_in(index) }
+  match self {
+    :compact(compact) => compact.count_in(view, index)
+    :full(full) => full.count_in(view, index)
+  }
 }
 
 pub spec fn Tally.is_empty(self) -> Bool {
-  every index: BucketIndex { @raw_in(index) == 0 and @estimated_in(index) == 0 }
+  every view: View, index: BucketIndex { @count_in(view, index) == 0 }
 }
 
 spec fn Tally.can_hold(self, delays: [Delay], spacing: Spacing?) -> Bool {
