@@ -2,8 +2,8 @@
 // to refuse what it can't hold. A call that's refused changes nothing.
 
 import ./buckets {
-  BucketIndex, Column, Delay, bucket_of, delays_in_bucket, extremes, has_row, high_of, row_of,
-  with_row, buckets_keep_order, row_size, with_rows,
+  BucketIndex, Column, Delay, RowIndex, bucket_of, delays_in_bucket, extremes, has_row, high_of,
+  row_of, with_row, buckets_keep_order, row_size, with_rows,
 }
 import ./interval { Interval, View }
 import ./row { NarrowCount, Row }
@@ -202,6 +202,7 @@ pub simd fn Compact.merge_into(self, edit sum: Compact) {
     sum.count_in(view, index) == (old sum).count_in(view, index) + @count_in(view, index)
   }
 
+  // The views' counts have different widths, so each needs a vectorized loop of its own.
   for at in 0..compact_rows {
     invariant every each in 0..compact_buckets {
       added = if each < at * row_size { @raw[each] } else { 0 }
@@ -243,11 +244,8 @@ pub fn Compact.add_to(self, edit interval: Interval) {
       interval.count_in(view, index) == (old interval).count_in(view, index) + added
     }
 
-    (start, end) = (at * row_size, (at + 1) * row_size)
-    if has_row(@raw_rows, at) { interval.raw.add_row(at, raw_row(@raw[start..end])) }
-    if has_row(@estimated_rows, at) {
-      interval.estimated.add_row(at, estimated_row(@estimated[start..end]))
-    }
+    if has_row(@raw_rows, at) { interval.raw.add_row(at, @row_at(:raw, at)) }
+    if has_row(@estimated_rows, at) { interval.estimated.add_row(at, @row_at(:estimated, at)) }
   }
 }
 
@@ -276,21 +274,19 @@ pub fn Compact.drain_into(edit self, edit interval: Interval) {
   @clear()
 }
 
-simd fn raw_row(counts: [u32]) -> Row {
-  require counts.size == row_size
-  claim every column: Column { result.count_in(column) == counts[column] }
+// Unlike a full tally's counts, these always fit narrow ones, which are widened as vectors.
+simd fn Compact.row_at(self, view: View, at: RowIndex) -> Row {
+  require at < compact_rows
+  claim every column: Column {
+    result.count_in(column) == @count_in(view, at * row_size + column)
+  }
 
   var widened = [NarrowCount(0); row_size]
-  for column in 0..row_size { widened[column] = counts[column] }
-  Row.of(widened)
-}
+  for column in 0..row_size {
+    index = at * row_size + column
+    widened[column] = if view is :raw { Int(@raw[index]) } else { Int(@estimated[index]) }
+  }
 
-simd fn estimated_row(counts: [u16]) -> Row {
-  require counts.size == row_size
-  claim every column: Column { result.count_in(column) == counts[column] }
-
-  var widened = [NarrowCount(0); row_size]
-  for column in 0..row_size { widened[column] = counts[column] }
   Row.of(widened)
 }
 

@@ -1,8 +1,8 @@
 // A tally that has room for any delay, and for as many as a thread could ever record.
 
 import ./buckets {
-  BucketIndex, Column, Delay, bucket_count, bucket_of, delays_in_bucket, extremes, has_row,
-  with_rows, row_of, with_row, buckets_keep_order, row_count, row_size,
+  BucketIndex, Column, Delay, RowIndex, bucket_count, bucket_of, delays_in_bucket, extremes,
+  has_row, with_rows, row_of, with_row, buckets_keep_order, row_count, row_size,
 }
 import ./row { Count, Row }
 import ./interval { Interval, View }
@@ -110,10 +110,9 @@ pub fn Full.add_to(self, edit interval: Interval) {
       interval.count_in(view, index) == (old interval).count_in(view, index) + added
     }
 
-    (start, end) = (at * row_size, (at + 1) * row_size)
-    if has_row(@counts.raw_rows, at) { interval.raw.add_row(at, raw_row(@counts.raw[start..end])) }
+    if has_row(@counts.raw_rows, at) { interval.raw.add_row(at, @row_at(:raw, at)) }
     if has_row(@counts.estimated_rows, at) {
-      interval.estimated.add_row(at, estimated_row(@counts.estimated[start..end]))
+      interval.estimated.add_row(at, @row_at(:estimated, at))
     }
   }
 }
@@ -135,21 +134,17 @@ pub fn Full.clear(edit self) {
   (@counts.raw_rows, @counts.estimated_rows) = (0, 0)
 }
 
-fn raw_row(counts: [u64]) -> Row {
-  require counts.size == row_size
-  claim every column: Column { result.count_in(column) == counts[column] }
+fn Full.row_at(self, view: View, at: RowIndex) -> Row {
+  claim every column: Column {
+    result.count_in(column) == @count_in(view, at * row_size + column)
+  }
 
   var wide = [Count(0); row_size]
-  for column in 0..row_size { wide[column] = counts[column] }
-  Row.of_wide(wide)
-}
+  for column in 0..row_size {
+    index = at * row_size + column
+    wide[column] = if view is :raw { @counts.raw[index] } else { @counts.estimated[index] }
+  }
 
-fn estimated_row(counts: [Count]) -> Row {
-  require counts.size == row_size
-  claim every column: Column { result.count_in(column) == counts[column] }
-
-  var wide = [Count(0); row_size]
-  for column in 0..row_size { wide[column] = counts[column] }
   Row.of_wide(wide)
 }
 
