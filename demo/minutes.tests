@@ -276,6 +276,25 @@ test "a log that grows after it was read is kept, and named" {
     == "a.log: kept, since it has changed. Its size was {early.size}\n"
 }
 
+test "a damaged log is named before the save, and again afterward if it has grown" {
+  damaged = entry_bytes(0, 10, [1]) + [0xf8]
+  warning = "a.log: kept, since some of it was skipped\n"
+  save_days([damaged])
+
+  _ = tasks.all(
+    () => roll_up_day("day0", "rolled.log"),
+    () => {
+      while Disk.draft_in_turn.calls.is_empty() { _ = tasks.yield_now() }  // That begins the save.
+      expect Console.out.utf8_lossy() == warning
+      append("day0/a.log", [0xf8])
+    },
+  )
+
+  expect io.list_names("day0") == ["a.log"]
+  expect Console.out.utf8_lossy()
+    == warning + "a.log: kept, since it has changed. Its size was {damaged.size}\n"
+}
+
 test "an entry that a logger appends at any point of a roll-up is in some file afterward" (
   turns: u8,
 ) {
