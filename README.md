@@ -8,6 +8,10 @@ merged across processes later, and rolled up when they're old.
 Add it with `stet add PATH exchange/latency`, and put `may use tasks` below its entry in
 package.stet. It needs that only to give each recorder a unique key.
 
+Your build may print a note that begins with `counted:`, about guards in stalls.stet or row.stet. A guard
+is a check at run time. These ones are proved never to fail, but a build doesn't use those proofs to
+remove them. The costs that are given below include them, and there's nothing for you to change.
+
 ```stet
 import cores
 import exchange/latency { Recorder, Window }

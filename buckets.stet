@@ -31,13 +31,13 @@ pub fn bucket_of(delay: Delay) -> BucketIndex {
 pub inline fn has_row(mask: u64, at: RowIndex) -> Bool { (mask >> at) & 1 == 1 }
 
 pub inline fn with_row(mask: u64, marked: RowIndex) -> u64 {
-  claim every at in 0..57 { has_row(result, at) == (has_row(mask, at) or at == marked) } by bits
+  claim every at: RowIndex { has_row(result, at) == (has_row(mask, at) or at == marked) } by bits
 
   mask | (u64(1) << marked)
 }
 
 pub inline fn with_rows(mask: u64, first: RowIndex, last: RowIndex) -> u64 {
-  claim every at in 0..57 {
+  claim every at: RowIndex {
     has_row(result, at) == (has_row(mask, at) or first <= at <= last)
   } by bits
 

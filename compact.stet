@@ -315,7 +315,7 @@ pub spec fn Compact.can_hold(self, delays: [Delay], spacing: Spacing?) -> Bool {
 }
 
 proof fn marks_merge(one: u64, other: u64) {
-  claim every at in 0..57 {
+  claim every at: RowIndex {
     has_row(other | one, at) == (has_row(one, at) or has_row(other, at))
   } by bits
 }

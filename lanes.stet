@@ -72,6 +72,9 @@ pub type Lane<T: Owned> { seats: List<Seat<T>> = [] }
   }
 
 // The flags are all that a swap knows of the tally.
+//
+// test/locked_reading.sh and test/locked_allocation.sh find the lines of `is_used` and `swaps` by
+// their text, so change those scripts along with them.
 pub data Seat<T: Owned> {
   recorder: RecorderKey,
   tally: T,
@@ -114,6 +117,7 @@ pub fn Lane.find_overflow(self, lane: Int, recorder: RecorderKey) -> Place? {
       and every seat in @seats[..place.seat] { seat.recorder != recorder }
   }
 
+  // test/locked_reading.sh finds this closure by its text.
   Place { recorder, lane, seat: try @seats.find_where(seat => seat.recorder == recorder) }
 }
 
@@ -196,6 +200,9 @@ spec fn Seat.has_answered<T: Owned + Counter>(
 //
 // This allocates one cell for the parked tally, and frees nothing. A claim can't make that
 // exception, so test/locked_allocation.sh checks it.
+//
+// That script and test/locked_reading.sh edit a copy of this function. They find its name and the
+// lines that are marked below by their text, so change the scripts along with those.
 pub fn Lane.swap_tally(
   edit self,
   _lane: Int,
@@ -203,6 +210,7 @@ pub fn Lane.swap_tally(
   take spare: T,
   is_full: Bool,
 ) -> (Swap<T>, T?) {
+  // test/locked_allocation.sh matches the next line.
   claim never panics except [next_number]
   claim (result.0 is :missing) == ((old self).look_at(place) is none)
   claim result.0 is :swapped(_)
@@ -229,9 +237,10 @@ pub fn Lane.swap_tally(
 
   edit seat = @seat_at(place) else return (:missing, spare)
   if seat.parked is some(tally) { return (:left(Parked { number: seat.swaps, tally }), spare) }
-  if not seat.is_used { return (:idle, spare) }
+  if not seat.is_used { return (:idle, spare) }  // test/locked_reading.sh matches this line.
   if seat.needs_full and not is_full { return (:needs_full, spare) }
 
+  // test/locked_allocation.sh matches the next three lines.
   tally = Frozen.of(replace(edit seat.tally, spare))
   seat.parked = tally
   seat.swaps = next_number(seat.swaps)

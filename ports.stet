@@ -19,7 +19,7 @@ pub Memory is Recording {
 locked port Lanes = Lane<Tally> {
   add_seat,
   find_overflow,
-  add_overflow,
+  add_overflow,  // test/locked_reading.sh matches this line.
   count,
   record_all,
   swap_tally,

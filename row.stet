@@ -1,5 +1,8 @@
 // The counts of one doubling's buckets, with their total. The total lets a search or a sum skip the
 // whole row.
+//
+// It takes the claims to show that adding and subtracting keep each count in range, so a build
+// keeps those guards. README.md explains the "counted:" note that callers get for them.
 
 import ./buckets { Column, row_size }
 

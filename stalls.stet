@@ -46,6 +46,9 @@ pub inline fn Hidden.take_bucket(edit self) -> (BucketIndex, u64) {
   proof buckets_keep_order(@longest)
   proof run_in_bucket(@longest + @spacing, @spacing, count, index)
   @longest -= count * @spacing
+
+  // It takes the claims to show that this fits, so a build keeps its guard. README.md explains the
+  // "counted:" note that callers get for it.
   (index, u64(count))
 }
 
