@@ -170,6 +170,8 @@ fn first_clash(entries: [read Kept], span: Span) -> Time? {
 
   var clashes = Clashes.among(entries)
   while clashes.next() is some(at) {
+    decreases entries.size - clashes.passed
+
     if counts_in(entries[at], span) { return entries[at].span.start }
   }
 

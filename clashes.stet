@@ -25,9 +25,10 @@ pub fn Clashes.among(entries: [read Kept]) -> Clashes {
 pub fn Clashes.next(edit self) -> Size? {
   claim identical(@entries, old @entries)
   claim every at in old @passed..(result else @entries.size) { not overlaps_another(@entries, at) }
-  claim if result is some(at) {
-    old @passed <= at and @passed == at + 1 and overlaps_another(@entries, at)
-  }
+  claim if result is some(at) { overlaps_another(@entries, at) }
+
+  // This is kept short, so that `stet add` can see that the callers' loops end.
+  claim if result is some(at) { old @passed <= at and @passed == at + 1 }
 
   while @passed < @entries.size {
     at = @passed

@@ -167,6 +167,8 @@ fn find_apart(entries: [read Kept], keep_ends: Bool) -> List<Bool> {
           or keep_ends and not 0 < each < entries.size - 1)
     }
 
+    decreases entries.size - clashes.passed
+
     apart[at] = true
   }
 
