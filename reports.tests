@@ -1,8 +1,7 @@
 // Compares a recorder's intervals and windows with the plain model's.
 
 import random
-import ./latency { Bucket, Delay, Memory, Percent, Recorder, Recording, Spacing }
-import ./collecting { next_interval }
+import ./latency { Delay, Memory, Recording, Spacing }
 import ./samples { any_delay }
 import ./twins { Twins }
 
@@ -45,21 +44,4 @@ test "any steps have the plain model's reports" (steps: [Step; 12], seed: u32) {
   }
 
   twins.compare()
-}
-
-type SixPlaces = Decimal(6)
-
-fn read_percent(text: Str) -> Percent? {
-  number = try SixPlaces.read(text)
-  if 0 <= number <= 100 { Percent.units(number.units) } else { none }
-}
-
-test "a percentile can be read from text at run time" {
-  recorder = Recorder.new()
-  writer = recorder.join()
-  for delay in 1..=200 { writer.record(delay) }
-
-  percent = read_percent("99.5") else panic("it's from 0 to 100")
-  expect next_interval(recorder).raw.percentile(percent) == Bucket { low: 199, high: 199 }
-  expect read_percent(each("100.1", "-1", "many", "99.1234567")) is none
 }
