@@ -27,7 +27,7 @@ None.
 11. Rolling up loses nothing. It only reads the archive, and in any span of whole steps, each source's
     rolled-up entries have exactly the counts of its originals. So whichever days are rolled up as
     README.md shows, a question in whole minutes gets the originals' answer or refusal, and no entry is
-    deleted unsaved. README.md gives the limit on those logs, and the instants that are excepted.
+    deleted unsaved. docs/limits.md gives the limit on those logs, and the instants that are excepted.
 
 ## Other rules
 - A window counts intervals, and reads no clock. An empty interval counts as any other does.

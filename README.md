@@ -87,23 +87,6 @@ If a held interval is dropped unconfirmed, or its holder is stopped, the next co
 along with what was recorded since. Until then no other collection has its delays, and nobody waits for
 it. Several can be held at once, and be settled in any order.
 
-A stop can still lose or repeat an interval at these instants, and all is lost if the process ends.
-- **After it's final, and before your report has left.** Above, that's from `confirm` until the server
-  has sent the response. With `collect`, it's any time after the call returns.
-- **After your report has left, and before `confirm`,** if you send it or push it to a shared window
-  first. The next collection then repeats those delays. Choose the order by which harm is less.
-- **Between `collect`'s last step and its return.** That step makes it final. If a CPU limit
-  passes just then, Stet lets the call run for about 1 ms more, which is far longer than returning
-  takes. But the interval is lost if that runs out first, or if the stop comes from another thread.
-
-**A client that hangs up loses its interval too,** as does one that times out or whose connection breaks.
-The server can't know that in time, so it confirms a report that nobody reads. If that matters, log the
-intervals as below, and answer requests from the logs.
-
-A unit of work may provide a `with latency.Recording` of its own, and `collect` both inside and outside
-it. But Stet refuses one that calls `hold` on both sides, or `join` on both, with `provider-conflict`.
-Give each side its own unit, or make both recorders under the outer `with`.
-
 ## Saving intervals, and asking about them later
 Percentiles can't be averaged, but saved intervals add up exactly. Each process appends entries to a
 log, and an archive merges any logs. You do the reading and writing of files, and neither reading a log
@@ -167,24 +150,6 @@ include, or else with `:too_many_samples` if the sum would have 2^127 samples or
 
 In an answer, each instant of a source's span is in a summed entry, or missing, or counted later, and
 only one of those. So `count=0` only means a quiet time if both lists are empty.
-
-**The logger** may be stopped before, during or after its write. It then tries again from the same start,
-and its new entry replaces whatever it wrote. For that, make it the recorder's only collector, and give
-it a clock that doesn't go back. A stop can still lose or repeat delays at these instants.
-- **From `confirm` until the caller has stored the new start.** The next entry then has the old start,
-  without the old delays. Usually the two clash, and questions about them are refused. But if it has at
-  least as many in every bucket, it replaces the first, whose delays are silently lost. Don't move the
-  start before `confirm` instead, since a stop in between would then have those delays counted twice.
-- **When the process ends,** it loses what it hasn't written, and in a power cut what it hasn't synced.
-  Start from the present after a restart, and never from an old start. That time then shows as missing.
-
-The logger above reads `Clock.now()`, which can jump. Its delays are then filed under the wrong times.
-- **After a jump forward,** even for one reading, one entry covers the whole jump. A question that ends
-  inside that entry gets none of its delays, and lists the time as counted later.
-- **After a jump back,** or that one fast reading, entries are 1 ms long until the clock catches up. So
-  all the delays until then are filed just after the latest time that it read, and nothing marks that.
-- **A retry or a restart while the clock is behind** writes entries that overlap earlier ones. Questions
-  that would count those are refused, unless one replaces the other.
 
 ### Rolling old logs up
 `archive.roll_up(step)` returns the archive's counts in fewer entries, by source in byte order and then
@@ -263,111 +228,6 @@ source's first and last entries as they were, so that a logger's retry in anothe
 replaces what it should, and a clash with one still shows. That costs a source at most two more entries.
 Whichever days you've rolled up, a question in whole steps gets the answer or the refusal that the
 originals give. Leave `keep_ends` out only if the archive has all the entries that there will ever be.
-
-The limit is that **none of a source's entries may start earlier than one in an earlier day's logs.** The
-logger above keeps to that through all its retries and stops, unless it's restarted while its clock is
-behind its last entry's start. Other logs may not, such as two loggers' with one source, or one that's
-copied into two days. An answer can then become a refusal, or a refusal an answer that lacks some delays.
-So roll such days up together, from one folder.
-
-- Keep the rolled-up log apart from any originals that remain. In one archive they clash, unless the
-  original is replaced, and questions that would count them are refused.
-- What `read_log` skipped isn't in the roll-up, and it may be entries of a later version. So the example
-  keeps such a log, for you to look at.
-- The example also keeps a log that has grown or changed since it was read, and prints its name and the
-  size that it had. The roll-up has only that much of it. So save the bytes after those as a log of
-  their own, which you can load beside the roll-up, and then delete the original.
-- An entry that the logger appends after its log was deleted makes a new one. That stays in the folder,
-  as does any other new log, and can be loaded beside the roll-up as it is. The run doesn't name it.
-
-The logger's appends take the file's lock, so the example never deletes one of them that it hasn't read.
-An entry can still be lost at these instants.
-- **From the example's last look at a log until it's deleted,** if something that takes no lock adds to it
-  or replaces it, as `>>` or a copy does. If that keeps the file open, it loses all that it writes later.
-- **When you delete by hand,** as you have to if the example is stopped after its save. It hasn't yet
-  named the logs that grew, so keep any that was modified since the run began.
-
-### The format
-An entry is these parts, in this order. A *number* has six bits in each byte, highest first, with 64
-added to every byte but the last. So 70 is the bytes 65 and 6.
-
-| Part | Bytes |
-|-|-|
-| Opening | 0xf8, and then 0x80 plus the version, which is 1 |
-| Source | Its length as a number, and then its ASCII |
-| Start and end | A number each |
-| Raw counts, and then estimates | Each goes through all 7,296 buckets in order. A used bucket is its count as a number. A whole run of empty ones is a 0, and then its length as a number. |
-| Checksum | The CRC-32C of all the above, in five bytes of seven bits, highest first |
-| Closing | 0xf9 |
-
-A delay `d` is in bucket `128 * s + (d >> s)`, where `s` is the number of bits that it has beyond eight.
-Only the opening and closing have bytes over 127, so a reader finds the next entry after any damage. Any
-one changed byte is detected. Other damage gets past the checksum about once in 2^32, and forgery can.
-
-## What it costs
-bench/day.stet is a trading day, with three busy writers, 201 quiet ones, and four windows of 600
-intervals that are read every 10 ms. bench/main.stet has only three writers. Built in the same way,
-they measured these on a shared 4-core AMD EPYC, where times vary by a tenth or more.
-
-| | Cost |
-|-|-|
-| In the day, `record` and drawing the delay | 24 ns |
-| In the day, collecting, pushing and reading all four kinds | 0.4 ms |
-| In the day, the whole process's peak memory | 10 MB |
-| `record`, with a collection every 100 ms | 21 ns |
-| `record`, with a collector that never rests | 29 ns |
-| `record_all`, for each delay in a batch of 100 | 1.5 ns |
-| `collect`, with three busy writers | 0.04 to 0.07 ms |
-
-- The handshake is a lock, which is all but about 2 ns of `record`. The collector takes it to swap a
-  pointer, and again to let go of the old one. A writer can wait for those, but never for the reading.
-  Give the collector a core of its own, since a writer waits for milliseconds if the system suspends
-  the collector just then.
-- There are 255 locks for writers. A recorder keeps a place for as many writers as it has ever had at
-  once, and past 255 places in all the recorders, some share a lock, even if most are vacant. A writer
-  that shares one can wait for several of the other's calls in a row.
-- Make a few recorders, and keep them. None is freed until the `with` ends, and each slows the others'
-  `join`, leaving and `collect`. Beside 2,000 recorders of 8 writers, a join and leave take 13 us.
-- `collect` and `hold` take about 0.6 us for each writer that has recorded, or 2 us in a request or
-  another unit of work, and 30 us for one with a 175 KB histogram. Giving an interval back takes 2 to
-  30 us. All collectors take turns at one lock to add up counts, which no writer ever takes.
-- In a unit of work, Stet copies the empty spare while the writer's lock is held, so a writer can wait
-  a microsecond longer, or several for a 175 KB one. The unit needs about 30 KB for collecting, or
-  200 KB if a delay has outgrown its writer's histogram, and `collect` needs room for its result. Add 25
-  bytes for each writer that the recorder has ever had at once, so 5,000 need about 150 KB in all. Other
-  recorders' writers add nothing. Under a lower limit it's stopped each time, and the delays wait for
-  another collector.
-- Recording a stall takes a step for each bucket that gains estimates, which is at most 7,296. It
-  takes twice as many if the estimates might not fit, as in a large batch, since they're tried first.
-- A writer takes 20 KB, a collector 20 KB, and a recorder 195 KB once it's in use. A writer's is reused
-  after it leaves, and is freed when the `with` ends. An interval takes 1 KB for each doubling up to its
-  longest delay, in each view. In a window it's packed, and takes about 1 KB in the trading day.
-- However many stops there are, they leave at most two intervals in a recorder, and one more histogram
-  in a place, until the next collection.
-- A writer's 20 KB holds delays below 2^32, and in one interval 2^32 - 1 of them, with 65,535
-  estimates in a bucket. Anything more is counted just as exactly in the recorder's 175 KB, but
-  writers take turns at that, and three that do nothing else take 370 ns a delay. The next collection
-  ends that, by giving the writer 175 KB of its own. The collector then keeps a spare of that size.
-
-bench/archive.stet has three sources that each log 28,800 entries, with 1,001 delays in each.
-
-| | Cost |
-|-|-|
-| One of those entries | 349 bytes, and about 2 us to save |
-| Reading the three logs into an archive, and asking about the whole day | 1.3 s |
-| Asking about a minute | 1 ms |
-| Rolling the day up to 1,440 minutes, which take 866 KB | 0.5 s |
-| The whole process's peak memory, with the 30 MB of logs | 87 MB |
-
-- An empty entry takes 20 bytes, or more with a longer source or later times. A used bucket adds a byte
-  for each six bits of its count, and a run of empty ones 2 to 4 bytes.
-- An archive keeps counts as they were in the log, and about 100 bytes more for each entry. It drops
-  those that are replaced. `read_log` takes time in proportion to its bytes, whatever they are.
-- A roll-up goes through each entry's counts once, and holds all the entries that it returns in memory.
-- A question takes about 6 us for each of those entries that it sums. It also looks at the times of those
-  that start before the span by up to twice their source's longest entry, at about 20 ns each.
-- Adding an entry compares it with each that has the same source and start, and only those that clash
-  pile up there. 5,000 of them take 0.6 s in all, and twice as many take four times as long.
 
 ## What's proved
 Each proof is about the code that runs. Where a rule is proved in parts, each step is proved by itself,
@@ -490,9 +350,10 @@ of work, or for another writer that shares its lock. No claim or test limits how
 - The example of a request is sent each kind of request, and only its POST takes an interval.
 - What a histogram prints is only tested. So is that a writer gets a full histogram at the next
   collection if it has outgrown its own, and never otherwise.
-- Collecting checks on every call that each listed place has a histogram. Adding up counts checks that
-  there are fewer than 2^127 samples, and ends the process otherwise.
-- A negative delay, a spacing, window or step below 1, a percentile outside 0 to 100, or a recorder that's
-  used under another `with` is a panic in the caller. So is confirming or dropping a held interval
-  there, and it then stays held. So is a source or a pair of times that breaks an entry's rules, in an
-  entry or a question.
+- Collecting checks on every call that each listed place has a histogram, and adding up counts checks
+  that there are fewer than 2^127 samples.
+
+## More
+- [docs/limits.md](docs/limits.md) lists each way to lose or repeat figures, and each mistake that panics.
+- [docs/costs.md](docs/costs.md) gives the time and memory that each call takes.
+- [docs/format.md](docs/format.md) describes a log's bytes.

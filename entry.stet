@@ -1,4 +1,4 @@
-// An interval with its source and times, and its bytes, whose format README.md gives.
+// An interval with its source and times, and its bytes, whose format docs/format.md gives.
 //
 // Only an entry's first two bytes and its last are over 127. So one that's cut short can't borrow
 // its end from the next, and no counts can look like an entry, even with a byte changed.

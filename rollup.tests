@@ -240,7 +240,7 @@ test "whole steps get the same answers afterward, and any span has the same gaps
   }
 }
 
-// This is the limit that README.md gives. Entries that start at the cut may be on either side.
+// This is the limit that docs/limits.md gives. Entries that start at the cut may be on either side.
 test "any entries that are parted by their starts can be rolled up apart, keeping their ends" (
   seed: u32,
 ) {

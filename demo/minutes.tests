@@ -224,7 +224,7 @@ fn run_logger(edit rng: random.Rng) -> (List<List<u8>>, Time) {
       if ending is :returned | :start_not_stored | :process_ended { held.confirm() }
       if ending is :returned { start = end }
       if ending is :process_ended {
-        // README.md's limit rules out a restart while the clock is behind the last start.
+        // docs/limits.md rules out a restart while the clock is behind the last start.
         now = max(now, start) + rng.below(3) * 10_000
         start = now
       }
