@@ -1,66 +1,105 @@
 # latency
-A Stet package that measures delays on many threads, and reports their percentiles without stopping
-those threads. Each thread records into its own histogram. A collector swaps that for an empty spare
-in a brief handshake, and then reads it while the thread carries on. Intervals can be saved to logs,
-merged across processes later, and rolled up when they're old.
+This Stet package measures delays on many threads, such as the time that an exchange takes over each
+order, and reports their percentiles without pausing those threads. Each thread records into its own
+histogram, which allocates nothing. A collector swaps that for an empty one in a brief handshake, and
+reads it while the thread carries on. What's collected can be saved to logs, added up across processes
+later, and rolled up to save room when it's old.
 
-## Using it
-Add it with `stet add PATH exchange/latency`, and put `may use tasks` below its entry in
-package.stet. It needs that only to give each recorder a unique key.
+## Adding it
+Run `stet add PATH exchange/latency`, and put `may use tasks` below its entry in package.stet. It needs
+that only to give each recorder a unique key.
 
 Your build may print a note that begins with `counted:`, about guards in stalls.stet or row.stet. A guard
-is a check at run time. These ones are proved never to fail, but a build doesn't use those proofs to
-remove them. The costs that are given below include them, and there's nothing for you to change.
+is a check at run time. These guards are proved never to fail, but a build doesn't use those proofs to
+remove them. The [measured costs](docs/costs.md) include them, and there's nothing for you to change.
+
+## Recording, collecting and reading percentiles
+A *recorder* measures one kind of delay. Each thread joins it to get a *writer*, and records its delays
+with that. A *collector* takes all that has been recorded since the last collection, as an *interval*.
+
+Suppose that a thread sends an order every 1,000 ns, and waits for each. That pace is its *spacing*. A
+*stall* is a delay so long that orders which were due meanwhile never got sent. Those would have been
+slow too, so the measurements alone look better than they should. If you give a writer its spacing, it
+estimates those hidden delays, and keeps them apart from the *raw* ones that it measured.
+
+This whole program is also in demo/percentiles.stet.
 
 ```stet
 import cores
-import exchange/latency { Recorder, Window }
+import exchange/latency { Percent, Recorder, Window }
+
+type SixPlaces = Decimal(6)
+
+// Returns none unless the text is a number from 0 to 100, with at most six decimal places.
+fn read_percent(text: Str) -> Percent? {
+  number = try SixPlaces.read(text)
+  if 0 <= number <= 100 { Percent.units(number.units) } else { none }
+}
 
 fn main() {
-  with latency.Recording = latency.Memory {} {  // Once, around all the threads.
+  with latency.Recording = latency.Memory {} {  // Provide this once, around all the threads.
     recorder = Recorder.new()
     cores.each(4, _ => {
       writer = recorder.join(spacing: 1000)  // This thread sends an order every 1,000 ns.
       for delay in 1..=200 { writer.record(delay) }
-      writer.record(50_000)  // A stall.
+      writer.record(50_000)  // This stall kept 49 orders from being sent.
     })
 
-    // A collector can also run while the threads do, as the demo's does.
     var collector = recorder.collector(), window = Window.new(60)
     interval = collector.collect()
-    Console.print("{interval.raw}")          // count=804 p50=101 p99=199 p99.9=50175 max=50175
-    Console.print("{interval.corrected()}")  // count=1000 p50=125 p99=48127 p99.9=50175 max=50175
+    Console.print("{interval.raw}")
+    Console.print("{interval.corrected()}")
 
     window.push(interval)
     if window.sum.raw.percentile(99.9) is some(bucket) {
-      Console.print("{bucket.low} to {bucket.high}")  // 49920 to 50175
+      Console.print("p99.9 is from {bucket.low} to {bucket.high}")
+    }
+
+    if read_percent("99.5") is some(percent) and interval.raw.percentile(percent) is some(bucket) {
+      Console.print("p99.5 is from {bucket.low} to {bucket.high}")
     }
   }
 }
 ```
 
-| Call | What it does |
-|-|-|
-| `Recorder.new()` | Makes a recorder for one kind of delay. A program can have several. |
-| `recorder.join(spacing)` | Returns a writer, at any time. Dropping it leaves. With no spacing, it estimates nothing. |
-| `writer.record(delay)`, `record_all(delays)` | Counts any Int from 0 up, in whichever unit you use. |
-| `collector.collect()` | Returns an `Interval` with all that hasn't been collected yet. If it's stopped, it takes nothing. |
-| `collector.hold()` | Returns the same as a `HeldInterval`, which is given back unless it's confirmed. |
-| `held.interval()`, `held.confirm()` | Reads a held interval, and makes it final. |
-| `interval.raw`, `.estimated`, `.corrected()` | Histograms of what was measured, what stalls hid, and both. |
-| `histogram.percentile(99.9)` | Returns the bucket of the smallest sample that 99.9% don't exceed, or none if it's empty. |
-| `histogram.total`, `.buckets()`, `.add(other)` | Counts, lists and merges samples. Printing a histogram gives the tops of four buckets. |
-| `Window.new(n)`, `.push(interval)`, `.sum` | Keeps the latest `n` intervals, and their sum as one `Interval`. |
+It prints these lines. The second includes the estimates.
 
-Delays below 256 are exact, and above that a bucket's ends differ by less than 1 part in 128. A delay
-`d` at spacing `s` adds the estimates `d - s`, `d - 2s` and so on, down to the last that's at least `s`.
+```text
+count=804 p50=101 p99=199 p99.9=50175 max=50175
+count=1000 p50=125 p99=48127 p99.9=50175 max=50175
+p99.9 is from 49920 to 50175
+p99.5 is from 200 to 200
+```
 
-demo/main.stet is an exchange whose threads come and go. Build it with
-`stet build demo/main.stet -o tmp/demo`, and run tmp/demo.
+**Recording.** A delay is any Int from 0 up, in whichever unit you use. `writer.record_all(delays)` records
+a batch more cheaply. A thread may join at any time, and leaves by dropping its writer. What it recorded
+is still collected. A program can have several recorders, and should make a few and keep them.
+
+**Collecting.** A collector can run while the threads do, as the one in demo/main.stet does. To try that,
+run `stet build demo/main.stet -o tmp/demo`, and then tmp/demo. An interval has two histograms, `.raw`
+and `.estimated`, and `.corrected()` returns their sum. A window keeps the latest intervals that you push,
+which are 60 above, and its `.sum` is all of them as one interval.
+
+**Estimates.** A delay `d` at spacing `s` adds the estimates `d - s`, `d - 2s` and so on, down to the last
+that's at least `s`. So a delay below two spacings adds none, and nor does a writer that has no spacing.
+
+**Percentiles.** A histogram counts delays in *buckets*. Each delay below 256 has its own, and above that a
+bucket's ends differ by less than 1 part in 128. `histogram.percentile(99.9)` returns the bucket of the
+smallest sample that 99.9% of them don't exceed, or none if there are no samples. Printing a histogram
+gives the top of each percentile's bucket. You can also read its `.total`, list its `.buckets()` with
+their counts, and `.add(other)` to merge another into it.
+
+A `Percent` is an exact decimal and not a float. If you only know it at run time, make it as
+`read_percent` does above. `Percent.units(n)` takes millionths, so 99.5 is `Percent.units(99_500_000)`.
 
 ## Collecting in a request
-A request can be stopped by a limit or a panic while it writes its report. So hold the interval, and
-confirm it last. Keep the `with` outside the request, as around `http.serve`. This is from
+Stet runs each of a server's requests, and each call of `tasks.isolated`, as a *unit of work*. A unit is
+*stopped* if it panics, or passes its limit on memory or CPU time. It then ends where it is, and the rest
+of the program carries on.
+
+If `collect` is stopped, it takes nothing. But once it returns, the interval is *final*, so a request
+that's stopped while it writes its report would lose those delays. To avoid that, *hold* the interval,
+and confirm it last. Keep the `with` outside the request, as around `http.serve`. This is from
 demo/figures.stet.
 
 ```stet
@@ -79,20 +118,26 @@ fn serve_figures(recorder: Recorder, port: net.Port) {
 }
 ```
 
+If a held interval is dropped unconfirmed, or its holder is stopped, it's given back. The next collection
+then has all of it, along with what was recorded since. Until then no other collection has its delays,
+and nobody waits for it. Several can be held at once, and be confirmed or given back in any order.
+
 Take the figures with `curl -X POST http://127.0.0.1:8080/figures`. The route is a POST because each
 request uses an interval up. A health check's HEAD or GET gets a 405, and takes nothing. Don't serve it by
 `router.read("GET …")`, which also runs for a HEAD request, and throws the report away.
 
-If a held interval is dropped unconfirmed, or its holder is stopped, the next collection has all of it,
-along with what was recorded since. Until then no other collection has its delays, and nobody waits for
-it. Several can be held at once, and be settled in any order.
+A client that hangs up still loses its interval, and so can a stop at
+[a few instants](docs/limits.md#collecting).
 
-## Saving intervals, and asking about them later
-Percentiles can't be averaged, but saved intervals add up exactly. Each process appends entries to a
-log, and an archive merges any logs. You do the reading and writing of files, and neither reading a log
-nor an archive needs a recorder or a `with`. This is from demo/history.stet.
+## Logging intervals
+Percentiles can't be averaged, but saved intervals add up exactly. So each process appends its intervals
+to a *log*. An *entry* in a log is an interval with its start, its end and the name of its *source*, such
+as the process. The package makes and reads the bytes, and you do the reading and writing of files. This
+logger is from demo/history.stet.
 
 ```stet
+const folder: Path = "tmp/logs"
+
 fn append(path: Path, bytes: [u8]) {
   var log = io.open_appender(path)
   log.add(bytes)
@@ -108,7 +153,21 @@ fn log_interval(recorder: Recorder, source: Source, start: Time) -> Time {
   held.confirm()
   end
 }
+```
 
+A source is 1 to 64 ASCII letters, digits, dots, dashes or underscores. Times are Ints from 0 up in any
+unit, and the start has to be before the end. An entry gives these back as `.source`, `.start`, `.end`
+and `.interval()`.
+
+If the logger fails or is stopped, it tries again from the same start, and its new entry replaces
+whatever it wrote. For that to work, make it the recorder's only collector, and give it a clock that
+doesn't go back. Read [its limits](docs/limits.md#logging) before you rely on it.
+
+## Asking about a span of time
+An *archive* takes entries from any logs, in any order, at any time and any number of times. Neither it
+nor reading a log needs a recorder or a `with`. This report is from demo/history.stet too.
+
+```stet
 fn report(start: Time, end: Time) {
   var archive = Archive.new()
   for name in io.list_names(folder) {
@@ -131,27 +190,28 @@ fn report(start: Time, end: Time) {
 }
 ```
 
-| Call | What it does |
-|-|-|
-| `Entry(source, start, end, interval)` | Makes an entry. A source is 1 to 64 ASCII letters, digits, dots, dashes or underscores. Times are Ints from 0 up in any unit, with the start first. |
-| `entry.bytes()` | Returns what to append to a log. Logs can be joined end to end. |
-| `entry.source`, `.start`, `.end`, `.interval()` | Reads it back. |
-| `latency.read_log(bytes)` | Returns every whole entry in order as `.entries`, and the `offset` and `length` of each stretch in `.skipped`. |
-| `Archive.new()`, `archive.add(entry)` | Takes entries in any order, at any time, and any number of times. |
-| `archive.ask(start, end, source)` | Adds up the entries that end after `start`, and no later than `end`. With no source, it asks about all that the archive has. |
-| `answer.interval`, `.missing` | The sum, and the `source`, `start` and `end` of each stretch that a source's entries don't cover, by source and then by time. |
-| `answer.counted_later` | The same for each source's stretch that's covered by entries that end after the span, even empty ones. Their delays aren't in the sum. A source has at most one, which runs to the span's end. |
-| `archive.roll_up(step, keep_ends)` | Returns the archive's counts in fewer entries, as described below. |
+`read_log` returns every whole entry in order, and lists each stretch of damaged bytes that it skipped.
+`archive.ask(start, end)` adds up the entries that end after `start`, and no later than `end`. To ask
+about one source, pass its name as a third argument. An answer has three parts.
+- `answer.interval` is the sum.
+- `answer.missing` lists each stretch that a source's entries don't cover, by source and then by time.
+- `answer.counted_later` lists each stretch that's covered by entries that end after the span, even empty
+  ones. Their delays aren't in the sum. A source has at most one, which runs to the span's end.
 
-An entry replaces another that has the same source and start, if it ends no earlier and has at least its
-count in every bucket, raw and estimated. Two that remain clash if they have the same source and their
-times overlap. `ask` fails with `:clash(source, start)` for the first clashing entry that its sum would
-include, or else with `:too_many_samples` if the sum would have 2^127 samples or more in all.
+Each instant of a source's span is in a summed entry, or missing, or counted later, and only one of
+those. So `count=0` only means a quiet time if both lists are empty.
 
-In an answer, each instant of a source's span is in a summed entry, or missing, or counted later, and
-only one of those. So `count=0` only means a quiet time if both lists are empty.
+**A question about all sources can't list one that has no readable entry,** since the archive has never
+heard of it. That happens if its log is absent, or all its entries are damaged. So ask by name about each
+source that you expect, and the whole span is then listed as missing.
 
-### Rolling old logs up
+An entry *replaces* another that has the same source and start, if it ends no earlier and has at least its
+count in every bucket, raw and estimated. Two that remain *clash* if they have the same source and their
+times overlap, since their delays might be counted twice. `ask` fails with `:clash(source, start)` for the
+first clashing entry that its sum would include, or else with `:too_many_samples` if the sum would have
+2^127 samples or more in all.
+
+## Rolling old logs up
 `archive.roll_up(step)` returns the archive's counts in fewer entries, by source in byte order and then
 by start, and leaves the archive as it was. You write those as a log, and then delete the originals.
 This is from demo/minutes.stet, whose times are in milliseconds.
@@ -229,9 +289,13 @@ replaces what it should, and a clash with one still shows. That costs a source a
 Whichever days you've rolled up, a question in whole steps gets the answer or the refusal that the
 originals give. Leave `keep_ends` out only if the archive has all the entries that there will ever be.
 
+Days can only be rolled up apart if none of a source's entries starts earlier than one in an earlier day's
+logs. Read [the limits of rolling up](docs/limits.md#rolling-up) before you delete anything. They also
+say what to do with a log that the example keeps.
+
 ## What's proved
-Each proof is about the code that runs. Where a rule is proved in parts, each step is proved by itself,
-and it's only tested that the steps are joined up rightly.
+A proof covers every input, and each one here is about the code that runs. Where a rule is proved in
+parts, each step is proved by itself, and it's only tested that the steps are joined up rightly.
 
 **Each delay is in exactly one final interval.** This is proved in parts. A writer's histogram is kept in
 a slot, called its *place*. Collecting moves its counts to the recorder's *ledger*, where they stay until
@@ -252,8 +316,8 @@ their interval is final.
 
 The proofs trust Stet's locks, and that it never stops a step halfway. These are only tested: that an
 interval is given back when it's dropped or its holder is stopped, that `collect` can't be stopped after
-it accepts (but for the instant named above), that dropping a writer frees its place, and that two
-recorders are never taken for the same one.
+it accepts (but for the instant that docs/limits.md names), that dropping a writer frees its place, and
+that two recorders are never taken for the same one.
 
 **Percentiles.** If a histogram has counted some delays, the bucket that it reports for a percentile
 contains their true percentile. `buckets()` lists each bucket that has samples, in order, with its count.
@@ -274,7 +338,7 @@ sums of theirs.
 - Reading any bytes ends without a panic. Each whole entry is returned, whatever is around it, and none
   of its bytes is listed as skipped.
 
-These are only tested: that the bytes follow the format above, that `read_log` gives the proved reader
+These are only tested: that the bytes follow docs/format.md, that `read_log` gives the proved reader
 the whole log, that entries come in the log's order, that nothing else is returned, that all the rest is
 listed as skipped, and that a changed byte is detected.
 
@@ -324,7 +388,7 @@ of work, or for another writer that shares its lock. No claim or test limits how
 
 **Overflow.** It's only tested that a question or a roll-up is refused before its sum can overflow.
 
-## What's tested or checked
+## What's only tested, or checked as it runs
 - Threads join, record and leave while two collectors run, both in simulated orders and on real threads
   with 24 million delays (test/threads.stet). Every delay has to turn up exactly once.
   test/overflow.stet does the same for delays that outgrow a writer's histogram, and another test takes
@@ -340,7 +404,7 @@ of work, or for another writer that shares its lock. No claim or test limits how
 - Writers that are there together never share a place, and the first 255 places ask for a lock
   each. That they get one is only measured, since Stet promises it for at most 128.
 - Estimates, percentiles and windows are compared with plain lists of samples (model.tests), and with
-  the package as it was before it was tuned (plain.tests). `record_all` is compared with `record`.
+  a plain count for each bucket (plain.tests). `record_all` is compared with `record`.
 - Every answer of small random archives is compared with a plain one's (plain_archive.tests). The logger
   above runs on a disk that fails, and test/archived_day.sh checks bench/archive.stet's time and memory.
 - Roll-ups of small random logs are compared with a plain archive's, and their answers with the
@@ -353,7 +417,8 @@ of work, or for another writer that shares its lock. No claim or test limits how
 - Collecting checks on every call that each listed place has a histogram, and adding up counts checks
   that there are fewer than 2^127 samples.
 
-## More
+## Where to read more
 - [docs/limits.md](docs/limits.md) lists each way to lose or repeat figures, and each mistake that panics.
 - [docs/costs.md](docs/costs.md) gives the time and memory that each call takes.
 - [docs/format.md](docs/format.md) describes a log's bytes.
+- [NOTES.md](NOTES.md) has the rules that any change to the package has to keep.
