@@ -43,9 +43,6 @@ pub fn Archive.roll_up(self, step: StepSize, keep_ends: Bool = false) -> List<En
         rolled_in(merged, source, span, view, index)
           == if timeline.key == source { timeline.value.count_in(span, view, index) } else { 0 }
       }
-    } by {
-      prove sum_in(entries, span, view, index) == timeline.value.count_in(span, view, index)
-      cases timeline.key == source
     }
 
     rolled.append(merged)
